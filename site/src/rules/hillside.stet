@@ -1,0 +1,206 @@
+// The mountain with its springs and fields. Other modules can only change it through the methods
+// here, so its rules hold whatever they propose.
+import ./grid { Cell, Height, are_neighbors, cell_count }
+import ./terrace { Terrace, balanced_level }
+import ./walls { can_hold, wall_limit }
+import ./waterworks { Source, Waterworks }
+
+// What a square meter of rice drinks, in liters a day.
+pub const thirst = 10
+
+// Water leaves a spring or a field at one cell, and drops into a field at the next.
+pub data Spillway { from: Cell, to: Cell }
+
+pub data Field { terrace: Terrace, inlet: Spillway }
+
+pub type Refusal = bad_plot | no_source | not_lower | wall_too_high | too_little_water
+
+// `ground` is the mountain as it was shaped, and `surface` is what the terraces have made of it.
+// `owners` says which field each cell is in. Springs and fields have the same positions here as in
+// `water`.
+pub type Hillside {
+  pub readonly ground: List<Height>,
+  pub readonly surface: List<Height>,
+  pub readonly owners: List<Size?>,
+  pub readonly springs: List<Cell> = [],
+  pub readonly fields: List<Field> = [],
+  pub readonly water: Waterworks = Waterworks(),
+}
+  claim @ground.size == cell_count and @surface.size == cell_count and @owners.size == cell_count
+  claim @water.shares.size == @fields.size and @water.supplies.size == @springs.size
+  // No wall exceeds the limit, whether it faces another field or the wild slope.
+  claim every a in 0..cell_count {
+    every b in 0..cell_count {
+      if @owners[a] is not none and are_neighbors(a, b) {
+        (@surface[a] - @surface[b]).abs() <= wall_limit
+      }
+    }
+  }
+  // No earth is brought to the mountain, or carried off it.
+  claim @surface.sum() == @ground.sum()
+  // Each terrace's balanced cut and fill is what really happened to its cells.
+  claim every k, field in @fields {
+    every patch in field.terrace.patches {
+      @owners[patch.cell] == k
+        and patch.before == @ground[patch.cell]
+        and patch.after == @surface[patch.cell]
+    }
+  }
+  // Wild ground is untouched, and every other cell is in the terrace that owns it.
+  claim every cell in 0..cell_count {
+    match @owners[cell] {
+      none => @surface[cell] == @ground[cell]
+      some(k) => k < @fields.size and is_floor(@fields[k].terrace, cell, @surface[cell], @ground)
+    }
+  }
+  // The waterworks go by each field's real level and size, and each spring's real height.
+  claim every k, field in @fields {
+    @water.shares[k].level == field.terrace.level
+      and @water.shares[k].need == field.terrace.area() * thirst
+  }
+  claim every k, cell in @springs {
+    @owners[cell] is none and @water.supplies[k].level == @ground[cell]
+  }
+  // A spillway joins a field to the very spring or field that feeds it.
+  claim every k, field in @fields {
+    are_neighbors(field.inlet.from, field.inlet.to)
+      and @owners[field.inlet.to] == k
+      and match @water.shares[k].source {
+        :spring(spring) => @springs[spring] == field.inlet.from
+        :field(above) => @owners[field.inlet.from] == above
+      }
+  }
+
+spec fn is_floor(terrace: Terrace, cell: Cell, height: Height, ground: [Height]) -> Bool {
+  terrace.patches.any(patch => patch.cell == cell)
+    and terrace.level <= height <= terrace.level + 1
+    and ground.size == cell_count
+    and can_hold(terrace.level, cell, ground)
+}
+
+pub fn Hillside.new(ground: [Height]) -> Hillside {
+  require ground.size == cell_count
+  claim result.ground == ground and result.fields.is_empty() and result.springs.is_empty()
+
+  Hillside { ground, surface: ground, owners: List.filled(cell_count, none) }
+}
+
+pub fn Hillside.is_free(self, cell: Cell) -> Bool {
+  @owners[cell] is none and not @springs.has(cell)
+}
+
+// `flow` is in liters a day.
+pub fn Hillside.add_spring(edit self, cell: Cell, flow: Size) {
+  require @is_free(cell)
+  claim @springs == old @springs + [cell] and @water.supplies.last()?.flow == flow
+
+  @springs.push(cell)
+  @water.add_spring(@ground[cell], flow)
+}
+
+// The field or the spring at a cell.
+pub fn Hillside.source_at(self, cell: Cell) -> Source? {
+  if @owners[cell] is some(field) { return :field(field) }
+  :spring(try @springs.find(cell))
+}
+
+spec fn is_rising(cells: [Cell]) -> Bool {
+  every later in 0..cells.size {
+    every earlier in 0..later { cells[earlier] < cells[later] }
+  }
+}
+
+// A plot is some free cells in rising order, so none can be listed twice, and its spillway leads
+// into it.
+fn Hillside.is_plot(self, cells: [Cell], inlet: Spillway) -> Bool {
+  claim result
+    == (is_rising(cells)
+      and cells.has(inlet.to)
+      and are_neighbors(inlet.from, inlet.to)
+      and every cell in cells { @is_free(cell) })
+
+  for k in 1..cells.size {
+    invariant every later in 0..k {
+      every earlier in 0..later { cells[earlier] < cells[later] }
+    }
+
+    if cells[k - 1] >= cells[k] { return false }
+  }
+
+  cells.has(inlet.to) and are_neighbors(inlet.from, inlet.to) and cells.all(cell => @is_free(cell))
+}
+
+// Makes a field of these cells, or leaves everything as it was.
+pub fn Hillside.build(edit self, cells: [Cell], inlet: Spillway) {
+  // It's refused only for one of the reasons in the rules.
+  claim succeeds
+    == (old @is_plot(cells, inlet)
+      and old @source_at(inlet.from) is some(source)
+      and balanced_level(cells, old @ground) < old @water.level_of(source)
+      and cells.all(cell => can_hold(balanced_level(cells, old @ground), cell, old @ground))
+      and cells.size * thirst <= old @water.spare_at(source))
+  claim if fails { identical(self, old self) }
+  claim if succeeds {
+    @fields.size == old @fields.size + 1
+      and every cell in cells { @owners[cell] == old @fields.size }
+  }
+
+  claim @ground == old @ground and @springs == old @springs
+
+  // No older field loses any of its land or its water, and no spring is made to give more.
+  claim every k, field in old @fields {
+    @fields[k] == field and waterworks.is_kept((old @water).shares[k], @water.shares[k])
+  }
+
+  claim every k, supply in old @water.supplies { @water.supplies[k].flow == supply.flow }
+
+  if not @is_plot(cells, inlet) { fail Refusal.bad_plot }
+  source = @source_at(inlet.from) else fail Refusal.no_source
+  (level, need) = (balanced_level(cells, @ground), cells.size * thirst)
+  if level >= @water.level_of(source) { fail Refusal.not_lower }
+  if not cells.all(cell => can_hold(level, cell, @ground)) { fail Refusal.wall_too_high }
+  if need > @water.spare_at(source) { fail Refusal.too_little_water }
+
+  terrace = Terrace(cells, @ground)
+  lay_floor(terrace, @fields.size, edit @surface, edit @owners)
+  @fields.push(Field { terrace, inlet })
+  @water.connect(source, level, need)
+}
+
+fn lay_floor(terrace: Terrace, field: Size, edit surface: [Height], edit owners: [Size?]) {
+  spec patches = terrace.patches
+  proved require surface.size == cell_count and owners.size == cell_count
+  proved require every k in 0..patches.size {
+    every j in 0..k { patches[j].cell < patches[k].cell }
+  }
+
+  proved require every patch in patches { surface[patch.cell] == patch.before }
+  claim surface.sum() == old surface.sum()
+  claim every patch in patches {
+    surface[patch.cell] == patch.after and owners[patch.cell] == field
+  }
+
+  claim every cell in 0..cell_count {
+    patches.any(patch => patch.cell == cell)
+      or (surface[cell] == (old surface)[cell] and owners[cell] == (old owners)[cell])
+  }
+
+  for k, patch in terrace.patches {
+    invariant surface.sum()
+      == old surface.sum()
+        + patches[..k].sum(done => done.fill())
+        - patches[..k].sum(done => done.cut())
+    invariant every j in 0..k {
+      surface[patches[j].cell] == patches[j].after and owners[patches[j].cell] == field
+    }
+
+    invariant every j in k..patches.size { surface[patches[j].cell] == patches[j].before }
+    invariant every cell in 0..cell_count {
+      patches.any(laid => laid.cell == cell)
+        or (surface[cell] == (old surface)[cell] and owners[cell] == (old owners)[cell])
+    }
+
+    surface[patch.cell] = patch.after
+    owners[patch.cell] = field
+  }
+}
