@@ -1,14 +1,17 @@
 // Finding the contours, and staking out plots between them.
-import shading { floor, noise, sin }
+import shading { Vec2, floor, noise, sin }
 import ../rules/grid { Cell, Height }
 import ../rules/hillside { Hillside }
-import ./places { center_of, meters }
+import ./places { cells_within, center_of, meters }
 
 // The average drop from one contour to the next, in meters.
 const rise: F32 = 1.4
 
 // Ground that climbs more than this from one cell to the next, in millimeters, is left wild.
 const steepest = 720
+
+// How far a spring may be from the place that was marked for it, in meters.
+pub const spring_search: F32 = 16
 
 // How many contours up a cell is. The whole part is its tier, and a field keeps to one tier, so
 // steep ground gives thin fields and gentle ground broad ones. Each contour strays a little from
@@ -51,13 +54,13 @@ fn is_workable(hillside: Hillside, cell: Cell) -> Bool {
       .all(other => (hillside.ground[other] - hillside.ground[cell]).abs() <= steepest)
 }
 
-// Follows the slope down from a cell to the last one in its tier. A spring there has lower ground
-// right beside it. In a hollow, it's the bottom.
-pub fn Survey.brink_below(self, start: Cell) -> Cell {
-  var cell = start
-  loop {
-    lowest = grid.around(cell).min_by(other => @contours[other]) else panic("a cell has four sides")
-    if @contours[lowest] >= @contours[cell] or @tier(lowest) < @tier(cell) { return cell }
-    cell = lowest
-  }
+// The nearest cell to a place where a spring would have room for a field right below it. There's
+// none in the middle of a cliff or a plain.
+pub fn Survey.spring_site(self, hillside: Hillside, place: Vec2) -> Cell? {
+  nearby = cells_within(spring_search, place).sorted_by(cell => (center_of(cell) - place).length())
+  nearby.first_where(
+    cell => hillside.is_free(cell) and grid.around(cell).any(below => {
+      @tier(below) < @tier(cell) and @stake_out(hillside, below, 8).size >= 24
+    })
+  )
 }

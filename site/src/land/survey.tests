@@ -27,14 +27,15 @@ test "steep ground gives a thin ribbon, and gentle ground a broad pool" {
 
 test "a cliff gives no plot" { expect plot_on(plane(900)).is_empty() }
 
-test "a spring slides down to the brink of its tier" {
-  survey = Survey(plane(70).ground)
-  brink = survey.brink_below(middle)
-  expect survey.tier(brink) == survey.tier(middle)
-  expect grid.around(brink).any(other => survey.tier(other) < survey.tier(middle))
+test "a spring is put at the brink of its tier, near the place that was marked" {
+  hillside = plane(70)
+  survey = Survey(hillside.ground)
+  site = survey.spring_site(hillside, center_of(middle)) else panic("the slope is gentle")
+  expect (center_of(site) - center_of(middle)).length() < 12
+  expect grid.around(site).any(other => survey.tier(other) < survey.tier(site))
 }
 
-test "on level ground, a spring doesn't slide forever" {
-  survey = Survey { contours: List.filled(grid.cell_count, 5.5) }
-  expect survey.brink_below(middle) == middle
+test "a cliff has no site for a spring" {
+  hillside = plane(900)
+  expect Survey(hillside.ground).spring_site(hillside, center_of(middle)) is none
 }

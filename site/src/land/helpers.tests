@@ -1,0 +1,20 @@
+import ./builders { Builders }
+import ./estate { Estate }
+import ./mountain
+
+// A mountain with one spring below its summit, and no fields yet.
+pub fn with_spring(seed: Int, flow: Size) -> Estate {
+  var estate = Estate(mountain.ground(seed))
+  site = estate.survey.spring_site(estate.hillside, mountain.shoulder(seed))
+  estate.add_spring(site else panic("the shoulder has no room for a spring"), flow, 0)
+  estate
+}
+
+// Lets the builders work, from the time `start`, until there's nothing left for them to try.
+pub fn finish(edit estate: Estate, start: F32 = 0) {
+  var builders = Builders(), now = start
+  while not estate.is_finished() {
+    builders.work(edit estate, now)
+    now += 0.1
+  }
+}
