@@ -1,0 +1,96 @@
+// The sky, and the far ranges that stand in a sea of cloud below it.
+import shading {
+  Rgb, Vec2, abs, exp, floor, gray, noise, random, rgb, saturate, sin, smoothstep, vec2,
+}
+import ./light { Light, horizon }
+
+// Noise at four scales, from 0 to 1. Rotating by a long vector also scales, and hides the grid.
+pub fn billows(at: Vec2) -> F32 {
+  noise(at) * 0.52
+    + noise(at.rotate(vec2(1.9, 0.9))) * 0.27
+    + noise(at.rotate(vec2(3.1, -3.3))) * 0.14
+    + noise(at.rotate(vec2(8.7, 4.2))) * 0.07
+}
+
+// The color of clear air, which is also what far things fade to.
+pub fn air(spot: Vec2, light: Light) -> Rgb {
+  up = horizon - spot.y
+  colors = light.colors
+  from_lamp = ((spot - light.lamp) * vec2(0.55, 1)).length()
+
+  // The glow dies down before the sun and the moon change places.
+  is_up = smoothstep(horizon + 13, horizon + 2, light.lamp.y)
+  glow = colors.glow * ((exp(-from_lamp / 42) * 0.5 + exp(-from_lamp / 9) * 0.7) * is_up)
+  colors.low.mix(colors.middle, smoothstep(-6, 44, up)).mix(colors.zenith, smoothstep(22, 105, up))
+    + glow
+}
+
+// Everything above the horizon, which is also what the fields reflect.
+pub fn color(spot: Vec2, light: Light) -> Rgb {
+  with_clouds(air(spot, light) + lamp(spot, light) + stars(spot, light), spot, light)
+}
+
+fn lamp(spot: Vec2, light: Light) -> Rgb {
+  offset = spot - light.lamp
+  disc = smoothstep(4.6, 4.1, offset.length()) * smoothstep(horizon + 8, horizon, light.lamp.y)
+  if not light.is_moon { return (light.colors.glow + 0.5) * (disc * 5) }
+  rgb(1.7, 1.8, 1.9) * (disc * (1 - smoothstep(0.4, 0.7, noise(offset * 0.5 + 7)) * 0.45))
+}
+
+// The sky is ruled into squares, and a few of them have a star somewhere inside.
+fn stars(spot: Vec2, light: Light) -> Rgb {
+  square = (spot / 4).map(floor)
+  seed = (square.x + square.y * 211).to_int_clamped(-100_000, 100_000) * 3
+  star = (square + 0.2 + vec2(random(seed), random(seed + 1)) * 0.6) * 4
+  twinkle = 0.75 + sin(light.time * 2 + random(seed) * 60) * 0.25
+  gray(
+    smoothstep(0.42, 0.05, (spot - star).length()) * random(seed + 2).powi(9) * twinkle
+      * light.night * 2
+  )
+}
+
+fn with_clouds(clear: Rgb, spot: Vec2, light: Light) -> Rgb {
+  // The clouds lie on a ceiling, so they crowd together toward the horizon.
+  up = max(horizon - spot.y, 0)
+  on_ceiling = vec2(
+    (spot.x - 192) / (up + 70) * 2.1 + light.time * 0.022,
+    520 / (up + 44) + light.time * 0.008,
+  )
+  thickness = billows(on_ceiling)
+  cover = 0.53 - sin(light.time * 0.031) * 0.06
+  density = smoothstep(cover - 0.04, cover + 0.17, thickness) * smoothstep(0, 16, up)
+
+  // A cloud is bright where it thins toward the horizon, and brightest near the sun.
+  edge = saturate(0.55 + (thickness - billows(on_ceiling + vec2(0, 0.16))) * 4.5)
+  shaded = light.colors.zenith.mix(light.colors.middle, 0.6) * 0.7 + light.colors.rays * 0.14
+  lit = light.colors.low * 0.75
+    + light.colors.rays * 0.45
+    + light.colors.glow * (exp(-(spot - light.lamp).length() / 70) * 0.9)
+  clear.mix(shaded.mix(lit, edge), density * 0.92)
+}
+
+// The color of mist at this distance across the picture.
+pub fn mist(x: F32, light: Light) -> Rgb {
+  air(vec2(x, horizon - 14), light).mix(light.colors.middle, 0.35) * 0.85 + light.colors.rays * 0.08
+}
+
+// All that's behind the mountain.
+pub fn backdrop(spot: Vec2, light: Light, pixel_size: F32) -> Rgb {
+  var seen = color(spot, light)
+  haze = mist(spot.x, light)
+  for k in 0..4 {
+    depth = F32(k)
+    along = vec2(spot.x / (46 + depth * 14), depth * 7.3)
+    jagged = 1 - abs(noise(along * 2.3) * 2 - 1)
+    crest = horizon + 7 + depth * 10 - billows(along) * (22 + depth * 4) - jagged * 4
+    rock = haze.mix(light.ambient() * rgb(0.3, 0.42, 0.55), 0.3 + depth * 0.18)
+    drift = billows(vec2(spot.x / 30 - light.time * 0.03, spot.y / 7 + depth * 5))
+    fog = smoothstep(-14, 6, spot.y - horizon - depth * 10 + (drift - 0.5) * 16)
+    seen = seen.mix(
+      rock.mix(haze * (0.8 + drift * 0.35), fog),
+      smoothstep(0, pixel_size, spot.y - crest),
+    )
+  }
+
+  seen
+}
