@@ -2,7 +2,7 @@
 import browser
 import gpu
 import graphics
-import ./picture/scene
+import ./picture/scene { Scene }
 import ./world { World }
 
 var screen: HTMLCanvasElement? = none
@@ -25,6 +25,7 @@ task play {
   run while @has_gpu == true and @screen is some(canvas)
 
   var world = World()
+  var scene = Scene(world)
   var last_frame = await Window.next_frame()
   loop {
     now = await Window.next_frame()

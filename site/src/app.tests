@@ -1,39 +1,54 @@
-import test_tabs { BrowserTab, css, open_blank_tab, open_tab, wait }
+import shading { vec2 }
+import test_tabs { open_tab }
+import ./land/places { center_of, meters }
+import ./tabs { brightness, color, look_after, open, pixel_of, pixel_on, pool_cells }
 
 with test_tabs
-
-// The GPU is drawn in software, so the window is small and frames are few.
-fn open() -> BrowserTab {
-  tab = open_blank_tab()
-  tab.add_gpu()
-  tab.resize(640, 400)
-  tab.set_frame_rate(4)
-  tab.set_gpu_drawing(false)
-  tab.visit("/")
-  tab
-}
-
-// Lets time pass unseen, and then draws a frame.
-fn look_after(tab: BrowserTab, time: Duration) {
-  wait(time)
-  tab.set_gpu_drawing(true)
-  wait(250ms)
-  tab.set_gpu_drawing(false)
-}
 
 test "a browser without WebGPU is told so" {
   expect open_tab("/").is_visible("This page needs WebGPU.")
 }
 
-test "the sky is blue at noon, red at sunset and dark at night" {
-  tab = open()
+test "the sky is blue at noon, red at sunset and dark at night, and the fields mirror it" {
+  set_time_limit(3m)
+  (tab, world) = (open(), World())
+  pools = pool_cells(world)[..9].map(cell => pixel_on(world, cell))
   look_after(tab, 45s)
-  noon = tab.color_at(css("canvas"), 40.0, 20.0)
-  look_after(tab, 53s)
-  sunset = tab.color_at(css("canvas"), 600.0, 70.0)
+  expect color(tab, vec2(60, 30)).b > max(color(tab, vec2(60, 30)).r, 180)
+  expect pools.count(pool => color(tab, pool).b > color(tab, pool).r) >= 5
+
+  look_after(tab, 52s)
+  expect color(tab, vec2(800, 110)).r > color(tab, vec2(800, 110)).b + 40
+  expect pools.all(pool => color(tab, pool).r > color(tab, pool).b + 30)
+
   look_after(tab, 22s)
-  night = tab.color_at(css("canvas"), 40.0, 20.0)
-  expect noon.b > 180 and noon.b > noon.r
-  expect sunset.r > sunset.b + 40
-  expect night.r < 90 and night.b > night.r
+  expect brightness(tab, vec2(60, 30)) < 100
+  expect pools.count(pool => brightness(tab, pool) < 110) >= 7
+}
+
+test "fields are bright, and have dark walls below them" {
+  set_time_limit(3m)
+  (tab, world) = (open(), World())
+  look_after(tab, 0s)
+  expect pool_cells(world)[..9].all(cell => brightness(tab, pixel_on(world, cell)) > 140)
+
+  // These are the fronts of some old fields, where the next cell is in a lower one.
+  hillside = world.estate.hillside
+  fronts = hillside.fields[..40]
+    .filter(field => field.inlet.to == field.inlet.from + 384)
+    .map(field => field.inlet.from + 3)
+    .filter(cell => hillside.surface[cell] - hillside.surface[cell + 384] > 1000)
+  walls = fronts.map(
+    cell => pixel_of(world, center_of(cell) + vec2(0, 0.5), meters(hillside.surface[cell]) - 0.6)
+  )
+  expect walls.size >= 5 and walls.count(wall => brightness(tab, wall) < 100) * 4 >= walls.size * 3
+}
+
+test "the picture comes back after the GPU is lost" {
+  set_time_limit(3m)
+  (tab, world) = (open(), World())
+  look_after(tab, 0s)
+  tab.lose_gpu(missing_for: 1s)
+  look_after(tab, 5s)
+  expect brightness(tab, pixel_on(world, pool_cells(world)[0])) > 140
 }

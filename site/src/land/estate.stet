@@ -19,11 +19,21 @@ const largest_field = 800
 // A place where water could be let into free ground, once it has got there at `wet_at`.
 pub data Site { inlet: Spillway, spring: Size, wet_at: F32 }
 
-// `begun` has a time for each field, in seconds.
+// A field was staked out within `radius` of `center`, and its walls set out from there at the time
+// `begun`, in seconds.
+pub data Layout { center: Vec2, radius: F32, begun: F32 }
+
+// When a field's water gets to a place in it.
+pub fn Layout.wet_at(self, place: Vec2) -> F32 {
+  @begun + (place - @center).length() / creep_speed + flood_delay
+}
+
+// There's a layout for each field. `revision` changes whenever the land does.
 pub type Estate {
   pub readonly hillside: Hillside,
   pub readonly survey: Survey,
-  pub readonly begun: List<F32> = [],
+  pub readonly layouts: List<Layout> = [],
+  pub readonly revision: Int = 0,
   sites: List<Site> = [],
 }
 
@@ -58,19 +68,14 @@ pub fn Estate.build_at(edit self, site: Site, now: F32) -> Bool {
     if cells.size < smallest_field { return false }
     if cells.size > largest_field { continue }
     @hillside.build(cells, site.inlet) catch _ { continue }
-    @begun.push(now)
-    @add_sites(@begun.size - 1)
+    @layouts.push(Layout { center: center_of(site.inlet.to), radius, begun: now })
+    @revision += 1
+    @add_sites(@layouts.size - 1)
     @drop_spent_sites()
     return true
   }
 
   false
-}
-
-// When the water that enters a field gets to one of its cells.
-pub fn Estate.wet_at(self, field: Size, cell: Cell) -> F32 {
-  distance = (center_of(cell) - center_of(@hillside.fields[field].inlet.to)).length()
-  @begun[field] + distance / creep_speed + flood_delay
 }
 
 // A scattering of the places along a field's edge is plenty to choose from.
@@ -81,7 +86,11 @@ fn Estate.add_sites(edit self, field: Size) {
     if random(from) > 0.3 { continue }
     for to in grid.around(from) {
       if @hillside.is_free(to) and @survey.tier(to) <= @survey.tier(from) {
-        @sites.push(Site { inlet: Spillway { from, to }, spring, wet_at: @wet_at(field, from) })
+        @sites.push(Site {
+          inlet: Spillway { from, to },
+          spring,
+          wet_at: @layouts[field].wet_at(center_of(from)),
+        })
       }
     }
   }

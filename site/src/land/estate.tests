@@ -15,7 +15,8 @@ test "a field isn't begun until the water has reached its spillway" {
   estate = grown(1, 60_000)
   for field, share in estate.hillside.water.shares {
     if share.source is :field(above) {
-      expect estate.begun[field] >= estate.wet_at(above, estate.hillside.fields[field].inlet.from)
+      spillway = center_of(estate.hillside.fields[field].inlet.from)
+      expect estate.layouts[field].begun >= estate.layouts[above].wet_at(spillway)
     }
   }
 }

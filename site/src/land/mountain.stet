@@ -1,10 +1,10 @@
 // The shape of a mountain before anyone has worked on it.
-import shading { Vec2, exp, mix, noise, random, sin, smoothstep, vec2 }
+import shading { Vec2, exp, noise, random, sin, smoothstep, vec2 }
 import ../rules/grid { Height }
 import ./places { center_of, height_of, map_size }
 
-// The row that the ridge runs along, give or take its wanderings.
-const ridge_row: F32 = 40
+// The row where the ridge is highest.
+const ridge_row: F32 = 36
 
 // Each seed has a mountain of its own.
 pub fn ground(seed: Int) -> List<Height> {
@@ -12,38 +12,39 @@ pub fn ground(seed: Int) -> List<Height> {
 }
 
 // A place on the mountain's face, a little below the summit.
-pub fn shoulder(seed: Int) -> Vec2 { vec2(summit_column(seed), ridge_row + 36) }
+pub fn shoulder(seed: Int) -> Vec2 { vec2(summit_column(seed), ridge_row + 42) }
 
 fn summit_column(seed: Int) -> F32 { map_size.x * (0.32 + random(seed) * 0.36) }
 
 fn altitude(place: Vec2, seed: Int) -> F32 {
   own = place + vec2(random(seed +% 101), random(seed +% 202)) * 4000
-  bent = own + (vec2(noise(own / 70), noise(own / 70 + 31)) - 0.5) * 44
+  bent = own + (vec2(noise(own / 70), noise(own / 70 + 31)) - 0.5) * 50
 
-  // `descent` goes from 0 at the ridge to 1 at the foot. Spurs and gullies push it back and forth.
-  spurs = (noise(bent / vec2(58, 170)) - 0.5) * 64 + (noise(bent / vec2(25, 60)) - 0.5) * 15
-  from_ridge = place.y - ridge_row
-  descent = (from_ridge + spurs * smoothstep(-30, 70, from_ridge)) / (map_size.y - ridge_row)
+  // The ridge curves toward the viewer as it falls away on each side of the summit.
+  summit = exp(-((place.x - summit_column(seed)) / 135).powi(2))
+  ridge = ridge_row + (1 - summit) * 58 + (noise(vec2(own.x / 31, 0)) - 0.5) * 14
+  from_ridge = place.y - ridge
 
-  // The slope eases into benches and steepens between them.
-  benches = sin(descent * 14 + noise(own / 110) * 7) * 0.047
-  front = 1 - descent - benches * smoothstep(0.05, 0.3, descent)
-  back = 1 + descent * 1.6
+  // `descent` goes from 0 at the ridge to 1 at the foot. Spurs and gullies push it back and forth,
+  // and it eases into benches with steeper ground between them.
+  spurs = (noise(bent / vec2(52, 190)) - 0.5) * 84 + (noise(bent / vec2(21, 70)) - 0.5) * 19
+  descent = (from_ridge + spurs * smoothstep(-30, 80, from_ridge)) / (map_size.y - ridge)
+  benches = sin(descent * 13 + noise(own / 110) * 8) * 0.052 * smoothstep(0.05, 0.3, descent)
+  face = (1 - descent - benches) * (23 + summit * 41)
 
-  summit = exp(-((place.x - summit_column(seed)) / 125).powi(2))
-  crest = 33 + summit * 42 + noise(own / 48) * 5
-  14
-    + rounded_min(front, back) * mix(crest, 56, smoothstep(0.1, 1, descent))
-    + noise(bent / 13) * 0.55
+  // A crag stands on the summit, and behind the ridge is a cliff that's too steep to farm.
+  crag = exp(-((place - vec2(summit_column(seed), ridge_row)) / vec2(44, 27)).length_squared())
+  cliff = max(-from_ridge, 0) * 1.3
+  rounded_max(19 + face + crag * (13 + noise(own / 14) * 8) - cliff, 2) + noise(bent / 12) * 0.6
 }
 
-// The lesser of two numbers, without a crease where they cross.
-fn rounded_min(a: F32, b: F32) -> F32 { (a + b - ((a - b).powi(2) + 0.012).sqrt()) / 2 }
+// The greater of two numbers, without a crease where they cross.
+fn rounded_max(a: F32, b: F32) -> F32 { (a + b + ((a - b).powi(2) + 4).sqrt()) / 2 }
 
 test "a mountain is highest at the back, and never touches the limits of height" {
   heights = ground(3)
   (top, foot) =
     (heights[places.cell_near(shoulder(3))], heights[grid.cell_count - grid.columns / 2])
-  expect top > foot + 40_000
+  expect top > foot + 25_000
   expect heights.all(height => 0 < height < grid.max_height)
 }

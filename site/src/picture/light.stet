@@ -1,6 +1,6 @@
 // The light at each time of day. Everything is colored by it, so that it all looks like one place.
 import math { pi }
-import shading { Rgb, Vec2, Vec3, cos, fract, rgb, sin, smoothstep, srgb, vec2, vec3 }
+import shading { Rgb, Vec2, Vec3, cos, fract, noise, rgb, sin, smoothstep, srgb, vec2, vec3 }
 
 pub const day_seconds = 150.0
 
@@ -8,7 +8,7 @@ pub const day_seconds = 150.0
 const daylit: F32 = 0.76
 
 // How far down the picture the horizon is.
-pub const horizon: F32 = -22
+pub const horizon: F32 = -18
 
 // The colors of the sky from top to bottom, of the glow around the sun or the moon, and of its
 // rays.
@@ -89,9 +89,9 @@ pub data Light {
   is_moon: Bool,
 }
 
-// The world begins a little after sunrise.
+// The page opens a little after sunrise.
 pub fn Light.new(time: F32) -> Light {
-  hour = fract(time / F32(day_seconds) + 0.085)
+  hour = fract(time / F32(day_seconds) - 0.115)
   is_moon = hour > daylit
   angle = pi * (if is_moon { (hour - daylit) / (1 - daylit) } else { hour / daylit })
   climb: F32 = if is_moon { 66 } else { 125 }
@@ -120,6 +120,13 @@ fn palette_at(hour: F32) -> Palette {
 // The light that falls from the whole sky.
 pub fn Light.ambient(self) -> Rgb {
   (@colors.zenith + @colors.middle * 0.7 + @colors.low * 0.4) * 0.55
+}
+
+// All the light on ground that has this slope. The shadows of clouds drift over it.
+pub fn Light.on_slope(self, slope: Vec2, place: Vec2) -> Rgb {
+  normal = Vec3.of(slope * -1.5, 1).normalize_or_zero()
+  clear = 0.45 + smoothstep(0.3, 0.55, noise(place / vec2(90, 60) + vec2(@time * 0.03, 0))) * 0.55
+  @ambient() * (0.55 + normal.z * 0.45) + @colors.rays * (max(normal.dot(@toward_lamp), 0) * clear)
 }
 
 test "the light changes smoothly all day, and from one day to the next" {

@@ -94,3 +94,12 @@ pub fn backdrop(spot: Vec2, light: Light, pixel_size: F32) -> Rgb {
 
   seen
 }
+
+// The land fades with distance, and its foot is lost in the cloud that fills the valley.
+pub fn through_mist(color: Rgb, place: Vec2, height: F32, light: Light) -> Rgb {
+  drift = billows(vec2(place.x / 46 - light.time * 0.035, place.y / 26 + light.time * 0.01))
+  valley =
+    max(smoothstep(23, 6, height + (drift - 0.5) * 22), smoothstep(240, 262, place.y + drift * 12))
+  distance = smoothstep(190, -20, place.y) * 0.13
+  color.mix(mist(place.x, light) * (0.75 + drift * 0.4), max(valley, distance))
+}

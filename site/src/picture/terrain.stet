@@ -1,0 +1,58 @@
+// The GPU's copy of the land.
+import gpu
+import graphics { Grid }
+import shading { Vec2, mix, random, saturate, smoothstep }
+import ../land/estate { Estate, Layout, creep_speed, flood_delay }
+import ../land/places { center_of, map_size, meters }
+import ../rules/grid { cell_count, columns, rows }
+
+// `paddy` is a position in the terrain's paddies.
+pub data Ground { height: F32, contour: F32, paddy: i32 }
+
+// What the shaders need to know of a field. `whim` is a random number that's its own.
+pub data Paddy { level: F32, layout: Layout, whim: F32 }
+
+// Wild ground belongs to a paddy that's never begun, which saves each shader a special case.
+const wild = Paddy {
+  level: 0,
+  layout: Layout { center: Vec2.zero(), radius: 0, begun: 1e9 },
+  whim: 0,
+}
+
+// The first paddy is `wild`, and the rest are the fields in order.
+pub type Terrain { pub readonly ground: Grid<Ground>, paddies: gpu.Buffer<Paddy> }
+
+pub fn Terrain.new(estate: Estate) -> Terrain {
+  hillside = estate.hillside
+  var ground = Grid.filled(columns, rows, Ground { height: 0, contour: 0, paddy: 0 })
+  ground.cells = gpu.Buffer.of(List.filled_by(cell_count, cell => Ground {
+    height: meters(hillside.ground[cell]),
+    contour: estate.survey.contours[cell],
+    paddy: if hillside.owners[cell] is some(field) { i32(field + 1) } else { 0 },
+  }))
+
+  var paddies: List<Paddy> = [wild]
+  for k, field in hillside.fields {
+    paddies.push(Paddy {
+      level: meters(field.terrace.level),
+      layout: estate.layouts[k],
+      whim: random(field.inlet.to +% 7),
+    })
+  }
+
+  Terrain { ground, paddies: gpu.Buffer.of(paddies) }
+}
+
+pub fn Terrain.paddy(self, number: i32) -> Paddy { @paddies.items().get(number) else wild }
+
+// How many seconds ago the builders got to this place. It's negative until they do.
+pub fn Paddy.age_at(self, place: Vec2, time: F32) -> F32 {
+  time - @layout.begun - (place - @layout.center).length() / creep_speed
+}
+
+// How far the digging has got at this place, from 0 to 1.
+pub fn Paddy.dug_at(self, place: Vec2, time: F32) -> F32 { saturate(@age_at(place, time) / 0.35) }
+
+pub fn Paddy.flooded_at(self, place: Vec2, time: F32) -> F32 {
+  smoothstep(flood_delay - 0.15, flood_delay + 0.3, @age_at(place, time))
+}

@@ -1,0 +1,57 @@
+// Helpers for the tests that open the page and look at its picture.
+import shading { Vec2, vec2 }
+import test_tabs { BrowserTab, TestColor, css, open_blank_tab, wait }
+import ./land/places { center_of, meters }
+import ./picture/camera { project }
+import ./rules/grid { Cell }
+import ./world { World }
+
+pub const window = vec2(960, 600)
+
+// The GPU is drawn in software, so frames are few, and only drawn when a test looks.
+pub fn open() -> BrowserTab {
+  tab = open_blank_tab()
+  tab.add_gpu()
+  tab.resize(960, 600)
+  tab.set_frame_rate(4)
+  tab.set_gpu_drawing(false)
+  tab.visit("/")
+  tab
+}
+
+// Lets time pass unseen, and then draws a frame.
+pub fn look_after(tab: BrowserTab, time: Duration) {
+  wait(time)
+  tab.set_gpu_drawing(true)
+  wait(250ms)
+  tab.set_gpu_drawing(false)
+}
+
+pub fn color(tab: BrowserTab, pixel: Vec2) -> TestColor {
+  tab.color_at(css("canvas"), F64(pixel.x), F64(pixel.y))
+}
+
+pub fn brightness(tab: BrowserTab, pixel: Vec2) -> Int {
+  seen = color(tab, pixel)
+  (Int(seen.r) + seen.g + seen.b) / 3
+}
+
+// Where a point above the map should show in the window.
+pub fn pixel_of(world: World, place: Vec2, height: F32) -> Vec2 {
+  view = world.camera.view()
+  (project(place, height) - view.top_left) / view.size * window
+}
+
+pub fn pixel_on(world: World, cell: Cell) -> Vec2 {
+  pixel_of(world, center_of(cell), meters(world.estate.hillside.surface[cell]))
+}
+
+// A cell well away from any wall in each field that has one, oldest first.
+pub fn pool_cells(world: World) -> List<Cell> {
+  owners = world.estate.hillside.owners
+  world.estate.hillside.fields.filter_map(
+    field => field.terrace.patches.map(patch => patch.cell).first_where(cell => {
+      places.cells_within(3.5, center_of(cell)).all(other => owners[other] == owners[cell])
+    })
+  )
+}
