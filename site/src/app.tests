@@ -52,3 +52,11 @@ test "the picture comes back after the GPU is lost" {
   look_after(tab, 5s)
   expect brightness(tab, pixel_on(world, pool_cells(world)[0])) > 140
 }
+
+test "the fields turn green in summer" {
+  set_time_limit(3m)
+  (tab, world) = (open(), World())
+  look_after(tab, 175s)
+  pools = pool_cells(world)[..9].map(cell => color(tab, pixel_on(world, cell)))
+  expect pools.count(pool => pool.g > pool.r and pool.g > pool.b + 60) >= 6
+}

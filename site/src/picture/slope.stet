@@ -1,8 +1,9 @@
-// The colors of the mountainside: grass, walls, and water that mirrors the sky.
-import shading { Rgb, Vec2, abs, mix, noise, rgb, saturate, sin, smoothstep, vec2, vec3 }
+// The colors of the mountainside: grass, walls, rice, and water that mirrors the sky.
+import shading { Rgb, Vec2, abs, fract, mix, noise, rgb, saturate, sin, smoothstep, vec2, vec3 }
 import ./camera { lift, tilt }
 import ./light { Light, horizon }
 import ./plan { Footing, Plan, batter }
+import ./rice { Crop }
 import ./sky { billows }
 import ./terrain { Paddy, Terrain }
 
@@ -28,10 +29,7 @@ pub fn color(point: Point, plan: Plan, terrain: Terrain, light: Light) -> Rgb {
       * smoothstep(-batter, 0, footing.uphill) * smoothstep(0.1, 0.3, footing.drop),
     smoothstep(0.82 - blur, 0.86, footing.seam),
   )
-  floor = (fresh_earth * flat).mix(
-    water_color(point, paddy, plan, light),
-    paddy.flooded_at(place, light.time),
-  )
+  floor = (fresh_earth * flat).mix(field_color(point, footing, paddy, plan, light), paddy.flooded_at(place, light.time))
   terraced = floor.mix(overgrown(grass * 1.25, age) * flat, rim)
   top = (grass * light.on_slope(footing.slope, place)).mix(
     terraced,
@@ -63,17 +61,27 @@ fn wall_color(place: Vec2, footing: Footing, cover: Rgb, light: Light) -> Rgb {
   bank * light.on_slope(footing.slope.normalize_or_zero() * 1.6, place) * (0.45 + up * 0.5)
 }
 
-// Far fields mirror the glow at the horizon, and near ones the sky overhead.
-fn water_color(point: Point, paddy: Paddy, plan: Plan, light: Light) -> Rgb {
-  place = point.place
+fn field_color(point: Point, footing: Footing, paddy: Paddy, plan: Plan, light: Light) -> Rgb {
+  (place, crop) = (point.place, Crop.of(paddy, light.time))
   breeze = smoothstep(0.45, 0.8, noise(place / 40 + vec2(light.time * -0.12, 0)))
-  ripple = (noise(place * vec2(0.9, 3) + vec2(light.time * -0.5, light.time * 1.1)) - 0.5)
-    * (0.25 + breeze)
-  up = max(point.spot.y + 45, 0) * 0.42 + paddy.whim * 9 + ripple * 3
-  mirrored = sky.color(vec2(point.spot.x + ripple * 2, horizon - up), light)
+  ripple = (noise(place * vec2(0.9, 3) + vec2(-0.5, 1.1) * light.time) - 0.5) * (0.25 + breeze)
 
-  // The wall behind a field shows in it too.
-  behind = plan.height_at(place - vec2(0, 0.6 + ripple * 0.3)) - paddy.level
-  silt = rgb(0.13, 0.12, 0.06) * light.on_slope(Vec2.zero(), place)
-  silt.mix(mirrored, (0.72 + paddy.whim * 0.16) * mix(1, 0.35, smoothstep(0.05, 0.9, behind)))
+  // The wall behind a field shades it, and so does the mountain where it slopes away from the sun.
+  behind = plan.height_at(place - vec2(0, 0.7 + ripple * 0.3)) - paddy.level
+  openness = mix(1, 0.4, smoothstep(0.05, 0.9, behind)) * (1 - footing.slope.x * light.toward_lamp.x * 0.7)
+
+  lit = light.on_slope(footing.slope * 0.5, place)
+  water = (silt(paddy.whim) * lit).mix(mirrored(point.spot, ripple, paddy, light), 0.55 + fract(paddy.whim * 7) * 0.35)
+  water.mix(crop.color(place, paddy.whim, light.time) * lit, crop.cover_at(place, abs(footing.uphill))) * openness
+}
+
+// Far fields mirror the glow at the horizon, and near ones the sky overhead.
+fn mirrored(spot: Vec2, ripple: F32, paddy: Paddy, light: Light) -> Rgb {
+  up = max(spot.y + 22, 0) * 0.5 + paddy.whim * 16 + ripple * 3
+  sky.color(vec2(spot.x + ripple * 2, horizon - up), light)
+}
+
+// Some water is green and some muddy, and a few fields are red with water fern.
+fn silt(whim: F32) -> Rgb {
+  rgb(0.02, 0.1, 0.11).mix(rgb(0.17, 0.12, 0.04), fract(whim * 31)).mix(rgb(0.5, 0.09, 0.04), smoothstep(0.07, 0.04, whim))
 }
