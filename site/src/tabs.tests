@@ -36,11 +36,13 @@ pub fn brightness(tab: BrowserTab, pixel: Vec2) -> Int {
   (Int(seen.r) + seen.g + seen.b) / 3
 }
 
-// Where a point above the map should show in the window.
-pub fn pixel_of(world: World, place: Vec2, height: F32) -> Vec2 {
+// Where a spot in the picture should show in the window.
+pub fn pixel_at(world: World, spot: Vec2) -> Vec2 {
   view = world.camera.view()
-  (project(place, height) - view.top_left) / view.size * window
+  (spot - view.top_left) / view.size * window
 }
+
+pub fn pixel_of(world: World, place: Vec2, height: F32) -> Vec2 { pixel_at(world, project(place, height)) }
 
 pub fn pixel_on(world: World, cell: Cell) -> Vec2 {
   pixel_of(world, center_of(cell), meters(world.estate.hillside.surface[cell]))

@@ -7,7 +7,7 @@ import ./places { center_of }
 import ./survey { Survey }
 
 // A field's wall creeps out both ways from its inlet, at this many meters a second.
-pub const creep_speed: F32 = 13
+const creep_speed: F32 = 13
 
 // The water follows this many seconds behind the wall.
 pub const flood_delay: F32 = 0.7
@@ -23,10 +23,11 @@ pub data Site { inlet: Spillway, spring: Size, wet_at: F32 }
 // `begun`, in seconds.
 pub data Layout { center: Vec2, radius: F32, begun: F32 }
 
-// When a field's water gets to a place in it.
-pub fn Layout.wet_at(self, place: Vec2) -> F32 {
-  @begun + (place - @center).length() / creep_speed + flood_delay
-}
+// When a field's builders get to a place in it.
+pub fn Layout.dug_at(self, place: Vec2) -> F32 { @begun + (place - @center).length() / creep_speed }
+
+// When its water does.
+pub fn Layout.wet_at(self, place: Vec2) -> F32 { @dug_at(place) + flood_delay }
 
 // There's a layout for each field. `revision` changes whenever the land does.
 pub type Estate {

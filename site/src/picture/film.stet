@@ -33,4 +33,4 @@ fn highlights(color: Rgba) -> Rgb {
 }
 
 // Deepens the shadows a little, and lets bright colors fade gently to white.
-fn film_curve(amount: F32) -> F32 { (1 - exp(max(amount, 0) * -1.75)).pow(1.2) }
+fn film_curve(amount: F32) -> F32 { (1 - exp(max(amount, 0) * -1.8)).pow(1.35) }

@@ -16,11 +16,11 @@ pub data Palette { zenith: Rgb, middle: Rgb, low: Rgb, glow: Rgb, rays: Rgb }
 pub Palette is vector
 
 const dawn = Palette {
-  zenith: srgb(0x4a62a8),
-  middle: srgb(0xd996b4),
-  low: srgb(0xffc59a),
+  zenith: srgb(0x3f66ac),
+  middle: srgb(0xcf9cb4),
+  low: srgb(0xffbd80),
   glow: rgb(1.5, 0.62, 0.3),
-  rays: rgb(0.7, 0.36, 0.26),
+  rays: rgb(1.2, 0.7, 0.42),
 }
 
 const morning = Palette {
@@ -36,7 +36,7 @@ const noon = Palette {
   middle: srgb(0x7db8ec),
   low: srgb(0xd6ecf6),
   glow: rgb(0.5, 0.48, 0.4),
-  rays: rgb(1.55, 1.45, 1.15),
+  rays: rgb(1.3, 1.15, 0.85),
 }
 
 const evening = Palette {
@@ -48,11 +48,11 @@ const evening = Palette {
 }
 
 const sunset = Palette {
-  zenith: srgb(0x453f8c),
-  middle: srgb(0xdb6c7c),
+  zenith: srgb(0x39488e),
+  middle: srgb(0xd4747a),
   low: srgb(0xff9c52),
   glow: rgb(1.8, 0.45, 0.1),
-  rays: rgb(0.7, 0.26, 0.14),
+  rays: rgb(0.9, 0.42, 0.2),
 }
 
 const midnight = Palette {
@@ -91,7 +91,7 @@ pub data Light {
 
 // The page opens a little after sunrise.
 pub fn Light.new(time: F32) -> Light {
-  hour = fract(time / F32(day_seconds) - 0.115)
+  hour = fract(time / F32(day_seconds) - 0.135)
   is_moon = hour > daylit
   angle = pi * (if is_moon { (hour - daylit) / (1 - daylit) } else { hour / daylit })
   climb: F32 = if is_moon { 66 } else { 125 }
@@ -119,7 +119,7 @@ fn palette_at(hour: F32) -> Palette {
 
 // The light that falls from the whole sky.
 pub fn Light.ambient(self) -> Rgb {
-  (@colors.zenith + @colors.middle * 0.7 + @colors.low * 0.4) * 0.55
+  @colors.zenith * 0.85 + @colors.middle * 0.35 + @colors.low * 0.2 + rgb(0.02, 0.06, 0.05)
 }
 
 // All the light on ground that has this slope. The shadows of clouds drift over it.

@@ -137,8 +137,8 @@ fn layer_at(place: Vec2, tier: F32, wild_height: F32, terrain: Terrain, time: F3
   Layer {
     paddy: if share < 0.5 { first.paddy } else { second.paddy },
     height: mix(
-      mix(wild_height, older.level, older.dug_at(place, time)),
-      mix(wild_height, newer.level, newer.dug_at(place, time)),
+      mix(wild_height, older.level, older.dug_share(place, time)),
+      mix(wild_height, newer.level, newer.dug_share(place, time)),
       smoothstep(0.3, 0.7, share),
     ),
     seam: 4 * share * (1 - share),

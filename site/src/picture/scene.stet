@@ -1,40 +1,71 @@
 // Draws the world, from far to near.
 import browser
-import graphics { Frame }
-import shading { transparent }
+import gpu
+import graphics { Fragment, Frame, RenderPass }
+import shading { Rgb, transparent }
 import ../world { World }
 import ./film
 import ./light { Light }
+import ./mist
 import ./plan { Plan }
+import ./scenery { Piece }
 import ./sight { Sight }
-import ./sky
 import ./slope { Point }
+import ./spillways { Fall }
 import ./terrain { Terrain }
 
 // What's kept on the GPU from one frame to the next, and the revision of the land that it shows.
-pub type Scene { terrain: Terrain, revision: Int }
+pub type Scene { terrain: Terrain, falls: gpu.Buffer<Fall>, pieces: gpu.Buffer<Piece>, revision: Int }
+
+// What's worked out afresh for each frame. `pixel_size` is in the picture's units.
+data Shot { plan: Plan, sight: Sight, light: Light, pixel_size: F32 }
 
 pub fn Scene.new(world: World) -> Scene {
-  Scene { terrain: Terrain(world.estate), revision: world.estate.revision }
+  estate = world.estate
+  Scene {
+    terrain: Terrain(estate),
+    falls: gpu.Buffer.of(spillways.on(estate)),
+    pieces: gpu.Buffer.of(scenery.on(estate)),
+    revision: estate.revision,
+  }
 }
 
 pub fn Scene.draw(edit self, world: World, canvas: HTMLCanvasElement) {
   if @revision != world.estate.revision { self = Scene(world) }
 
   var frame = Frame.new(canvas)
-  (view, light) = (world.camera.view(), Light(world.now()))
-  pixel_size = view.size.y / F32(frame.height)
-  plan = Plan.draw(edit frame, @terrain, light.time)
+  view = world.camera.view()
+  plan = Plan.draw(edit frame, @terrain, world.now())
   sight = Sight.draw(edit frame, view, plan)
+  shot = Shot { plan, sight, light: Light(world.now()), pixel_size: view.size.y / F32(frame.height) }
   picture = frame.render_to_texture(frame.width, frame.height, transparent, (edit pass) => {
     pass.camera = view
-    pass.fill(pixel => {
-      spot = pixel.position_2d()
-      place = sight.place_at(pixel) else return sky.backdrop(spot, light, pixel_size)
-      color = slope.color(Point { place, spot, pixel_size }, plan, @terrain, light)
-      sky.through_mist(color, place, plan.height_at(place), light)
-    })
+    pass.fill(pixel => land_color(pixel, @terrain, shot))
+    @draw_falls(edit pass, shot)
+    @draw_pieces(edit pass, shot)
   })
 
   film.develop(frame, picture)
+}
+
+fn land_color(pixel: Fragment, terrain: Terrain, shot: Shot) -> Rgb {
+  (spot, light, pixel_size) = (pixel.position_2d(), shot.light, shot.pixel_size)
+  place = shot.sight.place_at(pixel) else return mist.backdrop(spot, light, pixel_size)
+  color = mist.through_haze(slope.color(Point { place, spot, pixel_size }, shot.plan, terrain, light), place, light)
+  sunk = mist.sunk_share(place, shot.plan.height_at(place), light.time)
+  if sunk > 0 { color.mix(mist.backdrop(spot, light, pixel_size), sunk) } else { color }
+}
+
+fn Scene.draw_falls(self, edit pass: RenderPass, shot: Shot) {
+  pass.draw_quads(@falls, :alpha, fall => fall.quad(), (pixel, fall) => {
+    if shot.sight.hides(pixel, fall.place) { return none }
+    fall.color_at(pixel, shot.light, shot.pixel_size)
+  })
+}
+
+fn Scene.draw_pieces(self, edit pass: RenderPass, shot: Shot) {
+  pass.draw_quads(@pieces, :alpha, piece => piece.quad(shot.light.time), (pixel, piece) => {
+    if shot.sight.hides(pixel, piece.place) { return none }
+    piece.color_at(pixel, shot.light, shot.pixel_size)
+  })
 }

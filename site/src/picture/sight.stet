@@ -62,3 +62,8 @@ pub fn Sight.place_at(self, pixel: Fragment) -> Vec2? {
   row = @rows.load(pixel.column(), pixel.row()).r
   if row < 0 { none } else { vec2(pixel.position_2d().x, row) }
 }
+
+// Whether the land at this pixel is in front of something that stands at a place.
+pub fn Sight.hides(self, pixel: Fragment, place: Vec2) -> Bool {
+  @rows.load(pixel.column(), pixel.row()).r > place.y + 2.5
+}

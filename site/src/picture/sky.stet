@@ -1,4 +1,4 @@
-// The sky, and the far ranges that stand in a sea of cloud below it.
+// The sky, with its sun, moon, stars and clouds.
 import shading {
   Rgb, Vec2, abs, exp, floor, gray, noise, random, rgb, saturate, sin, smoothstep, vec2,
 }
@@ -67,39 +67,4 @@ fn with_clouds(clear: Rgb, spot: Vec2, light: Light) -> Rgb {
     + light.colors.rays * 0.45
     + light.colors.glow * (exp(-(spot - light.lamp).length() / 70) * 0.9)
   clear.mix(shaded.mix(lit, edge), density * 0.92)
-}
-
-// The color of mist at this distance across the picture.
-pub fn mist(x: F32, light: Light) -> Rgb {
-  air(vec2(x, horizon - 14), light).mix(light.colors.middle, 0.35) * 0.85 + light.colors.rays * 0.08
-}
-
-// All that's behind the mountain.
-pub fn backdrop(spot: Vec2, light: Light, pixel_size: F32) -> Rgb {
-  var seen = color(spot, light)
-  haze = mist(spot.x, light)
-  for k in 0..4 {
-    depth = F32(k)
-    along = vec2(spot.x / (46 + depth * 14), depth * 7.3)
-    jagged = 1 - abs(noise(along * 2.3) * 2 - 1)
-    crest = horizon + 7 + depth * 10 - billows(along) * (22 + depth * 4) - jagged * 4
-    rock = haze.mix(light.ambient() * rgb(0.3, 0.42, 0.55), 0.3 + depth * 0.18)
-    drift = billows(vec2(spot.x / 30 - light.time * 0.03, spot.y / 7 + depth * 5))
-    fog = smoothstep(-14, 6, spot.y - horizon - depth * 10 + (drift - 0.5) * 16)
-    seen = seen.mix(
-      rock.mix(haze * (0.8 + drift * 0.35), fog),
-      smoothstep(0, pixel_size, spot.y - crest),
-    )
-  }
-
-  seen
-}
-
-// The land fades with distance, and its foot is lost in the cloud that fills the valley.
-pub fn through_mist(color: Rgb, place: Vec2, height: F32, light: Light) -> Rgb {
-  drift = billows(vec2(place.x / 46 - light.time * 0.035, place.y / 26 + light.time * 0.01))
-  valley =
-    max(smoothstep(23, 6, height + (drift - 0.5) * 22), smoothstep(240, 262, place.y + drift * 12))
-  distance = smoothstep(190, -20, place.y) * 0.13
-  color.mix(mist(place.x, light) * (0.75 + drift * 0.4), max(valley, distance))
 }

@@ -1,5 +1,7 @@
 // The colors of the mountainside: grass, walls, rice, and water that mirrors the sky.
-import shading { Rgb, Vec2, abs, fract, mix, noise, rgb, saturate, sin, smoothstep, vec2, vec3 }
+import shading {
+  Rgb, Vec2, abs, fract, mix, noise, rgb, saturate, sin, smoothstep, sqrt, vec2, vec3,
+}
 import ./camera { lift, tilt }
 import ./light { Light, horizon }
 import ./plan { Footing, Plan, batter }
@@ -29,11 +31,14 @@ pub fn color(point: Point, plan: Plan, terrain: Terrain, light: Light) -> Rgb {
       * smoothstep(-batter, 0, footing.uphill) * smoothstep(0.1, 0.3, footing.drop),
     smoothstep(0.82 - blur, 0.86, footing.seam),
   )
-  floor = (fresh_earth * flat).mix(field_color(point, footing, paddy, plan, light), paddy.flooded_at(place, light.time))
+  floor = (fresh_earth * flat).mix(
+    field_color(point, footing, paddy, plan, light),
+    paddy.flooded_share(place, light.time),
+  )
   terraced = floor.mix(overgrown(grass * 1.25, age) * flat, rim)
   top = (grass * light.on_slope(footing.slope, place)).mix(
     terraced,
-    paddy.dug_at(place, light.time),
+    paddy.dug_share(place, light.time),
   )
 
   newest = max(age, facing_age)
@@ -68,20 +73,32 @@ fn field_color(point: Point, footing: Footing, paddy: Paddy, plan: Plan, light: 
 
   // The wall behind a field shades it, and so does the mountain where it slopes away from the sun.
   behind = plan.height_at(place - vec2(0, 0.7 + ripple * 0.3)) - paddy.level
-  openness = mix(1, 0.4, smoothstep(0.05, 0.9, behind)) * (1 - footing.slope.x * light.toward_lamp.x * 0.7)
+  openness =
+    mix(1, 0.4, smoothstep(0.05, 0.9, behind)) * (1 - footing.slope.x * light.toward_lamp.x * 0.7)
 
   lit = light.on_slope(footing.slope * 0.5, place)
-  water = (silt(paddy.whim) * lit).mix(mirrored(point.spot, ripple, paddy, light), 0.55 + fract(paddy.whim * 7) * 0.35)
-  water.mix(crop.color(place, paddy.whim, light.time) * lit, crop.cover_at(place, abs(footing.uphill))) * openness
+  water = (silt(paddy.whim) * lit).mix(
+    mirrored(point.spot, ripple, paddy, light),
+    0.55 + fract(paddy.whim * 7) * 0.35,
+  )
+  water.mix(
+    crop.color(place, paddy.whim, light.time) * lit,
+    crop.cover_at(place, abs(footing.uphill)),
+  ) * openness
 }
 
 // Far fields mirror the glow at the horizon, and near ones the sky overhead.
 fn mirrored(spot: Vec2, ripple: F32, paddy: Paddy, light: Light) -> Rgb {
-  up = max(spot.y + 22, 0) * 0.5 + paddy.whim * 16 + ripple * 3
-  sky.color(vec2(spot.x + ripple * 2, horizon - up), light)
+  up = max(spot.y + 10, 0) * 0.62 + paddy.whim * 16 + ripple * 3
+  seen = sky.color(vec2(spot.x + ripple * 2, horizon - up), light)
+
+  // Water deepens the colors that it reflects.
+  seen * (seen / ((seen.r + seen.g + seen.b) / 3 + 0.001)).map(sqrt)
 }
 
 // Some water is green and some muddy, and a few fields are red with water fern.
 fn silt(whim: F32) -> Rgb {
-  rgb(0.02, 0.1, 0.11).mix(rgb(0.17, 0.12, 0.04), fract(whim * 31)).mix(rgb(0.5, 0.09, 0.04), smoothstep(0.07, 0.04, whim))
+  rgb(0.02, 0.1, 0.11)
+    .mix(rgb(0.17, 0.12, 0.04), fract(whim * 31))
+    .mix(rgb(0.5, 0.09, 0.04), smoothstep(0.07, 0.04, whim))
 }

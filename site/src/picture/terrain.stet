@@ -2,7 +2,7 @@
 import gpu
 import graphics { Grid }
 import shading { Vec2, mix, random, saturate, smoothstep }
-import ../land/estate { Estate, Layout, creep_speed, flood_delay }
+import ../land/estate { Estate, Layout, flood_delay }
 import ../land/places { center_of, map_size, meters }
 import ../rules/grid { cell_count, columns, rows }
 
@@ -46,13 +46,13 @@ pub fn Terrain.new(estate: Estate) -> Terrain {
 pub fn Terrain.paddy(self, number: i32) -> Paddy { @paddies.items().get(number) else wild }
 
 // How many seconds ago the builders got to this place. It's negative until they do.
-pub fn Paddy.age_at(self, place: Vec2, time: F32) -> F32 {
-  time - @layout.begun - (place - @layout.center).length() / creep_speed
-}
+pub fn Paddy.age_at(self, place: Vec2, time: F32) -> F32 { time - @layout.dug_at(place) }
 
 // How far the digging has got at this place, from 0 to 1.
-pub fn Paddy.dug_at(self, place: Vec2, time: F32) -> F32 { saturate(@age_at(place, time) / 0.35) }
+pub fn Paddy.dug_share(self, place: Vec2, time: F32) -> F32 {
+  saturate(@age_at(place, time) / 0.35)
+}
 
-pub fn Paddy.flooded_at(self, place: Vec2, time: F32) -> F32 {
+pub fn Paddy.flooded_share(self, place: Vec2, time: F32) -> F32 {
   smoothstep(flood_delay - 0.15, flood_delay + 0.3, @age_at(place, time))
 }
