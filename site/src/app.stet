@@ -1,12 +1,21 @@
-// The page: it steps the world and draws it on each frame.
+// The page: on each frame it passes input to the world, steps it, and draws it.
 import browser
 import gpu
 import graphics
+import ./input
+import ./panels { FieldCard, Heading }
 import ./picture/scene { Scene }
+import ./report { FieldReport, Totals }
 import ./world { World }
+
+// Every pixel costs a long shader, so a very large window gets fewer than it could show.
+const most_pixels = 2_600_000
 
 var screen: HTMLCanvasElement? = none
 var has_gpu: Bool? = none
+var gpus_lost = 0
+var totals = Totals {}
+var touched: FieldReport? = none
 
 // A browser may take its GPU away, as after a long sleep, and then have none for a while.
 task find_gpu {
@@ -15,6 +24,7 @@ task find_gpu {
     if @has_gpu == true {
       await gpu.lost()
       @has_gpu = none
+      @gpus_lost += 1
     }
 
     await sleep(2s)
@@ -22,30 +32,52 @@ task find_gpu {
 }
 
 task play {
-  run while @has_gpu == true and @screen is some(canvas)
+  run while @screen is some(canvas)
 
   var world = World()
-  var scene = Scene(world)
-  var last_frame = await Window.next_frame()
+  loop {
+    while @has_gpu != true { await sleep(50ms) }
+    await play_until_lost(edit world, canvas)
+  }
+}
+
+fn play_until_lost(edit world: World, canvas: HTMLCanvasElement) {
+  lost_before = @gpus_lost
+  var scene = Scene(world), last_frame: F64? = none
   loop {
     now = await Window.next_frame()
+    if @gpus_lost != lost_before { return }
+
+    graphics.resize_to_display(canvas, most_pixels: most_pixels)
+    world.camera.resize(F32(canvas.width) / F32(max(canvas.height, 1)))
+    for command in input.take_commands() { world.obey(command) }
 
     // A hidden tab gets no frames, so the gap is limited.
-    world.step(min((now - last_frame) / 1000.0, 0.25))
+    world.step(min((now - (last_frame else now)) / 1000.0, 0.25))
     last_frame = now
-    graphics.resize_to_display(canvas, most_pixels: 2_600_000)
-    world.camera.resize(F32(canvas.width) / F32(max(canvas.height, 1)))
     scene.draw(world, canvas)
+    @totals = Totals.of(world.estate.hillside)
+    @touched = world.touch().map(touch => FieldReport.of(world.estate.hillside, touch.field))
   }
 }
 
 view Page() {
-  <main>
+  <main class="dark">
     <canvas
       role="img"
-      aria-label="Rice terraces on a mountainside"
+      aria-label="Rice terraces on a mountainside, under a changing sky"
       on.mount={@screen = element}
+      on.pointerdown={input.press(event)}
+      on.pointermove={input.move(event)}
+      on.pointerup={input.lift(event)}
+      on.pointercancel={input.cancel(event)}
+      on.wheel={input.turn_wheel(event)}
     ></canvas>
-    if @has_gpu == false { <p>"This page needs WebGPU."</p> }
+    if @has_gpu == false {
+      <p class="sorry">"This page needs WebGPU."</p>
+    } else {
+      <Heading totals={@totals}/>
+      if @touched is some(field) { <FieldCard field={field}/> }
+    }
   </main>
 }

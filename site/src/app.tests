@@ -30,7 +30,7 @@ test "fields are bright, and have dark walls below them" {
   set_time_limit(3m)
   (tab, world) = (open(), World())
   look_after(tab, 0s)
-  expect pool_cells(world)[..9].all(cell => brightness(tab, pixel_on(world, cell)) > 140)
+  expect pool_cells(world)[..9].all(cell => brightness(tab, pixel_on(world, cell)) > 120)
 
   // These are the fronts of some old fields, where the next cell is in a lower one.
   hillside = world.estate.hillside
@@ -50,7 +50,7 @@ test "the picture comes back after the GPU is lost" {
   look_after(tab, 0s)
   tab.lose_gpu(missing_for: 1s)
   look_after(tab, 5s)
-  expect brightness(tab, pixel_on(world, pool_cells(world)[0])) > 140
+  expect brightness(tab, pixel_on(world, pool_cells(world)[0])) > 120
 }
 
 test "the fields turn green in summer" {

@@ -27,6 +27,28 @@ pub fn look_after(tab: BrowserTab, time: Duration) {
   tab.set_gpu_drawing(false)
 }
 
+pub fn point(tab: BrowserTab, pixel: Vec2) {
+  tab.point_at(css("canvas"), F64(pixel.x), F64(pixel.y))
+}
+
+pub fn tap(tab: BrowserTab, pixel: Vec2) {
+  point(tab, pixel)
+  tab.pointer_down()
+  tab.pointer_up()
+  wait(250ms)
+}
+
+pub fn drag(tab: BrowserTab, from: Vec2, to: Vec2) {
+  point(tab, from)
+  tab.pointer_down()
+  for k in 1..=8 {
+    point(tab, from.mix(to, F32(k) / 8))
+    wait(250ms)
+  }
+
+  tab.pointer_up()
+}
+
 pub fn color(tab: BrowserTab, pixel: Vec2) -> TestColor {
   tab.color_at(css("canvas"), F64(pixel.x), F64(pixel.y))
 }
@@ -42,7 +64,9 @@ pub fn pixel_at(world: World, spot: Vec2) -> Vec2 {
   (spot - view.top_left) / view.size * window
 }
 
-pub fn pixel_of(world: World, place: Vec2, height: F32) -> Vec2 { pixel_at(world, project(place, height)) }
+pub fn pixel_of(world: World, place: Vec2, height: F32) -> Vec2 {
+  pixel_at(world, project(place, height))
+}
 
 pub fn pixel_on(world: World, cell: Cell) -> Vec2 {
   pixel_of(world, center_of(cell), meters(world.estate.hillside.surface[cell]))

@@ -21,6 +21,12 @@ pub fn height_of(length: F32) -> Height {
   (length * 1000).round().to_int_clamped(0, grid.max_height)
 }
 
+// How many meters the ground climbs for each meter to the right, and each toward the viewer.
+pub fn slope_at(cell: Cell, ground: [Height]) -> Vec2 {
+  [left, right, behind, before] = grid.around(cell)
+  vec2(F32(ground[right] - ground[left]), F32(ground[before] - ground[behind])) / 2000
+}
+
 // Every cell whose center is closer to a place than `radius`.
 pub fn cells_within(radius: F32, place: Vec2) -> List<Cell> {
   (first, last) = (cell_near(place - radius), cell_near(place + radius))

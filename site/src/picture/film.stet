@@ -9,7 +9,7 @@ const glow_samples = 24
 // Turning by this much each time spreads samples evenly around a point.
 const golden_angle: F32 = 2.4
 
-pub fn develop(take frame: Frame, scene: Texture) {
+pub fn develop(take frame: Frame, scene: Texture, exposure: F32) {
   spread = vec2(F32(frame.height) / F32(frame.width), 1) * 0.035
   glow = frame.render_to_texture(256, 160, transparent, (edit pass) => pass.fill(pixel => {
     var sum = black
@@ -23,7 +23,8 @@ pub fn develop(take frame: Frame, scene: Texture) {
 
   frame.render_to_screen(black, (edit pass) => pass.fill(pixel => {
     vignette = 1.05 - (pixel.uv - 0.5).length_squared() * 0.45
-    light = (scene.sample(pixel.uv).rgb() + glow.sample(pixel.uv).rgb() * 0.3) * vignette
+    light =
+      (scene.sample(pixel.uv).rgb() + glow.sample(pixel.uv).rgb() * 0.3) * (vignette * exposure)
     light.map(film_curve)
   }))
 }

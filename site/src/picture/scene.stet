@@ -4,6 +4,7 @@ import gpu
 import graphics { Fragment, Frame, RenderPass }
 import shading { Rgb, transparent }
 import ../world { World }
+import ./chain { Bead, Touch }
 import ./film
 import ./light { Light }
 import ./mist
@@ -14,58 +15,96 @@ import ./slope { Point }
 import ./spillways { Fall }
 import ./terrain { Terrain }
 
-// What's kept on the GPU from one frame to the next, and the revision of the land that it shows.
-pub type Scene { terrain: Terrain, falls: gpu.Buffer<Fall>, pieces: gpu.Buffer<Piece>, revision: Int }
+// What's kept on the GPU from one frame to the next, with the revision of the land and the touch
+// that it shows.
+pub type Scene {
+  terrain: Terrain,
+  falls: gpu.Buffer<Fall>,
+  pieces: gpu.Buffer<Piece>,
+  beads: gpu.Buffer<Bead>,
+  revision: Int,
+  touch: Touch?,
+}
 
 // What's worked out afresh for each frame. `pixel_size` is in the picture's units.
 data Shot { plan: Plan, sight: Sight, light: Light, pixel_size: F32 }
 
 pub fn Scene.new(world: World) -> Scene {
-  estate = world.estate
+  (estate, touch) = (world.estate, world.touch())
   Scene {
-    terrain: Terrain(estate),
+    terrain: Terrain(estate, touch),
     falls: gpu.Buffer.of(spillways.on(estate)),
     pieces: gpu.Buffer.of(scenery.on(estate)),
+    beads: gpu.Buffer.of(
+      if touch is some(touched) { chain.thread(touched, estate.hillside) } else { [] }
+    ),
     revision: estate.revision,
+    touch,
   }
 }
 
 pub fn Scene.draw(edit self, world: World, canvas: HTMLCanvasElement) {
-  if @revision != world.estate.revision { self = Scene(world) }
+  if @revision != world.estate.revision or @touch != world.touch() { self = Scene(world) }
 
   var frame = Frame.new(canvas)
   view = world.camera.view()
   plan = Plan.draw(edit frame, @terrain, world.now())
   sight = Sight.draw(edit frame, view, plan)
-  shot = Shot { plan, sight, light: Light(world.now()), pixel_size: view.size.y / F32(frame.height) }
+  shot = Shot {
+    plan,
+    sight,
+    light: Light(world.now()),
+    pixel_size: view.size.y / F32(frame.height),
+  }
+
   picture = frame.render_to_texture(frame.width, frame.height, transparent, (edit pass) => {
     pass.camera = view
     pass.fill(pixel => land_color(pixel, @terrain, shot))
     @draw_falls(edit pass, shot)
     @draw_pieces(edit pass, shot)
+    pass.draw_quads(
+      @beads,
+      :add,
+      bead => bead.quad(),
+      (pixel, bead) => bead.color_at(pixel, shot.light.time),
+    )
   })
 
-  film.develop(frame, picture)
+  film.develop(frame, picture, 1 - world.dimness * 0.5)
 }
 
 fn land_color(pixel: Fragment, terrain: Terrain, shot: Shot) -> Rgb {
   (spot, light, pixel_size) = (pixel.position_2d(), shot.light, shot.pixel_size)
   place = shot.sight.place_at(pixel) else return mist.backdrop(spot, light, pixel_size)
-  color = mist.through_haze(slope.color(Point { place, spot, pixel_size }, shot.plan, terrain, light), place, light)
+  color = mist.through_haze(
+    slope.color(Point { place, spot, pixel_size }, shot.plan, terrain, light),
+    place,
+    light,
+  )
   sunk = mist.sunk_share(place, shot.plan.height_at(place), light.time)
   if sunk > 0 { color.mix(mist.backdrop(spot, light, pixel_size), sunk) } else { color }
 }
 
 fn Scene.draw_falls(self, edit pass: RenderPass, shot: Shot) {
-  pass.draw_quads(@falls, :alpha, fall => fall.quad(), (pixel, fall) => {
-    if shot.sight.hides(pixel, fall.place) { return none }
-    fall.color_at(pixel, shot.light, shot.pixel_size)
-  })
+  pass.draw_quads(
+    @falls,
+    :alpha,
+    fall => fall.quad(),
+    (pixel, fall) => {
+      if shot.sight.hides(pixel, fall.place) { return none }
+      fall.color_at(pixel, shot.light, shot.pixel_size)
+    },
+  )
 }
 
 fn Scene.draw_pieces(self, edit pass: RenderPass, shot: Shot) {
-  pass.draw_quads(@pieces, :alpha, piece => piece.quad(shot.light.time), (pixel, piece) => {
-    if shot.sight.hides(pixel, piece.place) { return none }
-    piece.color_at(pixel, shot.light, shot.pixel_size)
-  })
+  pass.draw_quads(
+    @pieces,
+    :alpha,
+    piece => piece.quad(shot.light.time),
+    (pixel, piece) => {
+      if shot.sight.hides(pixel, piece.place) { return none }
+      piece.color_at(pixel, shot.light, shot.pixel_size)
+    },
+  )
 }

@@ -1,8 +1,9 @@
 // The colors of the mountainside: grass, walls, rice, and water that mirrors the sky.
 import shading {
-  Rgb, Vec2, abs, fract, mix, noise, rgb, saturate, sin, smoothstep, sqrt, vec2, vec3,
+  Rgb, Vec2, abs, exp, fract, mix, noise, rgb, saturate, sin, smoothstep, sqrt, vec2, vec3,
 }
 import ./camera { lift, tilt }
+import ./chain
 import ./light { Light, horizon }
 import ./plan { Footing, Plan, batter }
 import ./rice { Crop }
@@ -35,7 +36,7 @@ pub fn color(point: Point, plan: Plan, terrain: Terrain, light: Light) -> Rgb {
     field_color(point, footing, paddy, plan, light),
     paddy.flooded_share(place, light.time),
   )
-  terraced = floor.mix(overgrown(grass * 1.25, age) * flat, rim)
+  terraced = lit_up(floor, paddy, light).mix(overgrown(grass * 1.5, age) * flat, rim)
   top = (grass * light.on_slope(footing.slope, place)).mix(
     terraced,
     paddy.dug_share(place, light.time),
@@ -45,6 +46,14 @@ pub fn color(point: Point, plan: Plan, terrain: Terrain, light: Light) -> Rgb {
   wall = smoothstep(batter + blur * 0.5, batter - blur * 0.2, abs(footing.uphill))
     * saturate(newest / 0.35)
   top.mix(wall_color(place, footing, overgrown(grass, newest), light), wall)
+}
+
+// A field in the chain flashes as the light arrives, and then glows. The touched one is brightest.
+fn lit_up(color: Rgb, paddy: Paddy, light: Light) -> Rgb {
+  since = light.time - paddy.lit_at
+  if since < 0 { return color }
+  strength: F32 = if paddy.is_touched { 3.4 + sin(since * 3) * 0.7 } else { 1.1 }
+  color.mix(color * 0.3 + chain.glow * (strength + exp(-since * 4) * 2), saturate(since * 8))
 }
 
 fn grass_color(place: Vec2, slope: Vec2) -> Rgb {

@@ -2,7 +2,7 @@
 import graphics { Fragment }
 import shading { Quad, Rgba, Vec2, abs, noise, saturate, smoothstep, vec2 }
 import ../land/estate { Estate, flood_delay }
-import ../land/places { center_of, meters }
+import ../land/places { center_of, meters, slope_at }
 import ../rules/hillside { Spillway }
 import ./camera { project }
 import ./light { Light }
@@ -17,7 +17,7 @@ pub fn on(estate: Estate) -> List<Fall> {
   water = estate.hillside.water
   List.filled_by(water.shares.size, field => {
     (share, inlet) = (water.shares[field], estate.hillside.fields[field].inlet)
-    (place, downhill) = (crossing(inlet, estate), center_of(inlet.to) - center_of(inlet.from))
+    (place, downhill) = (crossing(inlet, estate), downhill_at(inlet, estate))
     Fall {
       place,
       height: meters(share.level),
@@ -40,6 +40,15 @@ fn crossing(inlet: Spillway, estate: Estate) -> Vec2 {
     .mix(center_of(inlet.to), if below < wall { (above - wall) / (above - below) } else { 0.5 })
 }
 
+// Water falls straight down a wall, whichever way the cells lie.
+fn downhill_at(inlet: Spillway, estate: Estate) -> Vec2 {
+  if estate.survey.tier(inlet.to) == estate.survey.tier(inlet.from) {
+    return center_of(inlet.to) - center_of(inlet.from)
+  }
+
+  slope_at(inlet.to, estate.hillside.ground).normalize_or_zero() * -1
+}
+
 pub fn Fall.quad(self) -> Quad { Quad.stroke(@lip, @foot, @width + 0.6) }
 
 pub fn Fall.color_at(self, pixel: Fragment, light: Light, pixel_size: F32) -> Rgba {
@@ -51,8 +60,8 @@ pub fn Fall.color_at(self, pixel: Fragment, light: Light, pixel_size: F32) -> Rg
   foam = smoothstep(@width * 0.6 + 0.45, 0.1, ((spot - @foot) * vec2(1, 2)).length())
 
   running = saturate((light.time - @from) * 3) * (1 - mist.sunk_share(@place, @height, light.time))
-  white = light.ambient() * 1.3 + light.colors.rays * 0.6
-  (white * (0.55 + churn * 0.7)).with_alpha(
-    max(sheet * (0.55 + churn * 0.4), foam * churn) * running
+  white = light.colors.middle * 0.6 + light.colors.zenith * 0.7 + light.colors.rays * 0.22
+  (white * (0.5 + churn * 1.1)).with_alpha(
+    max(sheet * (0.45 + churn * 0.5), foam * churn * 0.8) * running
   )
 }

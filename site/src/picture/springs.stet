@@ -22,7 +22,8 @@ pub fn color_at(at: Vec2, blur: F32, light: Light) -> Rgba {
   lumps = noise(at * 13)
   stones = smoothstep(blur, -blur, from_middle - 0.48 - lumps * 0.1)
   pool = smoothstep(blur, -blur, from_middle - 0.36)
-  water = rgb(0.1, 0.62, 0.75) * (1.1 + sin(from_middle * 34 - light.time * 5) * 0.35) + smoothstep(0.14, 0, from_middle)
+  water = rgb(0.1, 0.62, 0.75) * (1.1 + sin(from_middle * 34 - light.time * 5) * 0.35)
+    + smoothstep(0.14, 0, from_middle)
 
   pole = smoothstep(blur, -blur, max(abs(at.x + 0.3) - 0.018, abs(at.y + 0.2) - 0.75))
   along = (at.x + 0.3) / 0.75

@@ -5,12 +5,20 @@ import shading { Vec2, mix, random, saturate, smoothstep }
 import ../land/estate { Estate, Layout, flood_delay }
 import ../land/places { center_of, map_size, meters }
 import ../rules/grid { cell_count, columns, rows }
+import ./chain { Touch }
 
 // `paddy` is a position in the terrain's paddies.
 pub data Ground { height: F32, contour: F32, paddy: i32 }
 
-// What the shaders need to know of a field. `whim` is a random number that's its own.
-pub data Paddy { level: F32, layout: Layout, whim: F32 }
+// What the shaders need to know of a field. `whim` is a random number that's its own. It lights
+// up at the time `lit_at`, if it's in the chain of the field that was touched.
+pub data Paddy {
+  level: F32,
+  layout: Layout,
+  whim: F32,
+  lit_at: F32 = 1e9,
+  is_touched: Bool = false,
+}
 
 // Wild ground belongs to a paddy that's never begun, which saves each shader a special case.
 const wild = Paddy {
@@ -22,7 +30,7 @@ const wild = Paddy {
 // The first paddy is `wild`, and the rest are the fields in order.
 pub type Terrain { pub readonly ground: Grid<Ground>, paddies: gpu.Buffer<Paddy> }
 
-pub fn Terrain.new(estate: Estate) -> Terrain {
+pub fn Terrain.new(estate: Estate, touch: Touch?) -> Terrain {
   hillside = estate.hillside
   var ground = Grid.filled(columns, rows, Ground { height: 0, contour: 0, paddy: 0 })
   ground.cells = gpu.Buffer.of(List.filled_by(cell_count, cell => Ground {
@@ -31,12 +39,15 @@ pub fn Terrain.new(estate: Estate) -> Terrain {
     paddy: if hillside.owners[cell] is some(field) { i32(field + 1) } else { 0 },
   }))
 
+  lit = if touch is some(touched) { chain.lit_fields(touched, hillside) } else { Map() }
   var paddies: List<Paddy> = [wild]
   for k, field in hillside.fields {
     paddies.push(Paddy {
       level: meters(field.terrace.level),
       layout: estate.layouts[k],
       whim: random(field.inlet.to +% 7),
+      lit_at: lit.get(k) else 1e9,
+      is_touched: touch?.field == k,
     })
   }
 

@@ -1,8 +1,7 @@
 // The woods, which keep to the summit, the steep ground and a few groves.
 import shading { Rgb, Rgba, Vec2, abs, fract, noise, random, rgb, saturate, sin, smoothstep, vec2 }
 import ../land/estate { Estate }
-import ../land/places { cell_near, map_size, meters }
-import ../rules/grid { Cell, Height }
+import ../land/places { cell_near, map_size, meters, slope_at }
 import ./light { Light }
 import ./scenery { Kind, Piece }
 
@@ -15,7 +14,8 @@ pub fn on(estate: Estate) -> List<Piece> {
     place = vec2(random(k * 4), F32(k) / F32(tries)) * map_size
     cell = cell_near(place)
     height = meters(estate.hillside.ground[cell])
-    if random(k * 4 + 1) > woodiness(place, height, steepness(cell, estate.hillside.ground)) {
+    if random(k * 4 + 1)
+        > woodiness(place, height, slope_at(cell, estate.hillside.ground).length()) {
       continue
     }
 
@@ -42,14 +42,6 @@ pub fn on(estate: Estate) -> List<Piece> {
 fn woodiness(place: Vec2, height: F32, steepness: F32) -> F32 {
   groves = smoothstep(0.56, 0.8, noise(place / 24 + 50)) * 0.6
   0.025 + groves + smoothstep(58, 74, height) * 0.7 + smoothstep(0.55, 0.8, steepness) * 0.7
-}
-
-fn steepness(cell: Cell, ground: [Height]) -> F32 {
-  [left, right, behind, before] = grid.around(cell)
-  vec2(
-    meters(ground[left]) - meters(ground[right]),
-    meters(ground[behind]) - meters(ground[before]),
-  ).length() / 2
 }
 
 fn kind_of(whim: F32, height: F32) -> Kind {

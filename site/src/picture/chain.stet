@@ -1,0 +1,64 @@
+// The light that runs from the spring to a field that's been touched.
+import graphics { Fragment }
+import shading { Quad, Rgba, Vec2, exp, fract, rgb, saturate, smoothstep }
+import ../land/places { center_of, meters }
+import ../land/stream
+import ../rules/hillside { Hillside }
+import ./camera { project }
+
+// No sky and no crop is ever this color.
+pub const glow = rgb(0.1, 0.95, 0.8)
+
+// However long the chain is, the light takes this many seconds to get to its end.
+const travel_seconds: F32 = 1.3
+
+// A field, and the time when it was touched.
+pub data Touch { field: Size, at: F32 }
+
+// A point on the thread of light, which is `along` meters from the spring and lit at `lit_at`.
+pub data Bead { spot: Vec2, along: F32, lit_at: F32 }
+
+// When each field of the chain lights up.
+pub fn lit_fields(touch: Touch, hillside: Hillside) -> Map<Size, F32> {
+  chain = hillside.water.chain(touch.field)
+  var lit = Map<Size, F32>()
+  for k, field in chain {
+    lit[field] = touch.at + travel_seconds * F32(k) / F32(chain.size)
+  }
+
+  lit
+}
+
+pub fn thread(touch: Touch, hillside: Hillside) -> List<Bead> {
+  var spots = stream.course(hillside, touch.field)
+    .map(cell => project(center_of(cell), meters(hillside.surface[cell])))
+  for _ in 0..2 { spots = rounded(spots) }
+  List.filled_by(spots.size, k => Bead {
+    spot: spots[k],
+    along: F32(k) / 4,
+    lit_at: touch.at + travel_seconds * F32(k) / F32(spots.size),
+  })
+}
+
+// Cuts every corner of a line, which also doubles its points.
+fn rounded(spots: [Vec2]) -> List<Vec2> {
+  var result = List<Vec2>()
+  for k in 0..spots.size {
+    (before, after) = (spots[max(k - 1, 0)], spots[min(k + 1, spots.size - 1)])
+    result.extend([spots[k].mix(before, 0.25), spots[k].mix(after, 0.25)])
+  }
+
+  result
+}
+
+const bead_radius: F32 = 1.3
+
+pub fn Bead.quad(self) -> Quad { Quad.square(@spot, bead_radius) }
+
+// Pulses run along the thread, in the direction of the water.
+pub fn Bead.color_at(self, pixel: Fragment, time: F32) -> Rgba {
+  distance = (pixel.position_2d() - @spot).length() / bead_radius
+  pulse = fract(@along / 22 - time * 0.9).powi(5)
+  shine = exp(-distance * distance * 22) + smoothstep(1, 0, distance) * pulse * 0.5
+  rgb(1, 1, 0.85).with_alpha(shine * (0.45 + pulse) * saturate((time - @lit_at) * 8))
+}
