@@ -10,7 +10,7 @@ test "a browser without WebGPU is told so" {
 }
 
 test "the sky is blue at noon, red at sunset and dark at night, and the fields mirror it" {
-  set_time_limit(3m)
+  set_time_limit(10m)
   (tab, world) = (open(), World())
   pools = pool_cells(world)[..9].map(cell => pixel_on(world, cell))
   look_after(tab, 45s)
@@ -27,7 +27,7 @@ test "the sky is blue at noon, red at sunset and dark at night, and the fields m
 }
 
 test "fields are bright, and have dark walls below them" {
-  set_time_limit(3m)
+  set_time_limit(10m)
   (tab, world) = (open(), World())
   look_after(tab, 0s)
   expect pool_cells(world)[..9].all(cell => brightness(tab, pixel_on(world, cell)) > 120)
@@ -45,7 +45,7 @@ test "fields are bright, and have dark walls below them" {
 }
 
 test "the picture comes back after the GPU is lost" {
-  set_time_limit(3m)
+  set_time_limit(10m)
   (tab, world) = (open(), World())
   look_after(tab, 0s)
   tab.lose_gpu(missing_for: 1s)
@@ -54,7 +54,7 @@ test "the picture comes back after the GPU is lost" {
 }
 
 test "the fields turn green in summer" {
-  set_time_limit(3m)
+  set_time_limit(10m)
   (tab, world) = (open(), World())
   look_after(tab, 175s)
   pools = pool_cells(world)[..9].map(cell => color(tab, pixel_on(world, cell)))

@@ -122,11 +122,10 @@ pub fn Light.ambient(self) -> Rgb {
   @colors.zenith * 0.85 + @colors.middle * 0.35 + @colors.low * 0.2 + rgb(0.02, 0.06, 0.05)
 }
 
-// All the light on ground that has this slope. The shadows of clouds drift over it.
-pub fn Light.on_slope(self, slope: Vec2, place: Vec2) -> Rgb {
+// All the light on ground that has this slope.
+pub fn Light.on_slope(self, slope: Vec2) -> Rgb {
   normal = Vec3.of(slope * -1.5, 1).normalize_or_zero()
-  clear = 0.45 + smoothstep(0.3, 0.55, noise(place / vec2(90, 60) + vec2(@time * 0.03, 0))) * 0.55
-  @ambient() * (0.55 + normal.z * 0.45) + @colors.rays * (max(normal.dot(@toward_lamp), 0) * clear)
+  @ambient() * (0.55 + normal.z * 0.45) + @colors.rays * max(normal.dot(@toward_lamp), 0)
 }
 
 test "the light changes smoothly all day, and from one day to the next" {

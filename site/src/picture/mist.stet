@@ -1,11 +1,11 @@
 // The sea of cloud that the mountain stands in, and the far ranges that rise out of it.
-import shading { Rgb, Vec2, abs, noise, rgb, saturate, smoothstep, vec2 }
+import shading { Rgb, Rgba, Vec2, abs, noise, rgb, saturate, smoothstep, transparent, vec2 }
 import ./light { Light, horizon }
 import ./sky { billows }
 
-// All that's behind the mountain, and below it.
-pub fn backdrop(spot: Vec2, light: Light, pixel_size: F32) -> Rgb {
-  var seen = sky.color(spot, light)
+// The ranges and the cloud between them. The color is scaled by its alpha.
+pub fn valley(spot: Vec2, light: Light, pixel_size: F32) -> Rgba {
+  var seen = transparent
   haze = sky.air(vec2(spot.x, horizon - 12), light).mix(light.colors.middle, 0.3)
   sea = cloud_sea(spot, haze, light)
   for k in 0..4 {
@@ -17,7 +17,7 @@ pub fn backdrop(spot: Vec2, light: Light, pixel_size: F32) -> Rgb {
     rock = haze.mix(light.ambient() * rgb(0.2, 0.33, 0.5), 0.34 + depth * 0.19)
     drift = noise(vec2(spot.x / 24 - light.time * 0.04, spot.y / 5 + depth * 5))
     fog = smoothstep(-15, 4, spot.y - foot + (drift - 0.5) * 7)
-    seen = seen.mix(rock.mix(sea, fog), smoothstep(0, pixel_size, spot.y - crest))
+    seen = seen.mix(rock.mix(sea, fog).opaque(), smoothstep(0, pixel_size, spot.y - crest))
   }
 
   seen
@@ -33,8 +33,7 @@ fn cloud_sea(spot: Vec2, haze: Rgb, light: Light) -> Rgb {
 }
 
 // How far a point has sunk into the cloud, from 0 to 1. The front of the map is always lost in it.
-pub fn sunk_share(place: Vec2, height: F32, time: F32) -> F32 {
-  drift = billows(vec2(place.x / 40 - time * 0.04, place.y / 20 + time * 0.012)) - 0.5
+pub fn sunk_share(place: Vec2, height: F32, drift: F32) -> F32 {
   max(smoothstep(29, 13, height + drift * 24), smoothstep(240, 254, place.y + drift * 12))
 }
 

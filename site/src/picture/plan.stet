@@ -11,14 +11,14 @@ import ../land/places { map_size }
 import ../rules/grid { columns, rows }
 import ./terrain { Ground, Terrain }
 
-const pixels_per_meter = 3
-
 // A wall leans back this far on each side of its contour, in meters.
 pub const batter: F32 = 0.24
 
 pub type Plan { heights: Texture, slopes: Texture, paddies: Texture }
 
-pub fn Plan.draw(edit frame: Frame, terrain: Terrain, time: F32) -> Plan {
+pub fn Plan.draw(edit frame: Frame, terrain: Terrain, time: F32, pixel_size: F32) -> Plan {
+  // A small window can't show the detail of a finer plan.
+  pixels_per_meter = if pixel_size < 0.33 { 3 } else { 2 }
   layers = frame.render_to_textures(
     columns * pixels_per_meter,
     rows * pixels_per_meter,
@@ -165,7 +165,7 @@ pub data Footing { paddy: i32, facing: i32, uphill: F32, drop: F32, seam: F32, s
 
 pub fn Plan.footing_at(self, place: Vec2) -> Footing {
   (heights, slopes) = (@heights.sample(place / map_size), @slopes.sample(place / map_size))
-  pixel = place * F32(pixels_per_meter)
+  pixel = place * (F32(@paddies.width) / map_size.x)
   paddies = @paddies.load(pixel.x.to_int_clamped(0, 9999), pixel.y.to_int_clamped(0, 9999))
   (even, odd) = (paddy_number(paddies.r), paddy_number(paddies.g))
   is_even = heights.a > 0

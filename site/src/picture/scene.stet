@@ -6,12 +6,10 @@ import shading { Rgb, transparent }
 import ../world { World }
 import ./chain { Bead, Touch }
 import ./film
-import ./light { Light }
 import ./mist
-import ./plan { Plan }
 import ./scenery { Piece }
-import ./sight { Sight }
-import ./slope { Point }
+import ./shot { Shot }
+import ./slope
 import ./spillways { Fall }
 import ./terrain { Terrain }
 
@@ -25,9 +23,6 @@ pub type Scene {
   revision: Int,
   touch: Touch?,
 }
-
-// What's worked out afresh for each frame. `pixel_size` is in the picture's units.
-data Shot { plan: Plan, sight: Sight, light: Light, pixel_size: F32 }
 
 pub fn Scene.new(world: World) -> Scene {
   (estate, touch) = (world.estate, world.touch())
@@ -48,15 +43,7 @@ pub fn Scene.draw(edit self, world: World, canvas: HTMLCanvasElement) {
 
   var frame = Frame.new(canvas)
   view = world.camera.view()
-  plan = Plan.draw(edit frame, @terrain, world.now())
-  sight = Sight.draw(edit frame, view, plan)
-  shot = Shot {
-    plan,
-    sight,
-    light: Light(world.now()),
-    pixel_size: view.size.y / F32(frame.height),
-  }
-
+  shot = Shot.prepare(edit frame, view, @terrain, world.now())
   picture = frame.render_to_texture(frame.width, frame.height, transparent, (edit pass) => {
     pass.camera = view
     pass.fill(pixel => land_color(pixel, @terrain, shot))
@@ -66,7 +53,7 @@ pub fn Scene.draw(edit self, world: World, canvas: HTMLCanvasElement) {
       @beads,
       :add,
       bead => bead.quad(),
-      (pixel, bead) => bead.color_at(pixel, shot.light.time),
+      (pixel, bead) => bead.color_at(pixel, shot.time),
     )
   })
 
@@ -74,15 +61,11 @@ pub fn Scene.draw(edit self, world: World, canvas: HTMLCanvasElement) {
 }
 
 fn land_color(pixel: Fragment, terrain: Terrain, shot: Shot) -> Rgb {
-  (spot, light, pixel_size) = (pixel.position_2d(), shot.light, shot.pixel_size)
-  place = shot.sight.place_at(pixel) else return mist.backdrop(spot, light, pixel_size)
-  color = mist.through_haze(
-    slope.color(Point { place, spot, pixel_size }, shot.plan, terrain, light),
-    place,
-    light,
-  )
-  sunk = mist.sunk_share(place, shot.plan.height_at(place), light.time)
-  if sunk > 0 { color.mix(mist.backdrop(spot, light, pixel_size), sunk) } else { color }
+  backdrop = shot.weather.backdrop(pixel.position_2d())
+  place = shot.sight.place_at(pixel) else return backdrop
+  color = slope.color(place, pixel.position_2d(), terrain, shot)
+  sunk = mist.sunk_share(place, shot.plan.height_at(place), shot.weather.at(place).mist)
+  mist.through_haze(color, place, shot.weather.light).mix(backdrop, sunk)
 }
 
 fn Scene.draw_falls(self, edit pass: RenderPass, shot: Shot) {
@@ -92,7 +75,7 @@ fn Scene.draw_falls(self, edit pass: RenderPass, shot: Shot) {
     fall => fall.quad(),
     (pixel, fall) => {
       if shot.sight.hides(pixel, fall.place) { return none }
-      fall.color_at(pixel, shot.light, shot.pixel_size)
+      fall.color_at(pixel, shot.weather.at(fall.place), shot.pixel_size)
     },
   )
 }
@@ -101,10 +84,10 @@ fn Scene.draw_pieces(self, edit pass: RenderPass, shot: Shot) {
   pass.draw_quads(
     @pieces,
     :alpha,
-    piece => piece.quad(shot.light.time),
+    piece => piece.quad(shot.time),
     (pixel, piece) => {
       if shot.sight.hides(pixel, piece.place) { return none }
-      piece.color_at(pixel, shot.light, shot.pixel_size)
+      piece.color_at(pixel, shot.weather.at(piece.place), shot.pixel_size)
     },
   )
 }

@@ -3,10 +3,10 @@ import graphics { Fragment }
 import shading { Quad, Rgba, Vec2, smoothstep, vec2 }
 import ../land/estate { Estate }
 import ./camera { project }
-import ./light { Light }
 import ./mist
 import ./springs
 import ./trees
+import ./weather { Conditions }
 
 // No tree grows this close to a spring, in meters.
 const clearing_radius: F32 = 11
@@ -39,15 +39,14 @@ pub fn Piece.quad(self, time: F32) -> Quad {
   Quad.square(project(@place, @height) - vec2(0, half * 0.9), half)
 }
 
-pub fn Piece.color_at(self, pixel: Fragment, light: Light, pixel_size: F32) -> Rgba? {
+pub fn Piece.color_at(self, pixel: Fragment, here: Conditions, pixel_size: F32) -> Rgba {
   // Its own coordinates run from -1 to 1, with y down.
   (at, blur) = (pixel.uv * 2 - 1, pixel_size * 1.5 / @size)
   color = match @kind {
-    :broadleaf | :blossom | :fir => trees.color_at(self, at, blur, light)
-    :spring => springs.color_at(at, blur, light)
+    :broadleaf | :blossom | :fir => trees.color_at(self, at, blur, here.light)
+    :spring => springs.color_at(at, blur, here.light)
   }
 
-  if color.a < 0.01 { return none }
-  sunk = mist.sunk_share(@place, @height + @size * 0.3 * (1 - at.y), light.time)
-  mist.through_haze(color.rgb(), @place, light).with_alpha(color.a * (1 - sunk))
+  sunk = mist.sunk_share(@place, @height + @size * 0.3 * (1 - at.y), here.mist)
+  mist.through_haze(color.rgb(), @place, here.light).with_alpha(color.a * (1 - sunk))
 }

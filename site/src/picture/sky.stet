@@ -1,6 +1,6 @@
 // The sky, with its sun, moon, stars and clouds.
 import shading {
-  Rgb, Vec2, abs, exp, floor, gray, noise, random, rgb, saturate, sin, smoothstep, vec2,
+  Rgb, Rgba, Vec2, abs, exp, floor, gray, noise, random, rgb, saturate, sin, smoothstep, vec2,
 }
 import ./light { Light, horizon }
 
@@ -25,9 +25,9 @@ pub fn air(spot: Vec2, light: Light) -> Rgb {
     + glow
 }
 
-// Everything above the horizon, which is also what the fields reflect.
-pub fn color(spot: Vec2, light: Light) -> Rgb {
-  with_clouds(air(spot, light) + lamp(spot, light) + stars(spot, light), spot, light)
+// The sky without its clouds.
+pub fn clear(spot: Vec2, light: Light) -> Rgb {
+  air(spot, light) + lamp(spot, light) + stars(spot, light)
 }
 
 fn lamp(spot: Vec2, light: Light) -> Rgb {
@@ -49,7 +49,8 @@ fn stars(spot: Vec2, light: Light) -> Rgb {
   )
 }
 
-fn with_clouds(clear: Rgb, spot: Vec2, light: Light) -> Rgb {
+// The color is scaled by its alpha.
+pub fn clouds(spot: Vec2, light: Light) -> Rgba {
   // The clouds lie on a ceiling, so they crowd together toward the horizon.
   up = max(horizon - spot.y, 0)
   on_ceiling = vec2(
@@ -66,5 +67,5 @@ fn with_clouds(clear: Rgb, spot: Vec2, light: Light) -> Rgb {
   lit = light.colors.low * 0.75
     + light.colors.rays * 0.45
     + light.colors.glow * (exp(-(spot - light.lamp).length() / 70) * 0.9)
-  clear.mix(shaded.mix(lit, edge), density * 0.92)
+  shaded.mix(lit, edge).opaque() * (density * 0.92)
 }

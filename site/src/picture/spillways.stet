@@ -5,9 +5,9 @@ import ../land/estate { Estate, flood_delay }
 import ../land/places { center_of, meters, slope_at }
 import ../rules/hillside { Spillway }
 import ./camera { project }
-import ./light { Light }
 import ./mist
 import ./plan { batter }
+import ./weather { Conditions }
 
 // `lip` and `foot` are spots in the picture, and `height` is the foot's. Water first runs at the
 // time `from`.
@@ -51,15 +51,15 @@ fn downhill_at(inlet: Spillway, estate: Estate) -> Vec2 {
 
 pub fn Fall.quad(self) -> Quad { Quad.stroke(@lip, @foot, @width + 0.6) }
 
-pub fn Fall.color_at(self, pixel: Fragment, light: Light, pixel_size: F32) -> Rgba {
-  (spot, drop) = (pixel.position_2d(), @foot - @lip)
+pub fn Fall.color_at(self, pixel: Fragment, here: Conditions, pixel_size: F32) -> Rgba {
+  (spot, drop, light) = (pixel.position_2d(), @foot - @lip, here.light)
   down = saturate((spot - @lip).dot(drop) / (drop.length_squared() + 0.001))
   off_center = spot - @lip.mix(@foot, down)
   churn = noise(vec2(spot.x * 6, spot.y * 1.6 - light.time * 6))
   sheet = smoothstep(pixel_size, -pixel_size, off_center.length() - @width * (0.36 + down * 0.14))
   foam = smoothstep(@width * 0.6 + 0.45, 0.1, ((spot - @foot) * vec2(1, 2)).length())
 
-  running = saturate((light.time - @from) * 3) * (1 - mist.sunk_share(@place, @height, light.time))
+  running = saturate((light.time - @from) * 3) * (1 - mist.sunk_share(@place, @height, here.mist))
   white = light.colors.middle * 0.6 + light.colors.zenith * 0.7 + light.colors.rays * 0.22
   (white * (0.5 + churn * 1.1)).with_alpha(
     max(sheet * (0.45 + churn * 0.5), foam * churn * 0.8) * running

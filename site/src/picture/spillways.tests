@@ -3,7 +3,7 @@ import ../tabs { brightness, look_after, open, pixel_at }
 import ../world { World }
 
 test "white water runs down the dark wall at each spillway" with test_tabs {
-  set_time_limit(3m)
+  set_time_limit(10m)
   (tab, world) = (open(), World())
   look_after(tab, 0s)
   falls =

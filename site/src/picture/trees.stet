@@ -59,8 +59,7 @@ pub fn color_at(tree: Piece, upright: Vec2, blur: F32, light: Light) -> Rgba {
 
   // The crown is lit as if it were a lumpy hill, and is dark underneath.
   bulge = vec2(-at.x * 1.3, -0.3 - at.y) + (clumps - 0.5)
-  lit = light.on_slope(bulge, tree.place)
-    * (saturate(0.55 - at.y * 0.6) * (0.55 + clumps * 0.9) + 0.12)
+  lit = light.on_slope(bulge) * (saturate(0.55 - at.y * 0.6) * (0.55 + clumps * 0.9) + 0.12)
   (rgb(0.07, 0.045, 0.03) * light.ambient()).mix(leaf_color(tree) * lit, crown)
     .with_alpha(max(crown, trunk))
 }
