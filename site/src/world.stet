@@ -31,10 +31,8 @@ pub type World {
 }
 
 pub fn World.new() -> World {
-  var estate = Estate(mountain.ground(first_seed))
-  site = estate.survey.spring_site(estate.hillside, mountain.shoulder(first_seed))
-  estate.add_spring(site else panic("the first mountain has room for a spring"), first_flow, 0)
-  var world = World { estate }
+  var world = World { estate: Estate(mountain.ground(first_seed), first_flow) }
+  _ = world.estate.add_spring(mountain.shoulder(first_seed))
   while world.time < head_start { world.step(0.1) }
   world
 }

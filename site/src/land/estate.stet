@@ -3,68 +3,43 @@
 import shading { Vec2, random }
 import ../rules/grid { Cell, Height }
 import ../rules/hillside { Hillside, Spillway, thirst }
-import ./places { center_of }
-import ./survey { Survey }
-
-// A field's wall creeps out both ways from its inlet, at this many meters a second.
-const creep_speed: F32 = 13
-
-// The water follows this many seconds behind the wall.
-pub const flood_delay: F32 = 0.7
+import ./layout { Layout }
+import ./places { cells_within, center_of }
+import ./salvage
+import ./survey { Survey, shortest_radius }
 
 // In square meters.
 const smallest_field = 9
 const largest_field = 800
 
+// A new spring clears the fields within this many meters, to make room for its own.
+const spring_clearing: F32 = 9
+
 // A place where water could be let into free ground, once it has got there at `wet_at`.
 pub data Site { inlet: Spillway, spring: Size, wet_at: F32 }
 
-// A field was staked out within `radius` of `center`, and its walls set out from there at the time
-// `begun`, in seconds.
-pub data Layout { center: Vec2, radius: F32, begun: F32 }
-
-// When a field's builders get to a place in it.
-pub fn Layout.dug_at(self, place: Vec2) -> F32 { @begun + (place - @center).length() / creep_speed }
-
-// When its water does.
-pub fn Layout.wet_at(self, place: Vec2) -> F32 { @dug_at(place) + flood_delay }
-
-// There's a layout for each field. `revision` changes whenever the land does.
+// There's a layout for each field. `flow` is each spring's, in liters a day, and `revision` changes
+// whenever the land does.
 pub type Estate {
   pub readonly hillside: Hillside,
   pub readonly survey: Survey,
+  pub readonly flow: Size,
   pub readonly layouts: List<Layout> = [],
+  pub readonly sites: List<Site> = [],
   pub readonly revision: Int = 0,
-  sites: List<Site> = [],
 }
 
-pub fn Estate.new(ground: [Height]) -> Estate {
-  Estate { hillside: Hillside(ground), survey: Survey(ground) }
+pub fn Estate.new(ground: [Height], flow: Size) -> Estate {
+  Estate { hillside: Hillside(ground), survey: Survey(ground), flow }
 }
 
-pub fn Estate.add_spring(edit self, cell: Cell, flow: Size, now: F32) {
-  spring = @hillside.springs.size
-  @hillside.add_spring(cell, flow)
-  for to in grid.around(cell) {
-    @sites.push(Site { inlet: Spillway { from: cell, to }, spring, wet_at: now })
-  }
-}
-
-// The site that's nearest to its own spring, among those that the water has reached.
-pub fn Estate.next_site(self, now: F32) -> Site? {
-  @sites.filter(site => site.wet_at <= now).min_by(site => {
-    (center_of(site.inlet.to) - center_of(@hillside.springs[site.spring])).length()
-  })
-}
-
-// Whether every site has been tried.
-pub fn Estate.is_finished(self) -> Bool { @sites.is_empty() }
+// ## Building
 
 // Tries a long field at this site, and then shorter ones. Returns whether one was built.
 pub fn Estate.build_at(edit self, site: Site, now: F32) -> Bool {
   @sites.retain(other => other != site)
   longest = 20 + random(site.inlet.to) * 26
-  for radius in [longest, longest * 0.65, longest * 0.4] {
+  for radius in [longest, longest * 0.7, longest * 0.45, shortest_radius] {
     cells = @survey.stake_out(@hillside, site.inlet.to, radius)
     if cells.size < smallest_field { return false }
     if cells.size > largest_field { continue }
@@ -84,9 +59,9 @@ fn Estate.add_sites(edit self, field: Size) {
   spring = @hillside.water.shares[field].spring
   for patch in @hillside.fields[field].terrace.patches {
     from = patch.cell
-    if random(from) > 0.3 { continue }
+    if from % 3 != 0 { continue }
     for to in grid.around(from) {
-      if @hillside.is_free(to) and @survey.tier(to) <= @survey.tier(from) {
+      if @hillside.owners[to] is none and @survey.tier(to) <= @survey.tier(from) {
         @sites.push(Site {
           inlet: Spillway { from, to },
           spring,
@@ -99,7 +74,80 @@ fn Estate.add_sites(edit self, field: Size) {
 
 fn Estate.drop_spent_sites(edit self) {
   @sites.retain(site => {
-    @hillside.owners[site.inlet.to] is none
+    @hillside.is_free(site.inlet.to)
       and @hillside.water.supplies[site.spring].spare >= smallest_field * thirst
   })
+}
+
+// ## Changing the land
+
+// Marks a spring near a place. Returns false if the ground there is too steep or too flat.
+pub fn Estate.add_spring(edit self, place: Vec2) -> Bool {
+  cell = @spring_site(place) else return false
+  @remake(
+    @hillside.ground,
+    @hillside.springs + [cell],
+    cells_within(spring_clearing, center_of(cell)),
+  )
+  true
+}
+
+// The fields that are there now don't count, since they'll make way.
+fn Estate.spring_site(self, place: Vec2) -> Cell? {
+  var bare = Hillside(@hillside.ground)
+
+  // allow slow-guard: its loop is over the springs, and there are only a few.
+  for spring in @hillside.springs { bare.add_spring(spring, 0) }
+  @survey.spring_site(bare, place)
+}
+
+pub fn Estate.remove_spring(edit self, cell: Cell) {
+  @remake(@hillside.ground, @hillside.springs.filter(other => other != cell), [])
+}
+
+pub fn Estate.set_flow(edit self, flow: Size) {
+  @flow = flow
+  @remake(@hillside.ground, @hillside.springs, [])
+}
+
+// The fields on these cells are lost.
+pub fn Estate.reshape(edit self, heights: [(Cell, Height)]) {
+  var ground = @hillside.ground
+  for (cell, height) in heights {
+    ground[cell] = height
+    @survey.measure(cell, height)
+  }
+
+  @remake(ground, @hillside.springs, heights.map(((cell, _)) => cell))
+}
+
+// Reshaping can leave a spring with nowhere to flow, and it then breaks out again close by.
+pub fn Estate.move_idle_springs(edit self) {
+  for cell in copy @hillside.springs {
+    if @hillside.fields.any(field => field.inlet.from == cell) { continue }
+    if @spring_site(center_of(cell)) is none { continue }
+    @remove_spring(cell)
+    _ = @add_spring(center_of(cell))
+  }
+}
+
+// Starts again from this ground and these springs, with every field that can be kept and has no
+// cleared cell.
+fn Estate.remake(edit self, take ground: List<Height>, take springs: List<Cell>, cleared: [Cell]) {
+  before = replace(edit @hillside, Hillside(ground))
+  @sites.clear()
+  for spring, from in springs {
+    @hillside.add_spring(from, @flow)
+    for to in grid.around(from) {
+      @sites.push(Site { inlet: Spillway { from, to }, spring, wet_at: 0 })
+    }
+  }
+
+  lost = Set.of(cleared.filter_map(cell => before.owners[cell]))
+  wanted =
+    List.filled_by(before.fields.size, field => Size(field)).filter(field => not lost.has(field))
+  @layouts = salvage.rebuild(edit @hillside, before.fields, wanted).map(field => @layouts[field])
+  for field in 0..@layouts.size { @add_sites(field) }
+  @drop_spent_sites()
+  @revision += 1
 }

@@ -1,4 +1,8 @@
+import shading { vec2 }
+import ./brush { Brush }
 import ./helpers { finish, with_spring }
+import ./mountain
+import ./places { cell_near }
 
 fn grown(seed: Int, flow: Size) -> Estate {
   var estate = with_spring(seed, flow)
@@ -41,4 +45,107 @@ test "each field is in one piece, and keeps to one tier" {
 
 test "a spring that's too weak for the smallest field builds nothing" {
   expect grown(1, 80).hillside.fields.is_empty()
+}
+
+fn area(estate: Estate) -> Int { estate.hillside.owners.count(owner => owner is not none) }
+
+test "raising the ground clears the fields under the brush, and they grow again on the new shape" {
+  var estate = grown(1, 200_000)
+  before = copy estate.hillside
+  place = mountain.shoulder(1) + vec2(0, 70)
+  estate.reshape(Brush.raise.stroke(before.ground, place, 0.5))
+  expect estate.hillside.ground[cell_near(place)] - before.ground[cell_near(place)] > 2400
+  expect cells_within(30, place).all(cell => estate.hillside.owners[cell] is none)
+
+  // A field is kept as it was if the brush missed the whole of its chain.
+  brushed = cells_within(brush.brush_radius, place).filter_map(cell => before.owners[cell])
+  for k, field in before.fields {
+    if not before.water.chain(k).any(link => brushed.has(link)) {
+      expect estate.hillside.fields.has(field)
+    }
+  }
+
+  finish(edit estate, start: 100)
+  expect area(estate) > 19_900
+  expect cells_within(30, place).count(cell => estate.hillside.owners[cell] is not none) > 1000
+}
+
+test "the other brushes lower the ground, and draw it toward one level" {
+  ground = mountain.ground(1)
+  place = mountain.shoulder(1)
+  middle = ground[cell_near(place)]
+  expect Brush.lower.stroke(ground, place, 1).all(((cell, height)) => height <= ground[cell])
+  for (cell, height) in Brush.flatten.stroke(ground, place, 1) {
+    expect (height - middle).abs() <= (ground[cell] - middle).abs()
+    if (center_of(cell) - place).length() < 8 { expect height == middle }
+  }
+}
+
+test "when the spring weakens, the oldest fields keep their water" {
+  var estate = grown(1, 200_000)
+  before = copy estate.hillside.fields
+  estate.set_flow(100_000)
+  kept = List
+    .filled_by(before.size, k => k)
+    .count(k => before[..k + 1].sum(field => field.terrace.area()) <= 10_000)
+  expect kept > 30 and estate.hillside.fields[..kept] == before[..kept] and area(estate) <= 10_000
+}
+
+test "a second spring makes room among the fields, and takes over those below it when the first is stopped" {
+  var estate = grown(1, 200_000)
+  expect estate.add_spring(mountain.shoulder(1) + vec2(0, 40))
+  finish(edit estate, start: 100)
+  expect estate.hillside.water.shares.count(share => share.spring == 1) >= 1
+
+  estate.remove_spring(estate.hillside.springs[0])
+  level = estate.hillside.water.supplies[0].level
+  expect estate.hillside.fields.size > 20
+    and estate.hillside.fields.all(field => field.terrace.level < level)
+  estate.remove_spring(estate.hillside.springs[0])
+  expect estate.hillside.surface == estate.hillside.ground
+}
+
+test "a spring that's dug under finds a new way out" {
+  var estate = grown(1, 30_000)
+  estate.reshape(
+    Brush.lower.stroke(estate.hillside.ground, mountain.shoulder(1), each(0.3, 0.7, 2))
+  )
+  estate.move_idle_springs()
+  finish(edit estate, start: 100)
+  expect estate.hillside.springs.size == 1 and area(estate) > 100
+}
+
+test "wherever a spring can be marked, it waters a field" {
+  var marked = 0
+  for k in 0..60 {
+    var estate = Estate(mountain.ground(k / 20), 3000)
+    if not estate.add_spring(vec2(random(k), random(k + 99)) * places.map_size) { continue }
+    marked += 1
+    finish(edit estate)
+    expect not estate.hillside.fields.is_empty()
+  }
+
+  expect marked > 40
+}
+
+type Change = paint(Brush, x: u8, y: u8) | spring(x: u8, y: u8) | flow(u16) | build
+
+// The rules are proved. This looks for a panic in the code that feeds them.
+test "any changes leave a layout for each field, and a survey of the present ground" (
+  changes: [Change; 4],
+) {
+  set_time_limit(5m)
+  var estate = with_spring(1, 20_000)
+  for change in changes {
+    match change {
+      :paint(tool, x, y) =>
+        estate.reshape(tool.stroke(estate.hillside.ground, vec2(F32(x) * 1.5, F32(y)), 9))
+      :spring(x, y) => _ = estate.add_spring(vec2(F32(x) * 1.5, F32(y)))
+      :flow(flow) => estate.set_flow(flow)
+      :build => finish(edit estate)
+    }
+  }
+
+  expect estate.layouts.size == estate.hillside.fields.size
+  expect estate.survey.contours == Survey(estate.hillside.ground).contours
 }

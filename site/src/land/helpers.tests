@@ -4,16 +4,15 @@ import ./mountain
 
 // A mountain with one spring below its summit, and no fields yet.
 pub fn with_spring(seed: Int, flow: Size) -> Estate {
-  var estate = Estate(mountain.ground(seed))
-  site = estate.survey.spring_site(estate.hillside, mountain.shoulder(seed))
-  estate.add_spring(site else panic("the shoulder has no room for a spring"), flow, 0)
+  var estate = Estate(mountain.ground(seed), flow)
+  expect estate.add_spring(mountain.shoulder(seed))
   estate
 }
 
 // Lets the builders work, from the time `start`, until there's nothing left for them to try.
 pub fn finish(edit estate: Estate, start: F32 = 0) {
   var builders = Builders(), now = start
-  while not estate.is_finished() {
+  while not estate.sites.is_empty() {
     builders.work(edit estate, now)
     now += 0.1
   }

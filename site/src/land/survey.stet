@@ -2,6 +2,8 @@
 import shading { Vec2, floor, noise, sin }
 import ../rules/grid { Cell, Height }
 import ../rules/hillside { Hillside }
+import ../rules/terrace
+import ../rules/walls
 import ./places { cells_within, center_of, meters }
 
 // The average drop from one contour to the next, in meters.
@@ -10,13 +12,16 @@ const rise: F32 = 1.4
 // Ground that climbs more than this from one cell to the next, in millimeters, is left wild.
 const steepest = 720
 
+// The shortest field reaches this many meters each way from its inlet.
+pub const shortest_radius: F32 = 8
+
 // How far a spring may be from the place that was marked for it, in meters.
-pub const spring_search: F32 = 16
+const spring_search: F32 = 16
 
 // How many contours up a cell is. The whole part is its tier, and a field keeps to one tier, so
 // steep ground gives thin fields and gentle ground broad ones. Each contour strays a little from
 // the true level, in its own way, so that fields swell and pinch as if they were laid out by eye.
-pub fn contour(cell: Cell, height: Height) -> F32 {
+fn contour(cell: Cell, height: Height) -> F32 {
   exact = meters(height) / rise
   exact + sin(exact * 1.9 + noise(center_of(cell) / 34) * 9) * 0.17
 }
@@ -25,6 +30,10 @@ pub type Survey { pub readonly contours: List<F32> }
 
 pub fn Survey.new(ground: [Height]) -> Survey {
   Survey { contours: List.filled_by(ground.size, cell => contour(cell, ground[cell])) }
+}
+
+pub fn Survey.measure(edit self, cell: Cell, height: Height) {
+  @contours[cell] = contour(cell, height)
 }
 
 pub fn Survey.tier(self, cell: Cell) -> F32 { floor(@contours[cell]) }
@@ -54,13 +63,19 @@ fn is_workable(hillside: Hillside, cell: Cell) -> Bool {
       .all(other => (hillside.ground[other] - hillside.ground[cell]).abs() <= steepest)
 }
 
-// The nearest cell to a place where a spring would have room for a field right below it. There's
-// none in the middle of a cliff or a plain.
+// The nearest cell to a place where a spring could water a field right below it. There's none in
+// the middle of a cliff or a plain.
 pub fn Survey.spring_site(self, hillside: Hillside, place: Vec2) -> Cell? {
   nearby = cells_within(spring_search, place).sorted_by(cell => (center_of(cell) - place).length())
-  nearby.first_where(
-    cell => hillside.is_free(cell) and grid.around(cell).any(below => {
-      @tier(below) < @tier(cell) and @stake_out(hillside, below, 8).size >= 24
-    })
-  )
+  nearby.first_where(cell => {
+    hillside.is_free(cell)
+      and grid.around(cell).any(below => @tier(below) < @tier(cell) and @has_room(hillside, below))
+  })
+}
+
+fn Survey.has_room(self, hillside: Hillside, start: Cell) -> Bool {
+  cells = @stake_out(hillside, start, shortest_radius)
+  if cells.size < 24 { return false }
+  level = terrace.balanced_level(cells, hillside.ground)
+  cells.all(cell => walls.can_hold(level, cell, hillside.ground))
 }

@@ -6,7 +6,7 @@
 // crisp however closely they're seen.
 import graphics { Frame, Output, Texture }
 import shading { Camera2d, Vec2, abs, floor, mix, modulo, rgba, round, saturate, smoothstep, vec2 }
-import ../land/estate { Layout }
+import ../land/layout { Layout }
 import ../land/places { map_size }
 import ../rules/grid { columns, rows }
 import ./terrain { Ground, Terrain }
@@ -127,9 +127,7 @@ fn layer_at(place: Vec2, tier: F32, wild_height: F32, terrain: Terrain, time: F3
   }
 
   // Where two paddies meet, it's the older that set the boundary. Wild ground counts as the newest.
-  if second.paddy != 0 and (first.paddy == 0 or second.paddy < first.paddy) {
-    (first, second) = (second, first)
-  }
+  if terrain.paddy(second.paddy).layout.begun < terrain.paddy(first.paddy).layout.begun { (first, second) = (second, first) }
 
   (older, newer) = (terrain.paddy(first.paddy), terrain.paddy(second.paddy))
   share =

@@ -1,4 +1,4 @@
-import ../land/estate { Layout }
+import ../land/layout { Layout }
 
 fn crop_at(time: F32, begun: F32 = 0) -> Crop {
   layout = Layout { center: Vec2.zero(), radius: 20, begun }

@@ -1,7 +1,8 @@
 // The little falls that link the fields.
 import graphics { Fragment }
 import shading { Quad, Rgba, Vec2, abs, noise, saturate, smoothstep, vec2 }
-import ../land/estate { Estate, flood_delay }
+import ../land/estate { Estate }
+import ../land/layout { flood_delay }
 import ../land/places { center_of, meters, slope_at }
 import ../rules/hillside { Spillway }
 import ./camera { project }

@@ -2,7 +2,8 @@
 import gpu
 import graphics { Grid }
 import shading { Vec2, mix, random, saturate, smoothstep }
-import ../land/estate { Estate, Layout, flood_delay }
+import ../land/estate { Estate }
+import ../land/layout { Layout, flood_delay }
 import ../land/places { center_of, map_size, meters }
 import ../rules/grid { cell_count, columns, rows }
 import ./chain { Touch }
