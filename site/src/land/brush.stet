@@ -17,10 +17,13 @@ pub fn Brush.stroke(self, ground: [Height], place: Vec2, seconds: F32) -> List<(
   places.cells_within(brush_radius, place).map(cell => {
     pressure = smoothstep(brush_radius, 0, (center_of(cell) - place).length()) * seconds
     height = meters(ground[cell])
-    (cell, height_of(match self {
-      :raise => height + pressure * speed
-      :lower => height - pressure * speed
-      :flatten => mix(height, middle, min(pressure * 1.2, 1))
-    }))
+    (
+      cell,
+      height_of(match self {
+        :raise => height + pressure * speed
+        :lower => height - pressure * speed
+        :flatten => mix(height, middle, min(pressure * 1.2, 1))
+      }),
+    )
   })
 }

@@ -96,7 +96,7 @@ pub fn Estate.add_spring(edit self, place: Vec2) -> Bool {
 fn Estate.spring_site(self, place: Vec2) -> Cell? {
   var bare = Hillside(@hillside.ground)
 
-  // allow slow-guard: its loop is over the springs, and there are only a few.
+  // allow(slow-guard): its loop is over the springs, and there are only a few.
   for spring in @hillside.springs { bare.add_spring(spring, 0) }
   @survey.spring_site(bare, place)
 }

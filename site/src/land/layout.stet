@@ -7,8 +7,8 @@ const creep_speed: F32 = 13
 // The water follows this many seconds behind the wall.
 pub const flood_delay: F32 = 0.7
 
-// The field is within `radius` of `center`, and its builders set out from there at the time `begun`,
-// in seconds.
+// The field is within `radius` of `center`, and its builders set out from there at the time
+// `begun`, in seconds.
 pub data Layout { center: Vec2, radius: F32, begun: F32 }
 
 // When the builders get to a place.

@@ -13,7 +13,11 @@ pub fn rebuild(edit hillside: Hillside, fields: [Field], wanted: [Size]) -> List
   loop {
     var still_waiting = List<Size>()
     for field in waiting {
-      if rebuild_one(edit hillside, fields[field]) { built.push(field) } else { still_waiting.push(field) }
+      if rebuild_one(edit hillside, fields[field]) {
+        built.push(field)
+      } else {
+        still_waiting.push(field)
+      }
     }
 
     if still_waiting.size == waiting.size { return built }

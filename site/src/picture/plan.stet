@@ -127,7 +127,9 @@ fn layer_at(place: Vec2, tier: F32, wild_height: F32, terrain: Terrain, time: F3
   }
 
   // Where two paddies meet, it's the older that set the boundary. Wild ground counts as the newest.
-  if terrain.paddy(second.paddy).layout.begun < terrain.paddy(first.paddy).layout.begun { (first, second) = (second, first) }
+  if terrain.paddy(second.paddy).layout.begun < terrain.paddy(first.paddy).layout.begun {
+    (first, second) = (second, first)
+  }
 
   (older, newer) = (terrain.paddy(first.paddy), terrain.paddy(second.paddy))
   share =
