@@ -5,16 +5,18 @@
 html, body { margin: 0; height: 100%; overflow: hidden; background: #1b2440; }
 main { color: white; user-select: none; -webkit-user-select: none; }
 canvas { position: fixed; inset: 0; width: 100%; height: 100%; touch-action: none; }
+canvas.aiming { cursor: crosshair; }
 .sorry { position: fixed; inset: 40% 0 auto; text-align: center; }
 
 header {
-  position: fixed; top: 1rem; left: 1.25rem; right: 1.25rem; pointer-events: none;
-  text-shadow: 0 1px 2px rgb(16 20 48 / 70%), 0 0 14px rgb(16 20 48 / 70%);
+  position: fixed; inset: 0 auto auto 0; padding: 1rem 12rem 5rem 1.25rem; pointer-events: none; white-space: nowrap;
+  background: radial-gradient(farthest-side at 0 0, rgb(20 28 70 / 62%), rgb(20 28 70 / 40%) 50%, transparent);
+  text-shadow: 0 1px 2px rgb(16 20 48 / 80%);
 }
 h1 { margin: 0; font-size: clamp(1.2rem, 4vw, 1.7rem); font-weight: 500; }
 header p { margin: 0.15rem 0 0; font-variant-numeric: tabular-nums; }
 
-.panel { background: rgb(16 20 30 / 78%); backdrop-filter: blur(10px); border-radius: 14px; }
+.panel { background: rgb(16 20 30 / 84%); border-radius: 14px; }
 
 aside { position: fixed; top: 1rem; right: 1rem; width: 15.5rem; padding: 0.8rem 1rem; font-size: 0.85rem; }
 aside h2 { margin: 0; font-size: 1.2rem; font-weight: 500; color: #ffd489; }
@@ -25,7 +27,19 @@ aside dl div { display: flex; justify-content: space-between; gap: 0.5rem; }
 aside dt { color: rgb(255 255 255 / 70%); font-size: inherit; font-weight: inherit; }
 aside dd { margin: 0; font-variant-numeric: tabular-nums; }
 
+footer { position: fixed; inset: auto 0.5rem 0.9rem; display: grid; justify-items: center; gap: 0.4rem; pointer-events: none; }
+#hint { margin: 0; padding: 0.15rem 0.8rem; border-radius: 12px; background: rgb(16 20 30 / 60%); font-size: 0.85rem; text-align: center; }
+footer .panel { display: flex; flex-wrap: wrap; justify-content: center; align-items: center; gap: 0.2rem 1rem; padding: 0.35rem; pointer-events: auto; }
+footer button { color: inherit; }
+footer button[aria-pressed=true] { background: #f0c06a; color: #241a08; }
+footer label { gap: 0; width: 11.5rem; font-size: 0.75rem; font-weight: 400; font-variant-numeric: tabular-nums; }
+footer input { min-height: 0; height: 1.1rem; }
+.tools { display: flex; gap: 0.15rem; }
+.toasts { --toasts-inset: auto 1rem 8rem auto; }
+
 @media (max-width: 640px) {
+  .tools { width: 100%; }
+  .tools button { flex: 1; flex-direction: column; gap: 0.1rem; height: auto; padding: 0.35rem 0; font-size: 0.75rem; }
   aside { inset: 0.5rem 0.5rem auto; width: auto; font-size: 0.75rem; }
   aside dl { grid-template-columns: 1fr 1fr; }
 }

@@ -2,11 +2,13 @@
 import browser
 import gpu
 import graphics
+import widgets/toasts
 import ./input
 import ./panels { FieldCard, Heading }
 import ./picture/scene { Scene }
 import ./report { FieldReport, Totals }
-import ./world { World }
+import ./toolbar { Toolbar }
+import ./world { Mishap, World, most_springs }
 
 // Every pixel costs a long shader, so a very large window gets fewer than it could show.
 const most_pixels = 2_600_000
@@ -50,10 +52,12 @@ fn play_until_lost(edit world: World, canvas: HTMLCanvasElement) {
 
     graphics.resize_to_display(canvas, most_pixels: most_pixels)
     world.camera.resize(F32(canvas.width) / F32(max(canvas.height, 1)))
-    for command in input.take_commands() { world.obey(command) }
+    for command in input.take_commands() {
+      world.obey(command) catch mishap { toasts.show(explain(mishap)) }
+    }
 
     // A hidden tab gets no frames, so the gap is limited.
-    world.step(min((now - (last_frame else now)) / 1000.0, 0.25))
+    world.pass_time(min((now - (last_frame else now)) / 1000.0, 1.0))
     last_frame = now
     scene.draw(world, canvas)
     @totals = Totals.of(world.estate.hillside)
@@ -61,16 +65,26 @@ fn play_until_lost(edit world: World, canvas: HTMLCanvasElement) {
   }
 }
 
+fn explain(mishap: Mishap) -> Text {
+  match mishap {
+    :in_the_sky => "A spring has to be on the mountain."
+    :no_site => "It's too steep or too flat for a spring there. Try somewhere else, or reshape it."
+    :too_many_springs => "A mountain has at most {most_springs} springs. Tap one to stop it."
+  }
+}
+
 view Page() {
   <main class="dark">
     <canvas
       role="img"
+      class.aiming={input.tool != :touch}
       aria-label="Rice terraces on a mountainside, under a changing sky"
       on.mount={@screen = element}
       on.pointerdown={input.press(event)}
       on.pointermove={input.move(event)}
       on.pointerup={input.lift(event)}
       on.pointercancel={input.cancel(event)}
+      on.pointerleave={input.put_brush_away()}
       on.wheel={input.turn_wheel(event)}
     ></canvas>
     if @has_gpu == false {
@@ -78,6 +92,8 @@ view Page() {
     } else {
       <Heading totals={@totals}/>
       if @touched is some(field) { <FieldCard field={field}/> }
+      <Toolbar/>
     }
+    <toasts.ToastList/>
   </main>
 }

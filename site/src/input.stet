@@ -1,36 +1,87 @@
 // Turns what a person does into commands, which the world takes at its next frame.
 import shading { Vec2, vec2 }
 import extra/gestures { Motion, Pointers }
+import ./land/brush { Brush }
 import ./world { Command }
 
+pub table Tool | label: Str | brush: Brush?  | hint: Str {
+  touch        | "Touch"    | none           | "Touch a field to light the chain that waters it. Scroll or pinch to zoom."
+  spring       | "Spring"   | none           | "Tap to mark a spring or to stop one. Drag from it to lead its water."
+  raise        | "Raise"    | some(:raise)   | "Hold to raise the ground. Steep slopes give thin ribbons."
+  lower        | "Lower"    | some(:lower)   | "Hold to lower the ground. The terraces grow back along the new contours."
+  flatten      | "Flatten"  | some(:flatten) | "Hold to ease the slope. Gentle ground gives broad pools."
+}
+
+pub var tool = Tool.touch
 var commands: List<Command> = []
 var pointers = Pointers()
+
+// Where the pointer went down, until it turns out to be a drag.
+var pressed_at: Vec2? = none
 
 pub fn send(command: Command) { @commands.push(command) }
 
 pub fn take_commands() -> List<Command> { replace(edit @commands, []) }
+
+pub fn choose(chosen: Tool) {
+  @tool = chosen
+  put_brush_away()
+  if chosen != :touch { send(:let_go) }
+}
+
+pub fn put_brush_away() {
+  send(:lift_brush)
+  send(:aim_brush(none))
+}
 
 // Converts from pixels to a share of the canvas.
 fn share(x: F64, y: F64, event: PointerEvent) -> Vec2 {
   vec2(F32(x / max(event.width, 1.0)), F32(y / max(event.height, 1.0)))
 }
 
+fn uv_of(event: PointerEvent) -> Vec2 { share(event.x, event.y, event) }
+
 fn move_camera(motion: Motion, event: PointerEvent) {
   from = share(motion.x - motion.dx, motion.y - motion.dy, event)
   send(:move_camera(from, share(motion.dx, motion.dy, event), F32(motion.scale)))
 }
 
-pub fn press(event: PointerEvent) { @pointers.press(event) }
+// One pointer uses the tool. Two move the camera, whatever the tool is.
+pub fn press(event: PointerEvent) {
+  if event.button != 0 { return }
+  @pointers.press(event)
+  @pressed_at = uv_of(event)
+  if @pointers.count() > 1 {
+    @pressed_at = none
+    put_brush_away()
+  } else if @tool.brush is some(brush) {
+    send(:aim_brush(uv_of(event)))
+    send(:press_brush(brush))
+  }
+}
 
 pub fn move(event: PointerEvent) {
-  if @pointers.move(event) is some(motion) { move_camera(motion, event) }
+  if @tool.brush is not none and @pointers.count() <= 1 { send(:aim_brush(uv_of(event))) }
+  motion = @pointers.move(event) else return
+  if motion.pointer_count > 1 or @tool == :touch {
+    move_camera(motion, event)
+  } else if @tool == :spring {
+    if @pressed_at.take() is some(start) { send(:lead_from(start)) }
+    send(:lead_to(uv_of(event)))
+  }
 }
 
 pub fn lift(event: PointerEvent) {
-  if @pointers.lift(event) { send(:touch(share(event.x, event.y, event))) }
+  send(:lift_brush)
+  if not @pointers.lift(event) { return }
+  if @tool == :touch { send(:touch(uv_of(event))) }
+  if @tool == :spring { send(:toggle_spring(uv_of(event))) }
 }
 
-pub fn cancel(event: PointerEvent) { @pointers.cancel(event) }
+pub fn cancel(event: PointerEvent) {
+  @pointers.cancel(event)
+  put_brush_away()
+}
 
 pub fn turn_wheel(event: PointerEvent) {
   event.prevent_default()

@@ -1,81 +1,152 @@
 // Everything that changes as time passes. Nothing here is on the GPU, so it outlasts losing that.
-import shading { Vec2, saturate, vec2 }
+import shading { Vec2, saturate }
+import ./land/brush { Brush }
 import ./land/builders { Builders }
 import ./land/estate { Estate }
 import ./land/mountain
-import ./land/places { cell_near, center_of, map_size, meters }
-import ./picture/camera { Camera, project }
+import ./picture/camera { Camera }
 import ./picture/chain { Touch }
+import ./pointing { field_cell_under, place_under, spring_under }
 import ./rules/grid { Cell }
 
 const first_seed = 1
-const first_flow = 600_000
+
+// In liters a day.
+pub const first_flow = 500_000
+
+pub const most_springs = 6
 
 // The builders have been at work this many seconds when the page opens.
 const head_start = 30.0
 
+// Time passes in steps of at most this many seconds, so a slow screen doesn't slow the builders.
+const longest_step = 0.1
+
+// Each dab of a brush remakes the hillside, so there are only this many a second.
+const dabs_a_second: F32 = 20
+
 // What a person can do. Each `uv` runs from (0, 0) to (1, 1) across the window.
-pub type Command = move_camera(uv: Vec2, shift: Vec2, scale: F32) | touch(uv: Vec2) | let_go
+pub type Command =
+  | move_camera(uv: Vec2, shift: Vec2, scale: F32)
+  | touch(uv: Vec2)
+  | let_go
+  | toggle_spring(uv: Vec2)
+  | lead_from(uv: Vec2)
+  | lead_to(uv: Vec2)
+  | aim_brush(uv: Vec2?)
+  | press_brush(Brush)
+  | lift_brush
+  | set_flow(Size)
+  | new_mountain
+
+// Why a spring couldn't be marked.
+pub type Mishap = in_the_sky | no_site | too_many_springs
 
 // A touch is remembered by its cell, since fields are numbered afresh when the land changes.
 data Touched { cell: Cell, at: F32 }
 
+// A brush that's held down, and the time of its last dab.
+data Pressed { brush: Brush, dabbed_at: F32 }
+
 // `dimness` goes from 0 to 1 while a chain is lit, so that it stands out even at sunset.
 pub type World {
+  pub readonly seed: Int = first_seed,
   pub readonly estate: Estate,
-  pub camera: Camera = Camera(),
-  builders: Builders = Builders(),
-  touched: Touched? = none,
+  pub readonly builders: Builders = Builders(),
+  pub readonly brush_place: Vec2? = none,
   pub readonly dimness: F32 = 0,
+  pub camera: Camera = Camera(),
+  pressed: Pressed? = none,
+  touched: Touched? = none,
   time: F64 = 0.0,
 }
 
 pub fn World.new() -> World {
   var world = World { estate: Estate(mountain.ground(first_seed), first_flow) }
   _ = world.estate.add_spring(mountain.shoulder(first_seed))
-  while world.time < head_start { world.step(0.1) }
+  world.pass_time(head_start)
   world
 }
 
 // In seconds.
 pub fn World.now(self) -> F32 { F32(@time) }
 
-pub fn World.step(edit self, seconds: F64) {
-  @time += seconds
-  @builders.work(edit @estate, @now())
-  @dimness = saturate(@dimness + F32(seconds) * (if @touch() is none { -2 } else { 2 }))
-}
-
-pub fn World.obey(edit self, command: Command) {
-  match command {
-    :move_camera(uv, shift, scale) => @camera.move(uv, shift, scale)
-    :touch(uv) => @touched = @field_cell_under(uv).map(cell => Touched { cell, at: @now() })
-    :let_go => @touched = none
-  }
-}
-
 pub fn World.touch(self) -> Touch? {
   touched = try @touched
   Touch { field: try @estate.hillside.owners[touched.cell], at: touched.at }
 }
 
-// The nearest place on the land that's drawn at a point of the window. There's none in the sky.
-fn World.place_under(self, uv: Vec2) -> Vec2? {
-  spot = @camera.spot_at(uv)
-  for quarter in reverse 0..grid.rows * 4 {
-    place = vec2(spot.x, F32(quarter) / 4)
-    if project(place, meters(@estate.hillside.surface[cell_near(place)])).y <= spot.y {
-      return place
-    }
+pub fn World.pass_time(edit self, seconds: F64) {
+  var left = seconds
+  while left > 0.0 {
+    @step(min(left, longest_step))
+    left -= longest_step
   }
-
-  none
 }
 
-// A finger is broad and some fields are thin, so a near miss counts.
-fn World.field_cell_under(self, uv: Vec2) -> Cell? {
-  place = try @place_under(uv)
-  places.cells_within(2.5, place)
-    .filter(cell => @estate.hillside.owners[cell] is not none)
-    .min_by(cell => (center_of(cell) - place).length())
+// The builders stand back while the ground is being shaped.
+fn World.step(edit self, seconds: F64) {
+  @time += seconds
+  if @pressed is none { @builders.work(edit @estate, @now()) } else { @dab() }
+  if @touch() is none { @touched = none }
+  @dimness = saturate(@dimness + F32(seconds) * (if @touched is none { -2 } else { 2 }))
+}
+
+fn World.dab(edit self) {
+  (some(pressed), some(place)) = (@pressed, @brush_place) else return
+  seconds = @now() - pressed.dabbed_at
+  if seconds * dabs_a_second < 1 { return }
+  @estate.reshape(pressed.brush.stroke(@estate.hillside.ground, place, min(seconds, 0.2)))
+  @pressed = Pressed { ..pressed, dabbed_at: @now() }
+}
+
+// It fails with a Mishap if a spring can't be marked.
+pub fn World.obey(edit self, command: Command) {
+  match command {
+    :move_camera(uv, shift, scale) => @camera.move(uv, shift, scale)
+    :touch(uv) => @touch_at(@camera.spot_at(uv))
+    :let_go => @touched = none
+    :toggle_spring(uv) => @toggle_spring(@camera.spot_at(uv))
+    :lead_from(uv) => @lead_from(@camera.spot_at(uv))
+    :lead_to(uv) => if @place_at(uv) is some(place) { @builders.lead_to(place) }
+    :aim_brush(uv) => @brush_place = if uv is some(aimed) { @place_at(aimed) } else { none }
+    :press_brush(brush) => @pressed = Pressed { brush, dabbed_at: @now() }
+    :lift_brush => if @pressed.take() is not none { @estate.move_idle_springs() }
+    :set_flow(flow) => @estate.set_flow(flow)
+    :new_mountain => @raise_mountain(@seed + 1)
+  }
+}
+
+fn World.place_at(self, uv: Vec2) -> Vec2? { place_under(@camera.spot_at(uv), @estate.hillside) }
+
+fn World.touch_at(edit self, spot: Vec2) {
+  @touched = field_cell_under(spot, @estate.hillside).map(cell => Touched { cell, at: @now() })
+}
+
+fn World.toggle_spring(edit self, spot: Vec2) {
+  match spring_under(spot, @estate.hillside) {
+    some(spring) => @estate.remove_spring(spring)
+    none => _ = @mark_spring(spot)
+  }
+}
+
+// A drag leads the spring that it starts from, or else a new one. If there can't be a new one, it
+// leads nothing.
+fn World.lead_from(edit self, spot: Vec2) {
+  @builders = Builders()
+  spring = spring_under(spot, @estate.hillside) else @mark_spring(spot)
+  @builders.begin_route(spring)
+}
+
+fn World.mark_spring(edit self, spot: Vec2) -> Cell {
+  place = place_under(spot, @estate.hillside) else fail Mishap.in_the_sky
+  if @estate.hillside.springs.size >= most_springs { fail Mishap.too_many_springs }
+  if not @estate.add_spring(place) { fail Mishap.no_site }
+  @estate.hillside.springs.last() else panic("a spring was just added")
+}
+
+fn World.raise_mountain(edit self, seed: Int) {
+  @seed = seed
+  @estate = Estate(mountain.ground(seed), @estate.flow)
+  @builders = Builders()
 }

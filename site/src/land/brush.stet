@@ -7,7 +7,7 @@ import ./places { cell_near, center_of, height_of, meters }
 pub const brush_radius: F32 = 32
 
 // How fast the ground moves under the middle of the brush, in meters a second.
-const speed: F32 = 5
+const speed: F32 = 3
 
 pub type Brush = raise | lower | flatten
 

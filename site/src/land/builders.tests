@@ -19,7 +19,7 @@ fn miss_after_leading(offset: Vec2, is_led: Bool = true) -> F32 {
 }
 
 test "a spring can be led far across the slope, where it wouldn't go by itself" {
-  offset = vec2(each(-110, 130), 80)
+  offset = vec2(each(-130, 130), 80)
   expect miss_after_leading(offset) < 15
   expect miss_after_leading(offset, is_led: false) > 45
 }

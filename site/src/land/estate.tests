@@ -54,7 +54,7 @@ test "raising the ground clears the fields under the brush, and they grow again 
   before = copy estate.hillside
   place = mountain.shoulder(1) + vec2(0, 70)
   estate.reshape(Brush.raise.stroke(before.ground, place, 0.5))
-  expect estate.hillside.ground[cell_near(place)] - before.ground[cell_near(place)] > 2400
+  expect estate.hillside.ground[cell_near(place)] - before.ground[cell_near(place)] > 1400
   expect cells_within(30, place).all(cell => estate.hillside.owners[cell] is none)
 
   // A field is kept as it was if the brush missed the whole of its chain.

@@ -2,10 +2,10 @@
 import shading { Vec2 }
 
 // A field's wall creeps out both ways from its center, at this many meters a second.
-const creep_speed: F32 = 13
+const creep_speed: F32 = 20
 
 // The water follows this many seconds behind the wall.
-pub const flood_delay: F32 = 0.7
+pub const flood_delay: F32 = 0.55
 
 // The field is within `radius` of `center`, and its builders set out from there at the time
 // `begun`, in seconds.

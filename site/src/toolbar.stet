@@ -1,0 +1,59 @@
+// The controls along the bottom of the window.
+import icons { Drawing, Icon }
+import ./input { Tool }
+import ./world { first_flow }
+
+// In cubic meters a day.
+var flow: Size = first_flow / 1000
+
+fn icon_of(tool: Tool) -> Drawing {
+  match tool {
+    :touch => icons.pointer
+    :spring => icons.droplet
+    :raise => icons.arrow_up_from_line
+    :lower => icons.arrow_down_to_line
+    :flatten => icons.fold_vertical
+  }
+}
+
+fn set_flow(chosen: Size) {
+  @flow = chosen
+  input.send(:set_flow(chosen * 1000))
+}
+
+// A bare mountain needs a spring before anything will happen.
+fn start_over() {
+  input.send(:new_mountain)
+  input.choose(:spring)
+}
+
+pub view Toolbar() {
+  <footer>
+    <p id="hint">{input.tool.hint}</p>
+    <div class="panel">
+      <div class="tools" role="group" aria-label="Tools">
+        for tool in Tool.all {
+          <button class="ghost" aria-pressed={input.tool == tool} on.click={input.choose(tool)}>
+            <Icon name={icon_of(tool)}/>
+            {tool.label}
+          </button>
+        }
+      </div>
+      <label>
+        <span>"Each spring: {@flow} m³ a day"</span>
+        <input
+          type="range"
+          aria-label="Flow"
+          min="20"
+          max="800"
+          step="20"
+          value={@flow}
+          on.input={set_flow(value)}
+        />
+      </label>
+      <button class="ghost" on.click={start_over()}>
+        <Icon name={icons.mountain}/>"New mountain"
+      </button>
+    </div>
+  </footer>
+}

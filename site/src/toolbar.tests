@@ -1,0 +1,60 @@
+import shading { Vec2, vec2 }
+import test_tabs { BrowserTab, css, wait }
+import ./land/brush { brush_radius }
+import ./land/places { cell_near }
+import ./tabs { brightness, drag, look_after, open, pixel_of, pixel_on, point, pool_cells, tap }
+import ./world { World }
+
+with test_tabs
+
+fn totals(tab: BrowserTab) -> Text { tab.texts(css("#totals"))[0] }
+
+test "a weaker spring waters less land, and the totals say so" {
+  set_time_limit(10m)
+  tab = open()
+  tab.type("Flow", "100")
+  wait(10s)
+  expect tab.is_visible("Each spring: 100 m³ a day")
+  expect totals(tab).ends_with(" fields · 1.00 hectares · 0% of the water to spare")
+}
+
+test "a new mountain is bare until a spring is marked, and a drag stakes out its route" {
+  set_time_limit(10m)
+  tab = open()
+  tab.click("New mountain")
+  tap(tab, vec2(100, 110))
+  expect totals(tab) == "No spring yet" and tab.is_visible("A spring has to be on the mountain.")
+
+  (start, end) = (vec2(330, 260), vec2(90, 420))
+  point(tab, start)
+  tab.pointer_down()
+  point(tab, end)
+  tab.pointer_up()
+  look_after(tab, 0s)
+  pennant = end + vec2(2, -10)
+  expect brightness(tab, pennant) > 190 and brightness(tab, pennant + vec2(12, 0)) < 130
+
+  wait(20s)
+  tab.click("Touch")
+  tap(tab, start + vec2(0, 12))
+  expect tab.count(css("aside")) == 1
+}
+
+test "a brush shows its ring, clears the fields under it, and piles the ground against the sky" {
+  set_time_limit(10m)
+  (tab, world) = (open(), World())
+  (pool, ridge) = (pixel_on(world, pool_cells(world)[8]), vec2(860, 300))
+  look_after(tab, 0s)
+  expect brightness(tab, pool) > 120 and brightness(tab, ridge - vec2(0, 48)) > 150
+
+  tab.click("Raise")
+  drag(tab, pool, pool + vec2(1, 0))
+  point(tab, ridge)
+  tab.pointer_down()
+  wait(14s)
+  point(tab, pixel_on(world, cell_near(vec2(310, 190))))
+  look_after(tab, 0s)
+  expect brightness(tab, pool) < 110 and brightness(tab, ridge - vec2(0, 48)) < 110
+  ring = pixel_on(world, cell_near(vec2(310 + brush_radius, 190)))
+  expect [-2, -1, 0, 1].any(shift => brightness(tab, ring + vec2(F32(shift), 0)) > 190)
+}

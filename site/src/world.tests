@@ -1,0 +1,61 @@
+import shading { vec2 }
+import ./land/places { cell_near }
+import ./tabs { pixel_on, window }
+
+fn uv_of(world: World, place: Vec2) -> Vec2 { pixel_on(world, cell_near(place)) / window }
+
+fn bare() -> World {
+  var world = World()
+  world.obey(:new_mountain)
+  world
+}
+
+test "a tap marks a spring where it points, and a second tap stops it" {
+  var world = bare()
+  world.obey(:toggle_spring(uv_of(world, vec2(120, 140))))
+  [spring] = world.estate.hillside.springs else panic("there should be one spring")
+  expect (places.center_of(spring) - vec2(120, 140)).length() < 8
+  world.pass_time(5.0)
+  expect world.estate.hillside.fields.size > 5
+
+  world.obey(:toggle_spring(pixel_on(world, spring) / window))
+  expect world.estate.hillside.springs.is_empty() and world.estate.hillside.fields.is_empty()
+}
+
+test "a spring can't be marked in the sky, or once there are six" {
+  var world = bare()
+  expect world.obey(:toggle_spring(vec2(0.5, 0.01))) fails Mishap.in_the_sky
+  for k in 1..=6 {
+    world.obey(:toggle_spring(uv_of(world, vec2(F32(k) * 45, 170))))
+  }
+
+  expect world.obey(:lead_from(uv_of(world, vec2(330, 170)))) fails Mishap.too_many_springs
+  world.obey(:lead_to(vec2(0.5, 0.9)))
+  expect world.builders.stakes_ahead().is_empty()
+}
+
+test "a brush moves the ground by how long it's held, whatever the frame rate" {
+  var world = World()
+  (cell, frames) = (cell_near(vec2(320, 180)), each(10, 60, 144))
+  (before, fields) = (world.estate.hillside.ground[cell], world.estate.hillside.fields.size)
+  world.obey(:aim_brush(uv_of(world, vec2(320, 180))))
+  world.obey(:press_brush(:raise))
+  for _ in 0..frames { world.pass_time(1.0 / F64(frames)) }
+  expect 2800 < world.estate.hillside.ground[cell] - before <= 3010
+  expect world.estate.hillside.fields.size == fields
+
+  world.obey(:lift_brush)
+  world.pass_time(1.0)
+  expect world.estate.hillside.fields.size > fields
+}
+
+test "when a touched field is lost, the next one on its ground isn't lit" {
+  var world = World()
+  world.obey(:touch(uv_of(world, mountain.shoulder(1) + vec2(0, 30))))
+  expect world.touch() is not none
+  world.obey(:set_flow(0))
+  world.pass_time(0.1)
+  world.obey(:set_flow(first_flow))
+  world.pass_time(30.0)
+  expect world.touch() is none and world.dimness == 0
+}
