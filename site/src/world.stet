@@ -23,7 +23,7 @@ const head_start = 30.0
 const longest_step = 0.1
 
 // Each dab of a brush remakes the hillside, so there are only this many a second.
-const dabs_a_second: F32 = 20
+const dabs_a_second: F32 = 15
 
 // What a person can do. Each `uv` runs from (0, 0) to (1, 1) across the window.
 pub type Command =

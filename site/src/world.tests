@@ -41,7 +41,7 @@ test "a brush moves the ground by how long it's held, whatever the frame rate" {
   world.obey(:aim_brush(uv_of(world, vec2(320, 180))))
   world.obey(:press_brush(:raise))
   for _ in 0..frames { world.pass_time(1.0 / F64(frames)) }
-  expect 2800 < world.estate.hillside.ground[cell] - before <= 3010
+  expect 2750 < world.estate.hillside.ground[cell] - before <= 3010
   expect world.estate.hillside.fields.size == fields
 
   world.obey(:lift_brush)

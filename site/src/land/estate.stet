@@ -18,15 +18,15 @@ const spring_clearing: F32 = 9
 // A place where water could be let into free ground, once it has got there at `wet_at`.
 pub data Site { inlet: Spillway, spring: Size, wet_at: F32 }
 
-// There's a layout for each field. `flow` is each spring's, in liters a day, and `revision` changes
-// whenever the land does.
+// There's a layout for each field. `flow` is each spring's, in liters a day. `remakes` counts the
+// changes to the ground or the springs, and between those, fields are only added.
 pub type Estate {
   pub readonly hillside: Hillside,
   pub readonly survey: Survey,
   pub readonly flow: Size,
   pub readonly layouts: List<Layout> = [],
   pub readonly sites: List<Site> = [],
-  pub readonly revision: Int = 0,
+  pub readonly remakes: Int = 0,
 }
 
 pub fn Estate.new(ground: [Height], flow: Size) -> Estate {
@@ -45,7 +45,6 @@ pub fn Estate.build_at(edit self, site: Site, now: F32) -> Bool {
     if cells.size > largest_field { continue }
     @hillside.build(cells, site.inlet) catch _ { continue }
     @layouts.push(Layout { center: center_of(site.inlet.to), radius, begun: now })
-    @revision += 1
     @add_sites(@layouts.size - 1)
     @drop_spent_sites()
     return true
@@ -149,5 +148,5 @@ fn Estate.remake(edit self, take ground: List<Height>, take springs: List<Cell>,
   @layouts = salvage.rebuild(edit @hillside, before.fields, wanted).map(field => @layouts[field])
   for field in 0..@layouts.size { @add_sites(field) }
   @drop_spent_sites()
-  @revision += 1
+  @remakes += 1
 }

@@ -65,16 +65,15 @@ fn plot(place: Vec2, terrain: Terrain, time: F32) -> Output {
 
 // One of the nine cells around a place, with its weight in a smooth blend of them, and how fast
 // that weight changes across the map.
-data Neighbor { ground: Ground, weight: F32, weight_slope: Vec2 }
+data Neighbor { ground: Ground, paddy: i32, weight: F32, weight_slope: Vec2 }
 
 inline fn neighbor(k: Int, place: Vec2, terrain: Terrain) -> Neighbor {
   corner = place.map(floor) + vec2(F32(k % 3 - 1), F32(k / 3 - 1))
   (across, down) = (spline(place.x - corner.x - 0.5), spline(place.y - corner.y - 0.5))
+  (column, row) = (corner.x.to_int_clamped(0, columns), corner.y.to_int_clamped(0, rows))
   Neighbor {
-    ground: terrain.ground.at(
-      corner.x.to_int_clamped(0, columns),
-      corner.y.to_int_clamped(0, rows),
-    ),
+    ground: terrain.ground.at(column, row),
+    paddy: terrain.owners.at(column, row),
     weight: across.x * down.x,
     weight_slope: vec2(across.y * down.x, across.x * down.y),
   }
@@ -119,10 +118,10 @@ fn layer_at(place: Vec2, tier: F32, wild_height: F32, terrain: Terrain, time: F3
   for k in 0..9 {
     near = neighbor(k, place, terrain)
     if floor(near.ground.contour) != tier { continue }
-    if first.weight == 0 or near.ground.paddy == first.paddy {
-      first = Vote { paddy: near.ground.paddy, weight: first.weight + near.weight }
+    if first.weight == 0 or near.paddy == first.paddy {
+      first = Vote { paddy: near.paddy, weight: first.weight + near.weight }
     } else {
-      second = Vote { paddy: near.ground.paddy, weight: second.weight + near.weight }
+      second = Vote { paddy: near.paddy, weight: second.weight + near.weight }
     }
   }
 

@@ -3,6 +3,7 @@ import browser
 import gpu
 import graphics { Fragment, Frame, RenderPass }
 import shading { Rgb, Vec2, transparent }
+import ../land/estate { Estate }
 import ../world { World }
 import ./chain { Bead, Touch }
 import ./film
@@ -12,48 +13,68 @@ import ./scenery { Piece }
 import ./shot { Shot }
 import ./slope
 import ./spillways { Fall }
+import ./springs
 import ./terrain { Terrain }
+import ./trees
 
-// What's kept on the GPU from one frame to the next, and the state of the world that it shows.
-pub type Scene {
-  terrain: Terrain,
+// What's kept on the GPU from one frame to the next. The ground and the woods are slow to make, so
+// they're kept until the world has a new `seed` or more `remakes`.
+pub type Scene { terrain: Terrain, woods: gpu.Buffer<Piece>, works: Works, seed: Int, remakes: Int }
+
+// What changes with each new field, and each touch.
+data Works {
   falls: gpu.Buffer<Fall>,
-  pieces: gpu.Buffer<Piece>,
+  buildings: gpu.Buffer<Piece>,
   beads: gpu.Buffer<Bead>,
-  shows: State,
+  field_count: Size,
+  touch: Touch?,
 }
 
-data State { seed: Int, revision: Int, touch: Touch? }
-
-fn State.of(world: World) -> State {
-  State { seed: world.seed, revision: world.estate.revision, touch: world.touch() }
+fn Works.new(estate: Estate, touch: Touch?) -> Works {
+  beads = if touch is some(touched) { chain.thread(touched, estate.hillside) } else { [] }
+  Works {
+    falls: gpu.Buffer.of(spillways.on(estate)),
+    buildings: gpu.Buffer.of(springs.on(estate)),
+    beads: gpu.Buffer.of(beads),
+    field_count: estate.hillside.fields.size,
+    touch,
+  }
 }
 
 pub fn Scene.new(world: World) -> Scene {
-  (estate, touch) = (world.estate, world.touch())
+  var terrain = Terrain(world.estate)
+  terrain.set_fields(world.estate, world.touch())
   Scene {
-    terrain: Terrain(estate, touch),
-    falls: gpu.Buffer.of(spillways.on(estate)),
-    pieces: gpu.Buffer.of(scenery.on(estate)),
-    beads: gpu.Buffer.of(
-      if touch is some(touched) { chain.thread(touched, estate.hillside) } else { [] }
-    ),
-    shows: State.of(world),
+    terrain,
+    woods: gpu.Buffer.of(trees.on(world.estate.hillside)),
+    works: Works(world.estate, world.touch()),
+    seed: world.seed,
+    remakes: world.estate.remakes,
+  }
+}
+
+fn Scene.catch_up(edit self, world: World) {
+  if @seed != world.seed or @remakes != world.estate.remakes {
+    self = Scene(world)
+  } else if @works.field_count != world.estate.hillside.fields.size
+      or @works.touch != world.touch() {
+    @terrain.set_fields(world.estate, world.touch())
+    @works = Works(world.estate, world.touch())
   }
 }
 
 pub fn Scene.draw(edit self, world: World, canvas: HTMLCanvasElement) {
-  if @shows != State.of(world) { self = Scene(world) }
-
+  @catch_up(world)
   var frame = Frame.new(canvas)
   (view, brush) = (world.camera.view(), world.brush_place)
   shot = Shot.prepare(edit frame, view, @terrain, world.now())
   picture = frame.render_to_texture(frame.width, frame.height, transparent, (edit pass) => {
     pass.camera = view
     pass.fill(pixel => land_color(pixel, @terrain, brush, shot))
-    @draw_falls(edit pass, shot)
-    @draw_pieces(edit pass, shot)
-    @draw_thread(edit pass, shot)
+    @works.draw_falls(edit pass, shot)
+    draw_pieces(edit pass, @woods, @terrain, shot)
+    draw_pieces(edit pass, @works.buildings, @terrain, shot)
+    @works.draw_thread(edit pass, shot)
     draw_stakes(edit pass, markers.stakes(world), shot)
   })
 
@@ -73,7 +94,7 @@ fn land_color(pixel: Fragment, terrain: Terrain, brush: Vec2?, shot: Shot) -> Rg
   )
 }
 
-fn Scene.draw_falls(self, edit pass: RenderPass, shot: Shot) {
+fn Works.draw_falls(self, edit pass: RenderPass, shot: Shot) {
   pass.draw_quads(
     @falls,
     :alpha,
@@ -85,11 +106,11 @@ fn Scene.draw_falls(self, edit pass: RenderPass, shot: Shot) {
   )
 }
 
-fn Scene.draw_pieces(self, edit pass: RenderPass, shot: Shot) {
+fn draw_pieces(edit pass: RenderPass, pieces: gpu.Buffer<Piece>, terrain: Terrain, shot: Shot) {
   pass.draw_quads(
-    @pieces,
+    pieces,
     :alpha,
-    piece => piece.quad(shot.time),
+    piece => piece.quad(terrain, shot.time),
     (pixel, piece) => {
       if shot.sight.hides(pixel, piece.place) { return none }
       piece.color_at(pixel, shot.weather.at(piece.place), shot.pixel_size)
@@ -97,7 +118,7 @@ fn Scene.draw_pieces(self, edit pass: RenderPass, shot: Shot) {
   )
 }
 
-fn Scene.draw_thread(self, edit pass: RenderPass, shot: Shot) {
+fn Works.draw_thread(self, edit pass: RenderPass, shot: Shot) {
   pass.draw_quads(
     @beads,
     :add,

@@ -1,15 +1,14 @@
 // The GPU's copy of the land.
 import gpu
 import graphics { Grid }
-import shading { Vec2, mix, random, saturate, smoothstep }
+import shading { Vec2, random, saturate, smoothstep }
 import ../land/estate { Estate }
 import ../land/layout { Layout, flood_delay }
-import ../land/places { center_of, map_size, meters }
+import ../land/places { meters }
 import ../rules/grid { cell_count, columns, rows }
 import ./chain { Touch }
 
-// `paddy` is a position in the terrain's paddies.
-pub data Ground { height: F32, contour: F32, paddy: i32 }
+pub data Ground { height: F32, contour: F32 }
 
 // What the shaders need to know of a field. `whim` is a random number that's its own. It lights
 // up at the time `lit_at`, if it's in the chain of the field that was touched.
@@ -28,34 +27,49 @@ const wild = Paddy {
   whim: 0,
 }
 
-// The first paddy is `wild`, and the rest are the fields in order.
-pub type Terrain { pub readonly ground: Grid<Ground>, paddies: gpu.Buffer<Paddy> }
+// The first paddy is `wild`, and the rest are the fields in order. `owners` has each cell's
+// position among them.
+pub type Terrain {
+  pub readonly ground: Grid<Ground>,
+  pub readonly owners: Grid<i32>,
+  paddies: gpu.Buffer<Paddy>,
+}
 
-pub fn Terrain.new(estate: Estate, touch: Touch?) -> Terrain {
-  hillside = estate.hillside
-  var ground = Grid.filled(columns, rows, Ground { height: 0, contour: 0, paddy: 0 })
+// The ground alone, with no fields on it yet.
+pub fn Terrain.new(estate: Estate) -> Terrain {
+  var ground = Grid.filled(columns, rows, Ground { height: 0, contour: 0 })
   ground.cells = gpu.Buffer.of(List.filled_by(cell_count, cell => Ground {
-    height: meters(hillside.ground[cell]),
+    height: meters(estate.hillside.ground[cell]),
     contour: estate.survey.contours[cell],
-    paddy: if hillside.owners[cell] is some(field) { i32(field + 1) } else { 0 },
   }))
 
+  Terrain { ground, owners: Grid.filled(columns, rows, i32(0)), paddies: gpu.Buffer.of([wild]) }
+}
+
+pub fn Terrain.set_fields(edit self, estate: Estate, touch: Touch?) {
+  hillside = estate.hillside
   lit = if touch is some(touched) { chain.lit_fields(touched, hillside) } else { Map() }
-  var paddies: List<Paddy> = [wild]
+  var owners = List.filled(cell_count, i32(0)), paddies: List<Paddy> = [wild]
   for k, field in hillside.fields {
+    for patch in field.terrace.patches { owners[patch.cell] = i32(paddies.size) }
     paddies.push(Paddy {
       level: meters(field.terrace.level),
       layout: estate.layouts[k],
-      whim: random(field.inlet.to +% 7),
+      whim: random(field.terrace.patches[0].cell +% 7),
       lit_at: lit.get(k) else 1e9,
       is_touched: touch?.field == k,
     })
   }
 
-  Terrain { ground, paddies: gpu.Buffer.of(paddies) }
+  @owners.cells = gpu.Buffer.of(owners)
+  @paddies = gpu.Buffer.of(paddies)
 }
 
 pub fn Terrain.paddy(self, number: i32) -> Paddy { @paddies.items().get(number) else wild }
+
+pub fn Terrain.paddy_at(self, place: Vec2) -> Paddy {
+  @paddy(@owners.at(place.x.to_int_clamped(0, columns), place.y.to_int_clamped(0, rows)))
+}
 
 // How many seconds ago the builders got to this place. It's negative until they do.
 pub fn Paddy.age_at(self, place: Vec2, time: F32) -> F32 { time - @layout.dug_at(place) }

@@ -1,38 +1,30 @@
 // The woods, which keep to the summit, the steep ground and a few groves.
 import shading { Rgb, Rgba, Vec2, abs, fract, noise, random, rgb, saturate, sin, smoothstep, vec2 }
-import ../land/estate { Estate }
-import ../land/places { cell_near, map_size, meters, slope_at }
+import ../land/places { cell_near, center_of, map_size, meters, slope_at }
+import ../rules/hillside { Hillside }
 import ./light { Light }
 import ./scenery { Kind, Piece }
 
 // This many places are tried for a tree, from the back of the map to the front.
 const tries = 9000
 
-pub fn on(estate: Estate) -> List<Piece> {
+// No tree grows this close to a spring, in meters.
+const clearing_radius: F32 = 11
+
+// They're in order from far to near, and include those that fields have replaced.
+pub fn on(hillside: Hillside) -> List<Piece> {
   var trees = List<Piece>()
   for k in 0..tries {
     place = vec2(random(k * 4), F32(k) / F32(tries)) * map_size
-    cell = cell_near(place)
-    height = meters(estate.hillside.ground[cell])
-    if random(k * 4 + 1)
-        > woodiness(place, height, slope_at(cell, estate.hillside.ground).length()) {
+    height = meters(hillside.ground[cell_near(place)])
+    steepness = slope_at(cell_near(place), hillside.ground).length()
+    if random(k * 4 + 1) > woodiness(place, height, steepness) { continue }
+    if hillside.springs.any(spring => (center_of(spring) - place).length() < clearing_radius) {
       continue
     }
 
-    whim = random(k * 4 + 2)
-    var tree = Piece {
-      kind: kind_of(whim, height),
-      place,
-      height,
-      size: 4.6 + random(k * 4 + 3).powi(2) * 4.4,
-      whim,
-    }
-
-    if estate.hillside.owners[cell] is some(field) {
-      tree.until = estate.layouts[field].dug_at(place)
-    }
-
-    trees.push(tree)
+    (whim, size) = (random(k * 4 + 2), 4.6 + random(k * 4 + 3).powi(2) * 4.4)
+    trees.push(Piece { kind: kind_of(whim, height), place, height, size, whim })
   }
 
   trees
