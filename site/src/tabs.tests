@@ -19,6 +19,13 @@ pub fn open() -> BrowserTab {
   tab
 }
 
+// The world as the page has it, after this many seconds at the test's frame rate.
+pub fn world_after(seconds: Int) -> World {
+  var world = World()
+  for _ in 0..seconds * 4 { world.pass_time(0.25) }
+  world
+}
+
 // Lets time pass unseen, and then draws a frame.
 pub fn look_after(tab: BrowserTab, time: Duration) {
   wait(time)

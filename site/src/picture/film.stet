@@ -1,8 +1,6 @@
 // Turns the scene's light, which can be far brighter than a screen, into the picture that's shown.
 import graphics { Frame, Texture }
-import shading {
-  Rgb, Rgba, black, direction, exp, gray, noise, smoothstep, sqrt, transparent, vec2,
-}
+import shading { Rgb, Rgba, Vec2, black, direction, exp, gray, smoothstep, transparent, vec2 }
 
 const glow_samples = 24
 
@@ -10,23 +8,33 @@ const glow_samples = 24
 const golden_angle: F32 = 2.4
 
 pub fn develop(take frame: Frame, scene: Texture, exposure: F32) {
-  spread = vec2(F32(frame.height) / F32(frame.width), 1) * 0.035
-  glow = frame.render_to_texture(256, 160, transparent, (edit pass) => pass.fill(pixel => {
-    var sum = black
-    for k in 0..glow_samples {
-      offset = direction(F32(k) * golden_angle) * (F32(k) / F32(glow_samples))
-      sum += highlights(scene.sample(pixel.uv + offset * spread))
-    }
+  // One wide blur would turn a small light into a spray of dots, so a narrow one comes first.
+  spread = vec2(F32(frame.height) / F32(frame.width), 1)
+  bright = frame.render_to_texture(256, 160, transparent, (edit pass) => {
+    pass.fill(pixel => mean_around(pixel.uv, spread * 0.011, uv => highlights(scene.sample(uv))))
+  })
 
-    sum / F32(glow_samples)
-  }))
+  glow = frame.render_to_texture(256, 160, transparent, (edit pass) => {
+    pass.fill(pixel => mean_around(pixel.uv, spread * 0.032, uv => bright.sample(uv).rgb()))
+  })
 
   frame.render_to_screen(black, (edit pass) => pass.fill(pixel => {
     vignette = 1.05 - (pixel.uv - 0.5).length_squared() * 0.45
     light =
-      (scene.sample(pixel.uv).rgb() + glow.sample(pixel.uv).rgb() * 0.3) * (vignette * exposure)
+      (scene.sample(pixel.uv).rgb() + glow.sample(pixel.uv).rgb() * 0.4) * (vignette * exposure)
     light.map(film_curve)
   }))
+}
+
+inline fn mean_around(center: Vec2, radius: Vec2, color_at: fn(Vec2) -> Rgb) -> Rgb {
+  var sum = black
+  for k in 0..glow_samples {
+    sum += color_at(
+      center + direction(F32(k) * golden_angle) * radius * (F32(k) / F32(glow_samples))
+    )
+  }
+
+  sum / F32(glow_samples)
 }
 
 fn highlights(color: Rgba) -> Rgb {

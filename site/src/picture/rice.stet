@@ -31,12 +31,12 @@ pub fn Crop.cover_at(self, place: Vec2, from_wall: F32) -> F32 {
   smoothstep(0, 0.7, @cover * 1.75 - clump)
 }
 
-pub fn Crop.color(self, place: Vec2, whim: F32, time: F32) -> Rgb {
+pub fn Crop.color(self, place: Vec2, from_wall: F32, whim: F32, time: F32) -> Rgb {
   green = rgb(0.09, 0.25, 0.035).mix(rgb(0.2, 0.32, 0.05), fract(whim * 13))
   gold = rgb(0.5, 0.29, 0.035).mix(rgb(0.42, 0.32, 0.06), fract(whim * 29))
 
   // Gusts run through the standing rice.
   gust = noise(place / vec2(13, 8) + vec2(time * -0.45, time * 0.1)) * (1 - @harvested)
-  stalks = 0.74 + gust * 0.34 + noise(place * vec2(3.4, 2)) * 0.22
+  stalks = 0.68 + gust * 0.42 + noise(place * vec2(5, 2)) * 0.2 + sin(from_wall * 7) * 0.05
   green.mix(gold, @ripeness).mix(rgb(0.3, 0.19, 0.09), @harvested) * stalks
 }

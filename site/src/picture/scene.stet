@@ -16,6 +16,7 @@ import ./spillways { Fall }
 import ./springs
 import ./terrain { Terrain }
 import ./trees
+import ./village
 
 // What's kept on the GPU from one frame to the next. The ground and the woods are slow to make, so
 // they're kept until the world has a new `seed` or more `remakes`.
@@ -34,7 +35,9 @@ fn Works.new(estate: Estate, touch: Touch?) -> Works {
   beads = if touch is some(touched) { chain.thread(touched, estate.hillside) } else { [] }
   Works {
     falls: gpu.Buffer.of(spillways.on(estate)),
-    buildings: gpu.Buffer.of(springs.on(estate)),
+    buildings: gpu.Buffer.of(
+      (springs.on(estate) + village.on(estate)).sorted_by(piece => piece.place.y)
+    ),
     beads: gpu.Buffer.of(beads),
     field_count: estate.hillside.fields.size,
     touch,

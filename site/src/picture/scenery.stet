@@ -2,13 +2,14 @@
 import graphics { Fragment }
 import shading { Quad, Rgba, Vec2, smoothstep, vec2 }
 import ./camera { project }
+import ./figures
 import ./mist
 import ./springs
 import ./terrain { Terrain }
 import ./trees
 import ./weather { Conditions }
 
-pub type Kind = broadleaf | blossom | fir | spring
+pub type Kind = broadleaf | blossom | fir | spring | house | hut | farmer
 
 // `size` is its height in meters, and `whim` is a random number that's its own. It appears at the
 // time `from`.
@@ -16,7 +17,8 @@ pub data Piece { kind: Kind, place: Vec2, height: F32, size: F32, whim: F32, fro
 
 // A piece grows as it comes, and shrinks away if the builders of a field come for its ground.
 pub fn Piece.quad(self, terrain: Terrain, time: F32) -> Quad {
-  time_left = -terrain.paddy_at(@place).age_at(@place, time)
+  belongs_in_field = @kind is :hut | :farmer
+  time_left: F32 = if belongs_in_field { 1 } else { -terrain.paddy_at(@place).age_at(@place, time) }
   half = @size / 2 * smoothstep(0, 1, time - @from) * smoothstep(0, 0.5, time_left)
   Quad.square(project(@place, @height) - vec2(0, half * 0.9), half)
 }
@@ -26,9 +28,15 @@ pub fn Piece.color_at(self, pixel: Fragment, here: Conditions, pixel_size: F32) 
   (at, blur) = (pixel.uv * 2 - 1, pixel_size * 1.5 / @size)
   color = match @kind {
     :broadleaf | :blossom | :fir => trees.color_at(self, at, blur, here.light)
+    :house | :hut => figures.house(at, @whim, blur, here.light)
+    :farmer => figures.farmer(at, @whim, blur, here.light)
     :spring => springs.color_at(at, blur, here.light)
   }
 
+  // A patch of shadow at its foot settles it on the ground.
+  shadow = smoothstep(1, 0.5, ((at - vec2(0, 0.84)) / vec2(0.9, 0.16)).length()) * 0.45
+  alpha = color.a + shadow * (1 - color.a)
   sunk = mist.sunk_share(@place, @height + @size * 0.3 * (1 - at.y), here.mist)
-  mist.through_haze(color.rgb(), @place, here.light).with_alpha(color.a * (1 - sunk))
+  mist.through_haze(color.rgb() * (color.a / max(alpha, 0.001)), @place, here.light)
+    .with_alpha(alpha * (1 - sunk))
 }

@@ -42,8 +42,8 @@ fn terrace_color(point: Point, grass: Rgb, blur: F32, shot: Shot) -> Rgb {
     * smoothstep(-batter, 0, footing.uphill) * smoothstep(0.1, 0.3, footing.drop)
   end = smoothstep(0.82 - blur, 0.86, footing.seam)
   floor = (fresh_earth * flat).mix(field_color(point, shot), paddy.flooded_share(place, time))
-  lit_up(floor, paddy, time)
-    .mix(overgrown(grass * 1.5, paddy.age_at(place, time)) * flat, max(front, end))
+  rim = overgrown(grass, paddy.age_at(place, time)) * flat
+  lit_up(floor, paddy, time).mix(rim * 0.6, end).mix(rim * 1.4, front)
 }
 
 // A field in the chain flashes as the light arrives, and then glows. The touched one is brightest.
@@ -86,7 +86,7 @@ fn field_color(point: Point, shot: Shot) -> Rgb {
   lit = light.on_slope(footing.slope * 0.5)
   gloss = 0.55 + fract(paddy.whim * 7) * 0.35
   water = (silt(paddy.whim) * lit).mix(mirrored(point, ripple, shot.weather), gloss)
-  plants = crop.color(place, paddy.whim, light.time) * lit
+  plants = crop.color(place, abs(footing.uphill), paddy.whim, light.time) * lit
   water.mix(plants, crop.cover_at(place, abs(footing.uphill))) * openness
 }
 

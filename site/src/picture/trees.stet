@@ -1,15 +1,13 @@
 // The woods, which keep to the summit, the steep ground and a few groves.
 import shading { Rgb, Rgba, Vec2, abs, fract, noise, random, rgb, saturate, sin, smoothstep, vec2 }
-import ../land/places { cell_near, center_of, map_size, meters, slope_at }
+import ../land/places { cell_near, map_size, meters, slope_at }
 import ../rules/hillside { Hillside }
 import ./light { Light }
 import ./scenery { Kind, Piece }
+import ./village
 
 // This many places are tried for a tree, from the back of the map to the front.
 const tries = 9000
-
-// No tree grows this close to a spring, in meters.
-const clearing_radius: F32 = 11
 
 // They're in order from far to near, and include those that fields have replaced.
 pub fn on(hillside: Hillside) -> List<Piece> {
@@ -19,9 +17,7 @@ pub fn on(hillside: Hillside) -> List<Piece> {
     height = meters(hillside.ground[cell_near(place)])
     steepness = slope_at(cell_near(place), hillside.ground).length()
     if random(k * 4 + 1) > woodiness(place, height, steepness) { continue }
-    if hillside.springs.any(spring => (center_of(spring) - place).length() < clearing_radius) {
-      continue
-    }
+    if village.is_cleared(place, hillside.springs) { continue }
 
     (whim, size) = (random(k * 4 + 2), 4.6 + random(k * 4 + 3).powi(2) * 4.4)
     trees.push(Piece { kind: kind_of(whim, height), place, height, size, whim })
