@@ -6,6 +6,7 @@ import shading { Rgb, Vec2, transparent }
 import ../land/estate { Estate }
 import ../world { World }
 import ./chain { Bead, Touch }
+import ./egrets
 import ./film
 import ./markers
 import ./mist
@@ -79,6 +80,7 @@ pub fn Scene.draw(edit self, world: World, canvas: HTMLCanvasElement) {
     draw_pieces(edit pass, @works.buildings, @terrain, shot)
     @works.draw_thread(edit pass, shot)
     draw_stakes(edit pass, markers.stakes(world), shot)
+    draw_egrets(edit pass, shot)
   })
 
   film.develop(frame, picture, 1 - world.dimness * 0.5)
@@ -136,5 +138,14 @@ fn draw_stakes(edit pass: RenderPass, stakes: [Vec2], shot: Shot) {
     :alpha,
     foot => markers.stake_quad(foot),
     (pixel, _) => markers.stake_color(pixel, shot),
+  )
+}
+
+fn draw_egrets(edit pass: RenderPass, shot: Shot) {
+  pass.draw_quads(
+    gpu.Buffer.of(egrets.flock(shot.time)),
+    :alpha,
+    egret => egret.quad(),
+    (pixel, egret) => egret.color_at(pixel, shot.weather.light, shot.pixel_size),
   )
 }
