@@ -68,7 +68,7 @@ fn play_until_lost(edit world: World, canvas: HTMLCanvasElement) {
 fn explain(mishap: Mishap) -> Text {
   match mishap {
     :in_the_sky => "A spring has to be on the mountain."
-    :no_site => "It's too steep or too flat for a spring there. Try somewhere else, or reshape it."
+    :no_site => "A spring needs open ground below it that isn't too steep or too flat."
     :too_many_springs => "A mountain has at most {most_springs} springs. Tap one to stop it."
   }
 }

@@ -4,16 +4,13 @@ import shading { Vec2, random }
 import ../rules/grid { Cell, Height }
 import ../rules/hillside { Hillside, Spillway, thirst }
 import ./layout { Layout }
-import ./places { cells_within, center_of }
+import ./places { center_of }
 import ./salvage
 import ./survey { Survey, shortest_radius }
 
 // In square meters.
 const smallest_field = 9
 const largest_field = 800
-
-// A new spring clears the fields within this many meters, to make room for its own.
-const spring_clearing: F32 = 9
 
 // A place where water could be let into free ground, once it has got there at `wet_at`.
 pub data Site { inlet: Spillway, spring: Size, wet_at: F32 }
@@ -80,24 +77,12 @@ fn Estate.drop_spent_sites(edit self) {
 
 // ## Changing the land
 
-// Marks a spring near a place. Returns false if the ground there is too steep or too flat.
+// Marks a spring on open ground near a place. Returns false if there's no room for a field below
+// it.
 pub fn Estate.add_spring(edit self, place: Vec2) -> Bool {
-  cell = @spring_site(place) else return false
-  @remake(
-    @hillside.ground,
-    @hillside.springs + [cell],
-    cells_within(spring_clearing, center_of(cell)),
-  )
+  cell = @survey.spring_site(@hillside, place) else return false
+  @remake(@hillside.ground, @hillside.springs + [cell], [])
   true
-}
-
-// The fields that are there now don't count, since they'll make way.
-fn Estate.spring_site(self, place: Vec2) -> Cell? {
-  var bare = Hillside(@hillside.ground)
-
-  // allow(slow-guard): its loop is over the springs, and there are only a few.
-  for spring in @hillside.springs { bare.add_spring(spring, 0) }
-  @survey.spring_site(bare, place)
 }
 
 pub fn Estate.remove_spring(edit self, cell: Cell) {
@@ -124,7 +109,7 @@ pub fn Estate.reshape(edit self, heights: [(Cell, Height)]) {
 pub fn Estate.move_idle_springs(edit self) {
   for cell in copy @hillside.springs {
     if @hillside.fields.any(field => field.inlet.from == cell) { continue }
-    if @spring_site(center_of(cell)) is none { continue }
+    if @survey.spring_site(@hillside, center_of(cell)) is none { continue }
     @remove_spring(cell)
     _ = @add_spring(center_of(cell))
   }

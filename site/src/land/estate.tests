@@ -2,7 +2,7 @@ import shading { vec2 }
 import ./brush { Brush }
 import ./helpers { finish, with_spring }
 import ./mountain
-import ./places { cell_near }
+import ./places { cell_near, cells_within }
 
 fn grown(seed: Int, flow: Size) -> Estate {
   var estate = with_spring(seed, flow)
@@ -91,16 +91,25 @@ test "when the spring weakens, the oldest fields keep their water" {
   expect kept > 30 and estate.hillside.fields[..kept] == before[..kept] and area(estate) <= 10_000
 }
 
-test "a second spring makes room among the fields, and takes over those below it when the first is stopped" {
+test "a spring can't be marked among fields, and one beside them takes nothing from them" {
   var estate = grown(1, 200_000)
-  expect estate.add_spring(mountain.shoulder(1) + vec2(0, 40))
+  before = copy estate.hillside
+  expect not estate.add_spring(mountain.shoulder(1) + vec2(0, 30))
+  expect estate.add_spring(mountain.shoulder(1) + vec2(0, -12))
   finish(edit estate, start: 100)
-  expect estate.hillside.water.shares.count(share => share.spring == 1) >= 1
+  expect estate.hillside.fields[..before.fields.size] == before.fields
+  expect estate.hillside.water.shares.count(share => share.spring == 1) > 10
+}
 
+test "when a spring is stopped, another takes over the fields that it can, and the rest go wild" {
+  var estate = grown(1, 100_000)
+  before = copy estate.hillside.fields
+  expect estate.add_spring(mountain.shoulder(1) + vec2(0, -12))
+  finish(edit estate, start: 100)
+  estate.set_flow(200_000)
   estate.remove_spring(estate.hillside.springs[0])
-  level = estate.hillside.water.supplies[0].level
-  expect estate.hillside.fields.size > 20
-    and estate.hillside.fields.all(field => field.terrace.level < level)
+  expect before.count(field => estate.hillside.fields.any(kept => kept.terrace == field.terrace))
+    > 20
   estate.remove_spring(estate.hillside.springs[0])
   expect estate.hillside.surface == estate.hillside.ground
 }

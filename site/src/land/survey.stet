@@ -64,7 +64,7 @@ fn is_workable(hillside: Hillside, cell: Cell) -> Bool {
 }
 
 // The nearest cell to a place where a spring could water a field right below it. There's none in
-// the middle of a cliff or a plain.
+// the middle of a cliff, a plain or other fields.
 pub fn Survey.spring_site(self, hillside: Hillside, place: Vec2) -> Cell? {
   nearby = cells_within(spring_search, place).sorted_by(cell => (center_of(cell) - place).length())
   nearby.first_where(cell => {
