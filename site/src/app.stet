@@ -4,6 +4,7 @@ import gpu
 import graphics
 import widgets/toasts
 import ./input
+import ./keys
 import ./panels { FieldCard, Heading }
 import ./picture/scene { Scene }
 import ./report { FieldReport, Totals }
@@ -74,7 +75,7 @@ fn explain(mishap: Mishap) -> Text {
 }
 
 view Page() {
-  <main class="dark">
+  <main class="dark" on.keydown={keys.press(event)}>
     <canvas
       role="img"
       class.aiming={input.tool != :touch}

@@ -1,0 +1,32 @@
+// The keyboard: a digit for each tool, and the usual keys to move the camera.
+import shading { vec2 }
+import extra/gestures
+import widgets/shortcuts { Command, Listener }
+import ./input { Tool }
+
+type Action = choose(Tool) | let_go
+
+const commands: List<Command<Action>> = [
+  Command { id: :choose(:touch), label: "Touch", keys: "1" },
+  Command { id: :choose(:spring), label: "Spring", keys: "2" },
+  Command { id: :choose(:raise), label: "Raise", keys: "3" },
+  Command { id: :choose(:lower), label: "Lower", keys: "4" },
+  Command { id: :choose(:flatten), label: "Flatten", keys: "5" },
+  Command { id: :let_go, label: "Put out the chain", keys: "escape" },
+]
+
+var listener = Listener()
+
+pub fn press(event: KeyEvent) {
+  match @listener.press(event, commands) {
+    some(:choose(tool)) => input.choose(tool)
+    some(:let_go) => input.send(:let_go)
+    none => move_camera(event)
+  }
+}
+
+// In a frame of 1 by 1, a motion comes as a share of the window.
+fn move_camera(event: KeyEvent) {
+  motion = gestures.key(event, 1.0, 1.0) else return
+  input.send(:move_camera(vec2(0.5, 0.5), vec2(F32(motion.dx), F32(motion.dy)), F32(motion.scale)))
+}

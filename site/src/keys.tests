@@ -1,0 +1,26 @@
+import test_tabs { css, wait }
+import ./tabs { open, pixel_on, pool_cells, tap, window }
+import ./world { World }
+
+with test_tabs
+
+test "digits choose the tools, the arrows pan, and Escape puts out a chain" {
+  set_time_limit(10m)
+  (tab, world) = (open(), World())
+  tab.press("4")
+  expect tab.texts(css("[aria-pressed=true]")) == ["Lower"]
+  tab.press("1")
+
+  pool = pixel_on(world, pool_cells(world)[1])
+  tap(tab, pool)
+  title = tab.texts(css("aside h2"))
+  tab.press("escape")
+  wait(250ms)
+  expect title.size == 1 and tab.count(css("aside")) == 0
+
+  for _ in 0..12 { tab.press("+") }
+  for _ in 0..6 { tab.press("up") }
+  for _ in 0..3 { tab.press("left") }
+  tap(tab, window / 2 + (pool - window / 2) * 5 + window * vec2(0.3, 0.6))
+  expect tab.texts(css("aside h2")) == title
+}
