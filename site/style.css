@@ -9,7 +9,7 @@ canvas.aiming { cursor: crosshair; }
 .sorry { position: fixed; inset: 40% 0 auto; text-align: center; }
 
 header {
-  position: fixed; inset: 0 auto auto 0; padding: 1rem 12rem 5rem 1.25rem; pointer-events: none; white-space: nowrap;
+  position: fixed; inset: 0 auto auto 0; padding: 1rem 12rem 5rem 1.25rem; pointer-events: none;
   background: radial-gradient(farthest-side at 0 0, rgb(20 28 70 / 62%), rgb(20 28 70 / 40%) 50%, transparent);
   text-shadow: 0 1px 2px rgb(16 20 48 / 80%);
 }
@@ -19,7 +19,7 @@ header p { margin: 0.15rem 0 0; font-variant-numeric: tabular-nums; }
 .panel { background: rgb(16 20 30 / 84%); border-radius: 14px; }
 
 aside { position: fixed; top: 1rem; right: 1rem; width: 15.5rem; padding: 0.8rem 1rem; font-size: 0.85rem; }
-aside h2 { margin: 0; font-size: 1.2rem; font-weight: 500; color: #ffd489; }
+aside h2 { margin: 0; font-size: 1.2rem; font-weight: 500; color: #8ff5e4; }
 aside button { position: absolute; top: 0.5rem; right: 0.5rem; }
 aside p { margin: 0.1rem 0 0.5rem; }
 aside dl { display: grid; gap: 0.1rem 1.2rem; margin: 0; }
@@ -40,6 +40,8 @@ footer input { min-height: 0; height: 1.1rem; }
 @media (max-width: 640px) {
   .tools { width: 100%; }
   .tools button { flex: 1; flex-direction: column; gap: 0.1rem; height: auto; padding: 0.35rem 0; font-size: 0.75rem; }
+  header { right: 0; padding-right: 0.5rem; font-size: 0.8rem; }
+  main:has(aside) header { display: none; }
   aside { inset: 0.5rem 0.5rem auto; width: auto; font-size: 0.75rem; }
   aside dl { grid-template-columns: 1fr 1fr; }
 }

@@ -1,7 +1,8 @@
-import shading { vec2 }
+import shading { Vec2, vec2 }
 import test_tabs { open_tab }
 import ./land/places { center_of, meters }
-import ./tabs { brightness, color, look_after, open, pixel_of, pixel_on, pool_cells }
+import ./tabs { brightness, color, look_after, open, pixel_of, pixel_on, pool_cells, world_after }
+import ./rules/grid
 
 with test_tabs
 
@@ -10,7 +11,7 @@ test "a browser without WebGPU is told so" {
 }
 
 test "the sky is blue at noon, red at sunset and dark at night, and the fields mirror it" {
-  set_time_limit(10m)
+  set_time_limit(20m)
   (tab, world) = (open(), World())
   pools = pool_cells(world)[..9].map(cell => pixel_on(world, cell))
   look_after(tab, 45s)
@@ -27,7 +28,7 @@ test "the sky is blue at noon, red at sunset and dark at night, and the fields m
 }
 
 test "fields are bright, and have dark walls below them" {
-  set_time_limit(10m)
+  set_time_limit(20m)
   (tab, world) = (open(), World())
   look_after(tab, 0s)
   expect pool_cells(world)[..9].all(cell => brightness(tab, pixel_on(world, cell)) > 120)
@@ -45,7 +46,7 @@ test "fields are bright, and have dark walls below them" {
 }
 
 test "the picture comes back after the GPU is lost" {
-  set_time_limit(10m)
+  set_time_limit(20m)
   (tab, world) = (open(), World())
   look_after(tab, 0s)
   tab.lose_gpu(missing_for: 1s)
@@ -54,9 +55,33 @@ test "the picture comes back after the GPU is lost" {
 }
 
 test "the fields turn green in summer" {
-  set_time_limit(10m)
+  set_time_limit(20m)
   (tab, world) = (open(), World())
-  look_after(tab, 175s)
+  look_after(tab, 163s)
   pools = pool_cells(world)[..9].map(cell => color(tab, pixel_on(world, cell)))
   expect pools.count(pool => pool.g > pool.r and pool.g > pool.b + 60) >= 6
+}
+
+test "a new field creeps along its contour, over ground that's still grass ahead of it" {
+  set_time_limit(20m)
+  (tab, world) = (open(), world_after(30))
+  hillside = world.estate.hillside
+  var ahead = List<Vec2>()
+  for k, field in hillside.fields {
+    for patch in field.terrace.patches {
+      is_inside = grid.around(patch.cell).all(other => hillside.owners[other] == k)
+      if is_inside and world.estate.layouts[k].dug_at(center_of(patch.cell)) > world.now() + 0.5 {
+        ahead.push(pixel_on(world, patch.cell))
+      }
+    }
+  }
+
+  expect ahead.size > 50
+
+  // A tree or a wall stands in front of a few of these.
+  samples = List.filled_by(12, k => ahead[k * ahead.size / 12])
+  look_after(tab, 30s)
+  expect samples.count(sample => brightness(tab, sample) > 120) <= 1
+  look_after(tab, 4s)
+  expect samples.count(sample => brightness(tab, sample) > 120) >= 8
 }

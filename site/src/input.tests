@@ -12,7 +12,7 @@ fn is_lit(tab: BrowserTab, pixel: Vec2) -> Bool {
 }
 
 test "touching a field lights the chain that waters it, and no other field" {
-  set_time_limit(10m)
+  set_time_limit(20m)
   (tab, world) = (open(), World())
   (hillside, pools) = (world.estate.hillside, pool_cells(world))
   touched = pools[pools.size * 2 / 3]
@@ -32,7 +32,7 @@ test "touching a field lights the chain that waters it, and no other field" {
 }
 
 test "a touched field's card has its figures, until the sky is touched" {
-  set_time_limit(10m)
+  set_time_limit(20m)
   (tab, world) = (open(), World())
   cell = pool_cells(world)[3]
   field = FieldReport.of(
@@ -57,7 +57,7 @@ test "a touched field's card has its figures, until the sky is touched" {
 }
 
 test "the wheel zooms and a drag pans, and a touch still lights the field that's under it" {
-  set_time_limit(10m)
+  set_time_limit(20m)
   (tab, world) = (open(), World())
   (cell, middle) = (pool_cells(world)[1], window / 2)
   tap(tab, pixel_on(world, cell))

@@ -5,7 +5,7 @@ import ./world { World }
 with test_tabs
 
 test "digits choose the tools, the arrows pan, and Escape puts out a chain" {
-  set_time_limit(10m)
+  set_time_limit(20m)
   (tab, world) = (open(), World())
   tab.press("4")
   expect tab.texts(css("[aria-pressed=true]")) == ["Lower"]

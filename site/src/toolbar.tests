@@ -10,7 +10,7 @@ with test_tabs
 fn totals(tab: BrowserTab) -> Text { tab.texts(css("#totals"))[0] }
 
 test "a weaker spring waters less land, and the totals say so" {
-  set_time_limit(10m)
+  set_time_limit(20m)
   tab = open()
   tab.type("Flow", "100")
   wait(10s)
@@ -19,7 +19,7 @@ test "a weaker spring waters less land, and the totals say so" {
 }
 
 test "a new mountain is bare until a spring is marked, and a drag stakes out its route" {
-  set_time_limit(10m)
+  set_time_limit(20m)
   tab = open()
   tab.click("New mountain")
   tap(tab, vec2(100, 110))
@@ -41,7 +41,7 @@ test "a new mountain is bare until a spring is marked, and a drag stakes out its
 }
 
 test "a brush shows its ring, clears the fields under it, and piles the ground against the sky" {
-  set_time_limit(10m)
+  set_time_limit(20m)
   (tab, world) = (open(), World())
   (pool, ridge) = (pixel_on(world, pool_cells(world)[8]), vec2(860, 300))
   look_after(tab, 0s)

@@ -32,11 +32,18 @@ pub fn lit_fields(touch: Touch, hillside: Hillside) -> Map<Size, F32> {
 pub fn thread(touch: Touch, hillside: Hillside) -> List<Bead> {
   var spots = stream.course(hillside, touch.field)
     .map(cell => project(center_of(cell), meters(hillside.surface[cell])))
-  for _ in 0..2 { spots = rounded(spots) }
+  for _ in 0..2 { spots = rounded(eased(spots)) }
   List.filled_by(spots.size, k => Bead {
     spot: spots[k],
     along: F32(k) / 4,
     lit_at: touch.at + travel_seconds * F32(k) / F32(spots.size),
+  })
+}
+
+// Irons out the steps from one cell to the next, and leaves the ends where they are.
+fn eased(spots: [Vec2]) -> List<Vec2> {
+  List.filled_by(spots.size, k => {
+    if 0 < k < spots.size - 1 { (spots[k - 1] + spots[k] + spots[k + 1]) / 3 } else { spots[k] }
   })
 }
 

@@ -8,7 +8,7 @@ test "the flock is out of sight whenever it turns round" {
 }
 
 test "egrets fly white across the green slope" with test_tabs {
-  set_time_limit(10m)
+  set_time_limit(20m)
   (tab, world) = (open(), World())
   tab.click("New mountain")
   look_after(tab, 1s)

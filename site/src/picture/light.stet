@@ -25,8 +25,8 @@ const dawn = Palette {
 
 const morning = Palette {
   zenith: srgb(0x4f8fd0),
-  middle: srgb(0xa9c8e4),
-  low: srgb(0xffe6c0),
+  middle: srgb(0x8fbfe6),
+  low: srgb(0xffdca4),
   glow: rgb(1.2, 0.8, 0.4),
   rays: rgb(1.5, 1.12, 0.66),
 }

@@ -13,7 +13,7 @@ pub data Crop { cover: F32, ripeness: F32, harvested: F32 }
 // The seasons climb the mountain, and a few farmers keep a calendar of their own.
 pub fn Crop.of(paddy: Paddy, time: F32) -> Crop {
   own_calendar = smoothstep(0.84, 1, paddy.whim) * 0.5 + paddy.whim * 0.09
-  season = fract(time / year_seconds + own_calendar - paddy.level * 0.0012)
+  season = fract(time / year_seconds + own_calendar - paddy.level * 0.0012 + 0.04)
 
   // A new field is left to settle, whatever the season.
   settled = smoothstep(12, 26, time - paddy.layout.begun)

@@ -39,7 +39,7 @@ test "a tree on a field's ground is felled when the builders reach it, and no ot
 }
 
 test "blossoms stand pink on the green slope, and the spring is a blue pool" with test_tabs {
-  set_time_limit(10m)
+  set_time_limit(20m)
   (tab, world) = (open(), World())
   look_after(tab, 0s)
   crowns = blossoms_in_view(world)

@@ -43,15 +43,21 @@ fn terrace_color(point: Point, grass: Rgb, blur: F32, shot: Shot) -> Rgb {
   end = smoothstep(0.82 - blur, 0.86, footing.seam)
   floor = (fresh_earth * flat).mix(field_color(point, shot), paddy.flooded_share(place, time))
   rim = overgrown(grass, paddy.age_at(place, time)) * flat
-  lit_up(floor, paddy, time).mix(rim * 0.6, end).mix(rim * 1.4, front)
+  lit_up(floor, point, time).mix(rim * 0.6, end).mix(rim * 1.4, front)
 }
 
 // A field in the chain flashes as the light arrives, and then glows. The touched one is brightest.
-fn lit_up(color: Rgb, paddy: Paddy, time: F32) -> Rgb {
-  since = time - paddy.lit_at
+fn lit_up(color: Rgb, point: Point, time: F32) -> Rgb {
+  since = time - point.paddy.lit_at
   if since < 0 { return color }
-  strength: F32 = if paddy.is_touched { 3.4 + sin(since * 3) * 0.7 } else { 1.1 }
-  color.mix(color * 0.3 + chain.glow * (strength + exp(-since * 4) * 2), saturate(since * 8))
+  strength: F32 = if point.paddy.is_touched { 3 + sin(since * 3) * 0.6 } else { 0.95 }
+  shimmer = 0.7
+    + noise(point.place * vec2(0.35, 0.9) - time * 0.8) * 0.35
+    + exp(-abs(point.footing.uphill)) * 0.7
+  color.mix(
+    color * 0.3 + chain.glow * (strength * shimmer + exp(-since * 4) * 2),
+    saturate(since * 8),
+  )
 }
 
 fn grass_color(point: Point) -> Rgb {

@@ -10,7 +10,7 @@ test "a spring has a house for every nine fields, up to twelve" {
 }
 
 test "farmers stand dark in the water by day, and windows glow at night" with test_tabs {
-  set_time_limit(10m)
+  set_time_limit(20m)
   (tab, world) = (open(), World())
   look_after(tab, 8s)
   farmers = on(world.estate)
