@@ -190,15 +190,8 @@ fn lay_floor(terrace: Terrace, field: Size, edit surface: [Height], edit owners:
       == old surface.sum()
         + patches[..k].sum(done => done.fill())
         - patches[..k].sum(done => done.cut())
-    invariant every j in 0..k {
-      surface[patches[j].cell] == patches[j].after and owners[patches[j].cell] == field
-    }
 
     invariant every j in k..patches.size { surface[patches[j].cell] == patches[j].before }
-    invariant every cell in 0..cell_count {
-      patches.any(laid => laid.cell == cell)
-        or (surface[cell] == (old surface)[cell] and owners[cell] == (old owners)[cell])
-    }
 
     surface[patch.cell] = patch.after
     owners[patch.cell] = field

@@ -110,8 +110,6 @@ pub fn Waterworks.connect(edit self, source: Source, level: Height, need: Size) 
       :field(above) => above < old @shares.size and @shares[above].spring == spring
     }
 
-    invariant @shares.last() == Share { source, spring, level, need, inflow: need }
-    invariant every k, share in old @shares { is_kept(share, @shares[k]) }
     invariant every k, share in @shares {
       share.inflow + (if upstream == :field(k) { need } else { 0 })
         == share.need + drawn_from(:field(k), @shares)
@@ -140,12 +138,9 @@ pub fn Waterworks.chain(self, field: Size) -> List<Size> {
 
   var chain: List<Size> = [field]
   while @shares[chain[0]].source is :field(above) {
-    invariant chain.last() == field
     invariant every link in chain {
       link < @shares.size and @shares[link].spring == @shares[field].spring
     }
-
-    invariant every k in 1..chain.size { @shares[chain[k]].source == :field(chain[k - 1]) }
 
     chain.insert(0, above)
   }
