@@ -1,4 +1,4 @@
-import test_tabs { BrowserTab, css, wait }
+import test_tabs { BrowserTab, css }
 import ./picture/chain { Touch }
 import ./report { FieldReport }
 import ./tabs { color, drag, look_after, open, pixel_at, pixel_on, pool_cells, tap, window }

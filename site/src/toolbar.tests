@@ -1,8 +1,8 @@
-import shading { Vec2, vec2 }
+import shading { vec2 }
 import test_tabs { BrowserTab, css, wait }
 import ./land/brush { brush_radius }
 import ./land/places { cell_near }
-import ./tabs { brightness, drag, look_after, open, pixel_of, pixel_on, point, pool_cells, tap }
+import ./tabs { brightness, drag, look_after, open, pixel_on, point, pool_cells, tap }
 import ./world { World }
 
 with test_tabs

@@ -1,6 +1,6 @@
 // The light at each time of day. Everything is colored by it, so that it all looks like one place.
 import math { pi }
-import shading { Rgb, Vec2, Vec3, cos, fract, noise, rgb, sin, smoothstep, srgb, vec2, vec3 }
+import shading { Rgb, Vec2, Vec3, cos, fract, rgb, sin, smoothstep, srgb, vec2, vec3 }
 
 pub const day_seconds = 150.0
 

@@ -1,6 +1,6 @@
 // Which place on the land shows at each pixel. Nearer ground can hide what's behind it.
 import graphics { Fragment, Frame, Texture }
-import shading { Camera2d, Vec2, mix, rgb, transparent, vec2 }
+import shading { Camera2d, Vec2, rgb, transparent, vec2 }
 import ../land/places { map_size, meters }
 import ../rules/grid { max_height }
 import ./camera { lift, project, tilt }

@@ -1,6 +1,6 @@
 // The sky, with its sun, moon, stars and clouds.
 import shading {
-  Rgb, Rgba, Vec2, abs, exp, floor, gray, noise, random, rgb, saturate, sin, smoothstep, vec2,
+  Rgb, Rgba, Vec2, exp, floor, gray, noise, random, rgb, saturate, sin, smoothstep, vec2,
 }
 import ./light { Light, horizon }
 

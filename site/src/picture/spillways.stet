@@ -1,6 +1,6 @@
 // The little falls that link the fields.
 import graphics { Fragment }
-import shading { Quad, Rgba, Vec2, abs, noise, saturate, smoothstep, vec2 }
+import shading { Quad, Rgba, Vec2, noise, saturate, smoothstep, vec2 }
 import ../land/estate { Estate }
 import ../land/layout { flood_delay }
 import ../land/places { center_of, meters, slope_at }
