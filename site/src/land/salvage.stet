@@ -27,7 +27,7 @@ pub fn rebuild(edit hillside: Hillside, fields: [Field], wanted: [Size]) -> List
 
 fn rebuild_one(edit hillside: Hillside, field: Field) -> Bool {
   inlet = inlet_for(field, hillside) else return false
-  hillside.build(field.terrace.patches.map(patch => patch.cell), inlet) catch _ { return false }
+  hillside.build_piece(field.terrace.cells(), inlet) catch _ { return false }
   true
 }
 

@@ -1,6 +1,7 @@
 // The mountain with its springs and fields. Other modules can only change it through the methods
 // here, so its rules hold whatever they propose.
 import ./grid { Cell, Height, are_neighbors, cell_count }
+import ./plot { is_one_piece }
 import ./terrace { Terrace, balanced_level }
 import ./walls { can_hold, wall_limit }
 import ./waterworks { Source, Waterworks }
@@ -11,7 +12,9 @@ pub const thirst = 10
 // Water leaves a spring or a field at one cell, and drops into a field at the next.
 pub data Spillway { from: Cell, to: Cell }
 
-pub data Field { terrace: Terrace, inlet: Spillway }
+pub type Field { pub readonly terrace: Terrace, pub readonly inlet: Spillway }
+  // Water can reach every cell of a field without leaving it.
+  claim is_one_piece(@terrace.cells())
 
 pub type Refusal = bad_plot | no_source | not_lower | wall_too_high | too_little_water
 
@@ -130,29 +133,56 @@ fn Hillside.is_plot(self, cells: [Cell], inlet: Spillway) -> Bool {
   cells.has(inlet.to) and are_neighbors(inlet.from, inlet.to) and cells.all(cell => @is_free(cell))
 }
 
+// Whether the rules let cells that are in one piece be a field, with this spillway.
+pub spec fn Hillside.allows(self, cells: [Cell], inlet: Spillway) -> Bool {
+  @is_plot(cells, inlet)
+    and @source_at(inlet.from) is some(source)
+    and balanced_level(cells, @ground) < @water.level_of(source)
+    and cells.all(cell => can_hold(balanced_level(cells, @ground), cell, @ground))
+    and cells.size * thirst <= @water.spare_at(source)
+}
+
+// Whether every field of an earlier hillside is still here, with all of its land and its water.
+pub spec fn Hillside.keeps_fields_of(self, before: Hillside) -> Bool {
+  @ground == before.ground
+    and @fields.size >= before.fields.size
+    and every k, field in before.fields {
+      @fields[k] == field and waterworks.is_kept(before.water.shares[k], @water.shares[k])
+    }
+}
+
+// Whether it has the same springs as an earlier hillside, and none was made to give more or less.
+pub spec fn Hillside.has_springs_of(self, before: Hillside) -> Bool {
+  @springs == before.springs
+    and every k, supply in before.water.supplies { @water.supplies[k].flow == supply.flow }
+}
+
+// Whether the last field is this one, and it's the only one that an earlier hillside lacked.
+pub spec fn Hillside.adds(self, before: Hillside, cells: [Cell], inlet: Spillway) -> Bool {
+  @fields.size == before.fields.size + 1
+    and @fields[before.fields.size].terrace.cells() == cells
+    and @fields[before.fields.size].inlet == inlet
+    and every cell in cells { @owners[cell] == before.fields.size }
+}
+
 // Makes a field of these cells, or leaves everything as it was.
 pub fn Hillside.build(edit self, cells: [Cell], inlet: Spillway) {
   // It's refused only for one of the reasons in the rules.
-  claim succeeds
-    == (old @is_plot(cells, inlet)
-      and old @source_at(inlet.from) is some(source)
-      and balanced_level(cells, old @ground) < old @water.level_of(source)
-      and cells.all(cell => can_hold(balanced_level(cells, old @ground), cell, old @ground))
-      and cells.size * thirst <= old @water.spare_at(source))
-  claim if fails { identical(self, old self) }
-  claim if succeeds {
-    @fields.size == old @fields.size + 1
-      and every cell in cells { @owners[cell] == old @fields.size }
-  }
+  claim succeeds == (is_one_piece(cells) and (old self).allows(cells, inlet))
+  claim if fails { identical(self, old self) } else { @adds(old self, cells, inlet) }
+  claim @keeps_fields_of(old self) and @has_springs_of(old self)
 
-  claim @ground == old @ground and @springs == old @springs
+  if not plot.floods_whole(cells) { fail Refusal.bad_plot }
+  @build_piece(cells, inlet)
+}
 
-  // No older field loses any of its land or its water, and no spring is made to give more.
-  claim every k, field in old @fields {
-    @fields[k] == field and waterworks.is_kept((old @water).shares[k], @water.shares[k])
-  }
-
-  claim every k, supply in old @water.supplies { @water.supplies[k].flow == supply.flow }
+// The same, for cells that are known to be in one piece, as an old field's are. Each dab of a brush
+// builds every field again, and flooding them all would make that three times as slow.
+pub fn Hillside.build_piece(edit self, cells: [Cell], inlet: Spillway) {
+  proved require is_one_piece(cells)
+  claim succeeds == (old self).allows(cells, inlet)
+  claim if fails { identical(self, old self) } else { @adds(old self, cells, inlet) }
+  claim @keeps_fields_of(old self) and @has_springs_of(old self)
 
   if not @is_plot(cells, inlet) { fail Refusal.bad_plot }
   source = @source_at(inlet.from) else fail Refusal.no_source

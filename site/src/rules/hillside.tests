@@ -56,3 +56,12 @@ test "a field needs free ground, and a spillway from a source beside it" {
   build_rows(edit hillside, 1, 2)
   expect build_rows(edit hillside, 2, 3) fails Refusal.bad_plot
 }
+
+test "a plot in pieces is refused, so water can't jump over wild ground" {
+  var hillside = slope(400, flow: 5000)
+  inlet = Spillway { from: 0, to: columns }
+  expect hillside.build([384, 584], inlet) fails Refusal.bad_plot
+  expect hillside.build([968], Spillway { from: 584, to: 968 }) fails Refusal.no_source
+  hillside.build(List.filled_by(201, k => Cell(384 + k)), inlet)
+  hillside.build([968], Spillway { from: 584, to: 968 })
+}

@@ -25,7 +25,7 @@ pub fn balanced_level(cells: [Cell], ground: [Height]) -> Height {
 pub fn Terrace.new(cells: [Cell], ground: [Height]) -> Terrace {
   require cells.size > 0 and ground.size == grid.cell_count
   claim result.level == balanced_level(cells, ground)
-  claim result.patches.size == cells.size
+  claim result.patches.size == cells.size and result.cells() == cells
   claim every k, patch in result.patches {
     patch.cell == cells[k] and patch.before == ground[cells[k]]
   }
@@ -49,3 +49,5 @@ pub fn Terrace.new(cells: [Cell], ground: [Height]) -> Terrace {
 
 // In square meters.
 pub fn Terrace.area(self) -> Size { @patches.size }
+
+pub fn Terrace.cells(self) -> List<Cell> { @patches.map(patch => patch.cell) }
