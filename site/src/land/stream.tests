@@ -1,3 +1,5 @@
+import ../rules/grid { cell_count, columns }
+import ../rules/hillside { Spillway }
 import ./helpers { finish, with_spring }
 
 test "a course runs unbroken from the spring, through each field of the chain and no other" {
@@ -16,4 +18,20 @@ test "a course runs unbroken from the spring, through each field of the chain an
 
     expect crossed == hillside.water.chain(field)
   }
+}
+
+test "a course goes around the bend of a field, and not over the gap" {
+  var hillside = Hillside(List.filled_by(cell_count, cell => if cell == 0 {
+    2000
+  } else if cell == 2 {
+    0
+  } else {
+    1000
+  }))
+
+  hillside.add_spring(0, 1000)
+  bend: List<Cell> = [columns, 2 * columns, 2 * columns + 1, 2 * columns + 2, columns + 2]
+  hillside.build(bend.sorted(), Spillway { from: 0, to: columns })
+  hillside.build([2], Spillway { from: columns + 2, to: 2 })
+  expect course(hillside, 1) == [0] + bend + [2]
 }

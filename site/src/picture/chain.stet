@@ -20,6 +20,13 @@ pub data Bead { spot: Vec2, along: F32, lit_at: F32 }
 
 // When each field of the chain lights up.
 pub fn lit_fields(touch: Touch, hillside: Hillside) -> Map<Size, F32> {
+  require touch.field < hillside.fields.size
+
+  // The whole chain is lit, and no other field.
+  claim every field: Size {
+    result.has(field) == hillside.water.chain(touch.field).has(field)
+  }
+
   chain = hillside.water.chain(touch.field)
   var lit = Map<Size, F32>()
   for k, field in chain {

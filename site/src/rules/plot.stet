@@ -2,7 +2,7 @@
 import ./grid { Cell, are_neighbors }
 
 // Whether `part` can be parted from the rest of the cells without cutting between two neighbors.
-pub spec fn comes_away(part: Set<Cell>, cells: [Cell]) -> Bool {
+pub spec fn comes_away(part: [Cell], cells: [Cell]) -> Bool {
   every a in cells {
     every b in cells {
       if part.has(a) and are_neighbors(a, b) { part.has(b) }
@@ -12,7 +12,7 @@ pub spec fn comes_away(part: Set<Cell>, cells: [Cell]) -> Bool {
 
 // Cells are in one piece if any part that comes away has all of them or none.
 pub spec fn is_one_piece(cells: [Cell]) -> Bool {
-  every part: Set<Cell> {
+  every part: List<Cell> {
     if comes_away(part, cells) {
       every cell in cells { part.has(cell) == part.has(cells[0]) }
     }
@@ -33,7 +33,7 @@ pub fn floods_whole(cells: [Cell]) -> Bool {
       dry.has(wet) or waiting.has(wet) or every other in dry { not are_neighbors(wet, other) }
     }
 
-    invariant every part: Set<Cell> {
+    invariant every part: List<Cell> {
       if comes_away(part, cells) {
         every wet in cells { dry.has(wet) or part.has(wet) == part.has(first) }
       }
@@ -42,7 +42,7 @@ pub fn floods_whole(cells: [Cell]) -> Bool {
     spread_from(cell, edit dry, edit waiting)
   }
 
-  prove comes_away(dry, cells)
+  prove comes_away(dry.keys(), cells)
   dry.is_empty()
 }
 
