@@ -21,6 +21,8 @@ pub fn cell_at(column: Int, row: Int) -> Cell? {
 
 // Whether two cells share a side.
 pub fn are_neighbors(a: Cell, b: Cell) -> Bool {
+  claim result == ((column_of(a) - column_of(b)).abs() + (row_of(a) - row_of(b)).abs() == 1)
+
   (a - b).abs() == columns or ((a - b).abs() == 1 and row_of(a) == row_of(b))
 }
 

@@ -64,6 +64,8 @@ pub type Hillside {
   claim every k, cell in @springs {
     @owners[cell] is none and @water.supplies[k].level == @ground[cell]
   }
+  // No two springs share a cell.
+  claim every k, cell in @springs { not @springs[..k].has(cell) }
   // A spillway joins a field to the very spring or field that feeds it.
   claim every k, field in @fields {
     are_neighbors(field.inlet.from, field.inlet.to)
@@ -89,6 +91,9 @@ pub fn Hillside.new(ground: [Height]) -> Hillside {
 }
 
 pub fn Hillside.is_free(self, cell: Cell) -> Bool {
+  claim result
+    == (not @springs.has(cell) and every field in @fields { not field.terrace.cells().has(cell) })
+
   @owners[cell] is none and not @springs.has(cell)
 }
 
@@ -103,6 +108,12 @@ pub fn Hillside.add_spring(edit self, cell: Cell, flow: Size) {
 
 // The field or the spring at a cell.
 pub fn Hillside.source_at(self, cell: Cell) -> Source? {
+  claim match result {
+    none => @is_free(cell)
+    some(:field(field)) => @owners[cell] == field
+    some(:spring(spring)) => @springs.get(spring) == cell
+  }
+
   if @owners[cell] is some(field) { return :field(field) }
   :spring(try @springs.find(cell))
 }
@@ -195,6 +206,15 @@ pub fn Hillside.build_piece(edit self, cells: [Cell], inlet: Spillway) {
   lay_floor(terrace, @fields.size, edit @surface, edit @owners)
   @fields.push(Field { terrace, inlet })
   @water.connect(source, level, need)
+
+  // Every floor is near the ground under it and beside it, so no two that meet are far apart.
+  prove every a: Cell {
+    every b: Cell {
+      if @owners[a] is not none and (a == b or are_neighbors(a, b)) {
+        (@surface[a] - @ground[b]).abs() <= wall_limit / 2
+      }
+    }
+  }
 }
 
 fn lay_floor(terrace: Terrace, field: Size, edit surface: [Height], edit owners: [Size?]) {

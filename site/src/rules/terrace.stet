@@ -4,9 +4,17 @@ import ./grid { Cell, Height }
 // One cell of a terrace, with its height before and after the work.
 pub data Patch { cell: Cell, before: Height, after: Height }
 
-pub fn Patch.cut(self) -> Int { max(@before - @after, 0) }
+pub fn Patch.cut(self) -> Int {
+  claim result == if @after < @before { @before - @after } else { 0 }
 
-pub fn Patch.fill(self) -> Int { max(@after - @before, 0) }
+  max(@before - @after, 0)
+}
+
+pub fn Patch.fill(self) -> Int {
+  claim @before - @cut() + result == @after
+
+  max(@after - @before, 0)
+}
 
 pub type Terrace { pub readonly patches: List<Patch>, pub readonly level: Height }
   // Earth cut equals earth filled, to the liter.

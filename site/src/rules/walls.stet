@@ -15,6 +15,11 @@ pub fn is_in_reach(level: Height, ground: Height) -> Bool { -reach <= level - gr
 pub fn can_hold(level: Height, cell: Cell, ground: [Height]) -> Bool {
   require ground.size == grid.cell_count
 
+  // The floor is within a meter and a half of the ground under it and beside it.
+  claim result == every other: Cell {
+    if other == cell or grid.are_neighbors(cell, other) { -1500 <= level - ground[other] < 1500 }
+  }
+
   is_in_reach(level, ground[cell])
     and grid.around(cell).all(other => is_in_reach(level, ground[other]))
 }

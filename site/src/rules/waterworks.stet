@@ -15,6 +15,11 @@ spec fn drawn_from(source: Source, shares: [Share]) -> Int {
   shares.sum(share => if share.source == source { share.inflow } else { 0 })
 }
 
+// All that's drunk by the fields that a spring waters, however far down they are.
+pub spec fn drunk_from(spring: Size, shares: [Share]) -> Int {
+  shares.sum(share => if share.spring == spring { share.need } else { 0 })
+}
+
 // Whether the field at this position is fed from somewhere that's both older and higher.
 spec fn is_fed_from_above(field: Int, shares: [Share], supplies: [Supply]) -> Bool {
   share = shares[field]
@@ -44,6 +49,10 @@ pub type Waterworks {
   // No spring gives more than it has.
   claim every spring, supply in @supplies {
     supply.flow == supply.spare + drawn_from(:spring(spring), @shares)
+  }
+  // No water is lost on the way: what a spring's fields don't drink is spare.
+  claim every spring, supply in @supplies {
+    supply.flow == supply.spare + drunk_from(spring, @shares)
   }
 
 pub fn Waterworks.new() -> Waterworks { Waterworks {} }
@@ -83,6 +92,7 @@ pub fn Waterworks.spring_of(self, source: Source) -> Size {
 // How much more could be drawn from this source without leaving any field short.
 pub fn Waterworks.spare_at(self, source: Source) -> Size {
   require @has(source)
+  claim result == @supplies[@spring_of(source)].flow - drunk_from(@spring_of(source), @shares)
 
   @supplies[@spring_of(source)].spare
 }
