@@ -15,8 +15,8 @@ const largest_field = 800
 // A place where water could be let into free ground, once it has got there at `wet_at`.
 pub data Site { inlet: Spillway, spring: Size, wet_at: F32 }
 
-// There's a layout for each field. `flow` is each spring's, in liters a day. `remakes` counts the
-// changes to the ground or the springs, and between those, fields are only added.
+// `flow` is in liters a day. `remakes` counts the changes to the ground or the springs, and between
+// those, fields are only added.
 pub type Estate {
   pub readonly hillside: Hillside,
   pub readonly survey: Survey,
@@ -25,8 +25,13 @@ pub type Estate {
   pub readonly sites: List<Site> = [],
   pub readonly remakes: Int = 0,
 }
+  claim @layouts.size == @hillside.fields.size
+  // Every spring has the flow that was chosen.
+  claim @hillside.flows_at(@flow)
 
 pub fn Estate.new(ground: [Height], flow: Size) -> Estate {
+  claim result.flow == flow
+
   Estate { hillside: Hillside(ground), survey: Survey(ground), flow }
 }
 
@@ -34,6 +39,8 @@ pub fn Estate.new(ground: [Height], flow: Size) -> Estate {
 
 // Tries a long field at this site, and then shorter ones. Returns whether one was built.
 pub fn Estate.build_at(edit self, site: Site, now: F32) -> Bool {
+  claim @hillside.keeps_fields_of(old @hillside) and @flow == old @flow
+
   @sites.retain(other => other != site)
   longest = 20 + random(site.inlet.to) * 26
   for radius in [longest, longest * 0.7, longest * 0.45, shortest_radius] {
@@ -52,6 +59,8 @@ pub fn Estate.build_at(edit self, site: Site, now: F32) -> Bool {
 
 // A scattering of the places along a field's edge is plenty to choose from.
 fn Estate.add_sites(edit self, field: Size) {
+  claim identical(self, Estate { ..old self, sites: @sites })
+
   spring = @hillside.water.shares[field].spring
   for patch in @hillside.fields[field].terrace.patches {
     from = patch.cell
@@ -75,38 +84,76 @@ fn Estate.drop_spent_sites(edit self) {
   })
 }
 
+// New ground or new water may suit a site that was given up, so every one is tried again.
+fn Estate.reopen_sites(edit self) {
+  claim identical(self, Estate { ..old self, sites: @sites, remakes: old @remakes + 1 })
+
+  @sites.clear()
+  for spring, from in @hillside.springs {
+    for to in grid.around(from) {
+      @sites.push(Site { inlet: Spillway { from, to }, spring, wet_at: 0 })
+    }
+  }
+
+  for field in 0..@layouts.size { @add_sites(field) }
+  @drop_spent_sites()
+  @remakes += 1
+}
+
 // ## Changing the land
 
 // Marks a spring on open ground near a place. Returns false if there's no room for a field below
 // it.
 pub fn Estate.add_spring(edit self, place: Vec2) -> Bool {
+  claim @hillside.keeps_fields_of(old @hillside) and @flow == old @flow
+  claim @hillside.springs.size == old @hillside.springs.size + Int(result)
+
   cell = @survey.spring_site(@hillside, place) else return false
-  @remake(@hillside.ground, @hillside.springs + [cell], [])
+  @hillside.add_spring(cell, @flow)
+  @reopen_sites()
   true
 }
 
 pub fn Estate.remove_spring(edit self, cell: Cell) {
-  @remake(@hillside.ground, @hillside.springs.filter(other => other != cell), [])
+  claim @flow == old @flow
+
+  @remake(@hillside.ground, @hillside.springs.filter(other => other != cell), @flow, [])
 }
 
 pub fn Estate.set_flow(edit self, flow: Size) {
-  @flow = flow
-  @remake(@hillside.ground, @hillside.springs, [])
+  claim @flow == flow and @hillside.springs == old @hillside.springs
+
+  // Turning it up takes no field, and nor does turning it down while every spring has enough.
+  claim if flow >= old @flow or (old @hillside).water.can_do_with(flow) {
+    @hillside.keeps_fields_of(old @hillside)
+  }
+
+  if @hillside.water.can_do_with(flow) {
+    @hillside.set_flow(flow)
+    @flow = flow
+    @reopen_sites()
+  } else {
+    @remake(@hillside.ground, @hillside.springs, flow, [])
+  }
 }
 
 // The fields on these cells are lost.
 pub fn Estate.reshape(edit self, heights: [(Cell, Height)]) {
+  claim @flow == old @flow
+
   var ground = @hillside.ground
   for (cell, height) in heights {
     ground[cell] = height
     @survey.measure(cell, height)
   }
 
-  @remake(ground, @hillside.springs, heights.map(((cell, _)) => cell))
+  @remake(ground, @hillside.springs, @flow, heights.map(((cell, _)) => cell))
 }
 
 // Reshaping can leave a spring with nowhere to flow, and it then breaks out again close by.
 pub fn Estate.move_idle_springs(edit self) {
+  claim @flow == old @flow
+
   for cell in copy @hillside.springs {
     if @hillside.fields.any(field => field.inlet.from == cell) { continue }
     if @survey.spring_site(@hillside, center_of(cell)) is none { continue }
@@ -117,21 +164,21 @@ pub fn Estate.move_idle_springs(edit self) {
 
 // Starts again from this ground and these springs, with every field that can be kept and has no
 // cleared cell.
-fn Estate.remake(edit self, take ground: List<Height>, take springs: List<Cell>, cleared: [Cell]) {
-  before = replace(edit @hillside, Hillside(ground))
-  @sites.clear()
-  for spring, from in springs {
-    @hillside.add_spring(from, @flow)
-    for to in grid.around(from) {
-      @sites.push(Site { inlet: Spillway { from, to }, spring, wet_at: 0 })
-    }
-  }
+fn Estate.remake(
+  edit self,
+  take ground: List<Height>,
+  take springs: List<Cell>,
+  flow: Size,
+  cleared: [Cell],
+) {
+  claim @hillside.ground == ground and @hillside.springs == springs and @flow == flow
 
+  before = replace(edit @hillside, Hillside(ground))
+  @flow = flow
+  for cell in springs { @hillside.add_spring(cell, flow) }
   lost = Set.of(cleared.filter_map(cell => before.owners[cell]))
   wanted =
     List.filled_by(before.fields.size, field => Size(field)).filter(field => not lost.has(field))
   @layouts = salvage.rebuild(edit @hillside, before.fields, wanted).map(field => @layouts[field])
-  for field in 0..@layouts.size { @add_sites(field) }
-  @drop_spent_sites()
-  @remakes += 1
+  @reopen_sites()
 }

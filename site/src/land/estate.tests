@@ -91,6 +91,24 @@ test "when the spring weakens, the oldest fields keep their water" {
   expect kept > 30 and estate.hillside.fields[..kept] == before[..kept] and area(estate) <= 10_000
 }
 
+test "turning the flow up keeps every field, and the builders go on to use the new water" {
+  var estate = grown(each(1, 2), 50_000)
+  before = copy estate.hillside.fields
+  estate.set_flow(80_000)
+  expect estate.hillside.fields == before
+  finish(edit estate, start: 100)
+  expect estate.hillside.fields[..before.size] == before and 7900 <= area(estate) <= 8000
+}
+
+test "turning the flow down takes no field until there's a liter too little" {
+  var estate = grown(1, 50_000)
+  (before, drunk) = (copy estate.hillside.fields, area(estate) * 10)
+  estate.set_flow(drunk)
+  expect estate.hillside.fields == before and estate.hillside.water.supplies[0].spare == 0
+  estate.set_flow(drunk - 1)
+  expect estate.hillside.fields == before[..before.size - 1]
+}
+
 test "a spring can't be marked among fields, and one beside them takes nothing from them" {
   var estate = grown(1, 200_000)
   before = copy estate.hillside

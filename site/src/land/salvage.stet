@@ -7,6 +7,9 @@ import ../rules/hillside { Field, Hillside, Spillway, thirst }
 // Builds as many of the fields as can still be watered. Returns their old positions, in their new
 // order.
 pub fn rebuild(edit hillside: Hillside, fields: [Field], wanted: [Size]) -> List<Size> {
+  claim hillside.has_springs_of(old hillside) and hillside.ground == old hillside.ground
+  claim hillside.fields.size == old hillside.fields.size + result.size
+
   var built = List<Size>(), waiting: List<Size> = wanted
 
   // A field that has lost its source may find another among those that were built after it.

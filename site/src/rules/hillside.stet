@@ -101,9 +101,24 @@ pub fn Hillside.is_free(self, cell: Cell) -> Bool {
 pub fn Hillside.add_spring(edit self, cell: Cell, flow: Size) {
   require @is_free(cell)
   claim @springs == old @springs + [cell] and @water.supplies.last()?.flow == flow
+  claim every k, supply in old @water.supplies { @water.supplies[k] == supply }
+  claim @keeps_fields_of(old self) and @fields == old @fields
 
   @springs.push(cell)
   @water.add_spring(@ground[cell], flow)
+}
+
+// Whether every spring gives this many liters a day.
+pub spec fn Hillside.flows_at(self, flow: Size) -> Bool {
+  every supply in @water.supplies { supply.flow == flow }
+}
+
+pub fn Hillside.set_flow(edit self, flow: Size) {
+  require @water.can_do_with(flow)
+  claim @flows_at(flow) and @springs == old @springs
+  claim @keeps_fields_of(old self) and @fields == old @fields
+
+  @water.set_flow(flow)
 }
 
 // The field or the spring at a cell.

@@ -64,6 +64,24 @@ pub fn Waterworks.add_spring(edit self, level: Height, flow: Size) {
   @supplies.push(Supply { level, flow, spare: flow })
 }
 
+// Whether every spring could water its fields with this flow.
+pub fn Waterworks.can_do_with(self, flow: Size) -> Bool {
+  claim result == every spring in 0..@supplies.size { drunk_from(spring, @shares) <= flow }
+
+  @supplies.all(supply => supply.flow - supply.spare <= flow)
+}
+
+pub fn Waterworks.set_flow(edit self, flow: Size) {
+  require @can_do_with(flow)
+  claim @shares == old @shares and @supplies.size == old @supplies.size
+  claim every spring, supply in @supplies {
+    supply.flow == flow and supply.level == (old @supplies)[spring].level
+  }
+
+  @supplies =
+    @supplies.map(supply => Supply { ..supply, flow, spare: flow - (supply.flow - supply.spare) })
+}
+
 pub fn Waterworks.has(self, source: Source) -> Bool {
   match source {
     :spring(spring) => spring < @supplies.size
