@@ -62,6 +62,8 @@ pub type World {
 }
 
 pub fn World.new() -> World {
+  claim result.estate.flow == first_flow
+
   var world = World { estate: Estate(mountain.ground(first_seed), first_flow) }
   _ = world.estate.add_spring(mountain.shoulder(first_seed))
   world.pass_time(head_start)
@@ -72,13 +74,26 @@ pub fn World.new() -> World {
 pub fn World.now(self) -> F32 { F32(@time) }
 
 pub fn World.touch(self) -> Touch? {
+  claim if result is some(touch) { touch.field < @estate.hillside.fields.size }
+
   touched = try @touched
   Touch { field: try @estate.hillside.owners[touched.cell], at: touched.at }
 }
 
+// Whether every field of an earlier world is still here, with all of its land and its water.
+spec fn World.keeps_fields_of(self, before: World) -> Bool {
+  @estate.hillside.keeps_fields_of(before.estate.hillside)
+}
+
 pub fn World.pass_time(edit self, seconds: F64) {
+  // Time takes no field away, unless a brush is down.
+  claim if old @pressed is none { @keeps_fields_of(old self) }
+  claim @estate.flow == old @estate.flow
+
   var left = seconds
   while left > 0.0 {
+    invariant if old @pressed is none { @pressed is none and @keeps_fields_of(old self) }
+
     @step(min(left, longest_step))
     left -= longest_step
   }
@@ -86,6 +101,9 @@ pub fn World.pass_time(edit self, seconds: F64) {
 
 // The builders stand back while the ground is being shaped.
 fn World.step(edit self, seconds: F64) {
+  claim if old @pressed is none { @pressed is none and @keeps_fields_of(old self) }
+  claim @estate.flow == old @estate.flow
+
   @time += seconds
   if @pressed is none { @builders.work(edit @estate, @now()) } else { @dab() }
   if @touch() is none { @touched = none }
@@ -102,6 +120,20 @@ fn World.dab(edit self) {
 
 // It fails with a Mishap if a spring can't be marked.
 pub fn World.obey(edit self, command: Command) {
+  // Every spring has the flow that was last chosen, even on a new mountain.
+  claim @estate.flow == if command is :set_flow(flow) { flow } else { old @estate.flow }
+  claim @estate.hillside.flows_at(@estate.flow)
+
+  // A command takes a field away only if it's meant to.
+  claim @keeps_fields_of(old self) or match command {
+    :toggle_spring(_) => @estate.hillside.springs.size < old @estate.hillside.springs.size
+    :set_flow(flow) =>
+      flow < old @estate.flow and not (old @estate).hillside.water.can_do_with(flow)
+    :lift_brush => old @pressed is not none
+    :new_mountain => true
+    else => false
+  }
+
   match command {
     :move_camera(uv, shift, scale) => @camera.move(uv, shift, scale)
     :touch(uv) => @touch_at(@camera.spot_at(uv))

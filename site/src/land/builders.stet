@@ -42,6 +42,8 @@ pub fn Builders.stakes_ahead(self) -> List<Vec2> {
 
 // Builds at most one field.
 pub fn Builders.work(edit self, edit estate: Estate, now: F32) {
+  claim estate.hillside.keeps_fields_of(old estate.hillside) and estate.flow == old estate.flow
+
   if now < @resting_until { return }
   for _ in 0..tries_a_step {
     site = @site_on_route(estate) else @site_nearest_water(estate, now) else return

@@ -116,6 +116,7 @@ pub fn Estate.add_spring(edit self, place: Vec2) -> Bool {
 
 pub fn Estate.remove_spring(edit self, cell: Cell) {
   claim @flow == old @flow
+    and @hillside.springs == old @hillside.springs.filter(other => other != cell)
 
   @remake(@hillside.ground, @hillside.springs.filter(other => other != cell), @flow, [])
 }
