@@ -5,7 +5,7 @@ import ../rules/grid { Cell, Height }
 import ../rules/hillside { Hillside, Spillway, thirst }
 import ./layout { Layout }
 import ./places { center_of }
-import ./salvage
+import ./salvage { is_salvaged }
 import ./survey { Survey, shortest_radius }
 
 // In square meters.
@@ -117,12 +117,14 @@ pub fn Estate.add_spring(edit self, place: Vec2) -> Bool {
 pub fn Estate.remove_spring(edit self, cell: Cell) {
   claim @flow == old @flow
     and @hillside.springs == old @hillside.springs.filter(other => other != cell)
+  claim @hillside.ground == old @hillside.ground and is_salvaged(@hillside, old @hillside, [])
 
   @remake(@hillside.ground, @hillside.springs.filter(other => other != cell), @flow, [])
 }
 
 pub fn Estate.set_flow(edit self, flow: Size) {
   claim @flow == flow and @hillside.springs == old @hillside.springs
+  claim @hillside.ground == old @hillside.ground and is_salvaged(@hillside, old @hillside, [])
 
   // Turning it up takes no field, and nor does turning it down while every spring has enough.
   claim if flow >= old @flow or (old @hillside).water.can_do_with(flow) {
@@ -140,7 +142,13 @@ pub fn Estate.set_flow(edit self, flow: Size) {
 
 // The fields on these cells are lost.
 pub fn Estate.reshape(edit self, heights: [(Cell, Height)]) {
-  claim @flow == old @flow
+  spec cells = heights.map(((cell, _)) => cell)
+  claim @flow == old @flow and @hillside.springs == old @hillside.springs
+  claim every cell: Cell {
+    cells.has(cell) or @hillside.ground[cell] == (old @hillside).ground[cell]
+  }
+
+  claim is_salvaged(@hillside, old @hillside, cells)
 
   var ground = @hillside.ground
   for (cell, height) in heights {
@@ -173,13 +181,11 @@ fn Estate.remake(
   cleared: [Cell],
 ) {
   claim @hillside.ground == ground and @hillside.springs == springs and @flow == flow
+  claim is_salvaged(@hillside, old @hillside, cleared)
 
   before = replace(edit @hillside, Hillside(ground))
   @flow = flow
   for cell in springs { @hillside.add_spring(cell, flow) }
-  lost = Set.of(cleared.filter_map(cell => before.owners[cell]))
-  wanted =
-    List.filled_by(before.fields.size, field => Size(field)).filter(field => not lost.has(field))
-  @layouts = salvage.rebuild(edit @hillside, before.fields, wanted).map(field => @layouts[field])
+  @layouts = salvage.rebuild(edit @hillside, before, cleared).map(field => @layouts[field])
   @reopen_sites()
 }

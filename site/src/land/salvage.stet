@@ -1,53 +1,190 @@
-// When the ground or the water changes, a new hillside is made, and the old fields are built on it
-// again, oldest first. So they meet the same rules as any new field, and no other way of changing a
-// hillside has to be proved.
-import ../rules/grid { Cell }
+// When the ground is shaped or water is taken away, a new hillside is made, and the old fields are
+// built on it again, oldest first. So they meet the same rules as any new field.
+import ../rules/grid { Cell, Height, are_neighbors }
 import ../rules/hillside { Field, Hillside, Spillway, thirst }
+import ../rules/terrace { balanced_level }
 
-// Builds as many of the fields as can still be watered. Returns their old positions, in their new
-// order.
-pub fn rebuild(edit hillside: Hillside, fields: [Field], wanted: [Size]) -> List<Size> {
+pub spec fn is_cleared(field: Field, cleared: [Cell]) -> Bool {
+  opaque
+  any cell in cleared { field.terrace.cells().has(cell) }
+}
+
+spec fn is_on_same_land(a: Field, b: Field) -> Bool { a.terrace.cells() == b.terrace.cells() }
+
+// Whether the rules would refuse a field, wherever its spillway was put.
+spec fn is_hopeless(field: Field, hillside: Hillside) -> Bool {
+  opaque
+  every inlet: Spillway { not hillside.allows(field.terrace.cells(), inlet) }
+}
+
+// Whether the fields that remain are the right ones. Each is an old one that wasn't cleared, and
+// none was left out that could have been kept beside them.
+pub spec fn is_salvaged(after: Hillside, before: Hillside, cleared: [Cell]) -> Bool {
+  (every kept in after.fields {
+    any field in before.fields {
+      is_on_same_land(kept, field) and not is_cleared(field, cleared)
+    }
+  })
+    and every field in before.fields {
+      is_cleared(field, cleared)
+        or (any kept in after.fields { is_on_same_land(kept, field) })
+        or is_hopeless(field, after)
+    }
+}
+
+// Builds as many of the old fields as can still be watered, apart from those with a cleared cell.
+// Returns their old positions, in their new order.
+pub fn rebuild(edit hillside: Hillside, before: Hillside, cleared: [Cell]) -> List<Size> {
+  proved require hillside.fields.is_empty()
   claim hillside.has_springs_of(old hillside) and hillside.ground == old hillside.ground
-  claim hillside.fields.size == old hillside.fields.size + result.size
+  claim are_at(result, hillside, before)
+  claim is_salvaged(hillside, before, cleared)
 
-  var built = List<Size>(), waiting: List<Size> = wanted
+  var built = List<Size>(), waiting = spared(before, cleared)
+  spec wanted = waiting
 
   // A field that has lost its source may find another among those that were built after it.
   loop {
-    var still_waiting = List<Size>()
-    for field in waiting {
-      if rebuild_one(edit hillside, fields[field]) {
-        built.push(field)
-      } else {
-        still_waiting.push(field)
-      }
+    invariant hillside.has_springs_of(old hillside) and hillside.ground == old hillside.ground
+    invariant are_at(built, hillside, before)
+    invariant every field: Size {
+      wanted.has(field) == (built.has(field) or waiting.has(field))
     }
 
-    if still_waiting.size == waiting.size { return built }
+    still_waiting = rebuild_each(edit hillside, before, waiting, edit built)
+    if still_waiting.size == waiting.size {
+      prove every k, field in built {
+        wanted.has(field)
+          and not is_cleared(before.fields[field], cleared)
+          and is_on_same_land(hillside.fields[k], before.fields[field])
+      }
+
+      prove every k, field in before.fields {
+        is_cleared(field, cleared)
+          or built.has(k)
+          or (still_waiting.has(k) and is_hopeless(field, hillside))
+      }
+
+      return built
+    }
+
     waiting = still_waiting
   }
 }
 
+// Whether each field is the one that used to be at its position in the list.
+pub spec fn are_at(positions: [Size], hillside: Hillside, before: Hillside) -> Bool {
+  positions.size == hillside.fields.size and every k, field in positions {
+    field < before.fields.size and is_on_same_land(hillside.fields[k], before.fields[field])
+  }
+}
+
+// The fields that have no cleared cell, oldest first.
+fn spared(before: Hillside, cleared: [Cell]) -> List<Size> {
+  claim every field: Size {
+    result.has(field)
+      == (field < before.fields.size and not is_cleared(before.fields[field], cleared))
+  }
+
+  lost = Set.of(cleared.filter_map(cell => before.owners[cell]))
+  prove every k, field in before.fields { lost.has(k) == is_cleared(field, cleared) } by {
+    prove every cell: Cell {
+      field.terrace.cells().has(cell) == (before.owners[cell] == k)
+    }
+  }
+
+  all = List.filled_by(before.fields.size, field => Size(field))
+  prove every k in 0..before.fields.size { all[k] == k }
+  all.filter(field => not lost.has(field))
+}
+
+// Tries each waiting field once, and returns those that are still waiting.
+fn rebuild_each(
+  edit hillside: Hillside,
+  before: Hillside,
+  waiting: [Size],
+  edit built: List<Size>,
+) -> List<Size> {
+  proved require are_at(built, hillside, before)
+    and every field in waiting { field < before.fields.size }
+  claim hillside.has_springs_of(old hillside) and hillside.ground == old hillside.ground
+  claim are_at(built, hillside, before)
+  claim every field: Size {
+    ((old built).has(field) or waiting.has(field)) == (built.has(field) or result.has(field))
+  }
+
+  claim if result.size == waiting.size {
+    every field in result { is_hopeless(before.fields[field], hillside) }
+  }
+
+  var still_waiting = List<Size>()
+  for k, field in waiting {
+    invariant are_at(built, hillside, before) and still_waiting.size <= k
+    invariant every other: Size {
+      ((old built).has(other) or waiting[..k].has(other))
+        == (built.has(other) or still_waiting.has(other))
+    }
+
+    invariant if still_waiting.size == k {
+      every other in still_waiting { is_hopeless(before.fields[other], hillside) }
+    }
+
+    if rebuild_one(edit hillside, before.fields[field]) {
+      built.push(field)
+    } else {
+      still_waiting.push(field)
+    }
+  }
+
+  still_waiting
+}
+
 fn rebuild_one(edit hillside: Hillside, field: Field) -> Bool {
-  inlet = inlet_for(field, hillside) else return false
-  hillside.build_piece(field.terrace.cells(), inlet) catch _ { return false }
+  claim hillside.has_springs_of(old hillside) and hillside.keeps_fields_of(old hillside)
+  claim if result {
+    hillside.fields.size == old hillside.fields.size + 1
+      and is_on_same_land(hillside.fields[old hillside.fields.size], field)
+  } else {
+    identical(hillside, old hillside) and is_hopeless(field, hillside)
+  }
+
+  cells = field.terrace.cells()
+  inlet = inlet_for(cells, field.inlet, hillside) else return false
+  hillside.build_piece(cells, inlet) catch _ { return false }
   true
 }
 
 // A field keeps its old spillway if that still has water.
-fn inlet_for(field: Field, hillside: Hillside) -> Spillway? {
-  if can_feed(field.inlet.from, field, hillside) { return field.inlet }
-  for patch in field.terrace.patches {
-    for from in grid.around(patch.cell) {
-      if can_feed(from, field, hillside) { return Spillway { from, to: patch.cell } }
+fn inlet_for(cells: [Cell], former: Spillway, hillside: Hillside) -> Spillway? {
+  proved require cells.has(former.to) and are_neighbors(former.from, former.to)
+  claim if can_feed(former.from, balanced_level(cells, hillside.ground), cells.size, hillside) {
+    result == former
+  }
+
+  claim match result {
+    some(inlet) => cells.has(inlet.to)
+      and grid.around(inlet.to).has(inlet.from)
+      and can_feed(inlet.from, balanced_level(cells, hillside.ground), cells.size, hillside)
+    none => every to in cells {
+      every from in grid.around(to) {
+        not can_feed(from, balanced_level(cells, hillside.ground), cells.size, hillside)
+      }
+    }
+  }
+
+  level = balanced_level(cells, hillside.ground)
+  if can_feed(former.from, level, cells.size, hillside) { return former }
+  for to in cells {
+    for from in grid.around(to) {
+      if can_feed(from, level, cells.size, hillside) { return Spillway { from, to } }
     }
   }
 
   none
 }
 
-fn can_feed(from: Cell, field: Field, hillside: Hillside) -> Bool {
+fn can_feed(from: Cell, level: Height, area: Size, hillside: Hillside) -> Bool {
   hillside.source_at(from) is some(source)
-    and hillside.water.level_of(source) > field.terrace.level
-    and hillside.water.spare_at(source) >= field.terrace.area() * thirst
+    and hillside.water.level_of(source) > level
+    and hillside.water.spare_at(source) >= area * thirst
 }

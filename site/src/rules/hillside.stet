@@ -15,6 +15,7 @@ pub data Spillway { from: Cell, to: Cell }
 pub type Field { pub readonly terrace: Terrace, pub readonly inlet: Spillway }
   // Water can reach every cell of a field without leaving it.
   claim is_one_piece(@terrace.cells())
+  claim @terrace.cells().has(@inlet.to) and are_neighbors(@inlet.from, @inlet.to)
 
 pub type Refusal = bad_plot | no_source | not_lower | wall_too_high | too_little_water
 
@@ -219,6 +220,12 @@ pub fn Hillside.build_piece(edit self, cells: [Cell], inlet: Spillway) {
 
   terrace = Terrace(cells, @ground)
   lay_floor(terrace, @fields.size, edit @surface, edit @owners)
+  prove every cell in cells { @owners[cell] == @fields.size }
+  prove @owners[inlet.to] == @fields.size
+  prove every cell: Cell {
+    (old @owners)[cell] is none or @owners[cell] == (old @owners)[cell]
+  }
+
   @fields.push(Field { terrace, inlet })
   @water.connect(source, level, need)
 

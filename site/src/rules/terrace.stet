@@ -19,6 +19,8 @@ pub fn Patch.fill(self) -> Int {
 pub type Terrace { pub readonly patches: List<Patch>, pub readonly level: Height }
   // Earth cut equals earth filled, to the liter.
   claim @patches.sum(patch => patch.cut()) == @patches.sum(patch => patch.fill())
+  // Its level is the mean height of its ground.
+  claim @patches.size > 0 and @level == @patches.sum(patch => patch.before) / @patches.size
   // The floor is flat to within a millimeter.
   claim every patch in @patches { @level <= patch.after <= @level + 1 }
 
