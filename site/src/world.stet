@@ -124,6 +124,10 @@ pub fn World.obey(edit self, command: Command) {
   claim @estate.flow == if command is :set_flow(flow) { flow } else { old @estate.flow }
   claim @estate.hillside.flows_at(@estate.flow)
 
+  // A spring goes only when it's tapped, or with its mountain.
+  claim @estate.hillside.springs.size >= old @estate.hillside.springs.size
+    or command is :toggle_spring(_) | :new_mountain
+
   // A command takes a field away only if it's meant to.
   claim @keeps_fields_of(old self) or match command {
     :toggle_spring(_) => @estate.hillside.springs.size < old @estate.hillside.springs.size

@@ -109,17 +109,31 @@ pub fn Estate.add_spring(edit self, place: Vec2) -> Bool {
   claim @hillside.springs.size == old @hillside.springs.size + Int(result)
 
   cell = @survey.spring_site(@hillside, place) else return false
+  @open_spring(cell)
+  true
+}
+
+fn Estate.open_spring(edit self, cell: Cell) {
+  claim @hillside.keeps_fields_of(old @hillside) and @flow == old @flow
+  claim @hillside.springs == old @hillside.springs + [cell]
+
   @hillside.add_spring(cell, @flow)
   @reopen_sites()
-  true
 }
 
 pub fn Estate.remove_spring(edit self, cell: Cell) {
   claim @flow == old @flow
-    and @hillside.springs == old @hillside.springs.filter(other => other != cell)
+  claim every other: Cell {
+    @hillside.springs.has(other) == ((old @hillside).springs.has(other) and other != cell)
+  }
+
+  claim @hillside.springs.size
+    == old @hillside.springs.size - Int((old @hillside).springs.has(cell))
   claim @hillside.ground == old @hillside.ground and is_salvaged(@hillside, old @hillside, [])
 
-  @remake(@hillside.ground, @hillside.springs.filter(other => other != cell), @flow, [])
+  var springs = @hillside.springs
+  if springs.find(cell) is some(spring) { springs.remove(spring) }
+  @remake(@hillside.ground, springs, @flow, [])
 }
 
 pub fn Estate.set_flow(edit self, flow: Size) {
@@ -161,13 +175,21 @@ pub fn Estate.reshape(edit self, heights: [(Cell, Height)]) {
 
 // Reshaping can leave a spring with nowhere to flow, and it then breaks out again close by.
 pub fn Estate.move_idle_springs(edit self) {
-  claim @flow == old @flow
+  claim @flow == old @flow and @hillside.ground == old @hillside.ground
+  claim @hillside.springs.size == old @hillside.springs.size
 
-  for cell in copy @hillside.springs {
+  for k, cell in copy @hillside.springs {
+    invariant @hillside.springs.size == old @hillside.springs.size
+    invariant every later in k..old @hillside.springs.size {
+      @hillside.springs.has((old @hillside).springs[later])
+    }
+
     if @hillside.fields.any(field => field.inlet.from == cell) { continue }
     if @survey.spring_site(@hillside, center_of(cell)) is none { continue }
     @remove_spring(cell)
-    _ = @add_spring(center_of(cell))
+
+    // Its own cell is open ground now, which can spoil the site that was found.
+    @open_spring(@survey.spring_site(@hillside, center_of(cell)) else cell)
   }
 }
 

@@ -142,6 +142,23 @@ test "a spring that's dug under finds a new way out" {
   expect estate.hillside.springs.size == 1 and area(estate) > 100
 }
 
+test "an idle spring stays, if leaving its cell would spoil the only site nearby" {
+  // A plain has one knoll. The spring is on a step beside a rock, which no floor could be next to.
+  var ground = List<Height>.filled(grid.cell_count, 49_300)
+  (spring, knoll) = (cell_near(vec2(20, 20)), cell_near(vec2(20, 24)))
+  for cell in grid.around(knoll) { ground[cell] = 49_800 }
+  for cell in grid.around(spring) { ground[cell] = 49_400 }
+  ground[knoll] = 50_400
+  ground[spring] = 50_100
+  ground[spring - 1] = 50_820
+
+  var estate = Estate(ground, 1000)
+  estate.hillside.add_spring(spring, 1000)
+  expect estate.survey.spring_site(estate.hillside, center_of(spring)) == knoll
+  estate.move_idle_springs()
+  expect estate.hillside.springs == [spring]
+}
+
 test "wherever a spring can be marked, it waters a field" {
   var marked = 0
   for k in 0..60 {
