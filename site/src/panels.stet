@@ -15,7 +15,7 @@ pub view Heading(totals: Totals) {
         "No spring yet"
       } else {
         "{totals.fields.with_noun("field", "fields")} · {(F64(totals.area) / 10_000.0).to_fixed(2)} hectares · "
-        "{totals.spare * 100 / totals.flow}% of the water to spare"
+        "{totals.percent_spare()}% of the water to spare"
       }
     </p>
   </header>

@@ -15,6 +15,14 @@ test "the totals add up every field" {
   expect Totals.of(two_fields()) == Totals { springs: 1, fields: 2, area: 5, flow: 80, spare: 30 }
 }
 
+test "the spare water is a share of every spring's flow, rounded down" {
+  var hillside = two_fields()
+  expect Totals.of(hillside).percent_spare() == 37
+  hillside.add_spring(9, 80)
+  expect Totals.of(hillside).percent_spare() == 68
+  expect Totals {}.percent_spare() == 0
+}
+
 test "a field's report has its own earth and water" {
   expect FieldReport.of(two_fields(), 0) == FieldReport {
     number: 1,

@@ -56,6 +56,8 @@ pub fn drag(tab: BrowserTab, from: Vec2, to: Vec2) {
   tab.pointer_up()
 }
 
+pub fn totals(tab: BrowserTab) -> Text { tab.texts(css("#totals"))[0] }
+
 pub fn color(tab: BrowserTab, pixel: Vec2) -> TestColor {
   tab.color_at(css("canvas"), F64(pixel.x), F64(pixel.y))
 }

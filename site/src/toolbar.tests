@@ -2,12 +2,10 @@ import shading { vec2 }
 import test_tabs { BrowserTab, css, wait }
 import ./land/brush { brush_radius }
 import ./land/places { cell_near }
-import ./tabs { brightness, drag, look_after, open, pixel_on, point, pool_cells, tap }
+import ./tabs { brightness, drag, look_after, open, pixel_on, point, pool_cells, tap, totals }
 import ./world { World }
 
 with test_tabs
-
-fn totals(tab: BrowserTab) -> Text { tab.texts(css("#totals"))[0] }
 
 test "a weaker spring waters less land, and the totals say so" {
   set_time_limit(20m)
@@ -16,6 +14,18 @@ test "a weaker spring waters less land, and the totals say so" {
   wait(10s)
   expect tab.is_visible("Each spring: 100 m³ a day")
   expect totals(tab).ends_with(" fields · 1.00 hectares · 0% of the water to spare")
+}
+
+test "a spring on a new mountain has the flow that the slider shows" {
+  set_time_limit(20m)
+  tab = open()
+  expect tab.is_visible("Each spring: 500 m³ a day") and tab.value("Flow") == "500"
+  tab.type("Flow", "40")
+  tab.click("New mountain")
+  tap(tab, vec2(330, 260))
+  wait(20s)
+  expect tab.is_visible("Each spring: 40 m³ a day")
+  expect totals(tab).ends_with(" fields · 0.40 hectares · 0% of the water to spare")
 }
 
 test "a new mountain is bare until a spring is marked, and a drag stakes out its route" {

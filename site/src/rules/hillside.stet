@@ -15,6 +15,8 @@ pub data Spillway { from: Cell, to: Cell }
 pub type Field { pub readonly terrace: Terrace, pub readonly inlet: Spillway }
   // Water can reach every cell of a field without leaving it.
   claim is_one_piece(@terrace.cells())
+  // No cell is counted twice.
+  claim is_rising(@terrace.cells())
   claim @terrace.cells().has(@inlet.to) and are_neighbors(@inlet.from, @inlet.to)
 
 pub type Refusal = bad_plot | no_source | not_lower | wall_too_high | too_little_water
@@ -57,6 +59,10 @@ pub type Hillside {
       some(k) => k < @fields.size and is_floor(@fields[k].terrace, cell, @surface[cell], @ground)
     }
   }
+  // The fields' areas add up to the land that's farmed, and all of that land drinks.
+  claim @fields.sum(field => field.terrace.area()) == @owners.count(owner => owner is not none)
+  claim @fields.sum(field => field.terrace.area()) * thirst
+    == @water.shares.sum(share => share.need)
   // The waterworks go by each field's real level and size, and each spring's real height.
   claim every k, field in @fields {
     @water.shares[k].level == field.terrace.level
@@ -246,7 +252,12 @@ fn lay_floor(terrace: Terrace, field: Size, edit surface: [Height], edit owners:
     every j in 0..k { patches[j].cell < patches[k].cell }
   }
 
-  proved require every patch in patches { surface[patch.cell] == patch.before }
+  proved require every patch in patches {
+    surface[patch.cell] == patch.before and owners[patch.cell] is none
+  }
+
+  claim owners.count(owner => owner is not none)
+    == old owners.count(owner => owner is not none) + patches.size
   claim surface.sum() == old surface.sum()
   claim every patch in patches {
     surface[patch.cell] == patch.after and owners[patch.cell] == field
@@ -263,7 +274,11 @@ fn lay_floor(terrace: Terrace, field: Size, edit surface: [Height], edit owners:
         + patches[..k].sum(done => done.fill())
         - patches[..k].sum(done => done.cut())
 
-    invariant every j in k..patches.size { surface[patches[j].cell] == patches[j].before }
+    invariant owners.count(owner => owner is not none)
+      == old owners.count(owner => owner is not none) + k
+    invariant every j in k..patches.size {
+      surface[patches[j].cell] == patches[j].before and owners[patches[j].cell] is none
+    }
 
     surface[patch.cell] = patch.after
     owners[patch.cell] = field

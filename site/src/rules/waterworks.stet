@@ -11,7 +11,7 @@ pub data Share { source: Source, spring: Size, level: Height, need: Size, inflow
 pub data Supply { level: Height, flow: Size, spare: Size }
 
 // All the water that leaves a spring or a field for the fields that it feeds.
-spec fn drawn_from(source: Source, shares: [Share]) -> Int {
+pub spec fn drawn_from(source: Source, shares: [Share]) -> Int {
   shares.sum(share => if share.source == source { share.inflow } else { 0 })
 }
 
@@ -54,6 +54,7 @@ pub type Waterworks {
   claim every spring, supply in @supplies {
     supply.flow == supply.spare + drunk_from(spring, @shares)
   }
+  claim @supplies.sum(supply => supply.flow - supply.spare) == @shares.sum(share => share.need)
 
 pub fn Waterworks.new() -> Waterworks { Waterworks {} }
 
@@ -122,6 +123,7 @@ pub fn Waterworks.connect(edit self, source: Source, level: Height, need: Size) 
   claim @shares.last()
     == Share { source, spring: old @spring_of(source), level, need, inflow: need }
 
+  claim @shares.sum(share => share.need) == old @shares.sum(share => share.need) + need
   claim every field, share in old @shares { is_kept(share, @shares[field]) }
   claim every spring, supply in old @supplies {
     @supplies[spring].level == supply.level and @supplies[spring].flow == supply.flow

@@ -1,0 +1,33 @@
+import test_tabs { css, wait }
+import ./tabs { open, pixel_on, tap, totals, world_after }
+import ./world { World }
+
+with test_tabs
+
+test "the heading counts the fields, their land and the spare water as they grow" {
+  set_time_limit(20m)
+  (tab, hillside) = (open(), world_after(5).estate.hillside)
+  wait(5250ms)
+  area = hillside.owners.count(owner => owner is not none)
+  expect 10_000 < area < 40_000
+  hectares = (F64(area) / 10_000.0).to_fixed(2)
+  expect totals(tab)
+    == "{hillside.fields.size} fields · {hectares} hectares · {(50_000 - area) / 500}% of the water to spare"
+}
+
+test "the first field's card passes on all the other fields' water, and keeps up as that changes" {
+  set_time_limit(20m)
+  tab = open()
+  var world = World()
+  tap(tab, pixel_on(world, world.estate.hillside.fields[0].inlet.to))
+  expect tab.texts(css("aside h2, aside p")) == ["Field 1", "Watered straight from the spring"]
+  expect tab.texts(css("aside dt"))
+    == ["Area", "Level", "Earth cut", "Earth filled", "Highest wall", "Drinks", "Passes on"]
+
+  tab.type("Flow", "20")
+  wait(5s)
+  world.obey(:set_flow(20_000))
+  world.pass_time(5.0)
+  below = world.estate.hillside.owners.count(owner => owner is some(field) and field > 0)
+  expect tab.texts(css("aside dd")).last() == "{(below * 10).with_commas()} L a day"
+}
