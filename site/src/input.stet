@@ -16,8 +16,11 @@ pub var tool = Tool.touch
 var commands: List<Command> = []
 var pointers = Pointers()
 
-// Where the pointer went down, until it turns out to be a drag.
-var pressed_at: Vec2? = none
+// How far the Spring tool has got with a route. A press only begins one once it turns out to be a
+// drag, and a second finger or another tool ends it.
+type Leading = idle | pressed(uv: Vec2) | dragging
+
+var leading = Leading.idle
 
 pub fn send(command: Command) { @commands.push(command) }
 
@@ -25,6 +28,7 @@ pub fn take_commands() -> List<Command> { replace(edit @commands, []) }
 
 pub fn choose(chosen: Tool) {
   @tool = chosen
+  @leading = :idle
   put_brush_away()
   if chosen != :touch { send(:let_go) }
 }
@@ -50,10 +54,11 @@ fn move_camera(motion: Motion, event: PointerEvent) {
 pub fn press(event: PointerEvent) {
   if event.button != 0 { return }
   @pointers.press(event)
-  @pressed_at = uv_of(event)
+  @leading = :idle
   if @pointers.count() > 1 {
-    @pressed_at = none
     put_brush_away()
+  } else if @tool == :spring {
+    @leading = :pressed(uv_of(event))
   } else if @tool.brush is some(brush) {
     send(:aim_brush(uv_of(event)))
     send(:press_brush(brush))
@@ -65,8 +70,9 @@ pub fn move(event: PointerEvent) {
   motion = @pointers.move(event) else return
   if motion.pointer_count > 1 or @tool == :touch {
     move_camera(motion, event)
-  } else if @tool == :spring {
-    if @pressed_at.take() is some(start) { send(:lead_from(start)) }
+  } else if @leading is not :idle {
+    if @leading is :pressed(start) { send(:lead_from(start)) }
+    @leading = :dragging
     send(:lead_to(uv_of(event)))
   }
 }

@@ -1,0 +1,94 @@
+// Gestures with two fingers. Each test has a twin tab that's spared the gesture, and the heading's
+// figures show whether the two mountains have come to differ.
+import shading { Vec2, vec2 }
+import test_tabs { BrowserTab, css, wait }
+import ./tabs { open, pixel_on, pool_cells, tap, totals, window }
+import ./world { World }
+
+with test_tabs
+
+fn put(tab: BrowserTab, finger: Int, pixel: Vec2) {
+  tab.finger_down(css("canvas"), F64(pixel.x), F64(pixel.y), finger: finger)
+}
+
+fn slide(tab: BrowserTab, finger: Int, pixel: Vec2) {
+  tab.finger_move(css("canvas"), F64(pixel.x), F64(pixel.y), finger: finger)
+}
+
+test "a pinch zooms about its middle, and doesn't use the tool" {
+  set_time_limit(20m)
+  (tab, twin, world) = (open(), open(), World())
+  (pool, middle) = (pixel_on(world, pool_cells(world)[1]), window / 2 - vec2(0, 60))
+  tap(twin, pool)
+  tab.click(each("Touch", "Spring", "Raise"))
+  put(tab, 1, middle - vec2(40, 0))
+  put(tab, 2, middle + vec2(40, 0))
+  slide(tab, 1, middle - vec2(120, 0))
+  slide(tab, 2, middle + vec2(120, 0))
+  wait(1s)
+  tab.finger_up(1)
+  tab.finger_up(2)
+  wait(2s)
+  expect totals(tab) == totals(twin) and tab.count(css("aside")) == 0
+  expect tab.texts(css(".toasts")) == twin.texts(css(".toasts"))
+
+  tab.click("Touch")
+  tap(tab, middle + (pool - middle) * 3)
+  expect twin.count(css("aside")) == 1 and tab.texts(css("aside h2")) == twin.texts(css("aside h2"))
+}
+
+test "a second finger ends a brush stroke, which the first can't take up again" {
+  set_time_limit(20m)
+  (tab, twin, world) = (open(), open(), World())
+  pool = pixel_on(world, pool_cells(world)[8])
+  wait(250ms)
+  untouched = totals(tab)
+  for each_tab in [tab, twin] {
+    each_tab.click("Raise")
+    put(each_tab, 1, pool)
+  }
+
+  wait(1s)
+  expect totals(tab) != untouched
+  put(tab, 2, pool + vec2(80, 0))
+  twin.finger_up(1)
+  wait(1s)
+  tab.finger_up(2)
+  slide(tab, 1, pool + vec2(0, -40))
+  wait(2s)
+  expect totals(tab) == totals(twin)
+}
+
+test "an interrupted touch ends a brush stroke" {
+  set_time_limit(20m)
+  (tab, twin) = (open(), open())
+  for each_tab in [tab, twin] {
+    each_tab.click("Lower")
+    put(each_tab, 1, window / 2)
+  }
+
+  wait(1s)
+  held = totals(tab)
+  tab.cancel_touch()
+  twin.finger_up(1)
+  wait(2s)
+  expect totals(tab) == totals(twin) and totals(tab) != held
+}
+
+test "a second finger ends a route, and the finger that's left adds no stakes to it" {
+  set_time_limit(20m)
+  (tab, twin) = (open(), open())
+  (start, end) = (vec2(330, 260), vec2(300, 300))
+  for each_tab in [tab, twin] {
+    each_tab.click("New mountain")
+    put(each_tab, 1, start)
+    slide(each_tab, 1, end)
+  }
+
+  twin.finger_up(1)
+  put(tab, 2, end + vec2(80, 0))
+  tab.finger_up(2)
+  slide(tab, 1, vec2(90, 420))
+  wait(10s)
+  expect totals(tab) == totals(twin) and totals(tab).contains(" fields")
+}
