@@ -92,3 +92,19 @@ test "a second finger ends a route, and the finger that's left adds no stakes to
   wait(10s)
   expect totals(tab) == totals(twin) and totals(tab).contains(" fields")
 }
+
+test "fingers that meet at a point leave a view that can still be used" {
+  set_time_limit(20m)
+  (tab, world, middle) = (open(), World(), window / 2)
+  put(tab, 1, middle)
+  put(tab, 2, middle)
+  slide(tab, 2, middle + vec2(16, 0))
+  slide(tab, 2, middle)
+  tab.finger_up(1)
+  tab.finger_up(2)
+
+  // This key zooms all the way out.
+  tab.press("0")
+  tap(tab, pixel_on(world, pool_cells(world)[1]))
+  expect tab.count(css("aside")) == 1
+}

@@ -1,5 +1,10 @@
+import random
 import shading { vec2 }
 import ./land/places { cell_near }
+import ./picture/chain
+import ./picture/spillways
+import ./picture/village
+import ./report { FieldReport }
 import ./tabs { pixel_on, window }
 
 fn uv_of(world: World, place: Vec2) -> Vec2 { pixel_on(world, cell_near(place)) / window }
@@ -58,4 +63,63 @@ test "when a touched field is lost, the next one on its ground isn't lit" {
   world.obey(:set_flow(first_flow))
   world.pass_time(30.0)
   expect world.touch() is none and world.dimness == 0
+}
+
+// Each field is drawn by its layout, which has to go with it when the fields are numbered afresh.
+fn expect_fields_as_staked_out(estate: Estate) {
+  for k, field in estate.hillside.fields {
+    (layout, cells) = (estate.layouts[k], field.terrace.cells())
+    expect cells.has(cell_near(layout.center))
+    for cell in cells {
+      expect (places.center_of(cell) - layout.center).length() <= layout.radius
+      expect estate.survey.tier(cell) == estate.survey.tier(cells[0])
+    }
+  }
+}
+
+fn hold_brush(edit world: World, uv: Vec2, brush: Brush) {
+  world.obey(:aim_brush(uv))
+  world.obey(:press_brush(brush))
+  world.pass_time(0.3)
+  held = copy world.estate.hillside.fields
+  world.obey(:lift_brush)
+
+  // That may move a spring that feeds nothing, which remakes the hillside.
+  expect world.estate.hillside.fields == held
+}
+
+// It all happens close to the summit, so that springs, fields and brushes get in each other's way.
+test "through any session, fields keep to their contours and layouts, and can be shown" (
+  seed: u32,
+) {
+  set_time_limit(5m)
+  var rng = random.new(seed), world = bare()
+  world.obey(:set_flow(40_000))
+  for _ in 0..24 {
+    offset = vec2(F32(rng.below(120) - 60), F32(rng.below(80) - 10))
+    uv = uv_of(world, mountain.shoulder(world.seed) + offset)
+    springs = copy world.estate.hillside.springs
+    match rng.below(8) {
+      0 => world.obey(:set_flow(20_000 * (1 + rng.below(4))))
+      1 => if not springs.is_empty() {
+        world.obey(:toggle_spring(pixel_on(world, springs[rng.below(springs.size)]) / window))
+      }
+      2 | 3 => hold_brush(edit world, uv, Brush.all[rng.below(3)])
+      4 => {
+        world.obey(:lead_from(uv)) catch _ { continue }
+        world.obey(:lead_to(uv + vec2(0.1, 0.1)))
+      }
+      else => world.obey(:toggle_spring(uv)) catch _ { continue }
+    }
+
+    world.pass_time(4.0)
+    hillside = world.estate.hillside
+    expect_fields_as_staked_out(world.estate)
+    expect spillways.on(world.estate).size == hillside.fields.size
+    _ = village.on(world.estate)
+    if hillside.fields.is_empty() { continue }
+    field = rng.below(hillside.fields.size)
+    expect not chain.thread(Touch { field, at: 0 }, hillside).is_empty()
+    expect FieldReport.of(hillside, field).area == hillside.owners.count(owner => owner == field)
+  }
 }

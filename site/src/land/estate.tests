@@ -26,7 +26,7 @@ test "a field isn't begun until the water has reached its spillway" {
 }
 
 test "each field is in one piece, and keeps to one tier" {
-  estate = grown(2, 60_000)
+  estate = grown(each(1..=8), 60_000)
   for field in estate.hillside.fields {
     cells = Set.of(field.terrace.patches.map(patch => patch.cell))
     var reached: List<Cell> = [field.inlet.to], next = 0
