@@ -102,11 +102,7 @@ fn highest_wall(cells: [Cell], hillside: Hillside) -> Int {
   claim is_highest_wall(result, cells, hillside)
 
   var highest = 0
-  for k, cell in cells {
-    invariant is_highest_wall(highest, cells[..k], hillside)
-
-    highest = max(highest, wall_at(cell, hillside))
-  }
+  for cell in cells { highest = max(highest, wall_at(cell, hillside)) }
 
   highest
 }

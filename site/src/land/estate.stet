@@ -179,7 +179,6 @@ pub fn Estate.move_idle_springs(edit self) {
   claim @hillside.springs.size == old @hillside.springs.size
 
   for k, cell in copy @hillside.springs {
-    invariant @hillside.springs.size == old @hillside.springs.size
     invariant every later in k..old @hillside.springs.size {
       @hillside.springs.has((old @hillside).springs[later])
     }

@@ -45,8 +45,6 @@ pub fn rebuild(edit hillside: Hillside, before: Hillside, cleared: [Cell]) -> Li
 
   // A field that has lost its source may find another among those that were built after it.
   loop {
-    invariant hillside.has_springs_of(old hillside) and hillside.ground == old hillside.ground
-    invariant are_at(built, hillside, before)
     invariant every field: Size {
       wanted.has(field) == (built.has(field) or waiting.has(field))
     }

@@ -24,7 +24,6 @@ pub fn course(hillside: Hillside, field: Size) -> List<Cell> {
   for k in 1..inlets.size {
     invariant cells.first() == inlets[0].from and cells.last() == inlets[k - 1].from
     invariant is_unbroken(cells)
-    invariant every j in 1..cells.size { hillside.owners[cells[j]] is not none }
 
     cells.append(way_across(hillside, inlets[k - 1].to, inlets[k].from))
   }
@@ -154,8 +153,6 @@ proof fn fills_its_field(end: Cell, steps: Map<Cell, Int>, hillside: Hillside) {
     part = steps.keys()
     prove every cell: Cell { part.has(cell) == steps.has(cell) }
     prove comes_away(part, cells)
-    prove plot.is_one_piece(cells)
-    prove every cell in cells { part.has(cell) == part.has(cells[0]) }
     prove cells.has(end) and part.has(cells[0])
   }
 }

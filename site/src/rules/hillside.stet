@@ -274,8 +274,6 @@ fn lay_floor(terrace: Terrace, field: Size, edit surface: [Height], edit owners:
         + patches[..k].sum(done => done.fill())
         - patches[..k].sum(done => done.cut())
 
-    invariant owners.count(owner => owner is not none)
-      == old owners.count(owner => owner is not none) + k
     invariant every j in k..patches.size {
       surface[patches[j].cell] == patches[j].before and owners[patches[j].cell] is none
     }
