@@ -21,11 +21,11 @@ fn bare(ground: [Height], springs: [Cell], flow: Size) -> Hillside {
   hillside
 }
 
-// Builds a field along a row, which is fed from the cell above its first.
-fn build_strip(edit hillside: Hillside, first: Cell, width: Int) {
+// Builds a field along a row, which is fed from the cell above one of its own.
+fn build_strip(edit hillside: Hillside, first: Cell, width: Int, inlet_at: Int = 0) {
   hillside.build(List.filled_by(width, k => Cell(first + k)), Spillway {
-    from: first - columns,
-    to: first,
+    from: first + inlet_at - columns,
+    to: first + inlet_at,
   })
 }
 
@@ -106,15 +106,19 @@ fn crowded(seed: u32) -> Hillside {
   var rng = random.new(seed), hillside = bare(slope(), [0, 3, 5], 150)
   for _ in 0..200 {
     first = at(rng.below(side), 1 + rng.below(side - 1))
-    build_strip(edit hillside, first, 1 + rng.below(3)) catch _ { continue }
+    width = 1 + rng.below(3)
+    build_strip(edit hillside, first, width, inlet_at: rng.below(width)) catch _ { continue }
   }
 
   hillside
 }
 
+test "the hillsides that are drawn have plenty of fields to compete" {
+  expect List.filled_by(20, seed => crowded(u32(seed)).fields.size).sum() > 20 * 12
+}
+
 test "the fields that remain are the model's, in its order and with its spillways" (seed: u32) {
   before = crowded(seed)
-  expect before.fields.size > 5
   var rng = random.new(seed)
   for _ in 0..8 {
     var ground = before.ground
