@@ -81,7 +81,6 @@ pub fn FieldReport.of(hillside: Hillside, field: Size) -> FieldReport {
   claim result.fill == result.cut
   claim result.drinks == result.area * thirst
   claim result.passes_on == drawn_from(:field(field), hillside.water.shares)
-
   claim is_highest_wall(result.highest_wall, cells, hillside) and result.highest_wall <= wall_limit
 
   (terrace, share) = (hillside.fields[field].terrace, hillside.water.shares[field])

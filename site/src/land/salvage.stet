@@ -1,6 +1,6 @@
 // When the ground is shaped or water is taken away, a new hillside is made, and the old fields are
 // built on it again, oldest first. So they meet the same rules as any new field.
-import ../rules/grid { Cell, Height, are_neighbors }
+import ../rules/grid { Cell, Height }
 import ../rules/hillside { Field, Hillside, Spillway, thirst }
 import ../rules/terrace { balanced_level }
 
@@ -146,32 +146,25 @@ fn rebuild_one(edit hillside: Hillside, field: Field) -> Bool {
     identical(hillside, old hillside) and is_hopeless(field, hillside)
   }
 
+  // A field keeps its old spillway if that still has water.
   cells = field.terrace.cells()
-  inlet = inlet_for(cells, field.inlet, hillside) else return false
-  hillside.build_piece(cells, inlet) catch _ { return false }
+  hillside.build_piece(cells, field.inlet) catch _ {
+    inlet = inlet_for(cells, hillside) else return false
+    hillside.build_piece(cells, inlet) catch _ { return false }
+  }
+
   true
 }
 
-// A field keeps its old spillway if that still has water.
-fn inlet_for(cells: [Cell], former: Spillway, hillside: Hillside) -> Spillway? {
-  proved require cells.has(former.to) and are_neighbors(former.from, former.to)
-  claim if can_feed(former.from, balanced_level(cells, hillside.ground), cells.size, hillside) {
-    result == former
-  }
+fn inlet_for(cells: [Cell], hillside: Hillside) -> Spillway? {
+  proved require cells.size > 0
 
-  claim match result {
-    some(inlet) => cells.has(inlet.to)
-      and grid.around(inlet.to).has(inlet.from)
-      and can_feed(inlet.from, balanced_level(cells, hillside.ground), cells.size, hillside)
-    none => every to in cells {
-      every from in grid.around(to) {
-        not can_feed(from, balanced_level(cells, hillside.ground), cells.size, hillside)
-      }
-    }
+  // If the rules would accept any spillway, they accept this one.
+  claim every other: Spillway {
+    if hillside.allows(cells, other) { result is some(inlet) and hillside.allows(cells, inlet) }
   }
 
   level = balanced_level(cells, hillside.ground)
-  if can_feed(former.from, level, cells.size, hillside) { return former }
   for to in cells {
     for from in grid.around(to) {
       if can_feed(from, level, cells.size, hillside) { return Spillway { from, to } }

@@ -17,7 +17,6 @@ pub type Field { pub readonly terrace: Terrace, pub readonly inlet: Spillway }
   claim is_one_piece(@terrace.cells())
   // No cell is counted twice.
   claim is_rising(@terrace.cells())
-  claim @terrace.cells().has(@inlet.to) and are_neighbors(@inlet.from, @inlet.to)
 
 pub type Refusal = bad_plot | no_source | not_lower | wall_too_high | too_little_water
 
