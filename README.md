@@ -18,10 +18,19 @@ every second day the rice turns green and then gold, and a village grows up by e
 The slider sets every spring's flow, and New mountain gives a bare one. Scroll or pinch to zoom, or
 use the arrows, + and -. Nothing is saved.
 
+## An open question
+
+The spec doesn't say who gets the water when there's suddenly too little. Here age decides,
+whichever spring a field began on. So when a spring is stopped, its older fields can take over
+another's water, and that one's youngest fields go wild. Should a spring's own fields come first?
+
 ## The rules
 
-The land is a grid of square meters, with heights in whole millimeters. These rules are **proved**
-of every hillside that the program can make:
+The land is a grid of square meters, with heights in whole millimeters.
+
+### Proved
+
+Of every hillside that the program can make:
 
 - **Earth cut equals earth filled** in every terrace, to the liter, and its floor is flat to within
   a millimeter. Ground outside the fields is untouched, so terracing never changes how much earth
@@ -29,35 +38,76 @@ of every hillside that the program can make:
 - **No wall is over 3 m,** between a field's cell and any cell that shares a side with it.
 - **Water passes only to lower fields.** Each field is fed by a higher spring or by an older, higher
   field, through a spillway that joins the two.
+- **Each field is in one piece,** so water never jumps over wild ground.
 - **No field is short.** Each takes in 10 liters a day for each square meter, and all that it passes
-  on. No spring gives more than its flow.
+  on. No spring gives more than its flow, and what its fields don't drink is spare.
 - **A new field takes no land or water from an older one.** It's refused only if its plot isn't
-  free or isn't joined to a source, it isn't lower than that source, the spring has too little to
-  spare, or its floor would be more than about half the wall limit from the original ground under
-  it or beside it. A refusal changes nothing.
-- The list of fields in a chain runs from the spring to the field, each feeding the next.
+  free, in one piece, listed in order and joined to a source, it isn't lower than that source, the
+  spring has too little to spare, or its floor would be more than about half the wall limit from the
+  original ground under it or beside it. A refusal changes nothing.
 
-Shaping the ground, stopping a spring or turning the flow down can take fields away. The program
-then makes a new hillside and builds the old fields on it again, oldest first, so those that remain
-keep the same rules. Which ones remain is only tested.
+Of every command that the world is given, and of passing time:
 
-These are also **only tested**: that fields follow the contours and are each in one piece, that the
-builders use a spring's water and follow its stakes, the figures on the page, and the picture. Tests
-open the page with a GPU, and look for the sky and its reflection, walls, creeping fields, rice,
-spillways, trees, the spring, the village, egrets, the brush, stakes and a lit chain. The picture
-smooths the grid into curves, so a wall may be drawn a meter or so from its cells' edge. It has only
-been run on Chromium's software GPU, so its frame rate on a real one hasn't been measured.
+- **Every spring has the flow that was last chosen,** even on a new mountain.
+- **Only four things can take a field away:** a brush, while it's held or as it's lifted; stopping a
+  spring; turning the flow down below what some spring's fields drink; and a new mountain. Marking
+  or leading a spring and turning the flow up leave every field with its land and its water.
+- There are never fewer springs, except after a tap with the Spring tool or on a new mountain.
+
+Of each dab of a brush, stopped spring and change of flow:
+
+- **Every field that remains is an old one,** on the same cells, none of which the brush touched.
+- **No other field is lost without need.** The rules would refuse it among those that remain,
+  wherever its spillway was put.
+
+Of what's worked out for the page:
+
+- The heading's figures are the hillside's: its fields, its farmed land, and the share of the
+  springs' flow that this land doesn't drink, rounded down.
+- So are a card's: its field's area, level, cut, fill, highest wall, what it drinks and passes on,
+  and how many fields are above it in its chain.
+- The fields chosen to be lit are just those in the touched field's chain, which runs from the spring
+  with each feeding the next. The thread's course runs cell by cell from that spring to the field,
+  over no wild ground, and finding it can't panic.
+
+### Only tested
+
+- **Which fields win when there isn't water for all.** The old fields are built again on a new
+  hillside, oldest first, and each keeps its spillway if that still has water. One that can't be fed
+  yet is tried again after the rest, and then counts as younger. This is compared with a plain model
+  on drawn hillsides.
+- That lifting a brush takes no field. It moves any spring that feeds nothing to a site close by, if
+  there is one.
+- That fields follow the contours, and that the builders use a spring's water, follow its stakes and
+  take up a greater flow. The proofs would hold if they built nothing.
+- Which cells a brush touches and how far it moves them, and which field or spring is under a tap.
+- That the slider, keys, mouse and fingers send the right commands. Two fingers move the camera with
+  any tool, and the second one ends a brush stroke or a route for good.
+- How the figures are rounded, labeled and kept up to date on the page.
+- The picture. Tests open the page with a GPU, and look for the sky and its reflection, walls,
+  creeping fields, rice, spillways, trees, the spring, the village, egrets, the brush, stakes and a
+  lit chain. The picture smooths the grid into curves, so a wall may be drawn a meter or so from its
+  cells' edge. It has only been run on Chromium's software GPU, with simulated fingers, so its frame
+  rate on a real one hasn't been measured.
+
+### Checked as it runs
+
+Apart from the thread's course, the proofs are about calls that return. An index, a sum or a
+`require` that isn't proved safe, such as that a new spring's cell is free, is checked on each call,
+and would panic. Drawn sessions of commands look for such a panic.
 
 ## The code
 
 It's all in site/src.
 
-- rules/ has the proved rules, in whole numbers. Start with hillside.stet. Other code can only
-  propose a field, which `Hillside.build` accepts or refuses.
-- land/ makes the mountain, surveys its contours, and chooses where to build next.
+- rules/ has a hillside's rules, in whole numbers. Start with hillside.stet. Other code can only
+  propose a field, which the hillside accepts or refuses.
+- land/ makes the mountain, surveys its contours, and chooses where to build next. estate.stet and
+  salvage.stet have the claims about changing the land.
 - picture/ draws it, with flat passes and quads, and no meshes or images. Start with scene.stet.
   plan.stet turns the cells into curves.
-- world.stet carries out a person's commands, and app.stet is the page.
+- world.stet carries out a person's commands, report.stet works out the figures, and app.stet is the
+  page.
 
 The page uses Stet's look, icons, toasts, shortcuts and extra/gestures. It leaves extra/zoomable,
 which would stretch the canvas where the camera draws it afresh at any zoom, and tooltips, since a
