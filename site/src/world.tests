@@ -27,6 +27,23 @@ test "a tap marks a spring where it points, and a second tap stops it" {
   expect world.estate.hillside.springs.is_empty() and world.estate.hillside.fields.is_empty()
 }
 
+test "a tap on a spring's pool stops that spring, and not an older one close behind it" {
+  var world = bare()
+  for row in [130, 136] { expect world.estate.add_spring(vec2(120, F32(row))) }
+  [older, newer] = copy world.estate.hillside.springs else panic("there should be two springs")
+  world.obey(:toggle_spring((pixel_on(world, newer) - vec2(0, 3)) / window))
+  expect world.estate.hillside.springs == [older]
+}
+
+test "a tap on the top of a spring's banner stops it" {
+  var world = bare()
+  expect world.estate.add_spring(vec2(120, 130))
+  world.obey(
+    :toggle_spring((pixel_on(world, world.estate.hillside.springs[0]) - vec2(3, 25)) / window)
+  )
+  expect world.estate.hillside.springs.is_empty()
+}
+
 test "a spring can't be marked in the sky, or once there are six" {
   var world = bare()
   expect world.obey(:toggle_spring(vec2(0.5, 0.01))) fails Mishap.in_the_sky
