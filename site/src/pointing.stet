@@ -23,9 +23,15 @@ pub fn field_cell_under(spot: Vec2, hillside: Hillside) -> Cell? {
     .min_by(cell => (center_of(cell) - place).length())
 }
 
-// This counts the spring's banner as well as its pool.
+// The nearest spring, if one is within a finger's width.
 pub fn spring_under(spot: Vec2, hillside: Hillside) -> Cell? {
-  hillside.springs.first_where(
-    cell => (project(center_of(cell), meters(hillside.ground[cell]) + 3) - spot).length() < 7
-  )
+  hillside.springs
+    .filter(spring => miss(spot, spring, hillside) < 6)
+    .min_by(spring => miss(spot, spring, hillside))
+}
+
+// How far a spot is from a spring's pool, or from its banner, which is a smaller target.
+fn miss(spot: Vec2, spring: Cell, hillside: Hillside) -> F32 {
+  from_foot = spot - project(center_of(spring), meters(hillside.ground[spring]))
+  min((from_foot - vec2(0, -1.4)).length(), (from_foot - vec2(0, -9.2)).length() + 3)
 }
