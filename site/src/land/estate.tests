@@ -159,6 +159,18 @@ test "an idle spring stays, if leaving its cell would spoil the only site nearby
   expect estate.hillside.springs == [spring]
 }
 
+test "a spring that's marked on flattened ground waters a field" {
+  var estate = Estate(mountain.ground(2), 3000)
+  place = vec2(280, 150)
+  for _ in 0..60 {
+    estate.reshape(Brush.flatten.stroke(estate.hillside.ground, place, 0.067))
+  }
+
+  expect estate.add_spring(place - 7)
+  finish(edit estate)
+  expect not estate.hillside.fields.is_empty()
+}
+
 test "wherever a spring can be marked, it waters a field" {
   var marked = 0
   for k in 0..60 {
