@@ -1,3 +1,4 @@
+import random
 import shading { vec2 }
 import ./brush { Brush }
 import ./helpers { finish, with_spring }
@@ -182,6 +183,22 @@ test "wherever a spring can be marked, it waters a field" {
   }
 
   expect marked > 40
+}
+
+// A contour strays from the true level, so on gentle ground a lower tier needn't be lower. The
+// heights span a whole tier, and the slopes run from dead flat to too steep.
+test "on ground of any slope and roughness, a spring that's marked waters a field" (seed: u32) {
+  set_time_limit(2m)
+  var rng = random.new(seed), ground = List<Height>.filled(grid.cell_count, 60_000)
+  (base, fall, roughness) = (60_000 + rng.below(1400), rng.below(30).pow(2), rng.below(20).pow(2))
+  for cell in cells_within(40, vec2(40, 40)) {
+    ground[cell] = base + (40 - grid.row_of(cell)) * fall + rng.below(roughness + 1)
+  }
+
+  var estate = Estate(ground, 3000)
+  if not estate.add_spring(vec2(40, 40)) { return }
+  finish(edit estate)
+  expect not estate.hillside.fields.is_empty()
 }
 
 type Change = paint(Brush, x: u8, y: u8) | spring(x: u8, y: u8) | flow(u16) | build
