@@ -67,15 +67,19 @@ fn is_workable(hillside: Hillside, cell: Cell) -> Bool {
 // the middle of a cliff, a plain or other fields.
 pub fn Survey.spring_site(self, hillside: Hillside, place: Vec2) -> Cell? {
   nearby = cells_within(spring_search, place).sorted_by(cell => (center_of(cell) - place).length())
-  nearby.first_where(cell => {
-    hillside.is_free(cell)
-      and grid.around(cell).any(below => @tier(below) < @tier(cell) and @has_room(hillside, below))
-  })
+  nearby.first_where(cell => hillside.is_free(cell) and @suits_spring(hillside, cell))
 }
 
-fn Survey.has_room(self, hillside: Hillside, start: Cell) -> Bool {
+fn Survey.suits_spring(self, hillside: Hillside, cell: Cell) -> Bool {
+  grid.around(cell).any(below => @could_water(hillside, cell, below))
+}
+
+// The contours stray, so on gentle ground a plot in a lower tier may still be above the spring.
+fn Survey.could_water(self, hillside: Hillside, spring: Cell, start: Cell) -> Bool {
+  if @tier(start) >= @tier(spring) { return false }
   cells = @stake_out(hillside, start, shortest_radius)
   if cells.size < 24 { return false }
   level = terrace.balanced_level(cells, hillside.ground)
-  cells.all(cell => walls.can_hold(level, cell, hillside.ground))
+  level < hillside.ground[spring]
+    and cells.all(cell => walls.can_hold(level, cell, hillside.ground))
 }
