@@ -56,6 +56,11 @@ test "a spring can't be marked in the sky, or once there are six" {
   expect world.builders.stakes_ahead().is_empty()
 }
 
+test "a spring can't be marked in the sea of cloud behind the ridge" {
+  var world = bare()
+  expect world.obey(:toggle_spring(vec2(140, 285) / window)) fails Mishap.in_the_sky
+}
+
 test "a brush moves the ground by how long it's held, whatever the frame rate" {
   var world = World()
   (cell, frames) = (cell_near(vec2(320, 180)), each(10, 60, 144))
