@@ -2,7 +2,10 @@ import random
 import shading { vec2 }
 import ./land/places { cell_near }
 import ./picture/chain
+import ./picture/mist
+import ./picture/scenery { Piece }
 import ./picture/spillways
+import ./picture/springs
 import ./picture/village
 import ./report { FieldReport }
 import ./tabs { pixel_on, window }
@@ -59,6 +62,26 @@ test "a spring can't be marked in the sky, or once there are six" {
 test "a spring can't be marked in the sea of cloud behind the ridge" {
   var world = bare()
   expect world.obey(:toggle_spring(vec2(140, 285) / window)) fails Mishap.in_the_sky
+}
+
+test "wherever the window is tapped, a spring that's marked has its banner in sight" {
+  set_time_limit(2m)
+  var world = World(), marked = 0
+  for _ in 0..each(1..=3) { world.obey(:new_mountain) }
+
+  // This drags the foot of the picture into the window.
+  world.obey(:move_camera(vec2(0.5, 0.5), vec2(0, -1), 1))
+  for k in 0..24 * 25 {
+    var tapped = copy world
+    tapped.obey(:toggle_spring(vec2(F32(k % 24) / 23, F32(k / 24) / 24))) catch _ { continue }
+    marked += 1
+    Piece { place, height, .. } = springs.on(tapped.estate)[0]
+    expect mist.sunk_share(place, height + 5.5, 0) <= 0.5
+    behind = place_under(camera.project(place, height + 9), tapped.estate.hillside)
+    expect (behind?.y else 0) <= place.y
+  }
+
+  expect marked > 350
 }
 
 test "a brush moves the ground by how long it's held, whatever the frame rate" {
