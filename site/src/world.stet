@@ -4,6 +4,7 @@ import ./land/brush { Brush }
 import ./land/builders { Builders }
 import ./land/estate { Estate }
 import ./land/mountain
+import ./land/places { cell_near }
 import ./picture/camera { Camera }
 import ./picture/chain { Touch }
 import ./pointing { field_cell_under, place_under, spring_under }
@@ -176,6 +177,7 @@ fn World.lead_from(edit self, spot: Vec2) {
 
 fn World.mark_spring(edit self, spot: Vec2) -> Cell {
   place = place_under(spot, @estate.hillside) else fail Mishap.in_the_sky
+  if mountain.is_under_cloud(cell_near(place), @estate.hillside.ground) { fail Mishap.in_the_sky }
   if @estate.hillside.springs.size >= most_springs { fail Mishap.too_many_springs }
   if not @estate.add_spring(place) { fail Mishap.no_site }
   @estate.hillside.springs.last() else panic("a spring was just added")

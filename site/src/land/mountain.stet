@@ -1,6 +1,6 @@
 // The shape of a mountain before anyone has worked on it.
 import shading { Vec2, exp, noise, random, sin, smoothstep, vec2 }
-import ../rules/grid { Height }
+import ../rules/grid { Cell, Height }
 import ./places { center_of, height_of, map_size }
 
 // The row where the ridge is highest.
@@ -13,6 +13,11 @@ pub fn ground(seed: Int) -> List<Height> {
 
 // A place on the mountain's face, a little below the summit.
 pub fn shoulder(seed: Int) -> Vec2 { vec2(summit_column(seed), ridge_row + 42) }
+
+// The mountain stands in a sea of cloud, which covers low ground and the front of the map.
+pub fn is_under_cloud(cell: Cell, ground: [Height]) -> Bool {
+  ground[cell] < 16_000 or grid.row_of(cell) >= grid.rows - 9
+}
 
 fn summit_column(seed: Int) -> F32 { map_size.x * (0.32 + random(seed) * 0.36) }
 

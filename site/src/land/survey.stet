@@ -4,6 +4,7 @@ import ../rules/grid { Cell, Height }
 import ../rules/hillside { Hillside }
 import ../rules/terrace
 import ../rules/walls
+import ./mountain { is_under_cloud }
 import ./places { cells_within, center_of, meters }
 
 // The average drop from one contour to the next, in meters.
@@ -64,14 +65,15 @@ fn is_workable(hillside: Hillside, cell: Cell) -> Bool {
 }
 
 // The nearest cell to a place where a spring could water a field right below it. There's none in
-// the middle of a cliff, a plain or other fields.
+// the middle of a cliff, a plain or other fields, or under the cloud, where it couldn't be seen.
 pub fn Survey.spring_site(self, hillside: Hillside, place: Vec2) -> Cell? {
   nearby = cells_within(spring_search, place).sorted_by(cell => (center_of(cell) - place).length())
   nearby.first_where(cell => hillside.is_free(cell) and @suits_spring(hillside, cell))
 }
 
 fn Survey.suits_spring(self, hillside: Hillside, cell: Cell) -> Bool {
-  grid.around(cell).any(below => @could_water(hillside, cell, below))
+  not is_under_cloud(cell, hillside.ground)
+    and grid.around(cell).any(below => @could_water(hillside, cell, below))
 }
 
 // The contours stray, so on gentle ground a plot in a lower tier may still be above the spring.
