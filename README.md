@@ -49,7 +49,7 @@ Of every hillside that the program can make:
 Of every command that the world is given, and of passing time:
 
 - **Every spring has the flow that was last chosen,** even on a new mountain.
-- **Only four things can take a field away:** a brush, while it's held or as it's lifted; stopping a
+- **Only four things can take a field away:** a brush, while it's held; stopping a
   spring; turning the flow down below what some spring's fields drink; and a new mountain. Marking
   or leading a spring and turning the flow up leave every field with its land and its water.
 - There are never fewer springs, except after a tap with the Spring tool or on a new mountain.
@@ -76,8 +76,7 @@ Of what's worked out for the page:
   hillside, oldest first, and each keeps its spillway if that still has water. One that can't be fed
   yet is tried again after the rest, and then counts as younger. This is compared with a plain model
   on drawn hillsides.
-- That lifting a brush takes no field. It moves any spring that feeds nothing to a site close by, if
-  there is one.
+- That lifting a brush moves a spring that has nowhere to flow to a site close by, if there is one.
 - That fields follow the contours, and that the builders use a spring's water, follow its stakes and
   take up a greater flow. The proofs would hold if they built nothing.
 - Which cells a brush touches and how far it moves them, and which field or spring is under a tap.

@@ -134,7 +134,6 @@ pub fn World.obey(edit self, command: Command) {
     :toggle_spring(_) => @estate.hillside.springs.size < old @estate.hillside.springs.size
     :set_flow(flow) =>
       flow < old @estate.flow and not (old @estate).hillside.water.can_do_with(flow)
-    :lift_brush => old @pressed is not none
     :new_mountain => true
     else => false
   }

@@ -128,8 +128,6 @@ fn hold_brush(edit world: World, uv: Vec2, brush: Brush) {
   world.pass_time(0.3)
   held = copy world.estate.hillside.fields
   world.obey(:lift_brush)
-
-  // That may move a spring that feeds nothing, which remakes the hillside.
   expect world.estate.hillside.fields == held
 }
 

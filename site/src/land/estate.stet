@@ -107,18 +107,12 @@ fn Estate.reopen_sites(edit self) {
 pub fn Estate.add_spring(edit self, place: Vec2) -> Bool {
   claim @hillside.keeps_fields_of(old @hillside) and @flow == old @flow
   claim @hillside.springs.size == old @hillside.springs.size + Int(result)
+  claim every k, cell in old @hillside.springs { @hillside.springs[k] == cell }
 
   cell = @survey.spring_site(@hillside, place) else return false
-  @open_spring(cell)
-  true
-}
-
-fn Estate.open_spring(edit self, cell: Cell) {
-  claim @hillside.keeps_fields_of(old @hillside) and @flow == old @flow
-  claim @hillside.springs == old @hillside.springs + [cell]
-
   @hillside.add_spring(cell, @flow)
   @reopen_sites()
+  true
 }
 
 pub fn Estate.remove_spring(edit self, cell: Cell) {
@@ -175,21 +169,26 @@ pub fn Estate.reshape(edit self, heights: [(Cell, Height)]) {
 
 // Reshaping can leave a spring with nowhere to flow, and it then breaks out again close by.
 pub fn Estate.move_idle_springs(edit self) {
-  claim @flow == old @flow and @hillside.ground == old @hillside.ground
+  claim @hillside.keeps_fields_of(old @hillside) and @flow == old @flow
   claim @hillside.springs.size == old @hillside.springs.size
 
-  for k, cell in copy @hillside.springs {
-    invariant every later in k..old @hillside.springs.size {
-      @hillside.springs.has((old @hillside).springs[later])
-    }
-
-    if @hillside.fields.any(field => field.inlet.from == cell) { continue }
-    if @survey.spring_site(@hillside, center_of(cell)) is none { continue }
-    @remove_spring(cell)
-
-    // Its own cell is open ground now, which can spoil the site that was found.
-    @open_spring(@survey.spring_site(@hillside, center_of(cell)) else cell)
+  for spring in 0..@hillside.springs.size {
+    if @hillside.water.is_idle(spring) { @find_outlet(spring) }
   }
+}
+
+fn Estate.find_outlet(edit self, spring: Size) {
+  claim @hillside.keeps_fields_of(old @hillside) and @flow == old @flow
+  claim @hillside.springs.size == old @hillside.springs.size
+
+  cell = @hillside.springs[spring]
+  if @survey.suits_spring(@hillside, cell) { return }
+  site = @survey.spring_site(@hillside, center_of(cell)) else return
+  @hillside.move_spring(spring, site)
+
+  // Its own cell is open ground now, which can spoil the site that was found.
+  if not @survey.suits_spring(@hillside, site) { @hillside.move_spring(spring, cell) }
+  @reopen_sites()
 }
 
 // Starts again from this ground and these springs, with every field that can be kept and has no

@@ -71,7 +71,7 @@ pub fn Survey.spring_site(self, hillside: Hillside, place: Vec2) -> Cell? {
   nearby.first_where(cell => hillside.is_free(cell) and @suits_spring(hillside, cell))
 }
 
-fn Survey.suits_spring(self, hillside: Hillside, cell: Cell) -> Bool {
+pub fn Survey.suits_spring(self, hillside: Hillside, cell: Cell) -> Bool {
   not is_under_cloud(cell, hillside.ground)
     and grid.around(cell).any(below => @could_water(hillside, cell, below))
 }

@@ -114,6 +114,18 @@ pub fn Hillside.add_spring(edit self, cell: Cell, flow: Size) {
   @water.add_spring(@ground[cell], flow)
 }
 
+// Only a spring that feeds no field can move.
+pub fn Hillside.move_spring(edit self, spring: Size, cell: Cell) {
+  require spring < @springs.size and @water.is_idle(spring) and @is_free(cell)
+  claim @springs.size == old @springs.size and @springs[spring] == cell
+  claim every k, other in old @springs { k == spring or @springs[k] == other }
+  claim every k, supply in old @water.supplies { @water.supplies[k].flow == supply.flow }
+  claim @keeps_fields_of(old self) and @fields == old @fields and @water.shares == old @water.shares
+
+  @springs[spring] = cell
+  @water.move_spring(spring, @ground[cell])
+}
+
 // Whether every spring gives this many liters a day.
 pub spec fn Hillside.flows_at(self, flow: Size) -> Bool {
   every supply in @water.supplies { supply.flow == flow }

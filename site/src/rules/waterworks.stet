@@ -65,6 +65,21 @@ pub fn Waterworks.add_spring(edit self, level: Height, flow: Size) {
   @supplies.push(Supply { level, flow, spare: flow })
 }
 
+// Whether a spring feeds no field.
+pub fn Waterworks.is_idle(self, spring: Size) -> Bool {
+  @shares.all(share => share.source != :spring(spring))
+}
+
+pub fn Waterworks.move_spring(edit self, spring: Size, level: Height) {
+  require spring < @supplies.size and @is_idle(spring)
+  claim @shares == old @shares and @supplies.size == old @supplies.size
+  claim every k, supply in old @supplies {
+    @supplies[k] == if k == spring { Supply { ..supply, level } } else { supply }
+  }
+
+  @supplies[spring].level = level
+}
+
 // Whether every spring could water its fields with this flow.
 pub fn Waterworks.can_do_with(self, flow: Size) -> Bool {
   claim result == every spring in 0..@supplies.size { drunk_from(spring, @shares) <= flow }
