@@ -52,7 +52,8 @@ Of every command that the world is given, and of passing time:
 - **Only four things can take a field away:** a brush, while it's held; stopping a
   spring; turning the flow down below what some spring's fields drink; and a new mountain. Marking
   or leading a spring and turning the flow up leave every field with its land and its water.
-- There are never fewer springs, except after a tap with the Spring tool or on a new mountain.
+- A spring goes only with its mountain, or when a tap with the Spring tool is found to be on it. Only
+  the lifting of a brush can move one.
 
 Of each dab of a brush, stopped spring and change of flow:
 

@@ -87,9 +87,9 @@ spec fn World.keeps_fields_of(self, before: World) -> Bool {
 }
 
 pub fn World.pass_time(edit self, seconds: F64) {
-  // Time takes no field away, unless a brush is down.
+  // Time takes no field away, unless a brush is down, and it leaves the springs alone.
   claim if old @pressed is none { @keeps_fields_of(old self) }
-  claim @estate.flow == old @estate.flow
+  claim @estate.has_springs_of(old @estate)
 
   var left = seconds
   while left > 0.0 {
@@ -103,7 +103,7 @@ pub fn World.pass_time(edit self, seconds: F64) {
 // The builders stand back while the ground is being shaped.
 fn World.step(edit self, seconds: F64) {
   claim if old @pressed is none { @pressed is none and @keeps_fields_of(old self) }
-  claim @estate.flow == old @estate.flow
+  claim @estate.has_springs_of(old @estate)
 
   @time += seconds
   if @pressed is none { @builders.work(edit @estate, @now()) } else { @dab() }
@@ -125,9 +125,15 @@ pub fn World.obey(edit self, command: Command) {
   claim @estate.flow == if command is :set_flow(flow) { flow } else { old @estate.flow }
   claim @estate.hillside.flows_at(@estate.flow)
 
-  // A spring goes only when it's tapped, or with its mountain.
-  claim @estate.hillside.springs.size >= old @estate.hillside.springs.size
-    or command is :toggle_spring(_) | :new_mountain
+  // A spring goes only when it's tapped, or with its mountain, and only a brush can move one.
+  claim match command {
+    :new_mountain => @estate.hillside.springs.is_empty()
+    :lift_brush => @estate.hillside.springs.size == old @estate.hillside.springs.size
+    else => every spring in old @estate.hillside.springs {
+      @estate.hillside.springs.has(spring)
+        or (command is :toggle_spring(uv) and old @spring_at(uv) == spring)
+    }
+  }
 
   // A command takes a field away only if it's meant to.
   claim @keeps_fields_of(old self) or match command {
@@ -142,8 +148,8 @@ pub fn World.obey(edit self, command: Command) {
     :move_camera(uv, shift, scale) => @camera.move(uv, shift, scale)
     :touch(uv) => @touch_at(@camera.spot_at(uv))
     :let_go => @touched = none
-    :toggle_spring(uv) => @toggle_spring(@camera.spot_at(uv))
-    :lead_from(uv) => @lead_from(@camera.spot_at(uv))
+    :toggle_spring(uv) => @toggle_spring(uv)
+    :lead_from(uv) => @lead_from(uv)
     :lead_to(uv) => if @place_at(uv) is some(place) { @builders.lead_to(place) }
     :aim_brush(uv) => @brush_place = if uv is some(aimed) { @place_at(aimed) } else { none }
     :press_brush(brush) => @pressed = Pressed { brush, dabbed_at: @now() }
@@ -155,27 +161,29 @@ pub fn World.obey(edit self, command: Command) {
 
 fn World.place_at(self, uv: Vec2) -> Vec2? { place_under(@camera.spot_at(uv), @estate.hillside) }
 
+fn World.spring_at(self, uv: Vec2) -> Cell? { spring_under(@camera.spot_at(uv), @estate.hillside) }
+
 fn World.touch_at(edit self, spot: Vec2) {
   @touched = field_cell_under(spot, @estate.hillside).map(cell => Touched { cell, at: @now() })
 }
 
-fn World.toggle_spring(edit self, spot: Vec2) {
-  match spring_under(spot, @estate.hillside) {
+fn World.toggle_spring(edit self, uv: Vec2) {
+  match @spring_at(uv) {
     some(spring) => @estate.remove_spring(spring)
-    none => _ = @mark_spring(spot)
+    none => _ = @mark_spring(uv)
   }
 }
 
 // A drag leads the spring that it starts from, or else a new one. If there can't be a new one, it
 // leads nothing.
-fn World.lead_from(edit self, spot: Vec2) {
+fn World.lead_from(edit self, uv: Vec2) {
   @builders = Builders()
-  spring = spring_under(spot, @estate.hillside) else @mark_spring(spot)
+  spring = @spring_at(uv) else @mark_spring(uv)
   @builders.begin_route(spring)
 }
 
-fn World.mark_spring(edit self, spot: Vec2) -> Cell {
-  place = place_under(spot, @estate.hillside) else fail Mishap.in_the_sky
+fn World.mark_spring(edit self, uv: Vec2) -> Cell {
+  place = @place_at(uv) else fail Mishap.in_the_sky
   if mountain.is_under_cloud(cell_near(place), @estate.hillside.ground) { fail Mishap.in_the_sky }
   if @estate.hillside.springs.size >= most_springs { fail Mishap.too_many_springs }
   if not @estate.add_spring(place) { fail Mishap.no_site }

@@ -42,7 +42,7 @@ pub fn Builders.stakes_ahead(self) -> List<Vec2> {
 
 // Builds at most one field.
 pub fn Builders.work(edit self, edit estate: Estate, now: F32) {
-  claim estate.hillside.keeps_fields_of(old estate.hillside) and estate.flow == old estate.flow
+  claim estate.hillside.keeps_fields_of(old estate.hillside) and estate.has_springs_of(old estate)
 
   if now < @resting_until { return }
   for _ in 0..tries_a_step {

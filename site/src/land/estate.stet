@@ -30,16 +30,21 @@ pub type Estate {
   claim @hillside.flows_at(@flow)
 
 pub fn Estate.new(ground: [Height], flow: Size) -> Estate {
-  claim result.flow == flow
+  claim result.flow == flow and result.hillside.springs.is_empty()
 
   Estate { hillside: Hillside(ground), survey: Survey(ground), flow }
+}
+
+// Whether it has the same springs as an earlier estate, with the same flow.
+pub spec fn Estate.has_springs_of(self, before: Estate) -> Bool {
+  @hillside.springs == before.hillside.springs and @flow == before.flow
 }
 
 // ## Building
 
 // Tries a long field at this site, and then shorter ones. Returns whether one was built.
 pub fn Estate.build_at(edit self, site: Site, now: F32) -> Bool {
-  claim @hillside.keeps_fields_of(old @hillside) and @flow == old @flow
+  claim @hillside.keeps_fields_of(old @hillside) and @has_springs_of(old self)
 
   @sites.retain(other => other != site)
   longest = 20 + random(site.inlet.to) * 26
@@ -151,7 +156,7 @@ pub fn Estate.set_flow(edit self, flow: Size) {
 // The fields on these cells are lost.
 pub fn Estate.reshape(edit self, heights: [(Cell, Height)]) {
   spec cells = heights.map(((cell, _)) => cell)
-  claim @flow == old @flow and @hillside.springs == old @hillside.springs
+  claim @has_springs_of(old self)
   claim every cell: Cell {
     cells.has(cell) or @hillside.ground[cell] == (old @hillside).ground[cell]
   }
