@@ -84,6 +84,49 @@ test "wherever the window is tapped, a spring that's marked has its banner in si
   expect marked > 350
 }
 
+// Drags down and to the left, which sets eight stakes.
+fn lead(edit world: World, start: Vec2) {
+  world.obey(:lead_from(uv_of(world, start)))
+  for k in 1..=8 {
+    world.obey(:lead_to(uv_of(world, start + vec2(-10, 10) * F32(k))))
+  }
+}
+
+fn standing(world: World) -> List<Vec2> { world.builders.stakes_ahead() }
+
+test "a drag that can't mark a spring leaves the stakes that are standing" {
+  var world = bare()
+  lead(edit world, vec2(120, 110))
+  expect world.obey(:lead_from(vec2(0.5, 0.01))) fails Mishap.in_the_sky
+  world.obey(:lead_to(vec2(0.5, 0.9)))
+  expect standing(world).size == 8
+}
+
+test "two springs that are led at once both get to the ends of their routes" {
+  var world = bare()
+  world.obey(:set_flow(80_000))
+  lead(edit world, vec2(120, 110))
+  lead(edit world, vec2(300, 110))
+  expect standing(world).size == 16
+  world.pass_time(60.0)
+  for end in [vec2(40, 190), vec2(220, 190)] {
+    expect places.cells_within(15, end).any(cell => world.estate.hillside.owners[cell] is not none)
+  }
+}
+
+test "a spring that a brush moves keeps its route" {
+  var world = bare()
+  lead(edit world, vec2(120, 110))
+  spring = world.estate.hillside.springs[0]
+  world.obey(:aim_brush(pixel_on(world, spring) / window))
+  world.obey(:press_brush(:lower))
+  world.pass_time(0.2)
+  world.obey(:lift_brush)
+  world.pass_time(0.1)
+  expect world.estate.hillside.springs[0] != spring
+  expect standing(world).size >= 7
+}
+
 test "a brush moves the ground by how long it's held, whatever the frame rate" {
   var world = World()
   (cell, frames) = (cell_near(vec2(320, 180)), each(10, 60, 144))
