@@ -209,3 +209,41 @@ test "through any session, fields keep to their contours and layouts, and can be
     expect FieldReport.of(hillside, field).area == hillside.owners.count(owner => owner == field)
   }
 }
+
+// The builders get no time here, so no stake is ever reached.
+test "through any session, a spring's stakes stand until it's stopped or led again" (seed: u32) {
+  set_time_limit(5m)
+  var rng = random.new(seed), world = bare(), routes = List<List<Vec2>>()
+  for _ in 0..12 {
+    springs = copy world.estate.hillside.springs
+    uv = if rng.below(2) == 0 and not springs.is_empty() {
+      pixel_on(world, springs[rng.below(springs.size)]) / window
+    } else {
+      vec2(F32(rng.float()), F32(rng.float()))
+    }
+
+    found = world.spring_at(uv).map(cell => springs.find(cell) else panic("it's a spring"))
+    match rng.below(6) {
+      0 => world.obey(:set_flow(20_000 * (1 + rng.below(4))))
+      1 => hold_brush(edit world, uv, Brush.all[rng.below(3)])
+      2 => {
+        _ = world.obey(:toggle_spring(uv)) catch _ {}
+        if found is some(spring) { routes.remove(spring) }
+      }
+      else => {
+        _ = world.obey(:lead_from(uv)) catch _ {}
+        far = vec2(if uv.x < 0.5 { 0.9 } else { 0.1 }, 0.7)
+        world.obey(:lead_to(far))
+        stake = world.place_at(far) else panic("that's on the mountain")
+        if found is some(spring) {
+          routes[spring] = [stake]
+        } else if world.estate.hillside.springs.size > springs.size {
+          routes.push([stake])
+        }
+      }
+    }
+
+    if routes.size < world.estate.hillside.springs.size { routes.push([]) }
+    expect standing(world) == routes.flat_map(stakes => stakes)
+  }
+}
