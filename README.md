@@ -54,6 +54,7 @@ Of every command that the world is given, and of passing time:
   or leading a spring and turning the flow up leave every field with its land and its water.
 - A spring goes only with its mountain, or when a tap with the Spring tool is found to be on it. Only
   the lifting of a brush can move one.
+- **Each spring keeps its own route** until it's stopped or led again, even if it moves.
 
 Of each dab of a brush, stopped spring and change of flow:
 

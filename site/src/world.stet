@@ -49,14 +49,16 @@ data Touched { cell: Cell, at: F32 }
 // A brush that's held down, and the time of its last dab.
 data Pressed { brush: Brush, dabbed_at: F32 }
 
-// `dimness` goes from 0 to 1 while a chain is lit, so that it stands out even at sunset.
+// `dimness` goes from 0 to 1 while a chain is lit, so that it stands out even at sunset. `led` is
+// the spring that the latest drag leads.
 pub type World {
   pub readonly seed: Int = first_seed,
   pub readonly estate: Estate,
-  pub readonly builders: Builders = Builders(),
   pub readonly brush_place: Vec2? = none,
   pub readonly dimness: F32 = 0,
   pub camera: Camera = Camera(),
+  builders: Builders = Builders(),
+  led: Cell? = none,
   pressed: Pressed? = none,
   touched: Touched? = none,
   time: F64 = 0.0,
@@ -135,6 +137,14 @@ pub fn World.obey(edit self, command: Command) {
     }
   }
 
+  // A spring keeps its route until it's stopped or led again, even if it moves.
+  claim match command {
+    :new_mountain => true
+    :toggle_spring(uv) | :lead_from(uv) => @estate.keeps_routes_of(old @estate, old @spring_at(uv))
+    :lead_to(_) => @estate.keeps_routes_of(old @estate, old @led)
+    else => identical(@estate.routes, old @estate.routes)
+  }
+
   // A command takes a field away only if it's meant to.
   claim @keeps_fields_of(old self) or match command {
     :toggle_spring(_) => @estate.hillside.springs.size < old @estate.hillside.springs.size
@@ -150,7 +160,7 @@ pub fn World.obey(edit self, command: Command) {
     :let_go => @touched = none
     :toggle_spring(uv) => @toggle_spring(uv)
     :lead_from(uv) => @lead_from(uv)
-    :lead_to(uv) => if @place_at(uv) is some(place) { @builders.lead_to(place) }
+    :lead_to(uv) => @lead_to(uv)
     :aim_brush(uv) => @brush_place = if uv is some(aimed) { @place_at(aimed) } else { none }
     :press_brush(brush) => @pressed = Pressed { brush, dabbed_at: @now() }
     :lift_brush => if @pressed.take() is not none { @estate.move_idle_springs() }
@@ -177,9 +187,15 @@ fn World.toggle_spring(edit self, uv: Vec2) {
 // A drag leads the spring that it starts from, or else a new one. If there can't be a new one, it
 // leads nothing.
 fn World.lead_from(edit self, uv: Vec2) {
-  @builders = Builders()
+  @led = none
   spring = @spring_at(uv) else @mark_spring(uv)
-  @builders.begin_route(spring)
+  @estate.clear_route(spring)
+  @led = spring
+}
+
+fn World.lead_to(edit self, uv: Vec2) {
+  (some(spring), some(place)) = (@led, @place_at(uv)) else return
+  @estate.lead(spring, place)
 }
 
 fn World.mark_spring(edit self, uv: Vec2) -> Cell {
@@ -193,5 +209,4 @@ fn World.mark_spring(edit self, uv: Vec2) -> Cell {
 fn World.raise_mountain(edit self, seed: Int) {
   @seed = seed
   @estate = Estate(mountain.ground(seed), @estate.flow)
-  @builders = Builders()
 }

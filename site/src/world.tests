@@ -56,7 +56,7 @@ test "a spring can't be marked in the sky, or once there are six" {
 
   expect world.obey(:lead_from(uv_of(world, vec2(330, 170)))) fails Mishap.too_many_springs
   world.obey(:lead_to(vec2(0.5, 0.9)))
-  expect world.builders.stakes_ahead().is_empty()
+  expect world.estate.stakes_ahead().is_empty()
 }
 
 test "a spring can't be marked in the sea of cloud behind the ridge" {
@@ -92,14 +92,12 @@ fn lead(edit world: World, start: Vec2) {
   }
 }
 
-fn standing(world: World) -> List<Vec2> { world.builders.stakes_ahead() }
-
 test "a drag that can't mark a spring leaves the stakes that are standing" {
   var world = bare()
   lead(edit world, vec2(120, 110))
   expect world.obey(:lead_from(vec2(0.5, 0.01))) fails Mishap.in_the_sky
   world.obey(:lead_to(vec2(0.5, 0.9)))
-  expect standing(world).size == 8
+  expect world.estate.stakes_ahead().size == 8
 }
 
 test "two springs that are led at once both get to the ends of their routes" {
@@ -107,7 +105,7 @@ test "two springs that are led at once both get to the ends of their routes" {
   world.obey(:set_flow(80_000))
   lead(edit world, vec2(120, 110))
   lead(edit world, vec2(300, 110))
-  expect standing(world).size == 16
+  expect world.estate.stakes_ahead().size == 16
   world.pass_time(60.0)
   for end in [vec2(40, 190), vec2(220, 190)] {
     expect places.cells_within(15, end).any(cell => world.estate.hillside.owners[cell] is not none)
@@ -124,7 +122,7 @@ test "a spring that a brush moves keeps its route" {
   world.obey(:lift_brush)
   world.pass_time(0.1)
   expect world.estate.hillside.springs[0] != spring
-  expect standing(world).size >= 7
+  expect world.estate.stakes_ahead().size >= 7
 }
 
 test "a brush moves the ground by how long it's held, whatever the frame rate" {
@@ -244,6 +242,6 @@ test "through any session, a spring's stakes stand until it's stopped or led aga
     }
 
     if routes.size < world.estate.hillside.springs.size { routes.push([]) }
-    expect standing(world) == routes.flat_map(stakes => stakes)
+    expect world.estate.stakes_ahead() == routes.flat_map(stakes => stakes)
   }
 }

@@ -1,4 +1,4 @@
-import shading { vec2 }
+import shading { Vec2, vec2 }
 import ./helpers { with_spring }
 import ./mountain
 
@@ -6,13 +6,14 @@ import ./mountain
 fn miss_after_leading(offset: Vec2, is_led: Bool = true) -> F32 {
   var estate = with_spring(1, 80_000), builders = Builders()
   start = mountain.shoulder(1)
-  builders.begin_route(estate.hillside.springs[0])
   for k in 1..=40 {
-    if is_led { builders.lead_to(start + offset * (F32(k) / 40)) }
+    if is_led {
+      estate.lead(estate.hillside.springs[0], start + offset * (F32(k) / 40))
+    }
   }
 
   for tick in 0..1200 { builders.work(edit estate, F32(tick) / 10) }
-  expect builders.stakes_ahead().is_empty() and estate.hillside.water.supplies[0].spare < 500
+  expect estate.stakes_ahead().is_empty() and estate.hillside.water.supplies[0].spare < 500
   cells = estate.hillside.fields.flat_map(field => field.terrace.patches.map(patch => patch.cell))
   cells.map(cell => (center_of(cell) - start - offset).length()).min()
     else panic("nothing was built")

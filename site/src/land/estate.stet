@@ -5,6 +5,7 @@ import ../rules/grid { Cell, Height }
 import ../rules/hillside { Hillside, Spillway, thirst }
 import ./layout { Layout }
 import ./places { center_of }
+import ./route { Route }
 import ./salvage { is_salvaged }
 import ./survey { Survey, shortest_radius }
 
@@ -15,6 +16,8 @@ const largest_field = 800
 // A place where water could be let into free ground, once it has got there at `wet_at`.
 pub data Site { inlet: Spillway, spring: Size, wet_at: F32 }
 
+pub fn Site.distance(self, place: Vec2) -> F32 { (center_of(@inlet.to) - place).length() }
+
 // `flow` is in liters a day. `remakes` counts the changes to the ground or the springs, and between
 // those, fields are only added.
 pub type Estate {
@@ -22,10 +25,13 @@ pub type Estate {
   pub readonly survey: Survey,
   pub readonly flow: Size,
   pub readonly layouts: List<Layout> = [],
+  pub readonly routes: List<Route> = [],
   pub readonly sites: List<Site> = [],
   pub readonly remakes: Int = 0,
 }
   claim @layouts.size == @hillside.fields.size
+  // Each spring has a route of its own, which has no stakes until it's led.
+  claim @routes.size == @hillside.springs.size
   // Every spring has the flow that was chosen.
   claim @hillside.flows_at(@flow)
 
@@ -35,9 +41,51 @@ pub fn Estate.new(ground: [Height], flow: Size) -> Estate {
   Estate { hillside: Hillside(ground), survey: Survey(ground), flow }
 }
 
-// Whether it has the same springs as an earlier estate, with the same flow.
+// Whether it has the same springs as an earlier estate, with the same flow and stakes.
 pub spec fn Estate.has_springs_of(self, before: Estate) -> Bool {
-  @hillside.springs == before.hillside.springs and @flow == before.flow
+  @hillside.springs == before.hillside.springs
+    and @flow == before.flow
+    and every k, route in before.routes { identical(@routes[k].stakes, route.stakes) }
+}
+
+// Whether each spring of an earlier estate is still in its place with its route, except for one.
+pub spec fn Estate.keeps_routes_of(self, before: Estate, except: Cell?) -> Bool {
+  every k, cell in before.hillside.springs {
+    except == cell
+      or (@hillside.springs.find(cell) is some(spring)
+        and identical(@routes[spring], before.routes[k]))
+  }
+}
+
+// ## Leading a spring
+
+pub fn Estate.clear_route(edit self, cell: Cell) {
+  claim identical(self, Estate { ..old self, routes: @routes }) and @keeps_routes_of(old self, cell)
+
+  if @hillside.springs.find(cell) is some(spring) { @routes[spring] = Route() }
+}
+
+pub fn Estate.lead(edit self, cell: Cell, place: Vec2) {
+  claim identical(self, Estate { ..old self, routes: @routes }) and @keeps_routes_of(old self, cell)
+
+  if @hillside.springs.find(cell) is some(spring) {
+    @routes[spring].lead_to(place, center_of(cell))
+  }
+}
+
+pub fn Estate.stakes_ahead(self) -> List<Vec2> { @routes.flat_map(route => route.stakes_ahead()) }
+
+// Of the next sites on the routes, the one that the water gets to first.
+pub fn Estate.site_on_route(edit self) -> Site? {
+  claim identical(self, Estate { ..old self, routes: @routes }) and @has_springs_of(old self)
+
+  var next = List<Site>()
+  for spring in 0..@routes.size {
+    sites = @sites.filter(site => site.spring == spring)
+    if @routes[spring].next_site(sites) is some(site) { next.push(site) }
+  }
+
+  next.min_by(site => site.wet_at)
 }
 
 // ## Building
@@ -54,6 +102,7 @@ pub fn Estate.build_at(edit self, site: Site, now: F32) -> Bool {
     if cells.size > largest_field { continue }
     @hillside.build(cells, site.inlet) catch _ { continue }
     @layouts.push(Layout { center: center_of(site.inlet.to), radius, begun: now })
+    @routes[site.spring].count_field()
     @add_sites(@layouts.size - 1)
     @drop_spent_sites()
     return true
@@ -112,16 +161,19 @@ fn Estate.reopen_sites(edit self) {
 pub fn Estate.add_spring(edit self, place: Vec2) -> Bool {
   claim @hillside.keeps_fields_of(old @hillside) and @flow == old @flow
   claim @hillside.springs.size == old @hillside.springs.size + Int(result)
-  claim every k, cell in old @hillside.springs { @hillside.springs[k] == cell }
+  claim every k, cell in old @hillside.springs {
+    @hillside.springs[k] == cell and identical(@routes[k], (old @routes)[k])
+  }
 
   cell = @survey.spring_site(@hillside, place) else return false
   @hillside.add_spring(cell, @flow)
+  @routes.push(Route())
   @reopen_sites()
   true
 }
 
 pub fn Estate.remove_spring(edit self, cell: Cell) {
-  claim @flow == old @flow
+  claim @flow == old @flow and @keeps_routes_of(old self, cell)
   claim every other: Cell {
     @hillside.springs.has(other) == ((old @hillside).springs.has(other) and other != cell)
   }
@@ -130,13 +182,19 @@ pub fn Estate.remove_spring(edit self, cell: Cell) {
     == old @hillside.springs.size - Int((old @hillside).springs.has(cell))
   claim @hillside.ground == old @hillside.ground and is_salvaged(@hillside, old @hillside, [])
 
-  var springs = @hillside.springs
-  if springs.find(cell) is some(spring) { springs.remove(spring) }
-  @remake(@hillside.ground, springs, @flow, [])
+  var springs = @hillside.springs, routes = @routes
+  if springs.find(cell) is some(spring) {
+    springs.remove(spring)
+    routes.remove(spring)
+  }
+
+  @remake(@hillside.ground, springs, routes, @flow, [])
 }
 
 pub fn Estate.set_flow(edit self, flow: Size) {
-  claim @flow == flow and @hillside.springs == old @hillside.springs
+  claim @flow == flow
+    and @hillside.springs == old @hillside.springs
+    and identical(@routes, old @routes)
   claim @hillside.ground == old @hillside.ground and is_salvaged(@hillside, old @hillside, [])
 
   // Turning it up takes no field, and nor does turning it down while every spring has enough.
@@ -149,7 +207,7 @@ pub fn Estate.set_flow(edit self, flow: Size) {
     @flow = flow
     @reopen_sites()
   } else {
-    @remake(@hillside.ground, @hillside.springs, flow, [])
+    @remake(@hillside.ground, @hillside.springs, @routes, flow, [])
   }
 }
 
@@ -169,13 +227,13 @@ pub fn Estate.reshape(edit self, heights: [(Cell, Height)]) {
     @survey.measure(cell, height)
   }
 
-  @remake(ground, @hillside.springs, @flow, heights.map(((cell, _)) => cell))
+  @remake(ground, @hillside.springs, @routes, @flow, heights.map(((cell, _)) => cell))
 }
 
 // Reshaping can leave a spring with nowhere to flow, and it then breaks out again close by.
 pub fn Estate.move_idle_springs(edit self) {
   claim @hillside.keeps_fields_of(old @hillside) and @flow == old @flow
-  claim @hillside.springs.size == old @hillside.springs.size
+  claim identical(@routes, old @routes)
 
   for spring in 0..@hillside.springs.size {
     if @hillside.water.is_idle(spring) { @find_outlet(spring) }
@@ -184,7 +242,7 @@ pub fn Estate.move_idle_springs(edit self) {
 
 fn Estate.find_outlet(edit self, spring: Size) {
   claim @hillside.keeps_fields_of(old @hillside) and @flow == old @flow
-  claim @hillside.springs.size == old @hillside.springs.size
+  claim identical(@routes, old @routes)
 
   cell = @hillside.springs[spring]
   if @survey.suits_spring(@hillside, cell) { return }
@@ -202,14 +260,18 @@ fn Estate.remake(
   edit self,
   take ground: List<Height>,
   take springs: List<Cell>,
+  take routes: List<Route>,
   flow: Size,
   cleared: [Cell],
 ) {
+  proved require routes.size == springs.size
   claim @hillside.ground == ground and @hillside.springs == springs and @flow == flow
+  claim identical(@routes, routes)
   claim is_salvaged(@hillside, old @hillside, cleared)
 
   before = replace(edit @hillside, Hillside(ground))
   @flow = flow
+  @routes = routes
   for cell in springs { @hillside.add_spring(cell, flow) }
   @layouts = salvage.rebuild(edit @hillside, before, cleared).map(field => @layouts[field])
   @reopen_sites()

@@ -155,6 +155,7 @@ test "an idle spring stays, if leaving its cell would spoil the only site nearby
 
   var estate = Estate(ground, 1000)
   estate.hillside.add_spring(spring, 1000)
+  estate.routes.push(Route())
   expect estate.survey.spring_site(estate.hillside, center_of(spring)) == knoll
   estate.move_idle_springs()
   expect estate.hillside.springs == [spring]

@@ -20,7 +20,7 @@ pub fn with_brush(color: Rgb, place: Vec2, brush: Vec2?, shot: Shot) -> Rgb {
 
 // The spot where each stake stands.
 pub fn stakes(world: World) -> List<Vec2> {
-  world.builders.stakes_ahead()
+  world.estate.stakes_ahead()
     .map(place => project(place, meters(world.estate.hillside.surface[cell_near(place)])))
 }
 
