@@ -37,3 +37,20 @@ test "the keys still move the camera after a tool's button is clicked" {
   field = world.estate.hillside.owners[cell] else panic("a pool is in a field")
   expect tab.texts(css("aside h2")) == ["Field {field + 1}"]
 }
+
+test "whatever has the focus, + zooms, and an arrow moves either the camera or the slider" {
+  set_time_limit(20m)
+  (tab, world, middle) = (open(), World(), window / 2)
+  cell = pool_cells(world).min_by(pool => (pixel_on(world, pool) - middle).length())
+    else panic("there are pools")
+  field = world.estate.hillside.owners[cell] else panic("a pool is in a field")
+  tap(tab, pixel_on(world, pool_cells(world)[0]))
+
+  control = each("Spring", "Flow", "New mountain", "Close")
+  tab.focus(control)
+  for _ in 0..12 { tab.press("+") }
+  tab.press("up")
+  (shift, flow) = if control == "Flow" { (vec2(0, 0), "520") } else { (vec2(0, 60), "500") }
+  tap(tab, middle + (pixel_on(world, cell) - middle) * 5 + shift)
+  expect tab.texts(css("aside h2")) == ["Field {field + 1}"] and tab.value("Flow") == flow
+}
