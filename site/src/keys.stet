@@ -25,8 +25,14 @@ pub fn press(event: KeyEvent) {
   }
 }
 
-// In a frame of 1 by 1, a motion comes as a share of the window.
+// For a control that has its own use for the arrows, so that they don't move the camera too.
+pub fn keep_arrows(event: KeyEvent) {
+  if event.key.starts_with("Arrow") { event.stop_propagation() }
+}
+
+// Any key that gets this far is the camera's, whatever has the focus. In a frame of 1 by 1, a
+// motion comes as a share of the window.
 fn move_camera(event: KeyEvent) {
-  motion = gestures.key(event, 1.0, 1.0) else return
+  motion = gestures.key(KeyEvent { ..event, target_is_self: true }, 1.0, 1.0) else return
   input.send(:move_camera(vec2(0.5, 0.5), vec2(F32(motion.dx), F32(motion.dy)), F32(motion.scale)))
 }

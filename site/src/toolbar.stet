@@ -1,6 +1,7 @@
 // The controls along the bottom of the window.
 import icons { Drawing, Icon }
 import ./input { Tool }
+import ./keys
 import ./world { first_flow }
 
 // In cubic meters a day.
@@ -49,6 +50,7 @@ pub view Toolbar() {
           step="20"
           value={@flow}
           on.input={set_flow(value)}
+          on.keydown={keys.keep_arrows(event)}
         />
       </label>
       <button class="ghost" on.click={start_over()}>
