@@ -54,3 +54,12 @@ test "whatever has the focus, + zooms, and an arrow moves either the camera or t
   tap(tab, middle + (pixel_on(world, cell) - middle) * 5 + shift)
   expect tab.texts(css("aside h2")) == ["Field {field + 1}"] and tab.value("Flow") == flow
 }
+
+test "a field can be touched with the keyboard alone" {
+  set_time_limit(20m)
+  tab = open()
+  tab.press("tab")
+  tab.press("enter")
+  wait(250ms)
+  expect tab.count(css("aside")) == 1
+}
