@@ -1,5 +1,6 @@
-import test_tabs { css, wait }
-import ./tabs { open, pixel_on, pool_cells, tap, window }
+import shading { Vec2 }
+import test_tabs { BrowserTab, css, wait }
+import ./tabs { open, pixel_on, point, pool_cells, tap, window }
 import ./world { World }
 
 with test_tabs
@@ -62,4 +63,47 @@ test "a field can be touched with the keyboard alone" {
   tab.press("enter")
   wait(250ms)
   expect tab.count(css("aside")) == 1
+}
+
+// Presses an arrow some times, and moves the twin's mouse as far, in steps of a sixtieth of the
+// window.
+fn move_both(
+  tab: BrowserTab,
+  twin: BrowserTab,
+  edit pixel: Vec2,
+  key: Str,
+  step: Vec2,
+  times: Int,
+) {
+  for _ in 0..times {
+    tab.press(key)
+    pixel += step * window / 60
+    point(twin, pixel)
+  }
+}
+
+test "with each tool, the keys do just what a mouse does" {
+  set_time_limit(20m)
+  (tab, twin, idle, digit) = (open(), open(), open(), each("1", "2", "3", "4", "5"))
+  var pixel = window / 2
+  for each_tab in [tab, twin, idle] { each_tab.press(digit) }
+  tab.press("tab")
+  move_both(tab, twin, edit pixel, "right", vec2(1, 0), 14)
+
+  // This is a drag from open ground to the edge of the fields, and then a tap among them.
+  tab.key_down("enter")
+  twin.pointer_down()
+  move_both(tab, twin, edit pixel, "down", vec2(0, 1), 6)
+  tab.key_repeat("enter")
+  move_both(tab, twin, edit pixel, "left", vec2(-1, 0), 8)
+  wait(1s)
+  tab.key_up("enter")
+  twin.pointer_up()
+  move_both(tab, twin, edit pixel, "left", vec2(-1, 0), 8)
+  move_both(tab, twin, edit pixel, "up", vec2(0, -1), 8)
+  tab.press("space")
+  tap(twin, pixel)
+  wait(3s)
+  shown = css("#totals, aside, .toasts")
+  expect tab.texts(shown) == twin.texts(shown) and tab.texts(shown) != idle.texts(shown)
 }
