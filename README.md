@@ -16,7 +16,8 @@ every second day the rice turns green and then gold, and a village grows up by e
 | Raise, Lower, Flatten | 3, 4, 5 | Hold to shape the ground. The fields there are lost, and grow back along the new contours. |
 
 The slider sets every spring's flow, and New mountain gives a bare one. Scroll or pinch to zoom, or
-use the arrows, + and -. Nothing is saved.
+use the arrows, + and -. With no mouse, Tab to the crosshair, move it with the arrows, and press or
+hold Enter. Nothing is saved.
 
 ## An open question
 

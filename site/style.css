@@ -6,6 +6,12 @@ html, body { margin: 0; height: 100%; overflow: hidden; background: #1b2440; }
 main { color: white; user-select: none; -webkit-user-select: none; }
 canvas { position: fixed; inset: 0; width: 100%; height: 100%; touch-action: none; }
 canvas.aiming { cursor: crosshair; }
+#crosshair {
+  position: fixed; z-index: 1; width: 1.5rem; height: 1.5rem; translate: -50% -50%; opacity: 0; pointer-events: none;
+  border: 2px solid white; border-radius: 50%; outline: 2px solid #10141e; outline-offset: 0;
+  background: radial-gradient(circle, white 1.5px, #10141e 2px 3px, transparent 3.5px);
+}
+#crosshair:focus { opacity: 1; }
 .sorry { position: fixed; inset: 40% 0 auto; text-align: center; }
 
 header {
@@ -28,7 +34,8 @@ aside dt { color: rgb(255 255 255 / 70%); font-size: inherit; font-weight: inher
 aside dd { margin: 0; font-variant-numeric: tabular-nums; }
 
 footer { position: fixed; inset: auto 0.5rem 0.9rem; display: grid; justify-items: center; gap: 0.4rem; pointer-events: none; }
-#hint { margin: 0; padding: 0.15rem 0.8rem; border-radius: 12px; background: rgb(16 20 30 / 60%); font-size: 0.85rem; text-align: center; }
+#hint, #keys { margin: 0; padding: 0.15rem 0.8rem; border-radius: 12px; background: rgb(16 20 30 / 60%); font-size: 0.85rem; text-align: center; }
+main:not(:has(#crosshair:focus)) #keys { display: none; }
 footer .panel { display: flex; flex-wrap: wrap; justify-content: center; align-items: center; gap: 0.2rem 1rem; padding: 0.35rem; pointer-events: auto; }
 footer button { color: inherit; }
 footer button[aria-pressed=true] { background: #f0c06a; color: #241a08; }

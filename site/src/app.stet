@@ -3,6 +3,7 @@ import browser
 import gpu
 import graphics
 import widgets/toasts
+import ./crosshair { Crosshair }
 import ./input
 import ./keys
 import ./panels { FieldCard, Heading }
@@ -88,6 +89,7 @@ view Page() {
       on.pointerleave={input.put_brush_away()}
       on.wheel={input.turn_wheel(event)}
     ></canvas>
+    <Crosshair/>
     if @has_gpu == false {
       <p class="sorry">"This page needs WebGPU."</p>
     } else {

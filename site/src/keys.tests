@@ -1,6 +1,6 @@
 import shading { Vec2 }
 import test_tabs { BrowserTab, css, wait }
-import ./tabs { open, pixel_on, point, pool_cells, tap, window }
+import ./tabs { open, pixel_on, point, pool_cells, tap, totals, window }
 import ./world { World }
 
 with test_tabs
@@ -106,4 +106,42 @@ test "with each tool, the keys do just what a mouse does" {
   wait(3s)
   shown = css("#totals, aside, .toasts")
   expect tab.texts(shown) == twin.texts(shown) and tab.texts(shown) != idle.texts(shown)
+}
+
+test "a stroke ends if the crosshair loses the focus, and the mouse can then begin another" {
+  set_time_limit(20m)
+  (tab, twin) = (open(), open())
+  for each_tab in [tab, twin] {
+    each_tab.press("3")
+    each_tab.press("tab")
+    each_tab.key_down("enter")
+  }
+
+  wait(1s)
+  tab.focus("Flow")
+  twin.key_up("enter")
+  wait(2s)
+  regrown = totals(tab)
+  expect regrown == totals(twin)
+
+  for each_tab in [tab, twin] {
+    point(each_tab, vec2(300, 300))
+    each_tab.pointer_down()
+  }
+
+  wait(1s)
+  expect totals(tab) == totals(twin) and totals(tab) != regrown
+}
+
+test "at the edge of the window, the arrows move the camera" {
+  set_time_limit(20m)
+  (tab, world, middle) = (open(), World(), window / 2)
+  tab.press("tab")
+  for _ in 0..12 { tab.press("+") }
+  for _ in 0..29 + 6 { tab.press("up") }
+  cell = pool_cells(world)[1]
+  for _ in 0..29 + 3 { tab.press("left") }
+  tap(tab, middle + (pixel_on(world, cell) - middle) * 5 + window * vec2(0.3, 0.6))
+  field = world.estate.hillside.owners[cell] else panic("a pool is in a field")
+  expect tab.texts(css("aside h2")) == ["Field {field + 1}"]
 }

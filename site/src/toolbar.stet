@@ -30,6 +30,7 @@ fn start_over() {
 
 pub view Toolbar() {
   <footer>
+    <p id="keys">"The arrows move the crosshair. Press Enter to tap, or hold it to drag."</p>
     <p id="hint">{input.tool.hint}</p>
     <div class="panel">
       <div class="tools" role="group" aria-label="Tools">
