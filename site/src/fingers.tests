@@ -37,6 +37,19 @@ test "a pinch zooms about its middle, and doesn't use the tool" {
   expect twin.count(css("aside")) == 1 and tab.texts(css("aside h2")) == twin.texts(css("aside h2"))
 }
 
+test "a pinch whose second finger is a little late doesn't use the brush" {
+  set_time_limit(20m)
+  (tab, twin) = (open(), open())
+  for each_tab in [tab, twin] { each_tab.set_frame_rate(20) }
+  wait(250ms)
+  tab.click("Raise")
+  put(tab, 1, window / 2)
+  wait(150ms)
+  put(tab, 2, window / 2 + vec2(80, 0))
+  wait(250ms)
+  expect totals(tab) == totals(twin)
+}
+
 test "a second finger ends a brush stroke, which the first can't take up again" {
   set_time_limit(20m)
   (tab, twin, world) = (open(), open(), World())
