@@ -50,6 +50,23 @@ test "a pinch whose second finger is a little late doesn't use the brush" {
   expect totals(tab) == totals(twin)
 }
 
+test "whatever the tool, a finger that slides on its way to a pinch changes nothing" {
+  set_time_limit(20m)
+  (tab, twin, start) = (open(), open(), vec2(700, 330))
+  for each_tab in [tab, twin] { each_tab.set_frame_rate(20) }
+  wait(250ms)
+  tab.click(each("Spring", "Lower", "Flatten"))
+  put(tab, 1, start)
+  slide(tab, 1, start - vec2(40, 0))
+  wait(200ms)
+  put(tab, 2, start + vec2(80, 0))
+  wait(250ms)
+  tab.finger_up(1)
+  tab.finger_up(2)
+  wait(250ms)
+  expect totals(tab) == totals(twin)
+}
+
 test "a second finger ends a brush stroke, which the first can't take up again" {
   set_time_limit(20m)
   (tab, twin, world) = (open(), open(), World())
