@@ -2,7 +2,7 @@
 // figures show whether the two mountains have come to differ.
 import shading { Vec2, vec2 }
 import test_tabs { BrowserTab, css, wait }
-import ./tabs { open, pixel_on, pool_cells, tap, totals, window }
+import ./tabs { open, pixel_on, point, pool_cells, tap, totals, window }
 import ./world { World }
 
 with test_tabs
@@ -115,10 +115,27 @@ test "a second finger ends a route, and the finger that's left adds no stakes to
     slide(each_tab, 1, end)
   }
 
+  // Any sooner, and it would be a pinch.
+  wait(500ms)
   twin.finger_up(1)
   put(tab, 2, end + vec2(80, 0))
   tab.finger_up(2)
   slide(tab, 1, vec2(90, 420))
+  wait(10s)
+  expect totals(tab) == totals(twin) and totals(tab).contains(" fields")
+}
+
+test "a quick swipe leads a spring just as a mouse does" {
+  set_time_limit(20m)
+  (tab, twin, start, step) = (open(), open(), vec2(330, 260), vec2(-24, 16))
+  for each_tab in [tab, twin] { each_tab.click("New mountain") }
+  put(tab, 1, start)
+  slide(tab, 1, start + step * 8)
+  tab.finger_up(1)
+  point(twin, start)
+  twin.pointer_down()
+  for k in 1..=8 { point(twin, start + step * F32(k)) }
+  twin.pointer_up()
   wait(10s)
   expect totals(tab) == totals(twin) and totals(tab).contains(" fields")
 }

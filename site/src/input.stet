@@ -22,14 +22,39 @@ type Leading = idle | pressed(uv: Vec2) | dragging
 
 var leading = Leading.idle
 
+// The fingers of a pinch don't land together, so what the first would do with a tool is held back
+// this long, or until it lifts.
+const pinch_delay = 250ms
+
+var held_back: List<Command>? = none
+
 pub fn send(command: Command) { @commands.push(command) }
 
 pub fn take_commands() -> List<Command> { replace(edit @commands, []) }
 
-pub fn choose(chosen: Tool) {
-  @tool = chosen
+fn use_tool(command: Command) {
+  if edit @held_back is some(held) { held.push(command) } else { send(command) }
+}
+
+action wait_for_pinch() {
+  restart if running
+
+  @held_back = some([])
+  await sleep(pinch_delay)
+  send_held_back()
+}
+
+fn send_held_back() { @commands.append(@held_back.take() else []) }
+
+fn put_tool_down() {
+  @held_back = none
   @leading = :idle
   put_brush_away()
+}
+
+pub fn choose(chosen: Tool) {
+  @tool = chosen
+  put_tool_down()
   if chosen != :touch { send(:let_go) }
 }
 
@@ -55,13 +80,13 @@ pub fn press(event: PointerEvent) {
   if event.button != 0 { return }
   @pointers.press(event)
   @leading = :idle
-  if @pointers.count() > 1 {
-    put_brush_away()
-  } else if @tool == :spring {
+  if @pointers.count() > 1 { return put_tool_down() }
+  if event.touch { wait_for_pinch() }
+  if @tool == :spring {
     @leading = :pressed(uv_of(event))
   } else if @tool.brush is some(brush) {
     send(:aim_brush(uv_of(event)))
-    send(:press_brush(brush))
+    use_tool(:press_brush(brush))
   }
 }
 
@@ -71,13 +96,14 @@ pub fn move(event: PointerEvent) {
   if motion.pointer_count > 1 or @tool == :touch {
     move_camera(motion, event)
   } else if @leading is not :idle {
-    if @leading is :pressed(start) { send(:lead_from(start)) }
+    if @leading is :pressed(start) { use_tool(:lead_from(start)) }
     @leading = :dragging
-    send(:lead_to(uv_of(event)))
+    use_tool(:lead_to(uv_of(event)))
   }
 }
 
 pub fn lift(event: PointerEvent) {
+  send_held_back()
   send(:lift_brush)
   if not @pointers.lift(event) { return }
   if @tool == :touch { send(:touch(uv_of(event))) }
@@ -86,7 +112,7 @@ pub fn lift(event: PointerEvent) {
 
 pub fn cancel(event: PointerEvent) {
   @pointers.cancel(event)
-  put_brush_away()
+  put_tool_down()
 }
 
 pub fn turn_wheel(event: PointerEvent) {
