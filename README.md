@@ -7,7 +7,7 @@ every second day the rice turns green and then gold, and a village grows up by e
 
     stet run     # builds it, and serves it at http://127.0.0.1:8080
     stet prove   # proves the rules
-    stet test    # runs the tests, which take a few minutes as they draw in software
+    stet test    # runs the tests, which take ten minutes or so as they draw in software
 
 | Tool | Key | What it does |
 |-|-|-|
@@ -19,11 +19,22 @@ The slider sets every spring's flow, and New mountain gives a bare one. Scroll o
 use the arrows, + and -. With no mouse, Tab to the crosshair, move it with the arrows, and press or
 hold Enter. Nothing is saved.
 
-## An open question
+## Open questions
 
-The spec doesn't say who gets the water when there's suddenly too little. Here age decides,
-whichever spring a field began on. So when a spring is stopped, its older fields can take over
-another's water, and that one's youngest fields go wild. Should a spring's own fields come first?
+The spec is silent on each of these.
+
+1. **Should a spring's own fields come first when water is short?** Here age decides, whichever
+   spring a field began on. So fields that are cut off, by a stopped spring, a brush or a lower flow,
+   can take over another spring's water, and that one's youngest fields go wild. With two springs
+   40 m apart, stopping one cost the other some fields in 10 trials of 14, and at worst 92 of its
+   145. The alternative is that cut-off fields get only the water that's spare.
+2. **Should stakes wait for water?** A spring that has none to spare gives up its stakes at once,
+   with no word of why, and the first spring has none after about 70 seconds. If the flow is turned
+   up later, the fields only lean toward the route. The alternative is that the stakes stand until
+   there's water, which leaves them in the picture for good if there never is.
+3. **Should a mountain be saved, or a step be undone?** A reload loses it. New mountain, a tap on a
+   spring (even one behind a hill) and a brush all act at once, and one dab near a spring can cut off
+   nearly every field. The alternative is to keep the mountain in the browser, and to offer Undo.
 
 ## The rules
 
@@ -55,7 +66,8 @@ Of every command that the world is given, and of passing time:
   or leading a spring and turning the flow up leave every field with its land and its water.
 - A spring goes only with its mountain, or when a tap with the Spring tool is found to be on it. Only
   the lifting of a brush can move one.
-- **Each spring keeps its own route** until it's stopped or led again, even if it moves.
+- **Each spring keeps its own route** until it's stopped or led again, even if it moves. When the
+  builders are done with a stake is only tested.
 
 Of each dab of a brush, stopped spring and change of flow:
 
@@ -79,12 +91,14 @@ Of what's worked out for the page:
   hillside, oldest first, and each keeps its spillway if that still has water. One that can't be fed
   yet is tried again after the rest, and then counts as younger. This is compared with a plain model
   on drawn hillsides.
-- That lifting a brush moves a spring that has nowhere to flow to a site close by, if there is one.
-- That fields follow the contours, and that the builders use a spring's water, follow its stakes and
-  take up a greater flow. The proofs would hold if they built nothing.
+- That a spring is marked only where it can water a field, and never under the cloud. Lifting a
+  brush moves a spring that has nowhere to flow to such a site, if there's one close by.
+- That fields follow the contours, and that the builders use each spring's water, follow its stakes
+  and take up a greater flow. The proofs would hold if they built nothing.
 - Which cells a brush touches and how far it moves them, and which field or spring is under a tap.
 - That the slider, keys, mouse and fingers send the right commands. Two fingers move the camera with
-  any tool, and the second one ends a brush stroke or a route for good.
+  any tool. The first waits a quarter of a second before it uses a brush or leads a spring, in case
+  it's a pinch, and a second finger that comes later ends the stroke or the route for good.
 - How the figures are rounded, labeled and kept up to date on the page.
 - The picture. Tests open the page with a GPU, and look for the sky and its reflection, walls,
   creeping fields, rice, spillways, trees, the spring, the village, egrets, the brush, stakes and a
@@ -109,7 +123,7 @@ It's all in site/src.
 - picture/ draws it, with flat passes and quads, and no meshes or images. Start with scene.stet.
   plan.stet turns the cells into curves.
 - world.stet carries out a person's commands, report.stet works out the figures, and app.stet is the
-  page.
+  page. input.stet makes the commands, from a mouse, fingers or crosshair.stet.
 
 The page uses Stet's look, icons, toasts, shortcuts and extra/gestures. It leaves extra/zoomable,
 which would stretch the canvas where the camera draws it afresh at any zoom, and tooltips, since a

@@ -1,5 +1,5 @@
-// The hillside as its builders know it: where they could build next, and when each field was begun.
-// They only propose fields. The hillside's own rules decide.
+// The hillside as its builders know it: where they could build next, where each spring is being
+// led, and when each field was begun. They only propose fields. The hillside's own rules decide.
 import shading { Vec2, random }
 import ../rules/grid { Cell, Height }
 import ../rules/hillside { Hillside, Spillway, thirst }
