@@ -8,6 +8,7 @@ import ./picture/spillways
 import ./picture/springs
 import ./picture/village
 import ./report { FieldReport }
+import ./rules/hillside { Field, Hillside }
 import ./tabs { pixel_on, window }
 
 fn uv_of(world: World, place: Vec2) -> Vec2 { pixel_on(world, cell_near(place)) / window }
@@ -244,4 +245,80 @@ test "through any session, a spring's stakes stand until it's stopped or led aga
     if routes.size < world.estate.hillside.springs.size { routes.push([]) }
     expect world.estate.stakes_ahead() == routes.flat_map(stakes => stakes)
   }
+}
+
+// ## Who keeps the water
+
+// The first spring is at (251, 77).
+fn with_two_springs(second: Vec2) -> World {
+  var world = bare()
+  world.obey(:set_flow(200_000))
+  for place in [vec2(251, 77), second] { expect world.estate.add_spring(place + 0.5) }
+  world.pass_time(300.0)
+  world
+}
+
+fn fields_of(spring: Size, hillside: Hillside) -> List<Field> {
+  List
+    .filled_by(hillside.fields.size, k => k)
+    .filter(k => hillside.water.shares[k].spring == spring)
+    .map(k => hillside.fields[k])
+}
+
+fn stop_first_spring(edit world: World) {
+  world.obey(:toggle_spring(pixel_on(world, world.estate.hillside.springs[0]) / window))
+}
+
+test "stopping a spring takes no field from its neighbor" {
+  set_time_limit(2m)
+  var world = with_two_springs(vec2(291, 77))
+  own = fields_of(1, world.estate.hillside)
+  expect fields_of(0, world.estate.hillside).size == 148 and own.size == 132
+  stop_first_spring(edit world)
+  expect world.estate.hillside.springs == [cell_near(vec2(291, 77))]
+  expect own.count(field => world.estate.hillside.fields.has(field)) == 132
+}
+
+test "a dab beside a spring takes no field from its neighbor" {
+  set_time_limit(2m)
+  var world = with_two_springs(vec2(322, 78))
+  own = fields_of(1, world.estate.hillside)
+  expect fields_of(0, world.estate.hillside).size == 143 and own.size == 132
+  world.estate.reshape(Brush.raise.stroke(world.estate.hillside.ground, vec2(231.5, 77.5), 0.1))
+  kept = fields_of(1, world.estate.hillside)
+  expect own.count(field => kept.has(field)) == 132
+}
+
+test "with a lower flow, each spring first waters those of its own fields that it still can" {
+  set_time_limit(2m)
+  var world = with_two_springs(vec2(322, 78))
+  before = copy world.estate.hillside
+  var staying = List<Int>(), spare = [100_000, 100_000]
+  for k, share in before.water.shares {
+    if share.source is :field(above) and not staying.has(above) { continue }
+    if share.need > spare[share.spring] { continue }
+    spare[share.spring] -= share.need
+    staying.push(k)
+  }
+
+  world.obey(:set_flow(100_000))
+  after = world.estate.hillside
+  expect staying.size == 127 and staying.count(was => after.fields.has(before.fields[was])) == 127
+  for k, was in staying {
+    expect after.fields[k] == before.fields[was]
+    expect after.water.shares[k].spring == before.water.shares[was].spring
+  }
+}
+
+test "fields that a spring takes over count as younger than its own" {
+  set_time_limit(2m)
+  var world = World()
+  expect world.estate.add_spring(vec2(197.5, 76.5))
+  world.pass_time(300.0)
+  own = fields_of(1, world.estate.hillside)
+  expect fields_of(0, world.estate.hillside).size == 306 and own.size == 10
+  stop_first_spring(edit world)
+  fields = world.estate.hillside.fields
+  for k, field in own { expect fields.find(field) == k }
+  expect fields.size > 10 + 306 / 2
 }
