@@ -6,7 +6,7 @@ import ../rules/hillside { Hillside, Spillway, thirst }
 import ./layout { Layout }
 import ./places { center_of }
 import ./route { Route }
-import ./salvage { is_salvaged }
+import ./salvage { has_stayed, is_salvaged, spares_bystanders, spring_of }
 import ./survey { Survey, shortest_radius }
 
 // In square meters.
@@ -182,6 +182,11 @@ pub fn Estate.remove_spring(edit self, cell: Cell) {
     == old @hillside.springs.size - Int((old @hillside).springs.has(cell))
   claim @hillside.ground == old @hillside.ground and is_salvaged(@hillside, old @hillside, [])
 
+  // It takes no field that another spring was watering.
+  claim every field in 0..old @hillside.fields.size {
+    spring_of(field, old @hillside) == cell or has_stayed(field, @hillside, old @hillside)
+  }
+
   var springs = @hillside.springs, routes = @routes
   if springs.find(cell) is some(spring) {
     springs.remove(spring)
@@ -196,6 +201,7 @@ pub fn Estate.set_flow(edit self, flow: Size) {
     and @hillside.springs == old @hillside.springs
     and identical(@routes, old @routes)
   claim @hillside.ground == old @hillside.ground and is_salvaged(@hillside, old @hillside, [])
+  claim spares_bystanders(@hillside, old @hillside, [])
 
   // Turning it up takes no field, and nor does turning it down while every spring has enough.
   claim if flow >= old @flow or (old @hillside).water.can_do_with(flow) {
@@ -220,6 +226,7 @@ pub fn Estate.reshape(edit self, heights: [(Cell, Height)]) {
   }
 
   claim is_salvaged(@hillside, old @hillside, cells)
+  claim spares_bystanders(@hillside, old @hillside, cells)
 
   var ground = @hillside.ground
   for (cell, height) in heights {
@@ -268,6 +275,7 @@ fn Estate.remake(
   claim @hillside.ground == ground and @hillside.springs == springs and @flow == flow
   claim identical(@routes, routes)
   claim is_salvaged(@hillside, old @hillside, cleared)
+  claim spares_bystanders(@hillside, old @hillside, cleared)
 
   before = replace(edit @hillside, Hillside(ground))
   @flow = flow

@@ -1,8 +1,9 @@
 // When the ground is shaped or water is taken away, a new hillside is made, and the old fields are
 // built on it again, oldest first. So they meet the same rules as any new field.
-import ../rules/grid { Cell, Height }
+import ../rules/grid { Cell, Height, are_neighbors }
 import ../rules/hillside { Field, Hillside, Spillway, thirst }
 import ../rules/terrace { balanced_level }
+import ../rules/waterworks { drunk_from }
 
 pub spec fn is_cleared(field: Field, cleared: [Cell]) -> Bool {
   opaque
@@ -32,6 +33,46 @@ pub spec fn is_salvaged(after: Hillside, before: Hillside, cleared: [Cell]) -> B
     }
 }
 
+// The spring that a field's water first came from.
+pub spec fn spring_of(field: Int, hillside: Hillside) -> Cell {
+  hillside.springs[hillside.water.shares[field].spring]
+}
+
+// Whether an old field still has its land, its spillway and its spring.
+pub spec fn has_stayed(field: Int, after: Hillside, before: Hillside) -> Bool {
+  after.owners[before.fields[field].inlet.to] is some(kept)
+    and is_on_same_land(after.fields[kept], before.fields[field])
+    and after.fields[kept].inlet == before.fields[field].inlet
+    and spring_of(kept, after) == spring_of(field, before)
+}
+
+// Whether the ground under a field and beside it is as it was.
+spec fn is_on_same_ground(field: Field, after: [Height], before: [Height]) -> Bool {
+  every cell in field.terrace.cells() {
+    every other: Cell {
+      if other == cell or are_neighbors(cell, other) { after[other] == before[other] }
+    }
+  }
+}
+
+// Whether an old spring still gives all that its fields drank, and no brush has come up to them.
+spec fn is_undisturbed(spring: Size, after: Hillside, before: Hillside, cleared: [Cell]) -> Bool {
+  after.springs.find(before.springs[spring]) is some(same)
+    and after.water.supplies[same].flow >= drunk_from(spring, before.water.shares)
+    and every k, field in before.fields {
+      if before.water.shares[k].spring == spring {
+        not is_cleared(field, cleared) and is_on_same_ground(field, after.ground, before.ground)
+      }
+    }
+}
+
+// Whether each spring that wasn't disturbed has all of its fields, whatever befell the others.
+pub spec fn spares_bystanders(after: Hillside, before: Hillside, cleared: [Cell]) -> Bool {
+  every field, share in before.water.shares {
+    if is_undisturbed(share.spring, after, before, cleared) { has_stayed(field, after, before) }
+  }
+}
+
 // Builds as many of the old fields as can still be watered, apart from those with a cleared cell.
 // Returns their old positions, in their new order.
 pub fn rebuild(edit hillside: Hillside, before: Hillside, cleared: [Cell]) -> List<Size> {
@@ -39,6 +80,7 @@ pub fn rebuild(edit hillside: Hillside, before: Hillside, cleared: [Cell]) -> Li
   claim hillside.has_springs_of(old hillside) and hillside.ground == old hillside.ground
   claim are_at(result, hillside, before)
   claim is_salvaged(hillside, before, cleared)
+  claim spares_bystanders(hillside, before, cleared)
 
   var built = List<Size>(), waiting = spared(before, cleared)
   spec wanted = waiting

@@ -1,5 +1,6 @@
 import random
 import ../rules/grid { cell_count, columns }
+import ../rules/waterworks { Share }
 
 // These tests use a corner of the map, where the ground drops 300 mm at each row.
 const side = 7
@@ -161,4 +162,40 @@ test "the fields that are older than the first to lose its ground or its water s
 
     expect after.fields[k] == before.fields[k]
   }
+}
+
+// So is this. The flow is what some spring's fields drink, or a little less, so water is scarce.
+test "no field loses its water to one that was cut off from its own" (seed: u32) {
+  before = crowded(seed)
+  var rng = random.new(seed)
+  for round in 0..9 {
+    springs = before.springs.filter(_ => rng.below(4) > 0)
+    flow = max(150 - before.water.supplies[round % 3].spare - round / 3 * 10, 0)
+    cleared = at(rng.below(side), rng.below(side))
+    var after = bare(before.ground, springs, flow)
+    _ = rebuild(edit after, before, [cleared])
+    expect not is_any_robbed(after, before, cleared, flow)
+  }
+}
+
+// Whether a field goes without, though water still gets to its spillway, and its spring has enough
+// for it beside the fields that were never cut off.
+fn is_any_robbed(after: Hillside, before: Hillside, cleared: Cell, flow: Size) -> Bool {
+  var unchanged = List<Int>(), deprived = List<Share>(), drunk = [0, 0, 0]
+  for k, share in before.water.shares {
+    is_reached = match share.source {
+      :spring(spring) => after.springs.has(before.springs[spring])
+      :field(above) => unchanged.has(above)
+    }
+
+    if not is_reached or before.owners[cleared] == k { continue }
+    if after.fields.has(before.fields[k]) {
+      unchanged.push(k)
+      drunk[share.spring] += share.need
+    } else {
+      deprived.push(share)
+    }
+  }
+
+  deprived.any(share => drunk[share.spring] + share.need <= flow)
 }
