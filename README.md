@@ -19,26 +19,18 @@ The slider sets every spring's flow, and New mountain gives a bare one. Scroll o
 use the arrows, + and -. With no mouse, Tab to the crosshair, move it with the arrows, and press or
 hold Enter. Nothing is saved.
 
-## Open questions
-
-The spec is silent on each of these.
-
-1. **Should a spring's own fields come first when water is short?** Here age decides, whichever
-   spring a field began on. So fields that are cut off, by a stopped spring, a brush or a lower flow,
-   can take over another spring's water, and that one's youngest fields go wild. With two springs
-   40 m apart, stopping one cost the other some fields in 10 trials of 14, and at worst 92 of its
-   145. The alternative is that cut-off fields get only the water that's spare.
-2. **Should stakes wait for water?** A spring that has none to spare gives up its stakes at once,
-   with no word of why, and the first spring has none after about 70 seconds. If the flow is turned
-   up later, the fields only lean toward the route. The alternative is that the stakes stand until
-   there's water, which leaves them in the picture for good if there never is.
-3. **Should a mountain be saved, or a step be undone?** A reload loses it. New mountain, a tap on a
-   spring (even one behind a hill) and a brush all act at once, and one dab near a spring can cut off
-   nearly every field. The alternative is to keep the mountain in the browser, and to offer Undo.
-
 ## The rules
 
 The land is a grid of square meters, with heights in whole millimeters.
+
+**A spring's own fields come first.** After a stopped spring, a dab of a brush or a lower flow, the
+fields are settled in two rounds, each oldest first.
+
+1. A field stays, with its land, its spillway and its spring, if the brush didn't touch it or spoil
+   its walls, whatever fed it has stayed and is still higher, and its spring has the water for it.
+2. The others that the brush spared may take what's still spare, from any spring and by any
+   spillway. One that can't be fed yet is tried again after the rest. From then on they count as
+   younger than every field of the first round.
 
 ### Proved
 
@@ -74,6 +66,9 @@ Of each dab of a brush, stopped spring and change of flow:
 - **Every field that remains is an old one,** on the same cells, none of which the brush touched.
 - **No other field is lost without need.** The rules would refuse it among those that remain,
   wherever its spillway was put.
+- **Stopping a spring takes no field that another was watering.** Each keeps its land, its spillway
+  and its spring. So do all of a spring's fields after a dab that covers none of their cells and none
+  beside them, or a change to a flow that's enough for them, whatever befalls the other springs.
 
 Of what's worked out for the page:
 
@@ -87,10 +82,9 @@ Of what's worked out for the page:
 
 ### Only tested
 
-- **Which fields win when there isn't water for all.** The old fields are built again on a new
-  hillside, oldest first, and each keeps its spillway if that still has water. One that can't be fed
-  yet is tried again after the rest, and then counts as younger. This is compared with a plain model
-  on drawn hillsides.
+- **The rest of the two rounds:** which of a spring's fields stay when it's short of water or a brush
+  reaches some of them, who gets what's spare, and their order afterward. On drawn hillsides this is
+  compared with a plain model, and no field may lose its water to one that was cut off.
 - That a spring is marked only where it can water a field, and never under the cloud. Lifting a
   brush moves a spring that has nowhere to flow to such a site, if there's one close by.
 - That fields follow the contours, and that the builders use each spring's water, follow its stakes

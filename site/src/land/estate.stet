@@ -272,6 +272,7 @@ fn Estate.remake(
   cleared: [Cell],
 ) {
   proved require routes.size == springs.size
+  proved require every cell in springs { @hillside.springs.has(cell) }
   claim @hillside.ground == ground and @hillside.springs == springs and @flow == flow
   claim identical(@routes, routes)
   claim is_salvaged(@hillside, old @hillside, cleared)

@@ -1,9 +1,13 @@
 // When the ground is shaped or water is taken away, a new hillside is made, and the old fields are
-// built on it again, oldest first. So they meet the same rules as any new field.
+// built on it again. So they meet the same rules as any new field. Those that still have their own
+// water come first, and in a second round the others may take what's spare.
 import ../rules/grid { Cell, Height, are_neighbors }
 import ../rules/hillside { Field, Hillside, Spillway, thirst }
 import ../rules/terrace { balanced_level }
+import ../rules/walls { can_hold }
 import ../rules/waterworks { drunk_from }
+
+part proofs/salvage
 
 pub spec fn is_cleared(field: Field, cleared: [Cell]) -> Bool {
   opaque
@@ -76,20 +80,23 @@ pub spec fn spares_bystanders(after: Hillside, before: Hillside, cleared: [Cell]
 // Builds as many of the old fields as can still be watered, apart from those with a cleared cell.
 // Returns their old positions, in their new order.
 pub fn rebuild(edit hillside: Hillside, before: Hillside, cleared: [Cell]) -> List<Size> {
-  proved require hillside.fields.is_empty()
+  proved require hillside.fields.is_empty() and has_no_new_spring(hillside, before)
   claim hillside.has_springs_of(old hillside) and hillside.ground == old hillside.ground
   claim are_at(result, hillside, before)
   claim is_salvaged(hillside, before, cleared)
   claim spares_bystanders(hillside, before, cleared)
 
-  var built = List<Size>(), waiting = spared(before, cleared)
-  spec wanted = waiting
+  var built = List<Size>()
+  var waiting = first_round(edit hillside, before, cleared, edit built)
+  spec wanted = built + waiting
 
   // A field that has lost its source may find another among those that were built after it.
   loop {
     invariant every field: Size {
       wanted.has(field) == (built.has(field) or waiting.has(field))
     }
+
+    invariant spares_bystanders(hillside, before, cleared)
 
     still_waiting = rebuild_each(edit hillside, before, waiting, edit built)
     if still_waiting.size == waiting.size {
@@ -119,24 +126,118 @@ pub spec fn are_at(positions: [Size], hillside: Hillside, before: Hillside) -> B
   }
 }
 
-// The fields that have no cleared cell, oldest first.
-fn spared(before: Hillside, cleared: [Cell]) -> List<Size> {
+// ## The first round
+
+spec fn has_no_new_spring(hillside: Hillside, before: Hillside) -> Bool {
+  every cell in hillside.springs { before.springs.has(cell) }
+}
+
+// Builds each old field that can stay as it was, oldest first. Returns the others that have no
+// cleared cell.
+fn first_round(
+  edit hillside: Hillside,
+  before: Hillside,
+  cleared: [Cell],
+  edit built: List<Size>,
+) -> List<Size> {
+  proved require hillside.fields.is_empty() and built.is_empty()
+  proved require has_no_new_spring(hillside, before)
+  claim hillside.has_springs_of(old hillside) and hillside.ground == old hillside.ground
+  claim are_at(built, hillside, before)
   claim every field: Size {
-    result.has(field)
+    (built.has(field) or result.has(field))
       == (field < before.fields.size and not is_cleared(before.fields[field], cleared))
   }
 
-  lost = Set.of(cleared.filter_map(cell => before.owners[cell]))
-  prove every k, field in before.fields { lost.has(k) == is_cleared(field, cleared) } by {
-    prove every cell: Cell {
-      field.terrace.cells().has(cell) == (before.owners[cell] == k)
+  claim spares_bystanders(hillside, before, cleared)
+
+  lost = fields_on(cleared, before)
+  var cut_off = List<Size>()
+  for field in 0..before.fields.size {
+    invariant hillside.has_springs_of(old hillside) and hillside.ground == old hillside.ground
+    invariant are_at(built, hillside, before) and has_own_springs(hillside, before)
+    invariant every other: Size {
+      (built.has(other) or cut_off.has(other)) == (other < field and not lost.has(other))
+    }
+
+    invariant is_kept_up_to(field, hillside, before, cleared)
+
+    proof if is_undisturbed(before.water.shares[field].spring, hillside, before, cleared) {
+      prove not lost.has(field)
+      bystander_is_allowed(field, hillside, before, cleared, built)
+    }
+
+    if lost.has(field) { continue }
+    spec earlier = hillside
+    if keep_as_it_was(edit hillside, before, field) {
+      proof stays_on(hillside, earlier, before, cleared)
+      built.push(field)
+    } else {
+      cut_off.push(field)
     }
   }
 
-  all = List.filled_by(before.fields.size, field => Size(field))
-  prove every k in 0..before.fields.size { all[k] == k }
-  all.filter(field => not lost.has(field))
+  cut_off
 }
+
+fn fields_on(cells: [Cell], hillside: Hillside) -> Set<Size> {
+  claim every k, field in hillside.fields { result.has(k) == is_cleared(field, cells) } by {
+    prove every cell: Cell {
+      field.terrace.cells().has(cell) == (hillside.owners[cell] == k)
+    }
+  }
+
+  Set.of(cells.filter_map(cell => hillside.owners[cell]))
+}
+
+// A field's old spillway only has water if the spring or the field that fed it has stayed.
+fn keep_as_it_was(edit hillside: Hillside, before: Hillside, field: Size) -> Bool {
+  proved require field < before.fields.size
+  proved require has_no_new_spring(hillside, before) and has_own_springs(hillside, before)
+  claim hillside.has_springs_of(old hillside) and hillside.keeps_fields_of(old hillside)
+  claim has_own_springs(hillside, before)
+  claim if can_stay(field, old hillside, before) { result }
+  claim if result {
+    hillside.adds(old hillside, before.fields[field].terrace.cells(), before.fields[field].inlet)
+      and has_stayed(field, hillside, before)
+      and every k, cell in hillside.springs {
+        hillside.water.supplies[k].spare
+          == (old hillside).water.supplies[k].spare
+            - (if cell == spring_of(field, before) { before.water.shares[field].need } else { 0 })
+      }
+  } else {
+    identical(hillside, old hillside)
+  }
+
+  hillside.build_piece(before.fields[field].terrace.cells(), before.fields[field].inlet) catch _ {
+    return false
+  }
+
+  spec last = old hillside.fields.size
+  spec from = before.fields[field].inlet.from
+  prove hillside.fields[last].inlet.from == from
+  prove every cell: Cell {
+    before.fields[field].terrace.cells().has(cell) == (before.owners[cell] == field)
+  }
+
+  prove every cell: Cell {
+    if hillside.owners[cell] is some(k) { hillside.fields[k].terrace.cells().has(cell) }
+  }
+
+  prove every cell: Cell {
+    if hillside.owners[cell] is some(k) {
+      if k == last { before.owners[cell] == field } else { (old hillside).owners[cell] == k }
+    }
+  }
+
+  prove spring_of(last, hillside) == spring_of(field, before) by {
+    cases hillside.water.shares[last].source, before.water.shares[field].source
+  }
+
+  true
+}
+
+// ## The second round
 
 // Tries each waiting field once, and returns those that are still waiting.
 fn rebuild_each(

@@ -30,7 +30,7 @@ fn build_strip(edit hillside: Hillside, first: Cell, width: Int, inlet_at: Int =
   })
 }
 
-test "a field whose spring is stopped gets another's water ahead of younger fields" {
+test "a field whose spring is stopped gets only the water that another's own fields leave" {
   var before = bare(slope(), [0, 1], 30)
   build_strip(edit before, at(1, 1), 2)
   build_strip(edit before, at(0, 1), 1)
@@ -38,9 +38,10 @@ test "a field whose spring is stopped gets another's water ahead of younger fiel
   build_strip(edit before, at(2, 2), 1)
 
   // Field 1 is level with field 0, so it goes dry, but field 2 can be fed from field 0.
-  var after = bare(slope(), [1], 40)
-  expect rebuild(edit after, before, []) == [0, 2]
-  expect after.fields[1].inlet == Spillway { from: at(1, 1), to: at(1, 2) }
+  var enough = bare(slope(), [1], 50), too_little = bare(slope(), [1], each(40, 49))
+  expect rebuild(edit too_little, before, []) == [0, 3]
+  expect rebuild(edit enough, before, []) == [0, 3, 2]
+  expect enough.fields[2].inlet == Spillway { from: at(1, 1), to: at(1, 2) }
 }
 
 test "a field that only a younger one can feed is built after it, if there's water left" {
@@ -68,7 +69,7 @@ fn neighbors(cell: Cell) -> List<Cell> {
 
 data Model { ground: List<Height>, springs: List<Cell>, flow: Size, plots: List<Plot> = [] }
 
-fn Model.try_to_keep(edit self, was: Size, field: Field) {
+fn Model.try_to_keep(edit self, was: Size, field: Field, is_first_round: Bool) {
   cells = field.terrace.patches.map(patch => patch.cell)
   level = cells.sum(cell => @ground[cell]) / cells.size
   touched = cells + cells.flat_map(neighbors)
@@ -76,6 +77,7 @@ fn Model.try_to_keep(edit self, was: Size, field: Field) {
 
   others = cells.flat_map(to => neighbors(to).map(from => Spillway { from, to }))
   for inlet in [field.inlet] + others {
+    if is_first_round and inlet != field.inlet { return }
     (height, spring) = match @plots.first_where(plot => plot.cells.has(inlet.from)) {
       some(plot) => (plot.level, plot.spring)
       none => if @springs.has(inlet.from) {
@@ -93,11 +95,14 @@ fn Model.try_to_keep(edit self, was: Size, field: Field) {
   }
 }
 
+// The second round goes over the fields as often as could be needed.
 fn Model.salvage(edit self, fields: [Field], cleared: [Cell]) {
-  for _ in fields {
+  for pass in 0..=fields.size {
     for was, field in fields {
       is_brushed = field.terrace.patches.any(patch => cleared.has(patch.cell))
-      if not is_brushed and not @plots.any(plot => plot.was == was) { @try_to_keep(was, field) }
+      if not is_brushed and not @plots.any(plot => plot.was == was) {
+        @try_to_keep(was, field, pass == 0)
+      }
     }
   }
 }

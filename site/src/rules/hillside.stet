@@ -209,6 +209,13 @@ pub spec fn Hillside.adds(self, before: Hillside, cells: [Cell], inlet: Spillway
     and every cell in cells { @owners[cell] == before.fields.size }
 }
 
+// Whether the last field's need is all that has been taken from any spring's spare water.
+spec fn Hillside.pays_for_last(self, before: Hillside) -> Bool {
+  @water.shares.last() is some(share) and every k, supply in before.water.supplies {
+    @water.supplies[k].spare == supply.spare - (if k == share.spring { share.need } else { 0 })
+  }
+}
+
 // Makes a field of these cells, or leaves everything as it was.
 pub fn Hillside.build(edit self, cells: [Cell], inlet: Spillway) {
   // It's refused only for one of the reasons in the rules.
@@ -226,6 +233,7 @@ pub fn Hillside.build_piece(edit self, cells: [Cell], inlet: Spillway) {
   proved require is_one_piece(cells)
   claim succeeds == (old self).allows(cells, inlet)
   claim if fails { identical(self, old self) } else { @adds(old self, cells, inlet) }
+  claim if succeeds { @pays_for_last(old self) }
   claim @keeps_fields_of(old self) and @has_springs_of(old self)
 
   if not @is_plot(cells, inlet) { fail Refusal.bad_plot }

@@ -141,7 +141,10 @@ pub fn Waterworks.connect(edit self, source: Source, level: Height, need: Size) 
   claim @shares.sum(share => share.need) == old @shares.sum(share => share.need) + need
   claim every field, share in old @shares { is_kept(share, @shares[field]) }
   claim every spring, supply in old @supplies {
-    @supplies[spring].level == supply.level and @supplies[spring].flow == supply.flow
+    @supplies[spring].level == supply.level
+      and @supplies[spring].flow == supply.flow
+      and @supplies[spring].spare
+        == supply.spare - (if spring == old @spring_of(source) { need } else { 0 })
   }
 
   spring = @spring_of(source)
