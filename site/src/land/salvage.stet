@@ -92,6 +92,7 @@ pub fn rebuild(edit hillside: Hillside, before: Hillside, cleared: [Cell]) -> Li
 
   // A field that has lost its source may find another among those that were built after it.
   loop {
+    // No field that the brush spared is forgotten.
     invariant every field: Size {
       wanted.has(field) == (built.has(field) or waiting.has(field))
     }
@@ -218,10 +219,6 @@ fn keep_as_it_was(edit hillside: Hillside, before: Hillside, field: Size) -> Boo
   prove hillside.fields[last].inlet.from == from
   prove every cell: Cell {
     before.fields[field].terrace.cells().has(cell) == (before.owners[cell] == field)
-  }
-
-  prove every cell: Cell {
-    if hillside.owners[cell] is some(k) { hillside.fields[k].terrace.cells().has(cell) }
   }
 
   prove every cell: Cell {

@@ -69,8 +69,6 @@ proof fn bystander_is_allowed(
   owns_its_cells(field, before)
   levels_as_before(field, hillside, before)
   share = before.water.shares[field]
-  prove before.water.shares
-    == before.water.shares[..field] + [share] + before.water.shares[field + 1..]
   prove drunk_from(share.spring, before.water.shares[..field]) + share.need
     <= drunk_from(share.spring, before.water.shares)
   if share.source is :field(above) {
@@ -94,10 +92,6 @@ proof fn owns_its_cells(field: Size, hillside: Hillside) {
 proof fn spring_is_found(spring: Size, hillside: Hillside) {
   require spring < hillside.springs.size
   claim hillside.springs.find(hillside.springs[spring]) == spring
-
-  if hillside.springs.find(hillside.springs[spring]) is some(first) and first < spring {
-    prove hillside.springs[..spring][first] == hillside.springs[spring]
-  }
 }
 
 proof fn land_is_free(field: Size, hillside: Hillside, before: Hillside, built: [Size]) {
@@ -105,7 +99,6 @@ proof fn land_is_free(field: Size, hillside: Hillside, before: Hillside, built: 
   require are_at(built, hillside, before) and not built.has(field)
   claim every cell in before.fields[field].terrace.cells() { hillside.is_free(cell) }
 
-  owns_its_cells(field, before)
   prove every cell in before.fields[field].terrace.cells() { hillside.owners[cell] is none } by {
     if hillside.owners[cell] is some(k) {
       owns_its_cells(k, hillside)
@@ -130,9 +123,6 @@ proof fn spring_is_in_place(field: Size, hillside: Hillside, before: Hillside) {
   inlet = before.fields[field].inlet
   owns_its_cells(field, before)
   prove before.fields[field].terrace.cells().has(inlet.to)
-  prove are_neighbors(inlet.to, inlet.from)
-  prove hillside.ground[inlet.from] == before.ground[inlet.from]
-  if hillside.source_at(inlet.from) is some(:spring(spring)) { spring_is_found(spring, hillside) }
 }
 
 proof fn feeder_is_in_place(field: Size, above: Size, hillside: Hillside, before: Hillside) {
