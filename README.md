@@ -32,6 +32,17 @@ fields are settled in two rounds, each oldest first.
    spillway. One that can't be fed yet is tried again after the rest. From then on they count as
    younger than every field of the first round.
 
+**Stakes wait for water.** A stake is passed when it's reached, or after four fields that don't reach
+it. When a spring can build no more, the stakes still ahead of it wait or are given up.
+
+- With less than 8,000 liters a day to spare, which is what the largest field drinks, they wait. They
+  hold up no other spring, and go if theirs is stopped or led again, or with the mountain. They show
+  only while the Spring tool is chosen, and the page then says that they're waiting.
+- With 8,000 or more they're given up, and the page says so once for that route.
+- The wait ends when the spring has 8,000 to spare, or has gained water and can build a field. The
+  builders then go on from the first waiting stake. If they find room for a field with no more water
+  than was left over, they build it as near that stake as they can, and the stakes wait on.
+
 ### Proved
 
 Of every hillside that the program can make:
