@@ -38,6 +38,8 @@ it. When a spring can build no more, the stakes still ahead of it wait or are gi
 - With less than 8,000 liters a day to spare, which is what the largest field drinks, they wait. They
   hold up no other spring, and go if theirs is stopped or led again, or with the mountain. They show
   only while the Spring tool is chosen, and the page then says that they're waiting.
+- If the water runs out along the way, and the next stakes already stand in that spring's fields,
+  those count as reached.
 - With 8,000 or more they're given up, and the page says so once for that route.
 - The wait ends when the spring has 8,000 to spare, or has gained water and can build a field. The
   builders then go on from the first waiting stake. If they find room for a field with no more water

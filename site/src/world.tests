@@ -322,3 +322,75 @@ test "fields that a spring takes over count as younger than its own" {
   for k, field in own { expect fields.find(field) == k }
   expect fields.size > 10 + 306 / 2
 }
+
+// ## Stakes that wait
+
+const route_end = vec2(287.5, 157.5)
+
+fn with_spent_spring() -> World {
+  var world = World()
+  world.obey(:set_flow(20_000))
+  world.pass_time(120.0)
+  expect world.estate.hillside.fields.size == 8
+  world
+}
+
+fn lead_straight(edit world: World, end: Vec2) {
+  start = places.center_of(world.estate.hillside.springs[0])
+  world.obey(:lead_from(uv_of(world, start)))
+  for k in 1..=100 {
+    world.obey(:lead_to(uv_of(world, start.mix(end, F32(k) / 100))))
+  }
+}
+
+fn nearest_field_to(place: Vec2, world: World) -> F32 {
+  cells = world.estate.hillside.fields.flat_map(field => field.terrace.cells())
+  cells.map(cell => (places.center_of(cell) - place).length()).min() else panic("there's no field")
+}
+
+test "a spent spring's stakes all stand until the flow is turned up, and are then followed" {
+  var world = with_spent_spring()
+  lead_straight(edit world, route_end)
+  stakes = world.estate.stakes_ahead()
+  world.pass_time(60.0)
+  expect stakes.size > 9 and world.estate.stakes_ahead() == stakes
+  expect world.estate.routes[0].is_waiting()
+
+  world.obey(:set_flow(100_000))
+  world.pass_time(0.1)
+  expect not world.estate.routes[0].is_waiting()
+  world.pass_time(60.0)
+  expect nearest_field_to(route_end, world) < 15 and world.estate.stakes_ahead().is_empty()
+}
+
+test "when the water runs out along a route, the stakes beyond wait for more" {
+  var world = with_spent_spring()
+  world.obey(:set_flow(40_000))
+  lead_straight(edit world, route_end)
+  world.pass_time(120.0)
+  expect 70 < nearest_field_to(route_end, world) < 90 and world.estate.spare(0) < 500
+  expect world.estate.routes[0].is_waiting() and world.estate.stakes_ahead().size >= 5
+
+  world.obey(:set_flow(200_000))
+  world.pass_time(60.0)
+  expect nearest_field_to(route_end, world) < 15 and world.estate.stakes_ahead().is_empty()
+}
+
+test "waiting stakes outlast another spring's work, and go with their spring, route or mountain" {
+  var world = with_spent_spring(), unled = copy world
+  lead_straight(edit world, route_end)
+  stakes = world.estate.stakes_ahead()
+  world.obey(:toggle_spring(uv_of(world, vec2(60, 160))))
+  unled.obey(:toggle_spring(uv_of(unled, vec2(60, 160))))
+  for _ in 0..20 {
+    world.pass_time(0.5)
+    unled.pass_time(0.5)
+    expect world.estate.hillside.fields == unled.estate.hillside.fields
+  }
+
+  expect world.estate.spare(1) < 500 and world.estate.stakes_ahead() == stakes
+  uv = pixel_on(world, world.estate.hillside.springs[0]) / window
+  world.obey(each(Command.toggle_spring(uv), Command.lead_from(uv), Command.new_mountain))
+  expect world.estate.stakes_ahead().is_empty()
+  expect not world.estate.routes.any(route => route.is_waiting())
+}

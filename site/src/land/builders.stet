@@ -11,25 +11,45 @@ pub type Builders { resting_until: F32 = 0 }
 
 pub fn Builders.new() -> Builders { Builders {} }
 
-// Builds at most one field. They wait for the water to get to a site on a route, so as not to spend
-// it elsewhere.
+// Builds at most one field.
 pub fn Builders.work(edit self, edit estate: Estate, now: F32) {
   claim estate.hillside.keeps_fields_of(old estate.hillside) and estate.has_springs_of(old estate)
 
   if now < @resting_until { return }
-  for _ in 0..tries_a_step {
-    site = estate.site_on_route() else site_nearest_water(estate, now) else return
-    if site.wet_at > now { return }
-    if estate.build_at(site, now) {
-      @resting_until = now + 1 / fields_a_second
-      return
-    }
+  estate.review_routes()
+  if build_for_waiting(edit estate, now) or build_next(edit estate, now) {
+    @resting_until = now + 1 / fields_a_second
   }
+}
+
+// A change can give a spent spring hundreds of sites again, with too little water for nearly all of
+// them. So where its stakes wait, it has tries of its own, and uses up no other spring's.
+fn build_for_waiting(edit estate: Estate, now: F32) -> Bool {
+  for _ in 0..tries_a_step {
+    site = estate.site_on_route(is_waiting: true) else break
+    if site.wet_at > now { break }
+    if estate.build_at(site, now) { return true }
+  }
+
+  false
+}
+
+// They wait for the water to get to a site on a route, so as not to spend it elsewhere.
+fn build_next(edit estate: Estate, now: F32) -> Bool {
+  for _ in 0..tries_a_step {
+    site = estate.site_on_route() else site_nearest_water(estate, now) else break
+    if site.wet_at > now { break }
+    if estate.build_at(site, now) { return true }
+  }
+
+  false
 }
 
 // With no stakes ahead, the fields spread out from each spring and the route that it was led along.
 fn site_nearest_water(estate: Estate, now: F32) -> Site? {
-  estate.sites.filter(site => site.wet_at <= now).min_by(site => {
+  ready =
+    estate.sites.filter(site => site.wet_at <= now and not estate.routes[site.spring].is_waiting())
+  ready.min_by(site => {
     var nearest = site.distance(center_of(estate.hillside.springs[site.spring]))
     for stake in estate.routes[site.spring].stakes { nearest = min(nearest, site.distance(stake)) }
 

@@ -1,5 +1,7 @@
+import random
 import shading { Vec2, vec2 }
-import ./helpers { with_spring }
+import ./brush { Brush }
+import ./helpers { finish, with_spring }
 import ./mountain
 
 // Leads a weak spring in a straight line, and returns how near its fields come to the line's end.
@@ -27,4 +29,101 @@ test "a spring can be led far across the slope, where it wouldn't go by itself" 
 
 test "stakes that lead uphill are given up, and the water is used below" {
   expect miss_after_leading(vec2(0, -40)) > 25
+}
+
+// ## Waiting for water
+
+// Leads the first spring in a straight line.
+fn lead(edit estate: Estate, offset: Vec2) {
+  spring = estate.hillside.springs[0]
+  estate.clear_route(spring)
+  for k in 1..=40 {
+    estate.lead(spring, center_of(spring) + offset * (F32(k) / 40))
+  }
+}
+
+fn spend(edit estate: Estate, start: F32 = 0) {
+  finish(edit estate, start: start)
+  estate.review_routes()
+}
+
+fn with_waiting_stakes(seed: Int, flow: Size) -> Estate {
+  var estate = with_spring(seed, flow)
+  spend(edit estate)
+  lead(edit estate, vec2(60, 140))
+  expect estate.routes[0].is_waiting()
+  estate
+}
+
+test "a field that's squeezed out of the leftover water doesn't end the wait" {
+  var estate = with_waiting_stakes(11, 100_000)
+  before = copy estate
+  estate.set_flow(100_000)
+  var builders = Builders()
+  for tick in 0..100 {
+    builders.work(edit estate, 1000 + F32(tick) / 10)
+    expect estate.routes[0].is_waiting() and estate.stakes_ahead() == before.stakes_ahead()
+  }
+
+  expect estate.hillside.fields.size == before.hillside.fields.size + 1
+}
+
+test "a little new water ends the wait, and goes toward the first waiting stake" {
+  var estate = with_spring(1, 2000), builders = Builders()
+  spend(edit estate)
+  spring = estate.hillside.springs[0]
+  stake = center_of(spring) + vec2(each(-60, 60), 20)
+  estate.lead(spring, stake)
+  estate.set_flow(7000)
+  nearest = estate.sites.min_by(site => site.distance(stake))
+  builders.work(edit estate, 1000)
+  expect not estate.routes[0].is_waiting()
+    and estate.hillside.fields.last()?.inlet == nearest?.inlet
+}
+
+test "water that a brush frees takes the builders on along the stakes" {
+  var estate = with_waiting_stakes(1, 60_000)
+  stakes = estate.stakes_ahead().size
+  estate.reshape(
+    Brush.raise.stroke(estate.hillside.ground, mountain.shoulder(1) + vec2(-60, 40), 0.1)
+  )
+  spend(edit estate, start: 1000)
+  expect estate.routes[0].is_waiting() and estate.stakes_ahead().size < stakes
+}
+
+test "a spring grows as if it were alone, while the sites of one that waits are tried again" {
+  var estate = with_waiting_stakes(2, 40_000), alone = Estate(mountain.ground(2), 40_000)
+  expect estate.add_spring(vec2(80, 150)) and alone.add_spring(vec2(80, 150))
+  expect estate.sites.count(site => site.spring == 0) > 100
+  if each(false, true) { lead(edit estate, vec2(40, 120)) }
+  var builders = Builders(), others = Builders()
+  for tick in 0..100 {
+    builders.work(edit estate, 1000 + F32(tick) / 10)
+    others.work(edit alone, 1000 + F32(tick) / 10)
+    expect estate.spare(1) == alone.spare(0)
+    expect estate.routes[0].is_waiting() and estate.routes[0].passed == 0
+  }
+
+  expect alone.hillside.fields.size > 10
+}
+
+test "wherever the water runs out, no change that brings none moves a waiting stake" (seed: u32) {
+  set_time_limit(5m)
+  var rng = random.new(seed)
+  var estate = with_spring(1 + rng.below(20), 5000 + rng.below(15_000))
+  if rng.below(2) == 0 { spend(edit estate) }
+  lead(edit estate, vec2(F32(rng.below(200) - 100), 160))
+  spend(edit estate, start: 100)
+  (stakes, spare) = (estate.stakes_ahead(), estate.spare(0))
+  match rng.below(3) {
+    0 => _ = estate.add_spring(vec2(30, 200))
+    1 => estate.reshape(Brush.lower.stroke(estate.hillside.ground, vec2(30, 220), 0.1))
+    else => estate.set_flow(estate.flow - rng.below(spare / 4 + 1))
+  }
+
+  var builders = Builders()
+  for tick in 0..60 {
+    builders.work(edit estate, 1000 + F32(tick) / 10)
+    expect estate.routes[0].is_waiting() and estate.stakes_ahead() == stakes
+  }
 }

@@ -4,7 +4,7 @@ import shading { Vec2, random }
 import ../rules/grid { Cell, Height }
 import ../rules/hillside { Hillside, Spillway, thirst }
 import ./layout { Layout }
-import ./places { center_of }
+import ./places { cell_near, center_of }
 import ./route { Route }
 import ./salvage { has_stayed, is_salvaged, spares_bystanders, spring_of }
 import ./survey { Survey, shortest_radius }
@@ -12,6 +12,9 @@ import ./survey { Survey, shortest_radius }
 // In square meters.
 const smallest_field = 9
 const largest_field = 800
+
+// A spring with this many liters a day to spare could water any field.
+pub const ample_water = largest_field * thirst
 
 // A place where water could be let into free ground, once it has got there at `wet_at`.
 pub data Site { inlet: Spillway, spring: Size, wet_at: F32 }
@@ -41,6 +44,9 @@ pub fn Estate.new(ground: [Height], flow: Size) -> Estate {
   Estate { hillside: Hillside(ground), survey: Survey(ground), flow }
 }
 
+// In liters a day.
+pub fn Estate.spare(self, spring: Size) -> Size { @hillside.water.supplies[spring].spare }
+
 // Whether it has the same springs as an earlier estate, with the same flow and stakes.
 pub spec fn Estate.has_springs_of(self, before: Estate) -> Bool {
   @hillside.springs == before.hillside.springs
@@ -62,7 +68,7 @@ pub spec fn Estate.keeps_routes_of(self, before: Estate, except: Cell?) -> Bool 
 pub fn Estate.clear_route(edit self, cell: Cell) {
   claim identical(self, Estate { ..old self, routes: @routes }) and @keeps_routes_of(old self, cell)
 
-  if @hillside.springs.find(cell) is some(spring) { @routes[spring] = Route() }
+  if @hillside.springs.find(cell) is some(spring) { @routes[spring].clear() }
 }
 
 pub fn Estate.lead(edit self, cell: Cell, place: Vec2) {
@@ -75,14 +81,34 @@ pub fn Estate.lead(edit self, cell: Cell, place: Vec2) {
 
 pub fn Estate.stakes_ahead(self) -> List<Vec2> { @routes.flat_map(route => route.stakes_ahead()) }
 
-// Of the next sites on the routes, the one that the water gets to first.
-pub fn Estate.site_on_route(edit self) -> Site? {
+fn Estate.sites_of(self, spring: Size) -> List<Site> {
+  @sites.filter(site => site.spring == spring)
+}
+
+pub fn Estate.review_routes(edit self) {
   claim identical(self, Estate { ..old self, routes: @routes }) and @has_springs_of(old self)
 
+  for spring, supply in @hillside.water.supplies {
+    sites = @sites_of(spring)
+    if sites.is_empty() and supply.spare < ample_water {
+      @routes[spring].pass_flooded(stake => is_watered_by(spring, stake, @hillside))
+    }
+
+    @routes[spring].review(sites, supply.spare)
+  }
+}
+
+fn is_watered_by(spring: Size, place: Vec2, hillside: Hillside) -> Bool {
+  hillside.owners[cell_near(place)] is some(field) and hillside.water.shares[field].spring == spring
+}
+
+// Of the next sites on the routes that are waiting, or on those that aren't, the one that the water
+// gets to first.
+pub fn Estate.site_on_route(self, is_waiting: Bool = false) -> Site? {
   var next = List<Site>()
-  for spring in 0..@routes.size {
-    sites = @sites.filter(site => site.spring == spring)
-    if @routes[spring].next_site(sites) is some(site) { next.push(site) }
+  for spring, route in @routes {
+    if route.is_waiting() != is_waiting { continue }
+    if route.next_site(@sites_of(spring)) is some(site) { next.push(site) }
   }
 
   next.min_by(site => site.wet_at)
@@ -102,8 +128,8 @@ pub fn Estate.build_at(edit self, site: Site, now: F32) -> Bool {
     if cells.size > largest_field { continue }
     @hillside.build(cells, site.inlet) catch _ { continue }
     @layouts.push(Layout { center: center_of(site.inlet.to), radius, begun: now })
-    @routes[site.spring].count_field()
     @add_sites(@layouts.size - 1)
+    @count_field(@layouts.size - 1)
     @drop_spent_sites()
     return true
   }
@@ -129,6 +155,14 @@ fn Estate.add_sites(edit self, field: Size) {
       }
     }
   }
+}
+
+// The field that takes a spring's last water can still reach a stake, so this comes before that
+// spring's sites are dropped.
+fn Estate.count_field(edit self, field: Size) {
+  share = @hillside.water.shares[field]
+  sites = @sites_of(share.spring).filter(site => @hillside.is_free(site.inlet.to))
+  @routes[share.spring].count_field(sites, @spare(share.spring) + share.need)
 }
 
 fn Estate.drop_spent_sites(edit self) {
