@@ -35,6 +35,7 @@ aside dd { margin: 0; font-variant-numeric: tabular-nums; }
 
 footer { position: fixed; inset: auto 0.5rem 0.9rem; display: grid; justify-items: center; gap: 0.4rem; pointer-events: none; }
 #hint, #keys { margin: 0; padding: 0.15rem 0.8rem; border-radius: 12px; background: rgb(16 20 30 / 60%); font-size: 0.85rem; text-align: center; }
+#waiting { margin: 0; padding: 0.3rem 0.7rem; border-radius: 12px; background: #10141e; color: #f0c06a; font-size: 1rem; text-align: center; }
 main:not(:has(#crosshair:focus)) #keys { display: none; }
 footer .panel { display: flex; flex-wrap: wrap; justify-content: center; align-items: center; gap: 0.2rem 1rem; padding: 0.35rem; pointer-events: auto; }
 footer button { color: inherit; }

@@ -20,6 +20,10 @@ var has_gpu: Bool? = none
 var gpus_lost = 0
 var totals = Totals {}
 var touched: FieldReport? = none
+var has_waiting_stakes = false
+
+// With any other tool they'd clutter a finished slope.
+live shows_waiting_stakes = @has_waiting_stakes and input.tool == :spring
 
 // A browser may take its GPU away, as after a long sleep, and then have none for a while.
 task find_gpu {
@@ -61,7 +65,8 @@ fn play_until_lost(edit world: World, canvas: HTMLCanvasElement) {
     // A hidden tab gets no frames, so the gap is limited.
     world.pass_time(min((now - (last_frame else now)) / 1000.0, 1.0))
     last_frame = now
-    scene.draw(world, canvas)
+    @has_waiting_stakes = world.estate.has_waiting_stakes()
+    scene.draw(world, canvas, @shows_waiting_stakes)
     @totals = Totals.of(world.estate.hillside)
     @touched = world.touch().map(touch => FieldReport.of(world.estate.hillside, touch.field))
   }
@@ -95,7 +100,7 @@ view Page() {
     } else {
       <Heading totals={@totals}/>
       if @touched is some(field) { <FieldCard field={field}/> }
-      <Toolbar/>
+      <Toolbar shows_waiting_stakes={@shows_waiting_stakes}/>
     }
     <toasts.ToastList/>
   </main>

@@ -5,6 +5,7 @@ import ./keys
 import ./world { first_flow }
 
 // In cubic meters a day.
+const greatest_flow = 800
 var flow: Size = first_flow / 1000
 
 fn icon_of(tool: Tool) -> Drawing {
@@ -28,8 +29,16 @@ fn start_over() {
   input.choose(:spring)
 }
 
-pub view Toolbar() {
+pub view Toolbar(shows_waiting_stakes: Bool) {
   <footer>
+    <div role="status">
+      if shows_waiting_stakes {
+        <p id="waiting">
+          "Stakes are waiting for water."
+          if @flow < greatest_flow { " Turn the flow up." }
+        </p>
+      }
+    </div>
     <p id="keys">"The arrows move the crosshair. Press Enter to tap, or hold it to drag."</p>
     <p id="hint">{input.tool.hint}</p>
     <div class="panel">
@@ -47,7 +56,7 @@ pub view Toolbar() {
           type="range"
           aria-label="Flow"
           min="20"
-          max="800"
+          max={greatest_flow}
           step="20"
           value={@flow}
           on.input={set_flow(value)}

@@ -392,5 +392,5 @@ test "waiting stakes outlast another spring's work, and go with their spring, ro
   uv = pixel_on(world, world.estate.hillside.springs[0]) / window
   world.obey(each(Command.toggle_spring(uv), Command.lead_from(uv), Command.new_mountain))
   expect world.estate.stakes_ahead().is_empty()
-  expect not world.estate.routes.any(route => route.is_waiting())
+  expect not world.estate.has_waiting_stakes()
 }

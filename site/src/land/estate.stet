@@ -79,7 +79,11 @@ pub fn Estate.lead(edit self, cell: Cell, place: Vec2) {
   }
 }
 
-pub fn Estate.stakes_ahead(self) -> List<Vec2> { @routes.flat_map(route => route.stakes_ahead()) }
+pub fn Estate.stakes_ahead(self, with_waiting: Bool = true) -> List<Vec2> {
+  @routes.filter(route => with_waiting or not route.is_waiting()).flat_map(route => route.stakes_ahead())
+}
+
+pub fn Estate.has_waiting_stakes(self) -> Bool { @routes.any(route => route.is_waiting()) }
 
 fn Estate.sites_of(self, spring: Size) -> List<Site> {
   @sites.filter(site => site.spring == spring)

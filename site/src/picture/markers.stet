@@ -19,8 +19,8 @@ pub fn with_brush(color: Rgb, place: Vec2, brush: Vec2?, shot: Shot) -> Rgb {
 }
 
 // The spot where each stake stands.
-pub fn stakes(world: World) -> List<Vec2> {
-  world.estate.stakes_ahead()
+pub fn stakes(world: World, with_waiting: Bool) -> List<Vec2> {
+  world.estate.stakes_ahead(with_waiting: with_waiting)
     .map(place => project(place, meters(world.estate.hillside.surface[cell_near(place)])))
 }
 

@@ -67,7 +67,7 @@ fn Scene.catch_up(edit self, world: World) {
   }
 }
 
-pub fn Scene.draw(edit self, world: World, canvas: HTMLCanvasElement) {
+pub fn Scene.draw(edit self, world: World, canvas: HTMLCanvasElement, shows_waiting_stakes: Bool) {
   @catch_up(world)
   var frame = Frame.new(canvas)
   (view, brush) = (world.camera.view(), world.brush_place)
@@ -79,7 +79,7 @@ pub fn Scene.draw(edit self, world: World, canvas: HTMLCanvasElement) {
     draw_pieces(edit pass, @woods, @terrain, shot)
     draw_pieces(edit pass, @works.buildings, @terrain, shot)
     @works.draw_thread(edit pass, shot)
-    draw_stakes(edit pass, markers.stakes(world), shot)
+    draw_stakes(edit pass, markers.stakes(world, shows_waiting_stakes), shot)
     draw_egrets(edit pass, shot)
   })
 

@@ -1,0 +1,94 @@
+// What the page shows and says of stakes that can't be followed.
+import shading { Vec2, vec2 }
+import test_tabs { BrowserTab, css, wait }
+import ./land/places { cell_near }
+import ./tabs { brightness, drag, look_after, open, pixel_on, tap, totals }
+import ./world { World }
+
+with test_tabs
+
+const waiting_words = "Stakes are waiting for water. Turn the flow up."
+
+fn words(tab: BrowserTab) -> List<Text> { tab.texts(css("#waiting")) }
+
+// Leads the opening spring down and to the right, and returns the pixels at each end of the drag.
+fn lead(tab: BrowserTab) -> (Vec2, Vec2) {
+  world = World()
+  start = pixel_on(world, world.estate.hillside.springs[0])
+  end = pixel_on(world, cell_near(vec2(287, 157)))
+  tab.click("Spring")
+  drag(tab, start, end)
+  (start, end)
+}
+
+fn with_spent_spring() -> BrowserTab {
+  tab = open()
+  tab.type("Flow", "20")
+  wait(10s)
+  expect totals(tab).starts_with("8 fields")
+  tab
+}
+
+test "waiting stakes and their words show only with the Spring tool, until there's water" {
+  set_time_limit(20m)
+  tab = with_spent_spring()
+  tab.click("Spring")
+  expect words(tab).is_empty()
+  pennant = lead(tab).1 + vec2(2, -10)
+  look_after(tab, 60s)
+  expect tab.is_visible(waiting_words) and brightness(tab, pennant) > 190
+
+  for tool in ["Touch", "Raise"] {
+    tab.click(tool)
+    look_after(tab, 0s)
+    expect words(tab).is_empty() and brightness(tab, pennant) < 150
+  }
+
+  tab.click("Spring")
+  look_after(tab, 0s)
+  expect words(tab) == [waiting_words] and brightness(tab, pennant) > 190
+
+  // Stakes that are being followed show with any tool.
+  tab.type("Flow", "100")
+  wait(250ms)
+  expect words(tab).is_empty()
+  tab.click("Touch")
+  look_after(tab, 0s)
+  expect brightness(tab, pennant) > 190
+}
+
+test "the words come when the water runs out along a route, and go when its spring is stopped" {
+  set_time_limit(20m)
+  tab = with_spent_spring()
+  tab.type("Flow", "40")
+  (spring, _) = lead(tab)
+  expect words(tab).is_empty()
+  wait(20s)
+  expect words(tab) == [waiting_words] and tab.texts(css(".toasts")) == [""]
+  tap(tab, spring)
+  expect totals(tab) == "No spring yet" and words(tab).is_empty()
+}
+
+// An unshaped mountain hasn't the land to use up that flow, so this looks before the next frame.
+test "at the greatest flow, the page doesn't ask for more" {
+  set_time_limit(20m)
+  tab = with_spent_spring()
+  _ = lead(tab)
+  tab.type("Flow", "780")
+  expect words(tab) == [waiting_words]
+  tab.type("Flow", "800")
+  expect words(tab) == ["Stakes are waiting for water."]
+}
+
+test "on a phone, the words are in the window and above every control" {
+  set_time_limit(20m)
+  tab = with_spent_spring()
+  _ = lead(tab)
+  for (width, height) in [(320, 568), (390, 800), (667, 375)] {
+    tab.resize(width, height)
+    (box, controls) = (tab.bounding_box(css("#waiting")), tab.bounding_box(css("footer .panel")))
+    expect box.x >= 0 and box.x + box.width <= F64(width)
+    expect box.y >= 0 and box.y + box.height <= controls.y
+    expect not tab.overflows_horizontally(css("#waiting"))
+  }
+}
