@@ -63,12 +63,21 @@ fn play_until_lost(edit world: World, canvas: HTMLCanvasElement) {
     }
 
     // A hidden tab gets no frames, so the gap is limited.
-    world.pass_time(min((now - (last_frame else now)) / 1000.0, 1.0))
+    pass_time(edit world, min((now - (last_frame else now)) / 1000.0, 1.0))
     last_frame = now
     @has_waiting_stakes = world.estate.has_waiting_stakes()
     scene.draw(world, canvas, @shows_waiting_stakes)
     @totals = Totals.of(world.estate.hillside)
     @touched = world.touch().map(touch => FieldReport.of(world.estate.hillside, touch.field))
+  }
+}
+
+// A route stays blocked, so each is told of once.
+fn pass_time(edit world: World, seconds: F64) {
+  blocked_before = world.estate.blocked_routes()
+  world.pass_time(seconds)
+  if world.estate.blocked_routes() > blocked_before {
+    toasts.show("The water can find no way to those stakes.")
   }
 }
 

@@ -2,7 +2,7 @@
 import shading { Vec2, vec2 }
 import test_tabs { BrowserTab, css, wait }
 import ./land/places { cell_near }
-import ./tabs { brightness, drag, look_after, open, pixel_on, tap, totals }
+import ./tabs { brightness, drag, look_after, open, pixel_on, point, tap, totals }
 import ./world { World }
 
 with test_tabs
@@ -90,5 +90,27 @@ test "on a phone, the words are in the window and above every control" {
     expect box.x >= 0 and box.x + box.width <= F64(width)
     expect box.y >= 0 and box.y + box.height <= controls.y
     expect not tab.overflows_horizontally(css("#waiting"))
+  }
+}
+
+// At this flow the opening spring runs out of land first.
+test "a spring with water and nowhere to build says so once for each route" {
+  set_time_limit(20m)
+  no_way = "The water can find no way to those stakes."
+  tab = open()
+  tab.type("Flow", "700")
+  wait(150s)
+  expect tab.count(css(".toast")) == 0
+  (start, end) = lead(tab)
+  expect tab.is_visible(no_way) and tab.count(css(".toast")) == 1 and words(tab).is_empty()
+  wait(10s)
+
+  // This drag goes on setting stakes after the words have faded.
+  point(tab, start)
+  tab.pointer_down()
+  for k in 1..=8 {
+    point(tab, start.mix(end, F32(k) / 8))
+    wait(2s)
+    expect tab.is_visible(no_way) == (k <= 2) and words(tab).is_empty()
   }
 }

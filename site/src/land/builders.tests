@@ -1,5 +1,6 @@
 import random
 import shading { Vec2, vec2 }
+import ../rules/grid { Height, cell_count, row_of }
 import ./brush { Brush }
 import ./helpers { finish, with_spring }
 import ./mountain
@@ -16,6 +17,7 @@ fn miss_after_leading(offset: Vec2, is_led: Bool = true) -> F32 {
 
   for tick in 0..1200 { builders.work(edit estate, F32(tick) / 10) }
   expect estate.stakes_ahead().is_empty() and estate.hillside.water.supplies[0].spare < 500
+  expect estate.blocked_routes() == 0
   cells = estate.hillside.fields.flat_map(field => field.terrace.patches.map(patch => patch.cell))
   cells.map(cell => (center_of(cell) - start - offset).length()).min()
     else panic("nothing was built")
@@ -126,4 +128,23 @@ test "wherever the water runs out, no change that brings none moves a waiting st
     builders.work(edit estate, 1000 + F32(tick) / 10)
     expect estate.routes[0].is_waiting() and estate.stakes_ahead() == stakes
   }
+}
+
+test "a spring in a pit gives up its stakes, and is blocked until it's led again" {
+  var ground = List<Height>.filled(cell_count, 70_000)
+  for cell in places.cells_within(12, vec2(40, 40)) { ground[cell] = 60_000 - row_of(cell) * 300 }
+  var estate = Estate(ground, 500_000), builders = Builders()
+  expect estate.add_spring(vec2(40, 34))
+  spend(edit estate)
+  expect 490_000 < estate.spare(0) < 500_000 and estate.blocked_routes() == 0
+
+  spring = estate.hillside.springs[0]
+  for k in 1..=12 {
+    estate.lead(spring, vec2(40, 40 + F32(k) * 15))
+    builders.work(edit estate, 1000 + F32(k))
+    expect estate.stakes_ahead().is_empty() and estate.blocked_routes() == 1
+  }
+
+  estate.clear_route(spring)
+  expect estate.blocked_routes() == 0
 }

@@ -85,6 +85,8 @@ pub fn Estate.stakes_ahead(self, with_waiting: Bool = true) -> List<Vec2> {
 
 pub fn Estate.has_waiting_stakes(self) -> Bool { @routes.any(route => route.is_waiting()) }
 
+pub fn Estate.blocked_routes(self) -> Size { @routes.count(route => route.is_blocked) }
+
 fn Estate.sites_of(self, spring: Size) -> List<Site> {
   @sites.filter(site => site.spring == spring)
 }

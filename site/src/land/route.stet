@@ -12,9 +12,11 @@ const most_stakes = 80
 
 // The first `passed` stakes are done with, and `fields_built` have been built toward the next. If
 // the spring is spent, `left_over` is the water that it had to spare when it could build no more.
+// A route `is_blocked` once any of its stakes were given up, for want of anywhere to build.
 pub type Route {
   pub readonly stakes: List<Vec2> = [],
   pub readonly passed: Size = 0,
+  pub readonly is_blocked: Bool = false,
   fields_built: Int = 0,
   left_over: Size? = none,
 }
@@ -93,6 +95,7 @@ fn Route.pass_one(edit self) {
 }
 
 fn Route.give_up(edit self) {
+  if @passed < @stakes.size { @is_blocked = true }
   @passed = @stakes.size
   @fields_built = 0
 }

@@ -17,9 +17,9 @@ fn site_at(x: F32) -> Site {
 test "with nowhere to build, stakes wait below 8,000 liters to spare, and are given up from there" {
   var route = staked()
   route.review([], each(0, 7999))
-  expect route.is_waiting() and route.passed == 0
+  expect route.is_waiting() and route.passed == 0 and not route.is_blocked
   route.review([], 8000)
-  expect not route.is_waiting() and route.passed == 3
+  expect not route.is_waiting() and route.passed == 3 and route.is_blocked
 }
 
 test "stakes don't wait while there's still a site to try" {
@@ -41,7 +41,7 @@ test "a site beside a waiting stake only passes it once there's water" {
   var route = staked()
   route.review([], 100)
   route.review([site_at(19)], each(100, 7999))
-  expect route.is_waiting() and route.passed == 0
+  expect route.is_waiting() and route.passed == 0 and not route.is_blocked
   route.review([site_at(19)], 8000)
   expect not route.is_waiting() and route.passed == 1
 }
