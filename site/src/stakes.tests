@@ -114,3 +114,15 @@ test "a spring with water and nowhere to build says so once for each route" {
     expect tab.is_visible(no_way) == (k <= 2) and words(tab).is_empty()
   }
 }
+
+test "a notice covers neither the controls nor the words, in a window of any size" {
+  set_time_limit(20m)
+  tab = with_spent_spring()
+  _ = lead(tab)
+  tap(tab, vec2(900, 20))
+  for (width, height) in [(320, 568), (390, 800), (667, 375), (768, 1024), (960, 600)] {
+    tab.resize(width, height)
+    (notice, box) = (tab.bounding_box(css(".toast")), tab.bounding_box(css("#waiting")))
+    expect notice.y >= 0 and notice.y + notice.height <= box.y
+  }
+}
