@@ -35,7 +35,7 @@ aside dd { margin: 0; font-variant-numeric: tabular-nums; }
 
 footer { position: fixed; inset: auto 0.5rem 0.9rem; display: grid; justify-items: center; gap: 0.4rem; pointer-events: none; }
 #hint, #keys { margin: 0; padding: 0.15rem 0.8rem; border-radius: 12px; background: rgb(16 20 30 / 60%); font-size: 0.85rem; text-align: center; }
-#waiting { margin: 0; padding: 0.3rem 0.7rem; border-radius: 12px; background: #10141e; color: #f0c06a; font-size: 1rem; text-align: center; }
+#waiting { margin: 0; padding: 0.3rem 0.7rem; border-radius: 12px; background: #10141e; color: #f0c06a; font-size: 1rem; text-align: center; text-wrap: balance; }
 main:not(:has(#crosshair:focus)) #keys { display: none; }
 footer .panel { display: flex; flex-wrap: wrap; justify-content: center; align-items: center; gap: 0.2rem 1rem; padding: 0.35rem; pointer-events: auto; }
 footer button { color: inherit; }
@@ -43,7 +43,12 @@ footer button[aria-pressed=true] { background: #f0c06a; color: #241a08; }
 footer label { gap: 0; width: 11.5rem; font-size: 0.75rem; font-weight: 400; font-variant-numeric: tabular-nums; }
 footer input { min-height: 0; height: 1.1rem; }
 .tools { display: flex; gap: 0.15rem; }
-.toasts { --toasts-inset: auto 1rem 8rem auto; }
+.toasts { --toasts-inset: auto 1rem 9rem auto; }
+
+/* The toolbar wraps in a narrow window, so notices go under the heading. */
+@media (max-width: 900px) {
+  .toasts { --toasts-inset: 5rem 1rem auto auto; }
+}
 
 @media (max-width: 640px) {
   .tools { width: 100%; }

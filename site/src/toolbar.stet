@@ -31,6 +31,7 @@ fn start_over() {
 
 pub view Toolbar(shows_waiting_stakes: Bool) {
   <footer>
+    <p id="keys">"The arrows move the crosshair. Press Enter to tap, or hold it to drag."</p>
     <div role="status">
       if shows_waiting_stakes {
         <p id="waiting">
@@ -39,7 +40,6 @@ pub view Toolbar(shows_waiting_stakes: Bool) {
         </p>
       }
     </div>
-    <p id="keys">"The arrows move the crosshair. Press Enter to tap, or hold it to drag."</p>
     <p id="hint">{input.tool.hint}</p>
     <div class="panel">
       <div class="tools" role="group" aria-label="Tools">
