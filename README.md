@@ -71,8 +71,10 @@ Of every command that the world is given, and of passing time:
   or leading a spring and turning the flow up leave every field with its land and its water.
 - A spring goes only with its mountain, or when a tap with the Spring tool is found to be on it. Only
   the lifting of a brush can move one.
-- **Each spring keeps its own route** until it's stopped or led again, even if it moves. When the
-  builders are done with a stake is only tested.
+- **Each spring keeps its own route** until it's stopped or led again, even if it moves.
+- **A waiting stake stands until there's water,** unless its spring is stopped or led again, or the
+  mountain goes. Water means 8,000 liters a day to spare, or more than was left over and some of it
+  put to use. That stakes begin to wait when they should, and are taken up again, is only tested.
 
 Of each dab of a brush, stopped spring and change of flow:
 
@@ -102,6 +104,8 @@ Of what's worked out for the page:
   brush moves a spring that has nowhere to flow to such a site, if there's one close by.
 - That fields follow the contours, and that the builders use each spring's water, follow its stakes
   and take up a greater flow. The proofs would hold if they built nothing.
+- When a stake is passed or given up, that waiting stakes hold up no other spring, and what the page
+  shows and says of them.
 - Which cells a brush touches and how far it moves them, and which field or spring is under a tap.
 - That the slider, keys, mouse and fingers send the right commands. Two fingers move the camera with
   any tool. The first waits a quarter of a second before it uses a brush or leads a spring, in case
@@ -126,7 +130,7 @@ It's all in site/src.
 - rules/ has a hillside's rules, in whole numbers. Start with hillside.stet. Other code can only
   propose a field, which the hillside accepts or refuses.
 - land/ makes the mountain, surveys its contours, and chooses where to build next. estate.stet and
-  salvage.stet have the claims about changing the land.
+  salvage.stet have the claims about changing the land, and route.stet decides when stakes wait.
 - picture/ draws it, with flat passes and quads, and no meshes or images. Start with scene.stet.
   plan.stet turns the cells into curves.
 - world.stet carries out a person's commands, report.stet works out the figures, and app.stet is the

@@ -93,9 +93,21 @@ pub fn World.pass_time(edit self, seconds: F64) {
   claim if old @pressed is none { @keeps_fields_of(old self) }
   claim @estate.has_springs_of(old @estate)
 
+  // A waiting stake stands until there's water, however long that takes.
+  claim if old @pressed is none {
+    @estate.keeps_waiting_stakes_of(old @estate)
+  } else {
+    @pressed is not none and identical(@estate.routes, old @estate.routes)
+  }
+
   var left = seconds
   while left > 0.0 {
     invariant if old @pressed is none { @pressed is none and @keeps_fields_of(old self) }
+    invariant if old @pressed is none {
+      @estate.keeps_waiting_stakes_of(old @estate)
+    } else {
+      @pressed is not none and identical(@estate.routes, old @estate.routes)
+    }
 
     @step(min(left, longest_step))
     left -= longest_step
@@ -106,6 +118,11 @@ pub fn World.pass_time(edit self, seconds: F64) {
 fn World.step(edit self, seconds: F64) {
   claim if old @pressed is none { @pressed is none and @keeps_fields_of(old self) }
   claim @estate.has_springs_of(old @estate)
+  claim if old @pressed is none {
+    @estate.keeps_waiting_stakes_of(old @estate)
+  } else {
+    @pressed is not none and identical(@estate.routes, old @estate.routes)
+  }
 
   @time += seconds
   if @pressed is none { @builders.work(edit @estate, @now()) } else { @dab() }

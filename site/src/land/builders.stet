@@ -11,9 +11,15 @@ pub type Builders { resting_until: F32 = 0 }
 
 pub fn Builders.new() -> Builders { Builders {} }
 
+spec fn does_no_harm(after: Estate, before: Estate) -> Bool {
+  after.hillside.keeps_fields_of(before.hillside)
+    and after.has_springs_of(before)
+    and after.keeps_waiting_stakes_of(before)
+}
+
 // Builds at most one field.
 pub fn Builders.work(edit self, edit estate: Estate, now: F32) {
-  claim estate.hillside.keeps_fields_of(old estate.hillside) and estate.has_springs_of(old estate)
+  claim does_no_harm(estate, old estate)
 
   if now < @resting_until { return }
   estate.review_routes()
@@ -25,6 +31,8 @@ pub fn Builders.work(edit self, edit estate: Estate, now: F32) {
 // A change can give a spent spring hundreds of sites again, with too little water for nearly all of
 // them. So where its stakes wait, it has tries of its own, and uses up no other spring's.
 fn build_for_waiting(edit estate: Estate, now: F32) -> Bool {
+  claim does_no_harm(estate, old estate)
+
   for _ in 0..tries_a_step {
     site = estate.site_on_route(is_waiting: true) else break
     if site.wet_at > now { break }
@@ -36,6 +44,8 @@ fn build_for_waiting(edit estate: Estate, now: F32) -> Bool {
 
 // They wait for the water to get to a site on a route, so as not to spend it elsewhere.
 fn build_next(edit estate: Estate, now: F32) -> Bool {
+  claim does_no_harm(estate, old estate)
+
   for _ in 0..tries_a_step {
     site = estate.site_on_route() else site_nearest_water(estate, now) else break
     if site.wet_at > now { break }

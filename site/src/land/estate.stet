@@ -63,6 +63,20 @@ pub spec fn Estate.keeps_routes_of(self, before: Estate, except: Cell?) -> Bool 
   }
 }
 
+// Whether the stakes that were waiting in an earlier estate all still wait, unless their spring had
+// water: either enough for any field, or more than was left over, of which it has used some.
+pub spec fn Estate.keeps_waiting_stakes_of(self, before: Estate) -> Bool {
+  every k, route in before.routes {
+    (had, has) = (before.spare(k), @spare(k))
+    has <= had
+      and if route.is_waiting() and had < ample_water and (has == had or route.is_dry(had)) {
+        @routes[k].is_waiting()
+          and @routes[k].passed == route.passed
+          and if route.is_dry(had) { @routes[k].is_dry(has) }
+      }
+  }
+}
+
 // ## Leading a spring
 
 pub fn Estate.clear_route(edit self, cell: Cell) {
@@ -80,7 +94,9 @@ pub fn Estate.lead(edit self, cell: Cell, place: Vec2) {
 }
 
 pub fn Estate.stakes_ahead(self, with_waiting: Bool = true) -> List<Vec2> {
-  @routes.filter(route => with_waiting or not route.is_waiting()).flat_map(route => route.stakes_ahead())
+  @routes
+    .filter(route => with_waiting or not route.is_waiting())
+    .flat_map(route => route.stakes_ahead())
 }
 
 pub fn Estate.has_waiting_stakes(self) -> Bool { @routes.any(route => route.is_waiting()) }
@@ -93,6 +109,7 @@ fn Estate.sites_of(self, spring: Size) -> List<Site> {
 
 pub fn Estate.review_routes(edit self) {
   claim identical(self, Estate { ..old self, routes: @routes }) and @has_springs_of(old self)
+  claim @keeps_waiting_stakes_of(old self)
 
   for spring, supply in @hillside.water.supplies {
     sites = @sites_of(spring)
@@ -125,6 +142,7 @@ pub fn Estate.site_on_route(self, is_waiting: Bool = false) -> Site? {
 // Tries a long field at this site, and then shorter ones. Returns whether one was built.
 pub fn Estate.build_at(edit self, site: Site, now: F32) -> Bool {
   claim @hillside.keeps_fields_of(old @hillside) and @has_springs_of(old self)
+  claim @keeps_waiting_stakes_of(old self)
 
   @sites.retain(other => other != site)
   longest = 20 + random(site.inlet.to) * 26
@@ -260,7 +278,7 @@ pub fn Estate.set_flow(edit self, flow: Size) {
 // The fields on these cells are lost.
 pub fn Estate.reshape(edit self, heights: [(Cell, Height)]) {
   spec cells = heights.map(((cell, _)) => cell)
-  claim @has_springs_of(old self)
+  claim @has_springs_of(old self) and identical(@routes, old @routes)
   claim every cell: Cell {
     cells.has(cell) or @hillside.ground[cell] == (old @hillside).ground[cell]
   }

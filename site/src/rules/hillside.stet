@@ -221,6 +221,7 @@ pub fn Hillside.build(edit self, cells: [Cell], inlet: Spillway) {
   // It's refused only for one of the reasons in the rules.
   claim succeeds == (is_one_piece(cells) and (old self).allows(cells, inlet))
   claim if fails { identical(self, old self) } else { @adds(old self, cells, inlet) }
+  claim if succeeds { @pays_for_last(old self) }
   claim @keeps_fields_of(old self) and @has_springs_of(old self)
 
   if not plot.floods_whole(cells) { fail Refusal.bad_plot }
