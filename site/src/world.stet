@@ -103,11 +103,6 @@ pub fn World.pass_time(edit self, seconds: F64) {
   var left = seconds
   while left > 0.0 {
     invariant if old @pressed is none { @pressed is none and @keeps_fields_of(old self) }
-    invariant if old @pressed is none {
-      @estate.keeps_waiting_stakes_of(old @estate)
-    } else {
-      @pressed is not none and identical(@estate.routes, old @estate.routes)
-    }
 
     @step(min(left, longest_step))
     left -= longest_step

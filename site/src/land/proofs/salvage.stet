@@ -121,7 +121,6 @@ proof fn spring_is_in_place(field: Size, hillside: Hillside, before: Hillside) {
   claim is_fed_as_before(field, hillside, before)
 
   inlet = before.fields[field].inlet
-  owns_its_cells(field, before)
   prove before.fields[field].terrace.cells().has(inlet.to)
 }
 
