@@ -33,10 +33,13 @@ pub fn Builders.work(edit self, edit estate: Estate, now: F32) {
 fn build_for_waiting(edit estate: Estate, now: F32) -> Bool {
   claim does_no_harm(estate, old estate)
 
-  for _ in 0..tries_a_step {
-    site = estate.site_on_route(is_waiting: true) else break
-    if site.wet_at > now { break }
-    if estate.build_at(site, now) { return true }
+  for spring in 0..estate.routes.size {
+    if not estate.routes[spring].is_waiting() { continue }
+    for _ in 0..tries_a_step {
+      site = estate.next_site(spring) else break
+      if site.wet_at > now { break }
+      if estate.build_at(site, now) { return true }
+    }
   }
 
   false

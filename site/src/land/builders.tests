@@ -148,3 +148,21 @@ test "a spring in a pit gives up its stakes, and is blocked until it's led again
   estate.clear_route(spring)
   expect estate.blocked_routes() == 0
 }
+
+test "one spring's waiting stakes don't hold up another's, when that one gains a little water" {
+  var estate = with_waiting_stakes(2, 40_000), builders = Builders()
+  expect estate.add_spring(vec2(80, 150))
+  spend(edit estate, start: 1000)
+  estate.lead(estate.hillside.springs[1], vec2(200, 240))
+
+  // Only the second spring loses a field.
+  hillside = copy estate.hillside
+  field = hillside.water.shares.find_last_where(share => 1000 < share.need < 5000)
+    else panic("there's one")
+  cell = hillside.fields[field].inlet.to
+  estate.reshape([(cell, hillside.ground[cell])])
+  spare = estate.spare(1)
+  expect 1000 < spare < 8000 and estate.routes.all(route => route.is_waiting())
+  for tick in 0..5 { builders.work(edit estate, 2000 + F32(tick) / 10) }
+  expect estate.spare(1) < spare and estate.routes[0].is_waiting()
+}

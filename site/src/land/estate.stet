@@ -125,13 +125,15 @@ fn is_watered_by(spring: Size, place: Vec2, hillside: Hillside) -> Bool {
   hillside.owners[cell_near(place)] is some(field) and hillside.water.shares[field].spring == spring
 }
 
-// Of the next sites on the routes that are waiting, or on those that aren't, the one that the water
-// gets to first.
-pub fn Estate.site_on_route(self, is_waiting: Bool = false) -> Site? {
+pub fn Estate.next_site(self, spring: Size) -> Site? {
+  @routes[spring].next_site(@sites_of(spring))
+}
+
+// Of the next sites on the routes that aren't waiting, the one that the water gets to first.
+pub fn Estate.site_on_route(self) -> Site? {
   var next = List<Site>()
   for spring, route in @routes {
-    if route.is_waiting() != is_waiting { continue }
-    if route.next_site(@sites_of(spring)) is some(site) { next.push(site) }
+    if not route.is_waiting() and @next_site(spring) is some(site) { next.push(site) }
   }
 
   next.min_by(site => site.wet_at)
