@@ -17,7 +17,10 @@ every second day the rice turns green and then gold, and a village grows up by e
 
 The slider sets every spring's flow, and New mountain gives a bare one. Scroll or pinch to zoom, or
 use the arrows, + and -. With no mouse, Tab to the crosshair, move it with the arrows, and press or
-hold Enter. Nothing is saved.
+hold Enter.
+
+Undo and Redo have buttons, and the keys Ctrl+Z and Ctrl+Shift+Z, or Cmd on a Mac. The browser keeps
+your work from one visit to the next. Save downloads it as a file, and Open takes one.
 
 ## The rules
 
@@ -44,6 +47,33 @@ it. When a spring can build no more, the stakes still ahead of it wait or are gi
 - The wait ends when the spring has 8,000 to spare, or has gained water and can build a field. The
   builders then go on from the first waiting stake. If they find room for a field with no more water
   than was left over, they build it as near that stake as they can, and the stakes wait on.
+
+**Your work** is the ground, which mountain comes next, the springs, the flow, each route and how far
+it has got, and every field in order. However it comes back, its fields show finished and the
+builders carry on where they were. A lit chain goes out, and no notice is repeated. Undo, Redo and
+Open leave the camera, the tool and the sky's hour alone.
+
+**The last 30 steps can be undone.**
+
+- A step is a brush stroke, marking or stopping a spring, a lead, a drag of the slider or key presses
+  on it under a second apart, New mountain, or opening a file. Whatever changes nothing isn't one.
+  Beginning a step ends any that's under way.
+- Undo gives the work as it stood just before the step began, even after a Redo, so fields grown
+  since then go. Redo gives it as it stood just before that Undo. A new step leaves nothing to redo.
+- Undo in the middle of a stroke or drag ends it and takes it back. If it had changed nothing, the
+  step before it is undone.
+
+**The browser keeps the work** after each step, Undo and Redo, and every 10 seconds while it grows,
+but never in the middle of a step. The page opens with it, and with nothing to undo.
+
+- The tab that made the last step, Undo or Redo is the one that's kept. Another tab's growth is kept
+  only once that tab has gone, and only if nothing else has been kept since it opened.
+- If keeping fails, the page says so once, and tries again every 10 seconds.
+- A copy that can't be read is set aside before anything takes its place, and the page opens as on a
+  first visit and says so.
+
+**A file is opened whole or refused whole.** It's refused if it's damaged, isn't ours, or breaks a
+rule or a limit of the world, and nothing then changes.
 
 ### Proved
 
