@@ -5,6 +5,7 @@ import ./land/builders { Builders }
 import ./land/estate { Estate }
 import ./land/mountain
 import ./land/places { cell_near }
+import ./land/work { Work }
 import ./picture/camera { Camera }
 import ./picture/chain { Touch }
 import ./pointing { field_cell_under, place_under, spring_under }
@@ -50,10 +51,11 @@ data Touched { cell: Cell, at: F32 }
 data Pressed { brush: Brush, dabbed_at: F32 }
 
 // `dimness` goes from 0 to 1 while a chain is lit, so that it stands out even at sunset. `led` is
-// the spring that the latest drag leads.
+// the spring that the latest drag leads. `estates` counts the times that the estate was replaced.
 pub type World {
   pub readonly seed: Int = first_seed,
   pub readonly estate: Estate,
+  pub readonly estates: Int = 0,
   pub readonly brush_place: Vec2? = none,
   pub readonly dimness: F32 = 0,
   pub camera: Camera = Camera(),
@@ -71,6 +73,21 @@ pub fn World.new() -> World {
   _ = world.estate.add_spring(mountain.shoulder(first_seed))
   world.pass_time(head_start)
   world
+}
+
+// The world as the page opens with work that was put by. It fails as `Estate.of` does.
+pub fn World.of(work: Work) -> World {
+  World { seed: work.seed, estate: Estate.of(work), time: head_start }
+}
+
+pub fn World.work(self) -> Work { @estate.work(@seed) }
+
+// Brings back work that was put by, or fails as `Estate.of` does.
+pub fn World.restore(edit self, work: Work) {
+  @replace_estate(work.seed, Estate.of(work))
+  @led = none
+  @pressed = none
+  @touched = none
 }
 
 // In seconds.
@@ -219,6 +236,11 @@ fn World.mark_spring(edit self, uv: Vec2) -> Cell {
 }
 
 fn World.raise_mountain(edit self, seed: Int) {
+  @replace_estate(seed, Estate(mountain.ground(seed), @estate.flow))
+}
+
+fn World.replace_estate(edit self, seed: Int, take estate: Estate) {
   @seed = seed
-  @estate = Estate(mountain.ground(seed), @estate.flow)
+  @estate = estate
+  @estates += 1
 }

@@ -9,9 +9,8 @@ import ./picture/springs
 import ./picture/village
 import ./report { FieldReport }
 import ./rules/hillside { Field, Hillside }
-import ./tabs { pixel_on, window }
-
-fn uv_of(world: World, place: Vec2) -> Vec2 { pixel_on(world, cell_near(place)) / window }
+import ./tabs { pixel_on, window, world_after }
+import ./worlds { are_alike, uv_of }
 
 fn bare() -> World {
   var world = World()
@@ -200,6 +199,7 @@ test "through any session, fields keep to their contours and layouts, and can be
     world.pass_time(4.0)
     hillside = world.estate.hillside
     expect_fields_as_staked_out(world.estate)
+    expect are_alike(World.of(world.work()), world)
     expect spillways.on(world.estate).size == hillside.fields.size
     _ = village.on(world.estate)
     if hillside.fields.is_empty() { continue }
@@ -393,4 +393,51 @@ test "waiting stakes outlast another spring's work, and go with their spring, ro
   world.obey(each(Command.toggle_spring(uv), Command.lead_from(uv), Command.new_mountain))
   expect world.estate.stakes_ahead().is_empty()
   expect not world.estate.has_waiting_stakes()
+}
+
+// ## Work that comes back
+
+test "work comes back as it was, with no chain lit or brush down, and the same view and hour" {
+  var world = world_after(70)
+  before = copy world
+  world.obey(:new_mountain)
+  world.obey(:set_flow(40_000))
+  world.obey(:toggle_spring(uv_of(world, vec2(157, 100))))
+  world.pass_time(10.0)
+  cell = world.estate.hillside.fields[0].inlet.to
+  world.obey(:touch(pixel_on(world, cell) / window))
+  world.obey(:aim_brush(pixel_on(world, cell) / window))
+  world.obey(:press_brush(:raise))
+  world.obey(:move_camera(vec2(0.3, 0.3), vec2(0, 0), 2))
+  (view, hour) = (copy world.camera, world.now())
+  expect world.touch() is not none and before.estate.hillside.owners[cell] is not none
+
+  world.restore(before.work())
+  expect world.touch() is none and world.camera == view and world.now() == hour
+  expect world.estate.flow == first_flow and world.estate.hillside.fields.size == 303
+  world.pass_time(60.0)
+  expect are_alike(world, before)
+}
+
+test "fields that come back show finished, and the builders carry on at their usual pace" {
+  var world = world_after(each(0, 20, 40)), back = World.of(world.work())
+  expect back.estate.layouts.all(layout => layout.wet_at(layout.center + layout.radius) < 0)
+  for _ in 0..20 {
+    world.pass_time(0.25)
+    back.pass_time(0.25)
+    expect (back.estate.hillside.fields.size - world.estate.hillside.fields.size).abs() <= 2
+  }
+}
+
+test "stakes that come back still wait, and are followed once there's water" {
+  var world = with_spent_spring()
+  lead_straight(edit world, route_end)
+  world.pass_time(1.0)
+  var back = World.of(world.work())
+  expect back.estate.has_waiting_stakes()
+  back.pass_time(60.0)
+  expect are_alike(back, world)
+  back.obey(:set_flow(100_000))
+  back.pass_time(60.0)
+  expect nearest_field_to(route_end, back) < 15 and back.estate.stakes_ahead().is_empty()
 }

@@ -2,12 +2,13 @@
 // led, and when each field was begun. They only propose fields. The hillside's own rules decide.
 import shading { Vec2, random }
 import ../rules/grid { Cell, Height }
-import ../rules/hillside { Hillside, Spillway, thirst }
+import ../rules/hillside { Hillside, Refusal, Spillway, thirst }
 import ./layout { Layout }
 import ./places { cell_near, center_of }
 import ./route { Route }
 import ./salvage { has_stayed, is_salvaged, spares_bystanders, spring_of }
 import ./survey { Survey, shortest_radius }
+import ./work { Circle, FieldRecord, SiteRecord, Work }
 
 // In square meters.
 const smallest_field = 9
@@ -74,6 +75,44 @@ pub spec fn Estate.keeps_waiting_stakes_of(self, before: Estate) -> Bool {
           and @routes[k].passed == route.passed
           and if route.is_dry(had) { @routes[k].is_dry(has) }
       }
+  }
+}
+
+// ## Putting work by
+
+// Fields that come back were begun at least this many seconds before time began, so they show
+// finished.
+const long_ago: F32 = 60
+
+pub fn Estate.work(self, seed: Int) -> Work {
+  Work {
+    seed,
+    flow: @flow,
+    ground: @hillside.ground,
+    springs: @hillside.springs,
+    routes: @routes,
+    fields: List.filled_by(@hillside.fields.size, field => FieldRecord.of(@hillside, field)),
+    circles: @layouts.map(layout => Circle { center: layout.center, radius: layout.radius }),
+    sites: @sites.map(site => SiteRecord { inlet: site.inlet, spring: site.spring }),
+  }
+}
+
+// It fails with a Refusal if the work breaks a rule of the hillside.
+pub fn Estate.of(work: Work) -> Estate {
+  (hillside, count) = (work.hillside(), work.circles.size)
+  if work.routes.size != work.springs.size or count != work.fields.size { fail Refusal.bad_plot }
+  Estate {
+    hillside,
+    survey: Survey(work.ground),
+    flow: work.flow,
+    // The picture goes by which of two fields was begun first.
+    layouts: List.filled_by(count, field => Layout {
+      center: work.circles[field].center,
+      radius: work.circles[field].radius,
+      begun: F32(field - count) - long_ago,
+    }),
+    routes: work.routes,
+    sites: work.sites.map(site => Site { inlet: site.inlet, spring: site.spring, wet_at: 0 }),
   }
 }
 

@@ -1,0 +1,57 @@
+// A person's work, put by so that it can be brought back. It's plain data with no times in it, and
+// only becomes a hillside again by passing the hillside's own rules.
+import shading { Vec2 }
+import ../rules/grid { Cell, Height, cell_count }
+import ../rules/hillside { Hillside, Refusal, Spillway }
+import ./route { Route }
+
+// `spring` is the position of the one that waters it.
+pub data FieldRecord { cells: List<Cell>, level: Height, inlet: Spillway, spring: Size }
+
+// The circle that a field was staked out in.
+pub data Circle { center: Vec2, radius: F32 }
+
+pub data SiteRecord { inlet: Spillway, spring: Size }
+
+// The next mountain is the one after `seed`, and `flow` is in liters a day. There's a route for
+// each spring and a circle for each field. `sites` are those that the builders have yet to try,
+// without which they'd stall on all the ones that had come to nothing.
+pub data Work {
+  seed: Int,
+  flow: Size,
+  ground: List<Height>,
+  springs: List<Cell>,
+  routes: List<Route>,
+  fields: List<FieldRecord>,
+  circles: List<Circle>,
+  sites: List<SiteRecord>,
+}
+
+pub fn FieldRecord.of(hillside: Hillside, field: Size) -> FieldRecord {
+  require field < hillside.fields.size
+
+  FieldRecord {
+    cells: hillside.fields[field].terrace.cells(),
+    level: hillside.fields[field].terrace.level,
+    inlet: hillside.fields[field].inlet,
+    spring: hillside.water.shares[field].spring,
+  }
+}
+
+// Builds every field again, in order. It fails with a Refusal if one breaks a rule, or comes out
+// otherwise than it's recorded.
+pub fn Work.hillside(self) -> Hillside {
+  if @ground.size != cell_count { fail Refusal.bad_plot }
+  var hillside = Hillside(@ground)
+  for cell in @springs {
+    if not hillside.is_free(cell) { fail Refusal.bad_plot }
+    hillside.add_spring(cell, @flow)
+  }
+
+  for k, field in @fields {
+    hillside.build(field.cells, field.inlet)
+    if FieldRecord.of(hillside, k) != field { fail Refusal.bad_plot }
+  }
+
+  hillside
+}
