@@ -192,10 +192,14 @@ pub fn World.obey(edit self, command: Command) {
     :lead_to(uv) => @lead_to(uv)
     :aim_brush(uv) => @brush_place = if uv is some(aimed) { @place_at(aimed) } else { none }
     :press_brush(brush) => @pressed = Pressed { brush, dabbed_at: @now() }
-    :lift_brush => if @pressed.take() is not none { @estate.move_idle_springs() }
+    :lift_brush => @lift_brush()
     :set_flow(flow) => @estate.set_flow(flow)
     :new_mountain => @raise_mountain(@seed + 1)
   }
+}
+
+pub fn World.lift_brush(edit self) {
+  if @pressed.take() is not none { @estate.move_idle_springs() }
 }
 
 fn World.place_at(self, uv: Vec2) -> Vec2? { place_under(@camera.spot_at(uv), @estate.hillside) }

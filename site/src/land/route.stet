@@ -40,6 +40,11 @@ pub fn Route.is_waiting(self) -> Bool { @passed < @stakes.size and @left_over is
 // Whether the spring is spent, and has gained nothing since if it has this much to spare.
 pub fn Route.is_dry(self, spare: Size) -> Bool { @left_over is some(liters) and spare <= liters }
 
+// Whether it has the same stakes as an earlier route, and has got at least as far along them.
+pub fn Route.has_only_advanced_from(self, before: Route) -> Bool {
+  @stakes == before.stakes and (@passed, @fields_built) >= (before.passed, before.fields_built)
+}
+
 // The site that's nearest to the next stake.
 pub fn Route.next_site(self, sites: [Site]) -> Site? {
   stake = try @stakes.get(@passed)

@@ -55,3 +55,18 @@ pub fn Work.hillside(self) -> Hillside {
 
   hillside
 }
+
+// Whether the builders could have made this of some earlier work, with no help.
+pub fn Work.has_only_grown_from(self, before: Work) -> Bool {
+  if @routes.size != before.routes.size { return false }
+  for k, route in @routes {
+    if not route.has_only_advanced_from(before.routes[k]) { return false }
+  }
+
+  @seed == before.seed
+    and @flow == before.flow
+    and @ground == before.ground
+    and @springs == before.springs
+    and @fields.size >= before.fields.size
+    and @fields[..before.fields.size] == before.fields
+}

@@ -1,0 +1,100 @@
+// A visit to the page. It groups a person's commands into steps, which can be undone.
+import ./history { History }
+import ./land/work { Work }
+import ./world { Command, World }
+
+// A stroke ends when its brush is lifted, but no command ends a lead or a move of the slider.
+pub type Request = command(Command) | end_lead | end_slide | undo | redo
+
+// A step that takes time.
+type Gesture = stroke | lead | slide
+
+data Step { gesture: Gesture, before: Work }
+
+// `step` is the one that's under way, and `changes` counts the finished steps, Undos and Redos.
+pub type Session {
+  pub world: World,
+  pub readonly changes: Int = 0,
+  history: History = History(),
+  step: Step? = none,
+}
+
+pub fn Session.new(take world: World) -> Session { Session { world } }
+
+pub fn Session.can_undo(self) -> Bool { not @history.done.is_empty() or @has_begun_a_change() }
+
+pub fn Session.can_redo(self) -> Bool {
+  not @history.undone.is_empty() and not @has_begun_a_change()
+}
+
+fn Session.has_begun_a_change(self) -> Bool {
+  @step is some(step) and not @world.work().has_only_grown_from(step.before)
+}
+
+// It fails with a Mishap if a spring can't be marked.
+pub fn Session.answer(edit self, request: Request) {
+  match request {
+    :command(command) => @obey(command)
+    :end_lead => if @is_in(:lead) { @finish_step() }
+    :end_slide => if @is_in(:slide) { @finish_step() }
+    :undo => @undo()
+    :redo => @redo()
+  }
+}
+
+fn Session.is_in(self, gesture: Gesture) -> Bool { @step?.gesture == gesture }
+
+fn Session.obey(edit self, command: Command) {
+  match command {
+    :move_camera(_, _, _) | :touch(_) | :let_go | :aim_brush(_) => {}
+    :press_brush(_) => @begin_step(:stroke)
+    :lift_brush => return if @is_in(:stroke) { @finish_step() }
+    :lead_from(_) => @begin_step(:lead)
+    :lead_to(_) => if not @is_in(:lead) { return }
+    :set_flow(_) => if not @is_in(:slide) { @begin_step(:slide) }
+    :toggle_spring(_) | :new_mountain => return @obey_as_step(command)
+  }
+
+  @world.obey(command)
+}
+
+fn Session.obey_as_step(edit self, command: Command) {
+  @finish_step()
+  before = @world.work()
+  @world.obey(command)
+  @record_if_changed(before)
+}
+
+fn Session.begin_step(edit self, gesture: Gesture) {
+  @finish_step()
+  @step = Step { gesture, before: @world.work() }
+}
+
+// Lifting a brush may move a spring, which is part of the stroke.
+fn Session.finish_step(edit self) {
+  step = @step.take() else return
+  @world.lift_brush()
+  @record_if_changed(step.before)
+}
+
+fn Session.record_if_changed(edit self, take before: Work) {
+  if @world.work().has_only_grown_from(before) { return }
+  @history.record(before)
+  @changes += 1
+}
+
+fn Session.undo(edit self) {
+  @finish_step()
+  if @history.undo(@world.work()) is some(work) { @bring_back(work) }
+}
+
+fn Session.redo(edit self) {
+  if not @can_redo() { return }
+  @step = none
+  if @history.redo() is some(work) { @bring_back(work) }
+}
+
+fn Session.bring_back(edit self, work: Work) {
+  @world.restore(work) catch _ { panic("work that the world put by keeps its rules") }
+  @changes += 1
+}

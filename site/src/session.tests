@@ -1,0 +1,210 @@
+import random
+import shading { Vec2, vec2 }
+import ./land/brush { Brush }
+import ./land/mountain
+import ./land/places { cell_near, center_of }
+import ./report { FieldReport }
+import ./tabs { world_after }
+import ./world { Mishap }
+import ./worlds { are_alike, uv_of }
+
+const sky = vec2(0.5, 0.01)
+
+fn grown() -> Session {
+  session = Session(world_after(70))
+  expect session.world.estate.hillside.springs == [cell_near(vec2(157, 77))]
+  expect field_count(session) == 303
+  session
+}
+
+fn field_count(session: Session) -> Int { session.world.estate.hillside.fields.size }
+
+fn send(edit session: Session, command: Command) { session.answer(:command(command)) }
+
+fn wait(edit session: Session, seconds: Int) {
+  for _ in 0..seconds * 4 { session.world.pass_time(0.25) }
+}
+
+fn hold(edit session: Session, brush: Brush, uv: Vec2) {
+  send(edit session, :aim_brush(uv))
+  send(edit session, :press_brush(brush))
+  wait(edit session, 1)
+}
+
+fn spring_uv(session: Session) -> Vec2 {
+  uv_of(session.world, center_of(session.world.estate.hillside.springs[0]))
+}
+
+fn cards(world: World) -> List<FieldReport> {
+  List.filled_by(world.estate.hillside.fields.size, k => FieldReport.of(world.estate.hillside, k))
+}
+
+test "one Undo takes back a stroke with the spring that it moved, and Redo has the newer fields" {
+  var session = grown()
+  before = copy session.world
+  hold(edit session, :raise, uv_of(before, vec2(160, 90)))
+  send(edit session, :lift_brush)
+  expect field_count(session) == 0
+  expect session.world.estate.hillside.springs != before.estate.hillside.springs
+  session.world.pass_time(30.0)
+  after = copy session.world
+  expect field_count(session) == 96
+
+  session.answer(:undo)
+  expect are_alike(session.world, before) and cards(session.world) == cards(before)
+  expect not session.can_undo()
+  session.answer(:redo)
+  expect are_alike(session.world, after) and not session.can_redo()
+}
+
+test "a drag of the slider is a step if it took fields, even though it ends where it began" {
+  var session = grown()
+  before = copy session.world
+  for flow in [520_000, 500_000] { send(edit session, :set_flow(flow)) }
+  session.answer(:end_slide)
+  expect not session.can_undo()
+
+  for flow in [200_000, 20_000, 200_000, 500_000] { send(edit session, :set_flow(flow)) }
+  session.answer(:end_slide)
+  expect field_count(session) < 10
+  session.answer(:undo)
+  expect are_alike(session.world, before) and not session.can_undo()
+}
+
+test "New mountain gives the same one after an Undo, and leaves nothing to redo" {
+  var session = grown()
+  send(edit session, :new_mountain)
+  first = copy session.world
+  session.answer(:undo)
+  expect field_count(session) == 303 and session.can_redo()
+  send(edit session, :new_mountain)
+  expect are_alike(session.world, first) and not session.can_redo()
+}
+
+test "whatever changes nothing isn't a step, even while fields grow" {
+  var session = Session(world_after(each(0, 70)))
+  send(edit session, :toggle_spring(spring_uv(session)))
+  session.answer(:undo)
+  changes = session.changes
+
+  expect session.answer(:command(:toggle_spring(sky))) fails Mishap.in_the_sky
+  expect session.answer(:command(:lead_from(sky))) fails Mishap.in_the_sky
+  hold(edit session, :raise, sky)
+  expect not session.can_undo() and session.can_redo()
+  send(edit session, :lift_brush)
+  send(edit session, :lead_from(spring_uv(session)))
+  wait(edit session, 2)
+  session.answer(:end_lead)
+  send(edit session, :set_flow(500_000))
+  send(edit session, :touch(uv_of(session.world, vec2(160, 90))))
+  send(edit session, :move_camera(sky, vec2(0.1, 0.1), 2))
+  wait(edit session, 60)
+  session.answer(:end_slide)
+  expect not session.can_undo() and session.changes == changes
+
+  session.answer(:redo)
+  expect session.world.estate.hillside.springs.is_empty()
+}
+
+test "Undo in the middle of a stroke or a lead takes it back, and it does no more" {
+  var session = grown()
+  before = copy session.world
+  if each(true, false) {
+    hold(edit session, :raise, uv_of(before, vec2(160, 120)))
+  } else {
+    send(edit session, :lead_from(spring_uv(session)))
+    send(edit session, :lead_to(uv_of(before, vec2(320, 200))))
+  }
+
+  expect session.can_undo() and not are_alike(session.world, before)
+  session.answer(:undo)
+  send(edit session, :lead_to(uv_of(before, vec2(340, 220))))
+  wait(edit session, 2)
+  send(edit session, :lift_brush)
+  session.answer(:end_lead)
+  expect are_alike(session.world, before) and not session.can_undo() and session.can_redo()
+}
+
+test "a step that was redone is undone to where it began, without what grew after the first Undo" {
+  var session = Session(World())
+  before = copy session.world
+  send(edit session, :new_mountain)
+  session.answer(:undo)
+  wait(edit session, 5)
+  expect field_count(session) > before.estate.hillside.fields.size
+  session.answer(:redo)
+  session.answer(:undo)
+  expect are_alike(session.world, before)
+}
+
+test "the last 30 steps can be undone" {
+  set_time_limit(2m)
+  var session = Session(World())
+  for k in 1..=32 {
+    send(edit session, :set_flow(160_000 + k * 20_000))
+    session.answer(:end_slide)
+  }
+
+  for k in reverse 2..32 {
+    session.answer(:undo)
+    expect session.world.estate.flow == 160_000 + k * 20_000
+  }
+
+  expect not session.can_undo()
+}
+
+// Takes a step close to the summit, without ending it. Returns whether it was sure to be one.
+fn begin_any_step(edit session: Session, edit rng: random.Rng) -> Bool {
+  offset = vec2(F32(rng.below(120) - 60), F32(rng.below(60) + 10))
+  uv = uv_of(session.world, mountain.shoulder(session.world.seed) + offset)
+  match rng.below(7) {
+    0 => send(edit session, :new_mountain)
+    1 => send(edit session, :set_flow(session.world.estate.flow % 60_000 + 20_000))
+    2 => hold(edit session, Brush.all[rng.below(3)], uv)
+    3 | 4 => {
+      send(edit session, :lead_from(uv)) catch _ { return false }
+      send(edit session, :lead_to(uv + vec2(0.1, 0.1)))
+    }
+    else => send(edit session, :toggle_spring(uv)) catch _ { return false }
+  }
+
+  true
+}
+
+// The model keeps whole worlds, and never builds one again.
+test "through any session, Undo and Redo agree with a plain list of worlds" (seed: u32) {
+  set_time_limit(5m)
+  var rng = random.new(seed), session = Session(World())
+  session.world.obey(:set_flow(40_000))
+  var done = List<World>(), undone = List<(World, World)>()
+  for _ in 0..16 {
+    now = copy session.world
+    match rng.below(4) {
+      0 => {
+        session.answer(:undo)
+        if done.pop() is some(before) {
+          expect are_alike(session.world, before)
+          undone.push((before, now))
+        }
+      }
+      1 => {
+        session.answer(:redo)
+        if undone.pop() is some((before, after)) {
+          expect are_alike(session.world, after)
+          done.push(before)
+        }
+      }
+      else => {
+        if begin_any_step(edit session, edit rng) {
+          done.push(now)
+          undone.clear()
+        }
+
+        for end in [Request.command(:lift_brush), :end_lead, :end_slide] { session.answer(end) }
+      }
+    }
+
+    wait(edit session, rng.below(4))
+    expect session.can_undo() != done.is_empty() and session.can_redo() != undone.is_empty()
+  }
+}
