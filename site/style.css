@@ -41,8 +41,8 @@ footer .panel { display: flex; flex-wrap: wrap; justify-content: center; align-i
 footer button { color: inherit; }
 footer button[aria-pressed=true] { background: #f0c06a; color: #241a08; }
 footer label { gap: 0; width: 11.5rem; font-size: 0.75rem; font-weight: 400; font-variant-numeric: tabular-nums; }
-footer input { min-height: 0; height: 1.1rem; }
-.tools { display: flex; gap: 0.15rem; }
+footer input { min-height: 0; height: 1.1rem; touch-action: none; }
+.tools, .actions { display: flex; gap: 0.15rem; }
 .toasts { --toasts-inset: auto 1rem 9rem auto; }
 
 /* The toolbar wraps in a narrow window, so notices go under the heading. */

@@ -9,6 +9,8 @@ import ./keys
 import ./panels { FieldCard, Heading }
 import ./picture/scene { Scene }
 import ./report { FieldReport, Totals }
+import ./session { Session }
+import ./slider
 import ./toolbar { Toolbar }
 import ./world { Mishap, World, most_springs }
 
@@ -21,6 +23,8 @@ var gpus_lost = 0
 var totals = Totals {}
 var touched: FieldReport? = none
 var has_waiting_stakes = false
+var can_undo = false
+var can_redo = false
 
 // With any other tool they'd clutter a finished slope.
 live shows_waiting_stakes = @has_waiting_stakes and input.tool == :spring
@@ -42,34 +46,42 @@ task find_gpu {
 task play {
   run while @screen is some(canvas)
 
-  var world = World()
+  var session = Session(World())
   loop {
     while @has_gpu != true { await sleep(50ms) }
-    await play_until_lost(edit world, canvas)
+    await play_until_lost(edit session, canvas)
   }
 }
 
-fn play_until_lost(edit world: World, canvas: HTMLCanvasElement) {
+fn play_until_lost(edit session: Session, canvas: HTMLCanvasElement) {
   lost_before = @gpus_lost
-  var scene = Scene(world), last_frame: F64? = none
+  var scene = Scene(session.world), last_frame: F64? = none
   loop {
     now = await Window.next_frame()
     if @gpus_lost != lost_before { return }
 
     graphics.resize_to_display(canvas, most_pixels: most_pixels)
-    world.camera.resize(F32(canvas.width) / F32(max(canvas.height, 1)))
-    for command in input.take_commands() {
-      world.obey(command) catch mishap { toasts.show(explain(mishap)) }
+    session.world.camera.resize(F32(canvas.width) / F32(max(canvas.height, 1)))
+    for request in input.take_requests() {
+      session.answer(request) catch mishap { toasts.show(explain(mishap)) }
     }
 
     // A hidden tab gets no frames, so the gap is limited.
-    pass_time(edit world, min((now - (last_frame else now)) / 1000.0, 1.0))
+    pass_time(edit session.world, min((now - (last_frame else now)) / 1000.0, 1.0))
     last_frame = now
-    @has_waiting_stakes = world.estate.has_waiting_stakes()
-    scene.draw(world, canvas, @shows_waiting_stakes)
-    @totals = Totals.of(world.estate.hillside)
-    @touched = world.touch().map(touch => FieldReport.of(world.estate.hillside, touch.field))
+    update_controls(session)
+    scene.draw(session.world, canvas, @shows_waiting_stakes)
   }
+}
+
+fn update_controls(session: Session) {
+  world = session.world
+  @has_waiting_stakes = world.estate.has_waiting_stakes()
+  @totals = Totals.of(world.estate.hillside)
+  @touched = world.touch().map(touch => FieldReport.of(world.estate.hillside, touch.field))
+  @can_undo = session.can_undo()
+  @can_redo = session.can_redo()
+  slider.show(world.estate.flow)
 }
 
 // A route stays blocked, so each is told of once.
@@ -109,7 +121,7 @@ view Page() {
     } else {
       <Heading totals={@totals}/>
       if @touched is some(field) { <FieldCard field={field}/> }
-      <Toolbar shows_waiting_stakes={@shows_waiting_stakes}/>
+      <Toolbar shows_waiting_stakes={@shows_waiting_stakes} can_undo={@can_undo} can_redo={@can_redo}/>
     }
     <toasts.ToastList/>
   </main>

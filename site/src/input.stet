@@ -1,7 +1,9 @@
-// Turns what a person does into commands, which the world takes at its next frame.
+// Turns what a person does into requests, which the session takes at its next frame.
 import shading { Vec2, vec2 }
 import extra/gestures { Motion, Pointers }
 import ./land/brush { Brush }
+import ./session { Request }
+import ./slider
 import ./world { Command }
 
 pub table Tool | label: Str | brush: Brush?  | hint: Str {
@@ -13,7 +15,7 @@ pub table Tool | label: Str | brush: Brush?  | hint: Str {
 }
 
 pub var tool = Tool.touch
-var commands: List<Command> = []
+var requests: List<Request> = []
 var pointers = Pointers()
 
 // How far the Spring tool has got with a route. A press only begins one once it turns out to be a
@@ -28,9 +30,11 @@ const pinch_delay = 250ms
 
 var held_back: List<Command>? = none
 
-pub fn send(command: Command) { @commands.push(command) }
+pub fn ask(request: Request) { @requests.push(request) }
 
-pub fn take_commands() -> List<Command> { replace(edit @commands, []) }
+pub fn send(command: Command) { ask(:command(command)) }
+
+pub fn take_requests() -> List<Request> { replace(edit @requests, []) }
 
 fn use_tool(command: Command) {
   if edit @held_back is some(held) { held.push(command) } else { send(command) }
@@ -44,11 +48,22 @@ action wait_for_pinch() {
   send_held_back()
 }
 
-fn send_held_back() { @commands.append(@held_back.take() else []) }
+fn send_held_back() {
+  for command in @held_back.take() else [] { send(command) }
+}
+
+// It ends any stroke or drag, which is then the step that's taken back.
+pub fn undo() {
+  send_held_back()
+  @leading = :idle
+  slider.cut_drag_short()
+  ask(:undo)
+}
 
 fn put_tool_down() {
   @held_back = none
   @leading = :idle
+  ask(:end_lead)
   put_brush_away()
 }
 
@@ -105,6 +120,7 @@ pub fn move(event: PointerEvent) {
 pub fn lift(event: PointerEvent) {
   send_held_back()
   send(:lift_brush)
+  ask(:end_lead)
   if not @pointers.lift(event) { return }
   if @tool == :touch { send(:touch(uv_of(event))) }
   if @tool == :spring { send(:toggle_spring(uv_of(event))) }

@@ -1,10 +1,10 @@
-// The keyboard: a digit for each tool, and the usual keys to move the camera.
+// The keyboard: a digit for each tool, Undo and Redo, and the usual keys to move the camera.
 import shading { vec2 }
 import extra/gestures
 import widgets/shortcuts { Command, Listener }
 import ./input { Tool }
 
-type Action = choose(Tool) | let_go
+type Action = choose(Tool) | let_go | undo | redo
 
 const commands: List<Command<Action>> = [
   Command { id: :choose(:touch), label: "Touch", keys: "1" },
@@ -13,6 +13,8 @@ const commands: List<Command<Action>> = [
   Command { id: :choose(:lower), label: "Lower", keys: "4" },
   Command { id: :choose(:flatten), label: "Flatten", keys: "5" },
   Command { id: :let_go, label: "Put out the chain", keys: "escape" },
+  Command { id: :undo, label: "Undo", keys: "mod+z" },
+  Command { id: :redo, label: "Redo", keys: "mod+shift+z" },
 ]
 
 var listener = Listener()
@@ -21,6 +23,8 @@ pub fn press(event: KeyEvent) {
   match @listener.press(event, commands) {
     some(:choose(tool)) => input.choose(tool)
     some(:let_go) => input.send(:let_go)
+    some(:undo) => input.undo()
+    some(:redo) => input.ask(:redo)
     none => move_camera(event)
   }
 }

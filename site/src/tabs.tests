@@ -19,6 +19,20 @@ pub fn open() -> BrowserTab {
   tab
 }
 
+// A first visit that's been left until its spring is spent.
+pub fn open_grown() -> BrowserTab {
+  tab = open()
+  wait(70s)
+  expect totals(tab).starts_with("303 fields")
+  tab
+}
+
+// Clicks a control, and waits for the frame that acts on it.
+pub fn click(tab: BrowserTab, label: Str) {
+  tab.click(label)
+  wait(250ms)
+}
+
 // The world as the page has it, after this many seconds at the test's frame rate.
 pub fn world_after(seconds: Int) -> World {
   var world = World()
@@ -57,6 +71,8 @@ pub fn drag(tab: BrowserTab, from: Vec2, to: Vec2) {
 }
 
 pub fn totals(tab: BrowserTab) -> Text { tab.texts(css("#totals"))[0] }
+
+pub fn field_count(tab: BrowserTab) -> Int { totals(tab).cut(' ').0.to_int() else 0 }
 
 pub fn color(tab: BrowserTab, pixel: Vec2) -> TestColor {
   tab.color_at(css("canvas"), F64(pixel.x), F64(pixel.y))

@@ -1,12 +1,7 @@
 // The controls along the bottom of the window.
 import icons { Drawing, Icon }
 import ./input { Tool }
-import ./keys
-import ./world { first_flow }
-
-// In cubic meters a day.
-const greatest_flow = 800
-var flow: Size = first_flow / 1000
+import ./slider { Slider }
 
 fn icon_of(tool: Tool) -> Drawing {
   match tool {
@@ -18,25 +13,20 @@ fn icon_of(tool: Tool) -> Drawing {
   }
 }
 
-fn set_flow(chosen: Size) {
-  @flow = chosen
-  input.send(:set_flow(chosen * 1000))
-}
-
 // A bare mountain needs a spring before anything will happen.
 fn start_over() {
   input.send(:new_mountain)
   input.choose(:spring)
 }
 
-pub view Toolbar(shows_waiting_stakes: Bool) {
+pub view Toolbar(shows_waiting_stakes: Bool, can_undo: Bool, can_redo: Bool) {
   <footer>
     <p id="keys">"The arrows move the crosshair. Press Enter to tap, or hold it to drag."</p>
     <div role="status">
       if shows_waiting_stakes {
         <p id="waiting">
           "Stakes are waiting for water."
-          if @flow < greatest_flow { " Turn the flow up." }
+          if slider.flow < slider.greatest_flow { " Turn the flow up." }
         </p>
       }
     </div>
@@ -50,19 +40,27 @@ pub view Toolbar(shows_waiting_stakes: Bool) {
           </button>
         }
       </div>
-      <label>
-        <span>"Each spring: {@flow} m³ a day"</span>
-        <input
-          type="range"
-          aria-label="Flow"
-          min="20"
-          max={greatest_flow}
-          step="20"
-          value={@flow}
-          on.input={set_flow(value)}
-          on.keydown={keys.keep_arrows(event)}
-        />
-      </label>
+      <Slider/>
+      <div class="actions">
+        <button
+          class="ghost icon"
+          aria-label="Undo"
+          title="Undo"
+          disabled={not can_undo}
+          on.click={input.undo()}
+        >
+          <Icon name={icons.undo_2}/>
+        </button>
+        <button
+          class="ghost icon"
+          aria-label="Redo"
+          title="Redo"
+          disabled={not can_redo}
+          on.click={input.ask(:redo)}
+        >
+          <Icon name={icons.redo_2}/>
+        </button>
+      </div>
       <button class="ghost" on.click={start_over()}>
         <Icon name={icons.mountain}/>"New mountain"
       </button>

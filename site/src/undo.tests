@@ -1,0 +1,173 @@
+// Undo and Redo, by the page's buttons and keys.
+import shading { vec2 }
+import test_tabs { BrowserTab, css, wait }
+import ./land/places { cell_near }
+import ./tabs {
+  brightness, click, field_count, look_after, open, open_grown, pixel_on, point, pool_cells, tap,
+  totals,
+}
+import ./world { World }
+
+with test_tabs
+
+fn press(tab: BrowserTab, key: Str) {
+  tab.press(key)
+  wait(250ms)
+}
+
+// Moves the pointer along the slider, to where its thumb is at this flow.
+fn slide_to(tab: BrowserTab, flow: Int) {
+  box = tab.bounding_box("Flow")
+  tab.point_at("Flow", 8.0 + (box.width - 16.0) * F64(flow - 20) / 780.0, box.height / 2.0)
+  wait(250ms)
+}
+
+test "Undo brings back the fields that a stroke took, walled and wet, and Redo the newer ones" {
+  set_time_limit(20m)
+  (tab, world) = (open_grown(), World())
+  (grown, pools) = (totals(tab), pool_cells(world)[..9].map(cell => pixel_on(world, cell)))
+  expect tab.is_disabled("Undo") and tab.is_disabled("Redo")
+  tap(tab, pools[8])
+  card = tab.texts(css("aside"))
+  tab.click("Raise")
+  point(tab, pixel_on(world, cell_near(vec2(160, 90))))
+  tab.pointer_down()
+  wait(1s)
+  tab.pointer_up()
+  expect totals(tab).starts_with("0 fields")
+  wait(5s)
+  tab.click("Touch")
+  newer = field_count(tab)
+
+  tab.click("Undo")
+  look_after(tab, 0s)
+  expect totals(tab) == grown and pools.all(pool => brightness(tab, pool) > 120)
+  expect tab.is_disabled("Undo")
+  tap(tab, pools[8])
+  expect card.size == 1 and tab.texts(css("aside")) == card
+
+  // The builders are resting in this frame, or else they add one field.
+  click(tab, "Redo")
+  expect 0 <= field_count(tab) - newer <= 1 and newer > 10
+  expect tab.count(css("aside")) == 0 and tab.is_disabled("Redo")
+}
+
+test "a drag of the slider is one step, however long it takes, and Undo moves the slider back" {
+  set_time_limit(20m)
+  tab = open_grown()
+  grown = totals(tab)
+  slide_to(tab, 500)
+  tab.pointer_down()
+  slide_to(tab, 20)
+  wait(2s)
+  slide_to(tab, 500)
+  tab.pointer_up()
+  expect tab.value("Flow") == "500" and totals(tab) != grown
+  click(tab, "Undo")
+  expect totals(tab) == grown and tab.is_disabled("Undo")
+
+  for flow in [100, 60] {
+    slide_to(tab, tab.value("Flow").to_int() else panic("it's a number"))
+    tab.pointer_down()
+    slide_to(tab, flow)
+    tab.pointer_up()
+  }
+
+  for flow in ["100", "500"] {
+    press(tab, "ctrl+z")
+    expect tab.value("Flow") == flow and tab.is_visible("Each spring: {flow} m³ a day")
+  }
+}
+
+test "Undo in the middle of a drag of the slider ends it" {
+  set_time_limit(20m)
+  tab = open()
+  slide_to(tab, 500)
+  tab.pointer_down()
+  slide_to(tab, 100)
+  press(tab, "ctrl+z")
+  slide_to(tab, 40)
+  tab.pointer_up()
+  wait(2s)
+  expect tab.value("Flow") == "500" and tab.is_disabled("Undo") and tab.is_focused("Flow")
+  click(tab, "Redo")
+  expect tab.value("Flow") == "100"
+}
+
+test "key presses on the slider are one step until there's a second between them" {
+  set_time_limit(20m)
+  tab = open()
+  tab.focus("Flow")
+  for key in ["end", "right", "left", "left"] {
+    tab.press(key)
+    wait(750ms)
+  }
+
+  wait(500ms)
+  press(tab, "left")
+  expect tab.value("Flow") == "740"
+  for flow in ["760", "500"] {
+    press(tab, "meta+z")
+    expect tab.value("Flow") == flow
+  }
+
+  expect tab.is_disabled("Undo")
+  press(tab, "meta+shift+z")
+  expect tab.value("Flow") == "760"
+}
+
+test "what changes nothing leaves Redo alone, and Ctrl+Z ends a stroke until it's pressed again" {
+  set_time_limit(20m)
+  (tab, world, sky) = (open_grown(), World(), vec2(900, 20))
+  (grown, pool) = (totals(tab), pixel_on(world, pool_cells(world)[8]))
+  tab.click("Spring")
+  tap(tab, pixel_on(world, world.estate.hillside.springs[0]))
+  click(tab, "Undo")
+  tap(tab, sky)
+  tab.click("Raise")
+  point(tab, sky)
+  tab.pointer_down()
+  wait(1s)
+  tab.pointer_up()
+  tab.click("Touch")
+  tap(tab, pool)
+  for key in ["up", "down"] { tab.press(key) }
+  wait(60s)
+  expect tab.is_disabled("Undo") and totals(tab) == grown
+  press(tab, "ctrl+shift+z")
+  expect totals(tab) == "No spring yet"
+
+  click(tab, "Undo")
+  tab.press("3")
+  point(tab, pool)
+  tab.pointer_down()
+  wait(1s)
+  expect totals(tab) != grown and tab.is_enabled("Undo") and tab.is_disabled("Redo")
+  tab.press("ctrl+z")
+  point(tab, pool + vec2(10, 0))
+  wait(2s)
+  tab.pointer_up()
+  expect totals(tab) == grown and tab.texts(css("[aria-pressed=true]")) == ["Raise"]
+  tab.pointer_down()
+  wait(1s)
+  expect totals(tab) != grown
+}
+
+test "a lead is one step with the spring that it marks, and a finger can undo it" {
+  set_time_limit(20m)
+  tab = open()
+  tab.click("New mountain")
+  tab.finger_down(css("canvas"), 330.0, 260.0)
+  tab.finger_move(css("canvas"), 200.0, 340.0)
+  wait(2s)
+  tab.finger_move(css("canvas"), 90.0, 420.0)
+  tab.finger_up()
+  wait(2s)
+  expect totals(tab).contains(" fields")
+  tab.tap("Undo")
+  wait(250ms)
+  expect totals(tab) == "No spring yet" and tab.is_enabled("Undo")
+  tab.tap("Redo")
+  wait(250ms)
+  expect totals(tab).contains(" fields")
+}
