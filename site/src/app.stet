@@ -6,13 +6,14 @@ import widgets/toasts
 import ./crosshair { Crosshair }
 import ./input
 import ./keys
+import ./limits { most_springs }
 import ./panels { FieldCard, Heading }
 import ./picture/scene { Scene }
 import ./report { FieldReport, Totals }
 import ./session { Session }
 import ./slider
 import ./toolbar { Toolbar }
-import ./world { Mishap, World, most_springs }
+import ./world { Mishap, World }
 
 // Every pixel costs a long shader, so a very large window gets fewer than it could show.
 const most_pixels = 2_600_000

@@ -1,10 +1,12 @@
 // The slider for the springs' flow, which also says when a move of it is over.
 import ./input
 import ./keys
+import ./limits
 import ./world { first_flow }
 
 // In cubic meters a day.
-pub const greatest_flow = 800
+const flow_step = limits.flow_step / 1000
+pub const greatest_flow = limits.greatest_flow / 1000
 pub var flow: Size = first_flow / 1000
 
 var is_dragged = false
@@ -58,9 +60,9 @@ pub view Slider() {
       key={@drags_cut_short}
       type="range"
       aria-label="Flow"
-      min="20"
+      min={flow_step}
       max={greatest_flow}
-      step="20"
+      step={flow_step}
       value={@flow}
       on.input={set_flow(value)}
       on.keydown={press_key(event)}

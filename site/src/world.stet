@@ -6,6 +6,7 @@ import ./land/estate { Estate }
 import ./land/mountain
 import ./land/places { cell_near }
 import ./land/work { Work }
+import ./limits { most_springs }
 import ./picture/camera { Camera }
 import ./picture/chain { Touch }
 import ./pointing { field_cell_under, place_under, spring_under }
@@ -15,8 +16,6 @@ const first_seed = 1
 
 // In liters a day.
 pub const first_flow = 500_000
-
-pub const most_springs = 6
 
 // The builders have been at work this many seconds when the page opens.
 const head_start = 30.0
@@ -194,7 +193,7 @@ pub fn World.obey(edit self, command: Command) {
     :press_brush(brush) => @pressed = Pressed { brush, dabbed_at: @now() }
     :lift_brush => @lift_brush()
     :set_flow(flow) => @estate.set_flow(flow)
-    :new_mountain => @raise_mountain(@seed + 1)
+    :new_mountain => @raise_mountain(@seed +% 1)  // A file may have any seed.
   }
 }
 

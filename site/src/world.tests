@@ -1,5 +1,6 @@
 import random
 import shading { vec2 }
+import ./archive
 import ./land/places { cell_near }
 import ./picture/chain
 import ./picture/mist
@@ -200,6 +201,7 @@ test "through any session, fields keep to their contours and layouts, and can be
     hillside = world.estate.hillside
     expect_fields_as_staked_out(world.estate)
     expect are_alike(World.of(world.work()), world)
+    expect archive.read(archive.write(world.work())) == world.work()
     expect spillways.on(world.estate).size == hillside.fields.size
     _ = village.on(world.estate)
     if hillside.fields.is_empty() { continue }

@@ -11,8 +11,11 @@ import ./survey { Survey, shortest_radius }
 import ./work { Circle, FieldRecord, SiteRecord, Work }
 
 // In square meters.
-const smallest_field = 9
-const largest_field = 800
+pub const smallest_field = 9
+pub const largest_field = 800
+
+// The longest field reaches this many meters each way from its inlet.
+pub const longest_radius: F32 = 46
 
 // A spring with this many liters a day to spare could water any field.
 pub const ample_water = largest_field * thirst
@@ -186,7 +189,7 @@ pub fn Estate.build_at(edit self, site: Site, now: F32) -> Bool {
   claim @keeps_waiting_stakes_of(old self)
 
   @sites.retain(other => other != site)
-  longest = 20 + random(site.inlet.to) * 26
+  longest = 20 + random(site.inlet.to) * (longest_radius - 20)
   for radius in [longest, longest * 0.7, longest * 0.45, shortest_radius] {
     cells = @survey.stake_out(@hillside, site.inlet.to, radius)
     if cells.size < smallest_field { return false }

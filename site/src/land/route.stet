@@ -1,5 +1,7 @@
 // A line of stakes that a spring is to be led along.
+import bytes { Bytes }
 import shading { Vec2 }
+import ../rules/grid
 import ./estate { Site, ample_water }
 
 // In meters.
@@ -22,7 +24,20 @@ pub type Route {
 }
   claim if @left_over is some(liters) { liters < ample_water }
 
+pub Route is Bytes
+
 pub fn Route.new() -> Route { Route {} }
+
+// A drag can leave the window, so a stake may be off either side of the map.
+pub fn Route.is_within_limits(self) -> Bool {
+  for k in 1..@stakes.size {
+    if (@stakes[k] - @stakes[k - 1]).length() < stake_spacing { return false }
+  }
+
+  @passed <= @stakes.size <= most_stakes
+    and 0 <= @fields_built < fields_a_stake
+    and @stakes.all(stake => stake.x.is_finite() and 0 <= stake.y < F32(grid.rows))
+}
 
 // A spent spring is still spent, so its next stakes wait from the start.
 pub fn Route.clear(edit self) { self = Route { left_over: @left_over } }

@@ -14,6 +14,23 @@ fn site_at(x: F32) -> Site {
   Site { inlet: Spillway { from: to - 1, to }, spring: 0, wet_at: 0 }
 }
 
+test "a route is within its limits only if leading and building could have made it" {
+  stakes = List.filled_by(81, k => vec2(F32(k) * 11 - 100, 0))
+  expect Route { stakes: stakes[..80], passed: 80, fields_built: 3 }.is_within_limits()
+  route = each(
+    Route { stakes },
+    Route { stakes: stakes[..3], passed: 4 },
+    Route { stakes: stakes[..3], fields_built: 4 },
+    Route { stakes: stakes[..3], fields_built: -1 },
+    Route { stakes: [vec2(0, 0), vec2(10.9, 0)] },
+    Route { stakes: [vec2(0, 256)] },
+    Route { stakes: [vec2(0, -1)] },
+    Route { stakes: [vec2(F32.nan(), 0)] },
+    Route { stakes: [vec2(0, F32.nan())] },
+  )
+  expect not route.is_within_limits()
+}
+
 test "with nowhere to build, stakes wait below 8,000 liters to spare, and are given up from there" {
   var route = staked()
   route.review([], each(0, 7999))

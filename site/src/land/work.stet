@@ -1,5 +1,6 @@
 // A person's work, put by so that it can be brought back. It's plain data with no times in it, and
 // only becomes a hillside again by passing the hillside's own rules.
+import bytes { Bytes }
 import shading { Vec2 }
 import ../rules/grid { Cell, Height, cell_count }
 import ../rules/hillside { Hillside, Refusal, Spillway }
@@ -16,7 +17,7 @@ pub data SiteRecord { inlet: Spillway, spring: Size }
 // The next mountain is the one after `seed`, and `flow` is in liters a day. There's a route for
 // each spring and a circle for each field. `sites` are those that the builders have yet to try,
 // without which they'd stall on all the ones that had come to nothing.
-pub data Work {
+pub data Work is Bytes {
   seed: Int,
   flow: Size,
   ground: List<Height>,
