@@ -4,6 +4,7 @@ import gpu
 import graphics
 import widgets/toasts
 import ./crosshair { Crosshair }
+import ./files
 import ./input
 import ./keys
 import ./limits { most_springs }
@@ -66,6 +67,8 @@ fn play_until_lost(edit session: Session, canvas: HTMLCanvasElement) {
     for request in input.take_requests() {
       session.answer(request) catch mishap { toasts.show(explain(mishap)) }
     }
+
+    if files.take_ask_to_save() { files.save(session.world.work()) }
 
     // A hidden tab gets no frames, so the gap is limited.
     pass_time(edit session.world, min((now - (last_frame else now)) / 1000.0, 1.0))

@@ -3,8 +3,9 @@ import ./history { History }
 import ./land/work { Work }
 import ./world { Command, World }
 
-// A stroke ends when its brush is lifted, but no command ends a lead or a move of the slider.
-pub type Request = command(Command) | end_lead | end_slide | undo | redo
+// A stroke ends when its brush is lifted, but no command ends a lead or a move of the slider. Work
+// that's opened has to have come from `archive.read`.
+pub type Request = command(Command) | end_lead | end_slide | undo | redo | open(Work)
 
 // A step that takes time.
 type Gesture = stroke | lead | slide
@@ -39,6 +40,7 @@ pub fn Session.answer(edit self, request: Request) {
     :end_slide => if @is_in(:slide) { @finish_step() }
     :undo => @undo()
     :redo => @redo()
+    :open(work) => @open(work)
   }
 }
 
@@ -78,23 +80,37 @@ fn Session.finish_step(edit self) {
 }
 
 fn Session.record_if_changed(edit self, take before: Work) {
-  if @world.work().has_only_grown_from(before) { return }
+  if not @world.work().has_only_grown_from(before) { @record(before) }
+}
+
+fn Session.record(edit self, take before: Work) {
   @history.record(before)
   @changes += 1
 }
 
 fn Session.undo(edit self) {
   @finish_step()
-  if @history.undo(@world.work()) is some(work) { @bring_back(work) }
+  work = @history.undo(@world.work()) else return
+  @bring_back(work)
+  @changes += 1
 }
 
 fn Session.redo(edit self) {
-  if not @can_redo() { return }
+  if @has_begun_a_change() { return }
+  work = @history.redo() else return
   @step = none
-  if @history.redo() is some(work) { @bring_back(work) }
+  @bring_back(work)
+  @changes += 1
+}
+
+// A file that only has more fields is a change too, since the builders didn't make them here.
+fn Session.open(edit self, work: Work) {
+  @finish_step()
+  before = @world.work()
+  @bring_back(work)
+  if not (work.has_only_grown_from(before) and before.has_only_grown_from(work)) { @record(before) }
 }
 
 fn Session.bring_back(edit self, work: Work) {
-  @world.restore(work) catch _ { panic("work that the world put by keeps its rules") }
-  @changes += 1
+  @world.restore(work) catch _ { panic("this work has been a hillside before") }
 }

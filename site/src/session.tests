@@ -137,6 +137,15 @@ test "a step that was redone is undone to where it began, without what grew afte
   expect are_alike(session.world, before)
 }
 
+test "opening a file is a step if it has more fields or fewer, and not if it's the same" {
+  var session = Session(world_after(1))
+  (before, seconds) = (copy session.world, each(0, 1, 2))
+  session.answer(:open(world_after(seconds).work()))
+  expect are_alike(session.world, world_after(seconds)) and session.can_undo() == (seconds != 1)
+  session.answer(:undo)
+  expect are_alike(session.world, before)
+}
+
 test "the last 30 steps can be undone" {
   set_time_limit(2m)
   var session = Session(World())

@@ -1,7 +1,9 @@
 // Helpers for the tests that open the page and look at its picture.
 import shading { Vec2, vec2 }
 import test_tabs { BrowserTab, TestColor, css, open_blank_tab, wait }
+import ./archive
 import ./land/places { center_of, meters }
+import ./land/work { Work }
 import ./picture/camera { project }
 import ./rules/grid { Cell }
 import ./world { World }
@@ -9,8 +11,8 @@ import ./world { World }
 pub const window = vec2(960, 600)
 
 // The GPU is drawn in software, so frames are few, and only drawn when a test looks.
-pub fn open() -> BrowserTab {
-  tab = open_blank_tab()
+pub fn open(browser: Str = "tab") -> BrowserTab {
+  tab = open_blank_tab(browser: browser)
   tab.add_gpu()
   tab.resize(960, 600)
   tab.set_frame_rate(4)
@@ -31,6 +33,19 @@ pub fn open_grown() -> BrowserTab {
 pub fn click(tab: BrowserTab, label: Str) {
   tab.click(label)
   wait(250ms)
+}
+
+pub fn open_file(tab: BrowserTab, name: Str, contents: [u8]) {
+  tab.add_file(name, "application/octet-stream", contents)
+  tab.type(css("input[type=file]"), name)
+  wait(250ms)
+}
+
+// The work that Save downloads.
+pub fn saved_work(tab: BrowserTab) -> Work {
+  click(tab, "Save")
+  file = tab.downloads().last() else panic("nothing was downloaded")
+  archive.read(file.body) else panic("the file can't be read")
 }
 
 // The world as the page has it, after this many seconds at the test's frame rate.

@@ -1,5 +1,7 @@
 // The controls along the bottom of the window.
 import icons { Drawing, Icon }
+import uploads
+import ./files
 import ./input { Tool }
 import ./slider { Slider }
 
@@ -61,9 +63,22 @@ pub view Toolbar(shows_waiting_stakes: Bool, can_undo: Bool, can_redo: Bool) {
           <Icon name={icons.redo_2}/>
         </button>
       </div>
-      <button class="ghost" on.click={start_over()}>
-        <Icon name={icons.mountain}/>"New mountain"
-      </button>
+      <div class="actions">
+        <button class="ghost" on.click={start_over()}>
+          <Icon name={icons.mountain}/>"New mountain"
+        </button>
+        <button class="ghost" title="Save" on.click={files.ask_to_save()}>
+          <Icon name={icons.download}/><span class="spare-word">"Save"</span>
+        </button>
+        <uploads.FileButton
+          class="ghost"
+          title="Open"
+          multiple={false}
+          on.files={for file in value { files.open(file) }}
+        >
+          <Icon name={icons.folder_open}/><span class="spare-word">"Open"</span>
+        </uploads.FileButton>
+      </div>
     </div>
   </footer>
 }

@@ -1,0 +1,62 @@
+import test_tabs { css, wait }
+import ./faults { Fault, with_fault }
+import ./land/mountain
+import ./tabs { click, open, open_file, saved_work, totals }
+import ./worlds { crowded }
+
+with test_tabs
+
+const refusal = "That file isn't a mountain that can be opened."
+
+test "a file that's saved in one browser opens in another with the same work, and can be undone" {
+  set_time_limit(20m)
+  (work, tab) = (crowded(400.0).work(), open())
+  open_file(tab, "crowded", archive.write(work))
+  tab.press_in("Save", "enter")
+  wait(250ms)
+  [file] = tab.downloads() else panic("there should be one download")
+  expect file.name == "mountain.terraces" and archive.read(file.body) == work
+
+  other = open(browser: "other")
+  open_file(other, file.name, file.body)
+  expect saved_work(other) == work and totals(other) == totals(tab) and other.value("Flow") == "800"
+  expect other.count(css(".toast")) == 0
+  click(other, "Undo")
+  expect saved_work(other).ground == mountain.ground(1) and other.value("Flow") == "500"
+  expect other.is_disabled("Undo")
+
+  // The same file can be chosen again.
+  open_file(other, file.name, file.body)
+  expect totals(other) == totals(tab) and other.is_disabled("Redo")
+}
+
+test "a file that's refused changes nothing, and isn't a step" {
+  set_time_limit(20m)
+  (work, tab) = (crowded(60.0).work(), open())
+  tab.type("Flow", "20")
+  wait(10s)
+  click(tab, "New mountain")
+  click(tab, "Undo")
+  (before, file) = (saved_work(tab), archive.write(work))
+  var bad: List<List<u8>> = [
+    [],
+    [137, 'P', 'N', 'G', 13, 10, 26, 10, 0, 0, 0, 13],
+    file[..file.size / 2],
+    List.filled(archive.most_bytes + 1, u8(0)),
+  ]
+
+  for fault in [Fault.high_wall, :fed_from_lower, :shared_cell, :low_flow, :seventh_spring] {
+    bad.push(archive.write(with_fault(work, fault)))
+  }
+
+  for k, contents in bad {
+    open_file(tab, "bad-{k}", contents)
+    expect tab.is_visible(refusal) and tab.is_enabled("Redo")
+    wait(6s)
+    expect not tab.is_visible(refusal)
+  }
+
+  expect saved_work(tab) == before
+  click(tab, "Undo")
+  expect tab.value("Flow") == "500" and tab.is_disabled("Undo")
+}
