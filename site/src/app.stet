@@ -6,6 +6,7 @@ import widgets/toasts
 import ./crosshair { Crosshair }
 import ./files
 import ./input
+import ./keeper
 import ./keys
 import ./limits { most_springs }
 import ./panels { FieldCard, Heading }
@@ -48,7 +49,7 @@ task find_gpu {
 task play {
   run while @screen is some(canvas)
 
-  var session = Session(World())
+  var session = Session(if await keeper.load() is some(work) { World.of(work) } else { World() })
   loop {
     while @has_gpu != true { await sleep(50ms) }
     await play_until_lost(edit session, canvas)
@@ -59,7 +60,7 @@ fn play_until_lost(edit session: Session, canvas: HTMLCanvasElement) {
   lost_before = @gpus_lost
   var scene = Scene(session.world), last_frame: F64? = none
   loop {
-    now = await Window.next_frame()
+    frame = await race(() => some(await Window.next_frame()), () => await overdue_request())
     if @gpus_lost != lost_before { return }
 
     graphics.resize_to_display(canvas, most_pixels: most_pixels)
@@ -70,12 +71,22 @@ fn play_until_lost(edit session: Session, canvas: HTMLCanvasElement) {
 
     if files.take_ask_to_save() { files.save(session.world.work()) }
 
+    keeper.follow(session)
+    now = frame else continue
+
     // A hidden tab gets no frames, so the gap is limited.
     pass_time(edit session.world, min((now - (last_frame else now)) / 1000.0, 1.0))
     last_frame = now
     update_controls(session)
     scene.draw(session.world, canvas, @shows_waiting_stakes)
   }
+}
+
+// A step that ends as its tab is hidden has to be kept without waiting for a frame.
+fn overdue_request() -> F64? {
+  await until input.has_requests
+  await sleep(400ms)
+  none
 }
 
 fn update_controls(session: Session) {
@@ -94,6 +105,7 @@ fn pass_time(edit world: World, seconds: F64) {
   world.pass_time(seconds)
   if world.estate.blocked_routes() > blocked_before {
     toasts.show("The water can find no way to those stakes.")
+    keeper.look_soon()
   }
 }
 

@@ -34,6 +34,8 @@ pub fn ask(request: Request) { @requests.push(request) }
 
 pub fn send(command: Command) { ask(:command(command)) }
 
+pub live has_requests = not @requests.is_empty()
+
 pub fn take_requests() -> List<Request> { replace(edit @requests, []) }
 
 fn use_tool(command: Command) {

@@ -22,6 +22,11 @@ pub type Session {
 
 pub fn Session.new(take world: World) -> Session { Session { world } }
 
+// The work without any step that's still under way.
+pub fn Session.settled_work(self) -> Work {
+  if @step is some(step) { step.before } else { @world.work() }
+}
+
 pub fn Session.can_undo(self) -> Bool { not @history.done.is_empty() or @has_begun_a_change() }
 
 pub fn Session.can_redo(self) -> Bool {
