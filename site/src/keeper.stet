@@ -1,5 +1,6 @@
 // Keeps the work in the browser. It's a file, which is replaced whole or not at all, and outlasts a
 // browser that's killed.
+import browser
 import fnv
 import widgets/toasts
 import ./archive
@@ -18,9 +19,12 @@ type Stored = contents(List<u8>) | nothing | unknown
 var seen = Stored.unknown
 var is_seen_sound = false
 
-// The work that this tab last read or kept, and what's waiting to be kept.
+// The work that this tab last read or kept.
 var kept: Work? = none
+
+// What's waiting to be kept, and whether there's been a step, an Undo or a Redo on the way to it.
 var unkept: Work? = none
+var is_unkept_a_step = false
 
 // How many of the session's changes have been taken in, and the world's time at the last look.
 var changes = 0
@@ -59,25 +63,62 @@ pub fn look_soon() { @looked_at = -seconds_between_looks }
 pub fn follow(session: Session) {
   now = session.world.now()
   if @looked_at is none { @looked_at = now }
-  if session.changes == @changes and now - (@looked_at else now) < seconds_between_looks { return }
-  @changes = session.changes
+  if session.changes != @changes {
+    @changes = session.changes
+    @is_unkept_a_step = true
+    hold_lock()
+  } else if now - (@looked_at else now) < seconds_between_looks {
+    return
+  }
+
   @looked_at = now
   @unkept = session.settled_work()
+}
+
+// The tab that made the last step holds this lock, until it closes or another tab takes it away.
+action hold_lock() {
+  skip if running
+
+  _ = await navigator.locks.request(
+    key,
+    LockOptions(steal: true),
+    _ => await until false,
+  ) catch _ {}
+}
+
+fn is_another_tabs_turn() -> Bool {
+  if hold_lock.running { return false }
+  locks = await navigator.locks.query() catch _ { return false }
+  (locks.held else []).any(lock => lock.name == key)
 }
 
 task keep_each {
   loop {
     await until @unkept is not none
-    work = @unkept.take() else continue
-    if work != @kept and not await keep(work) { warn() }
+    (work, is_step) = (@unkept.take() else continue, replace(edit @is_unkept_a_step, false))
+    if (is_step or work != @kept) and not await keep(work, is_step) { warn() }
   }
 }
 
-// Returns false if the browser wouldn't, and its copy is then as it was.
-fn keep(work: Work) -> Bool {
+// A step takes the place of whatever was kept, and growth only of what this tab has seen. It
+// returns false if the browser refuses, whose copy is then as it was.
+fn keep(work: Work, is_step: Bool) -> Bool {
   stored = await fetch()
-  if stored is :unknown or not await make_way(stored) { return false }
+  if stored is :unknown { return false }
+  if stored != @seen {
+    if not is_step { return true }
+    @is_seen_sound =
+      @seen is not :unknown and stored is :contents(other) and archive.read(other) is not none
+    @seen = stored
+    @kept = none
+  }
+
+  if stored is :contents(other) and not @is_seen_sound and not await set_aside(other) {
+    return false
+  }
+
   contents = archive.write(work)
+  if not is_step and await is_another_tabs_turn() { return true }
   if not await Storage.set_file(key, files.file_of(contents)) { return false }
   @seen = :contents(contents)
   @is_seen_sound = true
@@ -85,18 +126,10 @@ fn keep(work: Work) -> Bool {
   true
 }
 
-// Sets a copy aside if it's damaged, or if the page couldn't get at it as it opened. Its name comes
-// from its contents, so that it takes no other's place.
-fn make_way(stored: Stored) -> Bool {
-  :contents(contents) = stored else return true
-  is_sound = if stored == @seen {
-    @is_seen_sound
-  } else {
-    @seen is not :unknown and archive.read(contents) is not none
-  }
-
-  is_sound
-    or await Storage.set_file("{key}.unread.{fnv.hash_64(contents)}", files.file_of(contents))
+// For a copy that's damaged, or that the page couldn't get at as it opened. Its name comes from its
+// contents, so that it takes no other's place.
+fn set_aside(contents: [u8]) -> Bool {
+  await Storage.set_file("{key}.unread.{fnv.hash_64(contents)}", files.file_of(contents))
 }
 
 fn warn() {

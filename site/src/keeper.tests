@@ -24,7 +24,7 @@ fn stored(tab: BrowserTab) -> List<u8> { tab.stored_file(key)?.body else panic("
 
 fn stored_work(tab: BrowserTab) -> Work { archive.read(stored(tab)) else panic("it's damaged") }
 
-fn set_aside(tab: BrowserTab, contents: [u8]) -> List<u8>? {
+fn copy_set_aside(tab: BrowserTab, contents: [u8]) -> List<u8>? {
   tab.stored_file("{key}.unread.{fnv.hash_64(contents)}")?.body
 }
 
@@ -207,7 +207,7 @@ test "a copy that's cut short or breaks a rule is set aside, and the page opens 
     expect stored_work(tab).seed == 2
   }
 
-  expect copies.all(damaged => set_aside(tab, damaged) == damaged)
+  expect copies.all(damaged => copy_set_aside(tab, damaged) == damaged)
 }
 
 test "a damaged copy stays where it is until there's room to set it aside" {
@@ -221,5 +221,67 @@ test "a damaged copy stays where it is until there's room to set it aside" {
   expect stored(tab) == damaged and notices(tab) == [cannot_read, cannot_keep]
   tab.set_storage_full(false)
   wait(10s)
-  expect set_aside(tab, damaged) == damaged and stored_work(tab).seed == 2
+  expect copy_set_aside(tab, damaged) == damaged and stored_work(tab).seed == 2
+}
+
+// ## Several tabs
+
+test "growth in one tab doesn't overwrite a step in another, even once that one has closed" {
+  set_time_limit(20m)
+  (first, second, closes_early) = (open(), open(), each(false, true))
+  click(second, "New mountain")
+  wait(2s)
+  if closes_early { second.close() }
+  wait(30s)
+  expect field_count(first) > 150
+  first.close()
+  if not closes_early { second.close() }
+
+  later = open()
+  wait(250ms)
+  expect totals(later) == "No spring yet" and saved_work(later).seed == 2
+}
+
+test "a tab that opens with another's work doesn't overwrite it while that one is open" {
+  set_time_limit(20m)
+  first = open()
+  first.type("Flow", "600")
+  wait(2s)
+  first.hide()
+  (before, second) = (stored_work(first), open())
+  wait(22s)
+  expect stored_work(first) == before and field_count(second) > before.fields.size + 40
+
+  first.close()
+  wait(11s)
+  expect stored_work(second).fields.size > before.fields.size + 40
+}
+
+test "the tab that's kept is the one with the last step, Undo or Redo, and so is its growth" {
+  set_time_limit(20m)
+  (first, second) = (open(), open())
+  first.type("Flow", "600")
+  wait(2s)
+  second.type("Flow", "700")
+  wait(2s)
+  for (tab, label, flow) in [(first, "Undo", 500), (second, "Undo", 500), (first, "Redo", 600)] {
+    click(tab, label)
+    at_once = stored_work(tab)
+    expect at_once.flow == flow * 1000 and saved_work(tab).has_only_grown_from(at_once)
+    wait(11s)
+    later = stored_work(tab)
+    expect later.fields.size > at_once.fields.size and saved_work(tab).has_only_grown_from(later)
+    expect 0 <= field_count(tab) - later.fields.size <= 8
+  }
+}
+
+test "when two tabs take a step at the same moment, one of them is kept whole, and stays kept" {
+  set_time_limit(20m)
+  (first, second) = (open(), open())
+  first.click("New mountain")
+  for _ in 0..2 { second.click("New mountain") }
+  wait(2s)
+  seed = stored_work(first).seed
+  wait(21s)
+  expect seed is 2 | 3 and stored_work(first).seed == seed
 }

@@ -41,6 +41,10 @@ fn press_key(event: KeyEvent) {
 
 fn set_dragged(is_dragged: Bool) {
   @is_dragged = is_dragged
+  end_slide()
+}
+
+fn end_slide() {
   end_after_pause.stop()
   input.ask(:end_slide)
 }
@@ -69,6 +73,7 @@ pub view Slider() {
       on.pointerdown={if event.button == 0 { set_dragged(true) }}
       on.pointerup={set_dragged(false)}
       on.pointercancel={set_dragged(false)}
+      on.blur={if not @is_dragged { end_slide() }}
     />
   </label>
 }
