@@ -3,7 +3,8 @@
 
 :root { --font-heading: "Iowan Old Style", Palatino, Georgia, serif; --radius: 10px; }
 html, body { margin: 0; height: 100%; overflow: hidden; background: #1b2440; }
-main { color: white; user-select: none; -webkit-user-select: none; }
+/* The toolbar comes no farther up the window than its reach, and notices and cards stop short of that. */
+main { --toolbar-reach: 7.75rem; color: white; user-select: none; -webkit-user-select: none; }
 canvas { position: fixed; inset: 0; width: 100%; height: 100%; touch-action: none; }
 canvas.aiming { cursor: crosshair; }
 #crosshair {
@@ -24,7 +25,10 @@ header p { margin: 0.15rem 0 0; font-variant-numeric: tabular-nums; }
 
 .panel { background: rgb(16 20 30 / 84%); border-radius: 14px; }
 
-aside { position: fixed; top: 1rem; right: 1rem; width: 15.5rem; padding: 0.8rem 1rem; font-size: 0.85rem; }
+aside {
+  position: fixed; top: 1rem; right: 1rem; width: 15.5rem; padding: 0.8rem 1rem; font-size: 0.85rem;
+  max-height: calc(100dvh - 1rem - var(--toolbar-reach)); overflow-y: auto;
+}
 aside h2 { margin: 0; font-size: 1.2rem; font-weight: 500; color: #8ff5e4; }
 aside button { position: absolute; top: 0.5rem; right: 0.5rem; }
 aside p { margin: 0.1rem 0 0.5rem; }
@@ -37,22 +41,31 @@ footer { position: fixed; inset: auto 0.5rem 0.9rem; display: grid; justify-item
 #hint, #keys { margin: 0; padding: 0.15rem 0.8rem; border-radius: 12px; background: rgb(16 20 30 / 60%); font-size: 0.85rem; text-align: center; }
 #waiting { margin: 0; padding: 0.3rem 0.7rem; border-radius: 12px; background: #10141e; color: #f0c06a; font-size: 1rem; text-align: center; text-wrap: balance; }
 main:not(:has(#crosshair:focus)) #keys { display: none; }
-footer .panel { display: flex; flex-wrap: wrap; justify-content: center; align-items: center; gap: 0.2rem 1rem; padding: 0.35rem; pointer-events: auto; }
+footer .panel { display: flex; flex-wrap: wrap; justify-content: center; align-items: center; gap: 0.2rem 0.5rem; padding: 0.35rem; pointer-events: auto; }
 footer button { color: inherit; }
 footer button[aria-pressed=true] { background: #f0c06a; color: #241a08; }
 footer label { gap: 0; width: 11.5rem; font-size: 0.75rem; font-weight: 400; font-variant-numeric: tabular-nums; }
 footer input { min-height: 0; height: 1.1rem; touch-action: none; }
 .tools, .actions { display: flex; gap: 0.15rem; }
-.toasts { --toasts-inset: auto 1rem 9rem auto; }
+.toasts { --toasts-inset: auto 1rem 9rem auto; max-height: calc(100dvh - 14rem) !important; overflow-y: auto; }
 
 /* The toolbar wraps in a narrow window, so notices go under the heading. */
-@media (max-width: 900px) {
-  .toasts { --toasts-inset: 5rem 1rem auto auto; }
+@media (max-width: 1150px) {
+  .toasts { --toasts-inset: 5rem 1rem auto auto; max-height: calc(100dvh - 5rem - var(--toolbar-reach)) !important; }
+}
+
+/* Save and Open have room for their words in a wide window, and on a row of their own. */
+@media (480px < width <= 1150px) {
+  .spare-word { position: absolute; width: 1px; height: 1px; overflow: hidden; clip-path: inset(50%); }
+  footer button:has(.spare-word) { aspect-ratio: 1; padding: 0; }
 }
 
 @media (max-width: 640px) {
+  main { --toolbar-reach: 10rem; }
+  footer .panel { row-gap: 0; padding: 0.25rem; }
   .tools { width: 100%; }
-  .tools button { flex: 1; flex-direction: column; gap: 0.1rem; height: auto; padding: 0.35rem 0; font-size: 0.75rem; }
+  .tools button { flex: 1; flex-direction: column; gap: 0.1rem; height: auto; padding: 0.25rem 0; font-size: 0.75rem; }
+  .actions button:not(.icon) { padding-inline: 0.5rem; font-size: 0.85rem; }
   header { right: 0; padding-right: 0.5rem; font-size: 0.8rem; }
   main:has(aside) header { display: none; }
   aside { inset: 0.5rem 0.5rem auto; width: auto; font-size: 0.75rem; }

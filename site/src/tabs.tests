@@ -10,15 +10,19 @@ import ./world { World }
 
 pub const window = vec2(960, 600)
 
-// The GPU is drawn in software, so frames are few, and only drawn when a test looks.
 pub fn open(browser: Str = "tab") -> BrowserTab {
   tab = open_blank_tab(browser: browser)
+  visit(tab)
+  tab
+}
+
+// The GPU is drawn in software, so frames are few, and only drawn when a test looks.
+pub fn visit(tab: BrowserTab) {
   tab.add_gpu()
   tab.resize(960, 600)
   tab.set_frame_rate(4)
   tab.set_gpu_drawing(false)
   tab.visit("/")
-  tab
 }
 
 // A first visit that's been left until its spring is spent.
