@@ -2,7 +2,7 @@
 import shading { Vec2, vec2 }
 import test_tabs { BrowserTab, css, wait }
 import ./land/places { cell_near }
-import ./tabs { brightness, drag, look_after, open, pixel_on, point, tap, totals }
+import ./tabs { brightness, drag, has_stake, look_after, open, pixel_on, point, tap, totals }
 import ./world { World }
 
 with test_tabs
@@ -34,19 +34,19 @@ test "waiting stakes and their words show only with the Spring tool, until there
   tab = with_spent_spring()
   tab.click("Spring")
   expect words(tab).is_empty()
-  pennant = lead(tab).1 + vec2(2, -10)
+  (_, end) = lead(tab)
   look_after(tab, 60s)
-  expect tab.is_visible(waiting_words) and brightness(tab, pennant) > 190
+  expect tab.is_visible(waiting_words) and has_stake(tab, end)
 
   for tool in ["Touch", "Raise"] {
     tab.click(tool)
     look_after(tab, 0s)
-    expect words(tab).is_empty() and brightness(tab, pennant) < 150
+    expect words(tab).is_empty() and not has_stake(tab, end)
   }
 
   tab.click("Spring")
   look_after(tab, 0s)
-  expect words(tab) == [waiting_words] and brightness(tab, pennant) > 190
+  expect words(tab) == [waiting_words] and has_stake(tab, end)
 
   // Stakes that are being followed show with any tool.
   tab.type("Flow", "100")
@@ -54,7 +54,25 @@ test "waiting stakes and their words show only with the Spring tool, until there
   expect words(tab).is_empty()
   tab.click("Touch")
   look_after(tab, 0s)
-  expect brightness(tab, pennant) > 190
+  expect has_stake(tab, end)
+}
+
+test "a stake on the water is bright with a dark edge, at noon, at sunset and at night" {
+  set_time_limit(20m)
+  (tab, world) = (open(), World())
+  tab.type("Flow", "160")
+  wait(20s)
+  pool = pixel_on(world, tabs.pool_cells(world)[3])
+  tab.click("Spring")
+  point(tab, pixel_on(world, world.estate.hillside.springs[0]))
+  tab.pointer_down()
+  point(tab, pool)
+  tab.pointer_up()
+  for time in [25s, 52s, 22s] {
+    look_after(tab, time)
+    expect has_stake(tab, pool) and not has_stake(tab, pool + vec2(16, 0))
+    expect [-3, -2, -1].any(shift => brightness(tab, pool + vec2(F32(shift), -4)) < 50)
+  }
 }
 
 test "the words come when the water runs out along a route, and go when its spring is stopped" {

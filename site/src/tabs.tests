@@ -102,6 +102,12 @@ pub fn brightness(tab: BrowserTab, pixel: Vec2) -> Int {
   (Int(seen.r) + seen.g + seen.b) / 3
 }
 
+// Whether a stake's magenta pennant flies over this pixel.
+pub fn has_stake(tab: BrowserTab, foot: Vec2) -> Bool {
+  seen = color(tab, foot + vec2(2, -13))
+  seen.r > 220 and seen.g < 80 and seen.b > 180
+}
+
 // Where a spot in the picture should show in the window.
 pub fn pixel_at(world: World, spot: Vec2) -> Vec2 {
   view = world.camera.view()

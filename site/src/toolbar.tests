@@ -2,7 +2,9 @@ import shading { vec2 }
 import test_tabs { BrowserTab, css, wait }
 import ./land/brush { brush_radius }
 import ./land/places { cell_near }
-import ./tabs { brightness, drag, look_after, open, pixel_on, point, pool_cells, tap, totals }
+import ./tabs {
+  brightness, drag, has_stake, look_after, open, pixel_on, point, pool_cells, tap, totals,
+}
 import ./world { World }
 
 with test_tabs
@@ -41,8 +43,7 @@ test "a new mountain is bare until a spring is marked, and a drag stakes out its
   point(tab, end)
   tab.pointer_up()
   look_after(tab, 0s)
-  pennant = end + vec2(2, -10)
-  expect brightness(tab, pennant) > 190 and brightness(tab, pennant + vec2(12, 0)) < 130
+  expect has_stake(tab, end) and not has_stake(tab, end + vec2(12, 0))
 
   wait(20s)
   tab.click("Touch")

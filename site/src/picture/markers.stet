@@ -9,6 +9,10 @@ import ./shot { Shot }
 
 const chalk = rgb(1.5, 1.4, 1.1)
 
+// No water, crop or banner is this color.
+const dye = rgb(1.7, 0.03, 0.9)
+const ink = rgb(0.004, 0.002, 0.008)
+
 // Inside the ring, the contours show where walls would go.
 pub fn with_brush(color: Rgb, place: Vec2, brush: Vec2?, shot: Shot) -> Rgb {
   center = brush else return color
@@ -24,12 +28,14 @@ pub fn stakes(world: World, with_waiting: Bool) -> List<Vec2> {
     .map(place => project(place, meters(world.estate.hillside.surface[cell_near(place)])))
 }
 
-pub fn stake_quad(foot: Vec2) -> Quad { Quad.square(foot - vec2(0, 2.5), 2.5) }
+pub fn stake_quad(foot: Vec2) -> Quad { Quad.square(foot - vec2(0, 3.3), 4.4) }
 
-// A pole with a white pennant.
+// A pole with a pennant. Its dark edge stands out against pale water, and its dye against the night.
 pub fn stake_color(pixel: Fragment, shot: Shot) -> Rgba {
-  (at, blur) = (pixel.uv * 2 - 1, shot.pixel_size * 0.3)
-  flutter = sin(at.x * 5 - shot.time * 6) * at.x * 0.08
-  outside = min(abs(at.x) - 0.05, max(abs(at.y + 0.6 + flutter) - 0.35 * (1 - at.x), -at.x))
-  chalk.with_alpha(smoothstep(blur, -blur, outside))
+  (at, blur) = (pixel.uv * 2 - 1, shot.pixel_size * 0.14)
+  flutter = sin(at.x * 5 - shot.time * 6) * at.x * 0.06
+  pole = max(abs(at.x) - 0.035, abs(at.y) - 0.76)
+  pennant = max(abs(at.y + 0.42 + flutter) - 0.55 * (0.62 - at.x), -at.x)
+  outside = min(pole, pennant)
+  ink.mix(dye, smoothstep(blur, -blur, outside)).with_alpha(smoothstep(blur, -blur, outside - 0.18))
 }
