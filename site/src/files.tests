@@ -1,8 +1,9 @@
+import shading { vec2 }
 import test_tabs { css, wait }
 import ./faults { Fault, with_fault }
 import ./land/mountain
-import ./tabs { click, open, open_file, saved_work, totals }
-import ./worlds { crowded }
+import ./tabs { click, look_after, open, open_file, saved_work, tap, totals }
+import ./worlds { crowded, largest_work }
 
 with test_tabs
 
@@ -59,4 +60,17 @@ test "a file that's refused changes nothing, and isn't a step" {
   expect saved_work(tab) == before
   click(tab, "Undo")
   expect tab.value("Flow") == "500" and tab.is_disabled("Undo")
+}
+
+test "the largest mountain opens, is drawn, and outlasts a reload" {
+  set_time_limit(20m)
+  (work, tab) = (largest_work(), open())
+  file = archive.write(work)
+  expect file.size < archive.most_bytes / 4
+  open_file(tab, "largest", file)
+  tap(tab, vec2(700, 400))
+  look_after(tab, 2s)
+  expect totals(tab).starts_with("10,878 fields") and tab.count(css("aside")) == 1
+  tab.reload()
+  expect saved_work(tab) == work
 }

@@ -2,6 +2,10 @@
 import shading { Vec2, vec2 }
 import ./land/brush { Brush }
 import ./land/places { cell_near }
+import ./land/route { Route }
+import ./land/work { Circle, FieldRecord, Work }
+import ./rules/grid
+import ./rules/hillside { Spillway }
 import ./tabs { pixel_on, window }
 import ./world { World }
 
@@ -31,4 +35,42 @@ pub fn crowded(seconds: F64) -> World {
 
   world.pass_time(seconds)
   world
+}
+
+// The most fields that a map can hold, each 3 m square and a millimeter below the one that feeds
+// it. Two of the squares have a spring instead, since one hasn't the water for them all.
+pub fn largest_work() -> Work {
+  (across, down) = (grid.columns / 3, grid.rows / 3)
+  var work = Work {
+    seed: 1,
+    flow: 800_000,
+    ground: List.filled_by(
+      grid.cell_count,
+      cell => 42_800 - grid.column_of(cell) / 3 - grid.row_of(cell) / 3,
+    ),
+    springs: [],
+    routes: [Route(), Route()],
+    fields: [],
+    circles: [],
+    sites: [],
+  }
+
+  for k in 0..across * down {
+    corner = k / across * 3 * grid.columns + k % across * 3
+    if k is 0 or k == across * 42 {
+      work.springs.push(corner + 2 * grid.columns + 2)
+      continue
+    }
+
+    (to, step) = if k % across == 0 { (corner + 2, grid.columns) } else { (corner + 2 * grid.columns, 1) }
+    work.fields.push(FieldRecord {
+      cells: List.filled_by(9, n => corner + n / 3 * grid.columns + n % 3),
+      level: work.ground[corner],
+      inlet: Spillway { from: to - step, to },
+      spring: work.springs.size - 1,
+    })
+    work.circles.push(Circle { center: places.center_of(to), radius: 8 })
+  }
+
+  work
 }
