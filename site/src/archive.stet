@@ -11,6 +11,8 @@ const heading = "Terraces Follow the Water\n"
 pub const most_bytes = 8_000_000
 
 pub fn write(work: Work) -> List<u8> {
+  claim unpack(result) is some(packed) and identical(packed, work)
+
   var file = concat([heading, bytes.encode(work)])
   file.put_le32(crc.crc32(0, file))
   file
@@ -18,6 +20,8 @@ pub fn write(work: Work) -> List<u8> {
 
 // There's no work in a file that's damaged, isn't ours, or breaks a rule or a limit of the world.
 pub fn read(file: [u8]) -> Work? {
+  claim if result is some(work) { unpack(file) is some(packed) and identical(work, packed) }
+
   work = try unpack(file)
   estate = Estate.of(work) catch _ { return none }
   if limits.are_kept_by(estate) { work } else { none }

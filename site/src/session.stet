@@ -94,6 +94,12 @@ fn Session.record(edit self, take before: Work) {
 }
 
 fn Session.undo(edit self) {
+  claim if old @step is none and old @history.done.last() is some(before) {
+    identical(@world.work(), before)
+      and @history.undone.last() is some(undone)
+      and identical(undone.after, old @world.work())
+  }
+
   @finish_step()
   work = @history.undo(@world.work()) else return
   @bring_back(work)
@@ -101,6 +107,10 @@ fn Session.undo(edit self) {
 }
 
 fn Session.redo(edit self) {
+  claim if old @step is none and old @history.undone.last() is some(undone) {
+    identical(@world.work(), undone.after)
+  }
+
   if @has_begun_a_change() { return }
   work = @history.redo() else return
   @step = none
@@ -110,6 +120,8 @@ fn Session.redo(edit self) {
 
 // A file that only has more fields is a change too, since the builders didn't make them here.
 fn Session.open(edit self, work: Work) {
+  claim identical(@world.work(), work)
+
   @finish_step()
   before = @world.work()
   @bring_back(work)

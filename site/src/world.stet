@@ -76,6 +76,8 @@ pub fn World.new() -> World {
 
 // The world as the page opens with work that was put by. It fails as `Estate.of` does.
 pub fn World.of(work: Work) -> World {
+  claim if succeeds { identical(result.work(), work) }
+
   World { seed: work.seed, estate: Estate.of(work), time: head_start }
 }
 
@@ -83,6 +85,10 @@ pub fn World.work(self) -> Work { @estate.work(@seed) }
 
 // Brings back work that was put by, or fails as `Estate.of` does.
 pub fn World.restore(edit self, work: Work) {
+  claim if succeeds { identical(@work(), work) and @touched is none and @pressed is none }
+  claim if fails { identical(self, old self) }
+  claim identical(@camera, old @camera) and identical(@time, old @time)
+
   @replace_estate(work.seed, Estate.of(work))
   @led = none
   @pressed = none

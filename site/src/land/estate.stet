@@ -88,6 +88,8 @@ pub spec fn Estate.keeps_waiting_stakes_of(self, before: Estate) -> Bool {
 const long_ago: F32 = 60
 
 pub fn Estate.work(self, seed: Int) -> Work {
+  claim result.describes(@hillside) and identical(result.routes, @routes)
+
   Work {
     seed,
     flow: @flow,
@@ -102,6 +104,8 @@ pub fn Estate.work(self, seed: Int) -> Work {
 
 // It fails with a Refusal if the work breaks a rule of the hillside.
 pub fn Estate.of(work: Work) -> Estate {
+  claim if succeeds { identical(result.work(work.seed), work) }
+
   (hillside, count) = (work.hillside(), work.circles.size)
   if work.routes.size != work.springs.size or count != work.fields.size { fail Refusal.bad_plot }
   Estate {

@@ -30,6 +30,7 @@ pub data Work is Bytes {
 
 pub fn FieldRecord.of(hillside: Hillside, field: Size) -> FieldRecord {
   require field < hillside.fields.size
+  claim is_recorded(result, field, hillside)
 
   FieldRecord {
     cells: hillside.fields[field].terrace.cells(),
@@ -39,9 +40,27 @@ pub fn FieldRecord.of(hillside: Hillside, field: Size) -> FieldRecord {
   }
 }
 
+// Whether this has just the ground, springs, flow and fields of a hillside.
+pub spec fn Work.describes(self, hillside: Hillside) -> Bool {
+  hillside.ground == @ground
+    and hillside.springs == @springs
+    and hillside.flows_at(@flow)
+    and hillside.fields.size == @fields.size
+    and every k, field in @fields { is_recorded(field, k, hillside) }
+}
+
+spec fn is_recorded(record: FieldRecord, field: Int, hillside: Hillside) -> Bool {
+  record.cells == hillside.fields[field].terrace.cells()
+    and record.level == hillside.fields[field].terrace.level
+    and record.inlet == hillside.fields[field].inlet
+    and record.spring == hillside.water.shares[field].spring
+}
+
 // Builds every field again, in order. It fails with a Refusal if one breaks a rule, or comes out
 // otherwise than it's recorded.
 pub fn Work.hillside(self) -> Hillside {
+  claim if succeeds { @describes(result) }
+
   if @ground.size != cell_count { fail Refusal.bad_plot }
   var hillside = Hillside(@ground)
   for cell in @springs {
