@@ -137,7 +137,11 @@ view Page() {
     } else {
       <Heading totals={@totals}/>
       if @touched is some(field) { <FieldCard field={field}/> }
-      <Toolbar shows_waiting_stakes={@shows_waiting_stakes} can_undo={@can_undo} can_redo={@can_redo}/>
+      <Toolbar
+        shows_waiting_stakes={@shows_waiting_stakes}
+        can_undo={@can_undo}
+        can_redo={@can_redo}
+      />
     }
     <toasts.ToastList/>
   </main>

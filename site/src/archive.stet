@@ -21,6 +21,9 @@ pub fn write(work: Work) -> List<u8> {
 // There's no work in a file that's damaged, isn't ours, or breaks a rule or a limit of the world.
 pub fn read(file: [u8]) -> Work? {
   claim if result is some(work) { unpack(file) is some(packed) and identical(work, packed) }
+  claim if result is some(work) {
+    work.springs.size <= 6 and 20_000 <= work.flow <= 800_000 and work.flow % 20_000 == 0
+  }
 
   work = try unpack(file)
   estate = Estate.of(work) catch _ { return none }

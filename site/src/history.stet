@@ -40,10 +40,9 @@ pub fn History.undo(edit self, take now: Work) -> Work? {
 
 pub fn History.redo(edit self) -> Work? {
   claim match old @undone.last() {
-    some(step) =>
-      identical(result, some(step.after))
-        and identical(@done, old @done + [step.before])
-        and identical(@undone + [step], old @undone)
+    some(step) => identical(result, some(step.after))
+      and identical(@done, old @done + [step.before])
+      and identical(@undone + [step], old @undone)
     none => result is none and identical(self, old self)
   }
 

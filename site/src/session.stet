@@ -66,6 +66,10 @@ fn Session.obey(edit self, command: Command) {
 }
 
 fn Session.obey_as_step(edit self, command: Command) {
+  claim if old @step is none and @changes != old @changes {
+    identical(@history.done.last(), some(old @world.work())) and @history.undone.is_empty()
+  }
+
   @finish_step()
   before = @world.work()
   @world.obey(command)
@@ -73,12 +77,21 @@ fn Session.obey_as_step(edit self, command: Command) {
 }
 
 fn Session.begin_step(edit self, gesture: Gesture) {
+  claim @step is some(step) and identical(step.before, @world.work())
+
   @finish_step()
   @step = Step { gesture, before: @world.work() }
 }
 
 // Lifting a brush may move a spring, which is part of the stroke.
 fn Session.finish_step(edit self) {
+  // A step is recorded just if it did more than the builders would have.
+  claim if old @step is some(step) and not @world.work().has_only_grown_from(step.before) {
+    identical(@history.done.last(), some(step.before)) and @history.undone.is_empty()
+  } else {
+    identical(@history, old @history)
+  }
+
   step = @step.take() else return
   @world.lift_brush()
   @record_if_changed(step.before)

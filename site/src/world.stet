@@ -85,7 +85,10 @@ pub fn World.work(self) -> Work { @estate.work(@seed) }
 
 // Brings back work that was put by, or fails as `Estate.of` does.
 pub fn World.restore(edit self, work: Work) {
-  claim if succeeds { identical(@work(), work) and @touched is none and @pressed is none }
+  claim if succeeds {
+    identical(@work(), work) and @touched is none and @pressed is none
+  }
+
   claim if fails { identical(self, old self) }
   claim identical(@camera, old @camera) and identical(@time, old @time)
 

@@ -62,13 +62,19 @@ pub fn largest_work() -> Work {
       continue
     }
 
-    (to, step) = if k % across == 0 { (corner + 2, grid.columns) } else { (corner + 2 * grid.columns, 1) }
+    (to, step) = if k % across == 0 {
+      (corner + 2, grid.columns)
+    } else {
+      (corner + 2 * grid.columns, 1)
+    }
+
     work.fields.push(FieldRecord {
       cells: List.filled_by(9, n => corner + n / 3 * grid.columns + n % 3),
       level: work.ground[corner],
       inlet: Spillway { from: to - step, to },
       spring: work.springs.size - 1,
     })
+
     work.circles.push(Circle { center: places.center_of(to), radius: 8 })
   }
 

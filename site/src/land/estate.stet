@@ -106,6 +106,11 @@ pub fn Estate.work(self, seed: Int) -> Work {
 pub fn Estate.of(work: Work) -> Estate {
   claim if succeeds { identical(result.work(work.seed), work) }
 
+  // It never refuses work that an estate put by.
+  claim every before: Estate {
+    if identical(before.work(work.seed), work) { succeeds }
+  }
+
   (hillside, count) = (work.hillside(), work.circles.size)
   if work.routes.size != work.springs.size or count != work.fields.size { fail Refusal.bad_plot }
   Estate {

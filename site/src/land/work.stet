@@ -2,9 +2,16 @@
 // only becomes a hillside again by passing the hillside's own rules.
 import bytes { Bytes }
 import shading { Vec2 }
-import ../rules/grid { Cell, Height, cell_count }
-import ../rules/hillside { Hillside, Refusal, Spillway }
+import ../rules/grid { Cell, Height, are_neighbors, cell_count }
+import ../rules/hillside { Hillside, Refusal, Spillway, is_rising, thirst }
+import ../rules/plot { is_one_piece }
+import ../rules/terrace { balanced_level }
+import ../rules/walls { can_hold }
+import ../rules/waterworks { drunk_from }
 import ./route { Route }
+import ./salvage
+
+part proofs/work
 
 // `spring` is the position of the one that waters it.
 pub data FieldRecord { cells: List<Cell>, level: Height, inlet: Spillway, spring: Size }
@@ -61,19 +68,75 @@ spec fn is_recorded(record: FieldRecord, field: Int, hillside: Hillside) -> Bool
 pub fn Work.hillside(self) -> Hillside {
   claim if succeeds { @describes(result) }
 
+  // It never refuses work that was once a hillside.
+  claim every before: Hillside {
+    if @describes(before) { succeeds }
+  }
+
   if @ground.size != cell_count { fail Refusal.bad_plot }
   var hillside = Hillside(@ground)
-  for cell in @springs {
+  for k, cell in @springs {
+    invariant hillside.springs == @springs[..k] and hillside.fields.is_empty()
+
     if not hillside.is_free(cell) { fail Refusal.bad_plot }
     hillside.add_spring(cell, @flow)
   }
 
+  prove every before: Hillside {
+    if @describes(before) { is_start_of(hillside, before) }
+  } by {
+    if @describes(before) { bare_is_start(hillside, before, @flow) }
+  }
+
   for k, field in @fields {
-    hillside.build(field.cells, field.inlet)
-    if FieldRecord.of(hillside, k) != field { fail Refusal.bad_plot }
+    invariant hillside.fields.size == k
+    invariant every before: Hillside {
+      if @describes(before) { is_start_of(hillside, before) }
+    }
+
+    build_again(edit hillside, field)
   }
 
   hillside
+}
+
+fn build_again(edit hillside: Hillside, record: FieldRecord) {
+  claim hillside.keeps_fields_of(old hillside) and hillside.has_springs_of(old hillside)
+  claim if succeeds {
+    hillside.fields.size == old hillside.fields.size + 1
+      and is_recorded(record, old hillside.fields.size, hillside)
+  }
+
+  claim every whole: Hillside {
+    if is_next(record, old hillside, whole) { succeeds and is_start_of(hillside, whole) }
+  }
+
+  spec earlier = hillside
+  prove every whole: Hillside {
+    if is_next(record, earlier, whole) { fits(record, earlier) }
+  } by {
+    if is_next(record, earlier, whole) { next_fits(record, earlier, whole) }
+  }
+
+  if record.cells.is_empty() or balanced_level(record.cells, hillside.ground) != record.level {
+    fail Refusal.bad_plot
+  }
+
+  hillside.build(record.cells, record.inlet) catch refusal {
+    prove not fits(record, earlier)
+    fail refusal
+  }
+
+  proof salvage.levels_as_before(earlier.fields.size, hillside, hillside)
+  prove every whole: Hillside {
+    if is_next(record, earlier, whole) {
+      is_start_of(hillside, whole) and is_recorded(record, earlier.fields.size, hillside)
+    }
+  } by {
+    if is_next(record, earlier, whole) { next_is_as_before(hillside, earlier, whole) }
+  }
+
+  if hillside.water.shares.last()?.spring != record.spring { fail Refusal.no_source }
 }
 
 // Whether the builders could have made this of some earlier work, with no help.

@@ -30,7 +30,8 @@ pub fn stakes(world: World, with_waiting: Bool) -> List<Vec2> {
 
 pub fn stake_quad(foot: Vec2) -> Quad { Quad.square(foot - vec2(0, 3.3), 4.4) }
 
-// A pole with a pennant. Its dark edge stands out against pale water, and its dye against the night.
+// A pole with a pennant. Its dark edge stands out against pale water, and its dye against the
+// night.
 pub fn stake_color(pixel: Fragment, shot: Shot) -> Rgba {
   (at, blur) = (pixel.uv * 2 - 1, shot.pixel_size * 0.14)
   flutter = sin(at.x * 5 - shot.time * 6) * at.x * 0.06

@@ -21,7 +21,13 @@ import ./village
 
 // What's kept on the GPU from one frame to the next. The ground and the woods are slow to make, so
 // they're kept until the world has more `estates` or `remakes`.
-pub type Scene { terrain: Terrain, woods: gpu.Buffer<Piece>, works: Works, estates: Int, remakes: Int }
+pub type Scene {
+  terrain: Terrain,
+  woods: gpu.Buffer<Piece>,
+  works: Works,
+  estates: Int,
+  remakes: Int,
+}
 
 // What changes with each new field, and each touch.
 data Works {

@@ -151,7 +151,7 @@ pub fn Hillside.source_at(self, cell: Cell) -> Source? {
   :spring(try @springs.find(cell))
 }
 
-spec fn is_rising(cells: [Cell]) -> Bool {
+pub spec fn is_rising(cells: [Cell]) -> Bool {
   every later in 0..cells.size {
     every earlier in 0..later { cells[earlier] < cells[later] }
   }
@@ -210,7 +210,7 @@ pub spec fn Hillside.adds(self, before: Hillside, cells: [Cell], inlet: Spillway
 }
 
 // Whether the last field's need is all that has been taken from any spring's spare water.
-spec fn Hillside.pays_for_last(self, before: Hillside) -> Bool {
+pub spec fn Hillside.pays_for_last(self, before: Hillside) -> Bool {
   @water.shares.last() is some(share) and every k, supply in before.water.supplies {
     @water.supplies[k].spare == supply.spare - (if k == share.spring { share.need } else { 0 })
   }

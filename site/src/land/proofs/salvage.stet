@@ -82,7 +82,7 @@ proof fn bystander_is_allowed(
     and share.need <= hillside.water.spare_at(source)
 }
 
-proof fn owns_its_cells(field: Size, hillside: Hillside) {
+pub proof fn owns_its_cells(field: Size, hillside: Hillside) {
   require field < hillside.fields.size
   claim every cell: Cell {
     hillside.fields[field].terrace.cells().has(cell) == (hillside.owners[cell] == field)
@@ -140,12 +140,12 @@ proof fn feeder_is_in_place(field: Size, above: Size, hillside: Hillside, before
   }
 }
 
-spec fn mean_height(cells: [Cell], ground: [Height]) -> Int {
+pub spec fn mean_height(cells: [Cell], ground: [Height]) -> Int {
   cells.sum(cell => ground[cell]) / cells.size
 }
 
 // On the same ground a field gets the same level, and its walls hold.
-proof fn levels_as_before(field: Size, after: Hillside, before: Hillside) {
+pub proof fn levels_as_before(field: Size, after: Hillside, before: Hillside) {
   require field < before.fields.size
   require is_on_same_ground(before.fields[field], after.ground, before.ground)
 
