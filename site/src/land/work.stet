@@ -122,11 +122,7 @@ fn build_again(edit hillside: Hillside, record: FieldRecord) {
     fail Refusal.bad_plot
   }
 
-  hillside.build(record.cells, record.inlet) catch refusal {
-    prove not fits(record, earlier)
-    fail refusal
-  }
-
+  hillside.build(record.cells, record.inlet)
   proof salvage.levels_as_before(earlier.fields.size, hillside, hillside)
   prove every whole: Hillside {
     if is_next(record, earlier, whole) {
