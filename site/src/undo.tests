@@ -79,6 +79,26 @@ test "a drag of the slider is one step, however long it takes, and Undo moves th
   }
 }
 
+test "a finger's drag of the slider is one step too, and Undo in the middle of it ends it" {
+  set_time_limit(20m)
+  (tab, is_let_go) = (open(), each(true, false))
+  tab.finger_down("Flow", 112.0, 8.0)
+  tab.finger_move("Flow", 70.0, 8.0)
+  wait(2s)
+  tab.finger_move("Flow", 0.0, 30.0)
+  wait(250ms)
+  expect tab.value("Flow") == "20"
+  if is_let_go { tab.finger_up() }
+  press(tab, "ctrl+z")
+  if not is_let_go {
+    tab.finger_move("Flow", 50.0, 8.0)
+    tab.finger_up()
+  }
+
+  wait(2s)
+  expect tab.value("Flow") == "500" and tab.is_disabled("Undo")
+}
+
 test "Undo in the middle of a drag of the slider ends it" {
   set_time_limit(20m)
   tab = open()
