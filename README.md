@@ -62,6 +62,8 @@ Open leave the camera, the tool and the sky's hour alone.
   since then go. Redo gives it as it stood just before that Undo. A new step leaves nothing to redo.
 - Undo in the middle of a stroke or drag ends it and takes it back. If it had changed nothing, the
   step before it is undone.
+- If Undo brings back stakes that hadn't yet been given up, and they're given up again, the page
+  says so again.
 
 **The browser keeps the work** after each step, Undo and Redo, and every 10 seconds while it grows,
 but never in the middle of a step. The page opens with it, and with nothing to undo.
@@ -73,7 +75,9 @@ but never in the middle of a step. The page opens with it, and with nothing to u
   first visit and says so.
 
 **A file is opened whole or refused whole.** It's refused if it's damaged, isn't ours, or breaks a
-rule or a limit of the world, and nothing then changes.
+rule or a limit of the world, and nothing then changes. The limits are six springs, a flow that the
+slider has, 80 stakes to a route, and fields of 9 to 800 m² that keep to one contour. A file has a
+checksum, so one that's edited by hand counts as damaged.
 
 ### Proved
 
@@ -93,7 +97,7 @@ Of every hillside that the program can make:
   spring has too little to spare, or its floor would be more than about half the wall limit from the
   original ground under it or beside it. A refusal changes nothing.
 
-Of every command that the world is given, and of passing time:
+Of passing time and every command, apart from Undo, Redo and Open:
 
 - **Every spring has the flow that was last chosen,** even on a new mountain.
 - **Only four things can take a field away:** a brush, while it's held; stopping a
@@ -114,6 +118,19 @@ Of each dab of a brush, stopped spring and change of flow:
 - **Stopping a spring takes no field that another was watering.** Each keeps its land, its spillway
   and its spring. So do all of a spring's fields after a dab that covers none of their cells and none
   beside them, or a change to a flow that's enough for them, whatever befalls the other springs.
+
+Of work that's put by and brought back:
+
+- **It comes back exactly,** with every height, spring, stake, field, level and spillway, and the same
+  next mountain. Writing it as a file and unpacking that loses nothing.
+- **Whatever is opened is a hillside that keeps every rule above,** with at most six springs and a flow
+  that the slider has. It's never repaired.
+- **The hillside's rules never refuse work that the page put by,** so Undo and Redo can always build
+  it again. That such work is within a file's other limits is only tested.
+- A step is recorded with the work as it stood when it began, and leaves nothing to redo. Between
+  steps, Undo gives that work back, and Redo the work as that Undo found it. The last 20 steps are
+  never forgotten. Which commands begin and end a step is only tested.
+- Bringing work back puts out the chain, lifts the brush, and leaves the camera and the hour alone.
 
 Of what's worked out for the page:
 
@@ -140,6 +157,12 @@ Of what's worked out for the page:
 - That the slider, keys, mouse and fingers send the right commands. Two fingers move the camera with
   any tool. The first waits a quarter of a second before it uses a brush or leads a spring, in case
   it's a pinch, and a second finger that comes later ends the stroke or the route for good.
+- What counts as a step, Undo in the middle of one, and the builders' pace afterward. Drawn sessions
+  are compared with a plain list of worlds.
+- That damaged files, and those beyond the other limits, are refused, and that the page doesn't crash
+  on one that's accepted.
+- All of keeping: when it happens, which tab wins, full storage, and setting a damaged copy aside.
+- The toolbar's height, and that no notice or card covers a control, at 13 sizes of window.
 - How the figures are rounded, labeled and kept up to date on the page.
 - The picture. Tests open the page with a GPU, and look for the sky and its reflection, walls,
   creeping fields, rice, spillways, trees, the spring, the village, egrets, the brush, stakes and a
@@ -161,11 +184,21 @@ It's all in site/src.
   propose a field, which the hillside accepts or refuses.
 - land/ makes the mountain, surveys its contours, and chooses where to build next. estate.stet and
   salvage.stet have the claims about changing the land, and route.stet decides when stakes wait.
+  work.stet is the work as plain data.
 - picture/ draws it, with flat passes and quads, and no meshes or images. Start with scene.stet.
   plan.stet turns the cells into curves.
 - world.stet carries out a person's commands, report.stet works out the figures, and app.stet is the
   page. input.stet makes the commands, from a mouse, fingers or crosshair.stet.
+- session.stet groups commands into steps for history.stet. archive.stet turns the work into bytes
+  and back, and tests it against limits.stet. files.stet saves and opens those, and keeper.stet
+  keeps them in the browser. The work is a saved type, so run `stet accept` after changing it.
 
-The page uses Stet's look, icons, toasts, shortcuts and extra/gestures. It leaves extra/zoomable,
-which would stretch the canvas where the camera draws it afresh at any zoom, and tooltips, since a
-line above the toolbar explains the chosen tool to a finger as well as a mouse.
+The page uses Stet's look, icons, toasts, shortcuts, uploads' FileButton and extra/gestures. It leaves
+these parts:
+
+- extra/zoomable would stretch the canvas, where the camera draws it afresh at any zoom.
+- Tooltips: a line above the toolbar explains the chosen tool to a finger as well as a mouse.
+- extra/undo would undo a redone step to the work as Redo found it, with the fields grown meanwhile.
+- storage's slots and records make every tab follow the last save, and each tab here has a mountain
+  of its own. A slot can also lose its last saves if the browser is killed.
+- Menus: Undo, Redo, Save and Open all fit on a phone's toolbar, one tap away.
