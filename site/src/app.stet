@@ -49,11 +49,16 @@ task find_gpu {
 task play {
   run while @screen is some(canvas)
 
+  await wait_for_gpu()
   var session = Session(if await keeper.load() is some(work) { World.of(work) } else { World() })
   loop {
-    while @has_gpu != true { await sleep(50ms) }
+    await wait_for_gpu()
     await play_until_lost(edit session, canvas)
   }
+}
+
+fn wait_for_gpu() {
+  while @has_gpu != true { await sleep(50ms) }
 }
 
 fn play_until_lost(edit session: Session, canvas: HTMLCanvasElement) {
