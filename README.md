@@ -13,7 +13,7 @@ every second day the rice turns green and then gold, and a village grows up by e
 |-|-|-|
 | Touch | 1 | Tap a field to light the chain that waters it, and to see its figures. Drag to pan. |
 | Spring | 2 | Tap open ground to mark a spring, or a spring to stop it. Drag from one to lead its water along a line of stakes. |
-| Raise, Lower, Flatten | 3, 4, 5 | Hold to shape the ground. The fields there are lost, and grow back along the new contours. |
+| Raise, Lower, Flatten | 3, 4, 5 | Hold to shape the ground. The fields there are lost, and grow back along the new contours, unless "Spare the fields" is on. |
 
 The slider sets every spring's flow, and New mountain gives a bare one. Scroll or pinch to zoom, or
 use the arrows, + and -. With no mouse, Tab to the crosshair, move it with the arrows, and press or
@@ -34,6 +34,17 @@ fields are settled in two rounds, each oldest first.
 2. The others that the brush spared may take what's still spare, from any spring and by any
    spillway. One that can't be fed yet is tried again after the rest. From then on they count as
    younger than every field of the first round.
+
+**With "Spare the fields" on, a brush goes round them,** even those that are still being built. Each
+keeps its number, land, level, spillway and spring.
+
+- The brush leaves alone the fields' cells, and those that share a side with one, since the walls
+  stand on them. It moves every other cell just as it does with the switch off. So a long stroke
+  beside the terraces leaves a rock face, which the builders go round as they do any steep ground.
+- It's one switch for all three brushes, and shows above the toolbar while one is chosen. A stroke
+  keeps the setting that it began with.
+- It's off when the page opens. It isn't part of your work, and turning it isn't a step, so Undo,
+  Redo, Open and New mountain leave it alone.
 
 **Stakes wait for water.** A stake is passed when it's reached, or after four fields that don't reach
 it. When a spring can build no more, the stakes still ahead of it wait or are given up.
