@@ -348,6 +348,23 @@ pub fn Estate.reshape(edit self, heights: [(Cell, Height)]) {
   @remake(ground, @hillside.springs, @routes, @flow, heights.map(((cell, _)) => cell))
 }
 
+// The same, but it goes round the fields and the ground that their walls stand on.
+pub fn Estate.reshape_wild(edit self, heights: [(Cell, Height)]) {
+  claim @hillside.has_fields_of(old @hillside)
+  claim @has_springs_of(old self) and identical(@routes, old @routes)
+
+  var has_moved = false
+  for (cell, height) in heights {
+    if height == @hillside.ground[cell] or not @hillside.is_clear_of_fields(cell) { continue }
+    @hillside.set_height(cell, height)
+    @survey.measure(cell, height)
+    has_moved = true
+  }
+
+  // The sites are part of the work, which a dab that moves no ground has to leave as it was.
+  if has_moved { @reopen_sites() }
+}
+
 // Reshaping can leave a spring with nowhere to flow, and it then breaks out again close by.
 pub fn Estate.move_idle_springs(edit self) {
   claim @hillside.keeps_fields_of(old @hillside) and @flow == old @flow

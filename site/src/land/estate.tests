@@ -82,6 +82,49 @@ test "the other brushes lower the ground, and draw it toward one level" {
   }
 }
 
+// The plain way: keep the brush off each field and its neighbors, and build the hillside afresh.
+fn reshape_wild_plainly(edit estate: Estate, heights: [(Cell, Height)]) {
+  farmed = estate.hillside.fields.flat_map(field => field.terrace.cells())
+  spared = Set.of(farmed + farmed.flat_map(cell => grid.around(cell)))
+  wild = heights.filter(((cell, _)) => not spared.has(cell))
+  if wild.any(((cell, height)) => height != estate.hillside.ground[cell]) { estate.reshape(wild) }
+}
+
+// One spring has fields and the other has none, and the brush often covers both.
+test "shaping the wild ground keeps every field, and agrees with building them all again" (
+  seed: u32,
+) {
+  set_time_limit(5m)
+  var rng = random.new(seed), estate = grown(1, 20_000 * (1 + rng.below(3)))
+  expect estate.add_spring(mountain.shoulder(1) + vec2(0, -12))
+  fields = copy estate.hillside.fields
+  var plain = copy estate
+  for _ in 0..4 {
+    place = mountain.shoulder(1) + vec2(F32(rng.below(120) - 60), F32(rng.below(90) - 40))
+    heights = Brush.all[rng.below(3)].stroke(
+      estate.hillside.ground,
+      place,
+      F32([0.0, 0.1, 2.0, 50.0][rng.below(4)]),
+    )
+    estate.reshape_wild(heights)
+    reshape_wild_plainly(edit plain, heights)
+    expect estate.hillside.fields == fields and estate == plain
+  }
+}
+
+test "the builders take up wild ground that was shaped beside their fields" {
+  var estate = grown(1, 100_000)
+  (before, place) = (copy estate.hillside, estate.layouts[estate.layouts.size - 1].center)
+  estate.reshape_wild(each(Brush.all).stroke(before.ground, place, 1))
+  shaped =
+    cells_within(32, place).filter(cell => estate.hillside.ground[cell] != before.ground[cell])
+  estate.set_flow(400_000)
+  finish(edit estate, start: 100)
+  farmed = shaped.count(cell => estate.hillside.owners[cell] is not none)
+  expect estate.hillside.fields[..before.fields.size] == before.fields
+  expect shaped.size > 1000 and farmed > shaped.size / 2
+}
+
 test "when the spring weakens, the oldest fields keep their water" {
   var estate = grown(1, 200_000)
   before = copy estate.hillside.fields

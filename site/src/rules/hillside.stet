@@ -126,6 +126,34 @@ pub fn Hillside.move_spring(edit self, spring: Size, cell: Cell) {
   @water.move_spring(spring, @ground[cell])
 }
 
+// Whether a cell is in no field and beside none, so that no floor or wall depends on its height.
+pub fn Hillside.is_clear_of_fields(self, cell: Cell) -> Bool {
+  claim result == every other: Cell {
+    if other == cell or are_neighbors(cell, other) { @owners[other] is none }
+  }
+
+  @owners[cell] is none and grid.around(cell).all(other => @owners[other] is none)
+}
+
+// Whether it has just the fields of an earlier hillside, in the same order, each with the same land,
+// floor, spillway, spring and water.
+pub spec fn Hillside.has_fields_of(self, before: Hillside) -> Bool {
+  @fields == before.fields and @owners == before.owners and @water.shares == before.water.shares
+}
+
+// A spring that feeds a field is beside it, so only an idle one can rise or sink with its cell.
+pub fn Hillside.set_height(edit self, cell: Cell, height: Height) {
+  require @is_clear_of_fields(cell)
+  claim @has_fields_of(old self) and @has_springs_of(old self)
+  claim every other: Cell {
+    @ground[other] == if other == cell { height } else { (old @ground)[other] }
+  }
+
+  @ground[cell] = height
+  @surface[cell] = height
+  if @springs.find(cell) is some(spring) { @water.move_spring(spring, height) }
+}
+
 // Whether every spring gives this many liters a day.
 pub spec fn Hillside.flows_at(self, flow: Size) -> Bool {
   every supply in @water.supplies { supply.flow == flow }
