@@ -103,7 +103,7 @@ pub fn press(event: PointerEvent) {
     @leading = :pressed(uv_of(event))
   } else if @tool.brush is some(brush) {
     send(:aim_brush(uv_of(event)))
-    use_tool(:press_brush(brush))
+    use_tool(:press_brush(brush, spares_fields: false))
   }
 }
 

@@ -54,7 +54,7 @@ fn Session.is_in(self, gesture: Gesture) -> Bool { @step?.gesture == gesture }
 fn Session.obey(edit self, command: Command) {
   match command {
     :move_camera(_, _, _) | :touch(_) | :let_go | :aim_brush(_) => {}
-    :press_brush(_) => @begin_step(:stroke)
+    :press_brush(_, _) => @begin_step(:stroke)
     :lift_brush => return if @is_in(:stroke) { @finish_step() }
     :lead_from(_) => @begin_step(:lead)
     :lead_to(_) => if not @is_in(:lead) { return }

@@ -25,9 +25,9 @@ fn wait(edit session: Session, seconds: Int) {
   for _ in 0..seconds * 4 { session.world.pass_time(0.25) }
 }
 
-fn hold(edit session: Session, brush: Brush, uv: Vec2) {
+fn hold(edit session: Session, brush: Brush, uv: Vec2, spares_fields: Bool = false) {
   send(edit session, :aim_brush(uv))
-  send(edit session, :press_brush(brush))
+  send(edit session, :press_brush(brush, spares_fields))
   wait(edit session, 1)
 }
 
@@ -162,17 +162,85 @@ test "the last 30 steps can be undone" {
   expect not session.can_undo()
 }
 
-// Takes a step close to the summit, without ending it. Returns whether it was sure to be one.
+// ## Sparing the fields
+
+// Holds a brush at a cell for a second, and returns how many millimeters that cell rose.
+fn stroke(edit session: Session, brush: Brush, place: Vec2, spares_fields: Bool) -> Int {
+  before = session.world.estate.hillside.ground[cell_near(place)]
+  hold(edit session, brush, uv_of(session.world, place), spares_fields: spares_fields)
+  send(edit session, :lift_brush)
+  session.world.estate.hillside.ground[cell_near(place)] - before
+}
+
+test "a stroke on the hilltop leaves 1 field, or all 303 if it spares them, and goes as far" {
+  var session = grown(), careless = copy session
+  (before, (brush, sign)) = (copy session.world, each((Brush.raise, 1), (Brush.lower, -1)))
+  rise = stroke(edit careless, brush, vec2(193, 59), false)
+  expect 2750 < rise * sign <= 3000 and field_count(careless) == 1
+
+  expect stroke(edit session, brush, vec2(193, 59), true) == rise
+  wait(edit session, 5)
+  after = copy session.world
+  expect after.work().fields == before.work().fields and cards(after) == cards(before)
+  session.answer(:undo)
+  expect session.world.work() == before.work() and not session.can_undo()
+  session.answer(:redo)
+  expect are_alike(session.world, after)
+}
+
+test "well away from the terraces, a brush does the same whether or not it spares them" {
+  var session = grown(), careless = copy session
+  brush = each(Brush.all)
+  _ = stroke(edit session, brush, vec2(190, 35), true)
+  _ = stroke(edit careless, brush, vec2(190, 35), false)
+  expect session.can_undo() and session.world.work() == careless.world.work()
+}
+
+test "a stroke that has nothing but fields to spare changes nothing, and isn't a step" {
+  var session = grown()
+  (before, place) = (copy session.world.estate, vec2(270, 145))
+  for brush in Brush.all {
+    hold(edit session, brush, uv_of(session.world, place), spares_fields: true)
+    wait(edit session, 2)
+    send(edit session, :lift_brush)
+    expect session.world.estate == before and not session.can_undo()
+  }
+
+  _ = stroke(edit session, :raise, place, false)
+  expect field_count(session) == 265
+}
+
+test "a field that's still being built is spared, and the builders then carry on" {
+  var session = Session(World())
+  before = copy session.world
+  newest = before.estate.layouts.last() else panic("there are fields")
+  expect newest.wet_at(newest.center) > before.now()
+  _ = stroke(edit session, each(Brush.all), newest.center, true)
+  expect session.world.work().fields == before.work().fields and session.can_undo()
+  expect session.world.estate.layouts == before.estate.layouts
+  wait(edit session, 80)
+  expect session.world.estate.spare(0) < 500
+}
+
+// ## Any session
+
+// Takes a step close to the summit, and may not end it. Returns whether it was sure to be one.
 fn begin_any_step(edit session: Session, edit rng: random.Rng) -> Bool {
   offset = vec2(F32(rng.below(120) - 60), F32(rng.below(60) + 10))
   uv = uv_of(session.world, mountain.shoulder(session.world.seed) + offset)
-  match rng.below(7) {
+  match rng.below(8) {
     0 => send(edit session, :new_mountain)
     1 => send(edit session, :set_flow(session.world.estate.flow % 60_000 + 20_000))
     2 => hold(edit session, Brush.all[rng.below(3)], uv)
     3 | 4 => {
       send(edit session, :lead_from(uv)) catch _ { return false }
       send(edit session, :lead_to(uv + vec2(0.1, 0.1)))
+    }
+    5 => {
+      before = session.world.work()
+      hold(edit session, Brush.all[rng.below(3)], uv, spares_fields: true)
+      send(edit session, :lift_brush)
+      return session.world.work() != before
     }
     else => send(edit session, :toggle_spring(uv)) catch _ { return false }
   }

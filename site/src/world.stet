@@ -35,7 +35,7 @@ pub type Command =
   | lead_from(uv: Vec2)
   | lead_to(uv: Vec2)
   | aim_brush(uv: Vec2?)
-  | press_brush(Brush)
+  | press_brush(brush: Brush, spares_fields: Bool)
   | lift_brush
   | set_flow(Size)
   | new_mountain
@@ -47,7 +47,7 @@ pub type Mishap = in_the_sky | no_site | too_many_springs
 data Touched { cell: Cell, at: F32 }
 
 // A brush that's held down, and the time of its last dab.
-data Pressed { brush: Brush, dabbed_at: F32 }
+data Pressed { brush: Brush, spares_fields: Bool, dabbed_at: F32 }
 
 // `dimness` goes from 0 to 1 while a chain is lit, so that it stands out even at sunset. `led` is
 // the spring that the latest drag leads. `estates` counts the times that the estate was replaced.
@@ -154,7 +154,8 @@ fn World.dab(edit self) {
   (some(pressed), some(place)) = (@pressed, @brush_place) else return
   seconds = @now() - pressed.dabbed_at
   if seconds * dabs_a_second < 1 { return }
-  @estate.reshape(pressed.brush.stroke(@estate.hillside.ground, place, min(seconds, 0.2)))
+  heights = pressed.brush.stroke(@estate.hillside.ground, place, min(seconds, 0.2))
+  if pressed.spares_fields { @estate.reshape_wild(heights) } else { @estate.reshape(heights) }
   @pressed = Pressed { ..pressed, dabbed_at: @now() }
 }
 
@@ -199,7 +200,11 @@ pub fn World.obey(edit self, command: Command) {
     :lead_from(uv) => @lead_from(uv)
     :lead_to(uv) => @lead_to(uv)
     :aim_brush(uv) => @brush_place = if uv is some(aimed) { @place_at(aimed) } else { none }
-    :press_brush(brush) => @pressed = Pressed { brush, dabbed_at: @now() }
+    :press_brush(brush, spares_fields) => @pressed = Pressed {
+      brush,
+      spares_fields,
+      dabbed_at: @now(),
+    }
     :lift_brush => @lift_brush()
     :set_flow(flow) => @estate.set_flow(flow)
     :new_mountain => @raise_mountain(@seed +% 1)  // A file may have any seed.

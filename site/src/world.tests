@@ -118,7 +118,7 @@ test "a spring that a brush moves keeps its route" {
   lead(edit world, vec2(120, 110))
   spring = world.estate.hillside.springs[0]
   world.obey(:aim_brush(pixel_on(world, spring) / window))
-  world.obey(:press_brush(:lower))
+  world.obey(:press_brush(:lower, spares_fields: false))
   world.pass_time(0.2)
   world.obey(:lift_brush)
   world.pass_time(0.1)
@@ -131,7 +131,7 @@ test "a brush moves the ground by how long it's held, whatever the frame rate" {
   (cell, frames) = (cell_near(vec2(320, 180)), each(10, 60, 144))
   (before, fields) = (world.estate.hillside.ground[cell], world.estate.hillside.fields.size)
   world.obey(:aim_brush(uv_of(world, vec2(320, 180))))
-  world.obey(:press_brush(:raise))
+  world.obey(:press_brush(:raise, spares_fields: false))
   for _ in 0..frames { world.pass_time(1.0 / F64(frames)) }
   expect 2750 < world.estate.hillside.ground[cell] - before <= 3010
   expect world.estate.hillside.fields.size == fields
@@ -164,9 +164,9 @@ fn expect_fields_as_staked_out(estate: Estate) {
   }
 }
 
-fn hold_brush(edit world: World, uv: Vec2, brush: Brush) {
+fn hold_brush(edit world: World, uv: Vec2, brush: Brush, spares_fields: Bool = false) {
   world.obey(:aim_brush(uv))
-  world.obey(:press_brush(brush))
+  world.obey(:press_brush(brush, spares_fields))
   world.pass_time(0.3)
   held = copy world.estate.hillside.fields
   world.obey(:lift_brush)
@@ -184,7 +184,7 @@ test "through any session, fields keep to their contours and layouts, and can be
     offset = vec2(F32(rng.below(120) - 60), F32(rng.below(80) - 10))
     uv = uv_of(world, mountain.shoulder(world.seed) + offset)
     springs = copy world.estate.hillside.springs
-    match rng.below(8) {
+    match rng.below(10) {
       0 => world.obey(:set_flow(20_000 * (1 + rng.below(4))))
       1 => if not springs.is_empty() {
         world.obey(:toggle_spring(pixel_on(world, springs[rng.below(springs.size)]) / window))
@@ -193,6 +193,12 @@ test "through any session, fields keep to their contours and layouts, and can be
       4 => {
         world.obey(:lead_from(uv)) catch _ { continue }
         world.obey(:lead_to(uv + vec2(0.1, 0.1)))
+      }
+      5 | 6 => {
+        before = copy world.estate
+        hold_brush(edit world, uv, Brush.all[rng.below(3)], spares_fields: true)
+        expect world.work().fields == before.work(world.seed).fields
+        expect world.estate.layouts == before.layouts
       }
       else => world.obey(:toggle_spring(uv)) catch _ { continue }
     }
@@ -409,7 +415,7 @@ test "work comes back as it was, with no chain lit or brush down, and the same v
   cell = world.estate.hillside.fields[0].inlet.to
   world.obey(:touch(pixel_on(world, cell) / window))
   world.obey(:aim_brush(pixel_on(world, cell) / window))
-  world.obey(:press_brush(:raise))
+  world.obey(:press_brush(:raise, spares_fields: false))
   world.obey(:move_camera(vec2(0.3, 0.3), vec2(0, 0), 2))
   (view, hour) = (copy world.camera, world.now())
   expect world.touch() is not none and before.estate.hillside.owners[cell] is not none

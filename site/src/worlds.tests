@@ -23,7 +23,7 @@ pub fn crowded(seconds: F64) -> World {
   world.obey(:set_flow(800_000))
   for k in 0..10 * 7 {
     world.obey(:aim_brush(uv_of(world, vec2(F32(k % 10) * 40 + 12, F32(k / 10) * 38 + 14))))
-    world.obey(:press_brush(Brush.all[k % 3]))
+    world.obey(:press_brush(Brush.all[k % 3], spares_fields: false))
     world.pass_time(0.2)
     world.obey(:lift_brush)
   }
