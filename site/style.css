@@ -4,7 +4,8 @@
 :root { --font-heading: "Iowan Old Style", Palatino, Georgia, serif; --radius: 10px; }
 html, body { margin: 0; height: 100%; overflow: hidden; background: #1b2440; }
 /* The toolbar comes no farther up the window than its reach, and notices and cards stop short of that. */
-main { --toolbar-reach: 7.75rem; color: white; user-select: none; -webkit-user-select: none; }
+main { --toolbar-reach: 7.75rem; --switch-height: 2rem; color: white; user-select: none; -webkit-user-select: none; }
+main:has(#spare) { --toolbar-reach: calc(7.75rem + var(--switch-height)); }
 canvas { position: fixed; inset: 0; width: 100%; height: 100%; touch-action: none; }
 canvas.aiming { cursor: crosshair; }
 #crosshair {
@@ -40,14 +41,19 @@ aside dd { margin: 0; font-variant-numeric: tabular-nums; }
 footer { position: fixed; inset: auto 0.5rem 0.9rem; display: grid; justify-items: center; gap: 0.4rem; pointer-events: none; }
 #hint, #keys { margin: 0; padding: 0.15rem 0.8rem; border-radius: 12px; background: rgb(16 20 30 / 60%); font-size: 0.85rem; text-align: center; }
 #waiting { margin: 0; padding: 0.3rem 0.7rem; border-radius: 12px; background: #10141e; color: #f0c06a; font-size: 1rem; text-align: center; text-wrap: balance; }
+#spare { align-content: center; align-items: center; min-height: var(--switch-height); padding: 0 0.8rem; border-radius: 14px; background: rgb(16 20 30 / 84%); color: inherit; font-size: 0.85rem; pointer-events: auto; }
 main:not(:has(#crosshair:focus)) #keys { display: none; }
 footer .panel { display: flex; flex-wrap: wrap; justify-content: center; align-items: center; gap: 0.2rem 0.5rem; padding: 0.35rem; pointer-events: auto; }
 footer button { color: inherit; }
 footer button[aria-pressed=true] { background: #f0c06a; color: #241a08; }
-footer label { gap: 0; width: 11.5rem; font-size: 0.75rem; font-weight: 400; font-variant-numeric: tabular-nums; }
-footer input { min-height: 0; height: 1.1rem; touch-action: none; }
+footer .panel label { gap: 0; width: 11.5rem; font-size: 0.75rem; font-weight: 400; font-variant-numeric: tabular-nums; }
+footer .panel input { min-height: 0; height: 1.1rem; touch-action: none; }
 .tools, .actions { display: flex; gap: 0.15rem; }
 .toasts { --toasts-inset: auto 1rem 9rem auto; max-height: calc(100dvh - 14rem) !important; overflow-y: auto; }
+
+@media (any-pointer: coarse) {
+  main { --switch-height: 2.75rem; }
+}
 
 /* The toolbar wraps in a narrow window, so notices go under the heading. */
 @media (max-width: 1150px) {
@@ -70,4 +76,9 @@ footer input { min-height: 0; height: 1.1rem; touch-action: none; }
   main:has(aside) header { display: none; }
   aside { inset: 0.5rem 0.5rem auto; width: auto; font-size: 0.75rem; }
   aside dl { grid-template-columns: 1fr 1fr; }
+}
+
+/* The toolbar may have a third row here, and the switch stands on that. */
+@media (max-width: 560px) {
+  main:has(#spare) { --toolbar-reach: calc(10.25rem + var(--switch-height)); }
 }

@@ -15,6 +15,7 @@ pub table Tool | label: Str | brush: Brush?  | hint: Str {
 }
 
 pub var tool = Tool.touch
+pub var spares_fields = false
 var requests: List<Request> = []
 var pointers = Pointers()
 
@@ -75,6 +76,9 @@ pub fn choose(chosen: Tool) {
   if chosen != :touch { send(:let_go) }
 }
 
+// A stroke that's under way keeps the setting that it began with.
+pub fn set_spares_fields(is_on: Bool) { @spares_fields = is_on }
+
 pub fn put_brush_away() {
   send(:lift_brush)
   send(:aim_brush(none))
@@ -103,7 +107,7 @@ pub fn press(event: PointerEvent) {
     @leading = :pressed(uv_of(event))
   } else if @tool.brush is some(brush) {
     send(:aim_brush(uv_of(event)))
-    use_tool(:press_brush(brush, spares_fields: false))
+    use_tool(:press_brush(brush, @spares_fields))
   }
 }
 

@@ -21,6 +21,20 @@ fn start_over() {
   input.choose(:spring)
 }
 
+// Enter turns it as well as Space, since Enter presses every other control.
+view SpareSwitch() {
+  <label id="spare">
+    <input
+      type="checkbox"
+      role="switch"
+      checked={input.spares_fields}
+      on.change={input.set_spares_fields(checked)}
+      on.keydown.enter={if not event.repeat { input.set_spares_fields(not input.spares_fields) }}
+    />
+    "Spare the fields"
+  </label>
+}
+
 pub view Toolbar(shows_waiting_stakes: Bool, can_undo: Bool, can_redo: Bool) {
   <footer>
     <p id="keys">"The arrows move the crosshair. Press Enter to tap, or hold it to drag."</p>
@@ -33,6 +47,7 @@ pub view Toolbar(shows_waiting_stakes: Bool, can_undo: Bool, can_redo: Bool) {
       }
     </div>
     <p id="hint">{input.tool.hint}</p>
+    if input.tool.brush is not none { <SpareSwitch/> }
     <div class="panel">
       <div class="tools" role="group" aria-label="Tools">
         for tool in Tool.all {

@@ -135,8 +135,8 @@ pub fn Hillside.is_clear_of_fields(self, cell: Cell) -> Bool {
   @owners[cell] is none and grid.around(cell).all(other => @owners[other] is none)
 }
 
-// Whether it has just the fields of an earlier hillside, in the same order, each with the same land,
-// floor, spillway, spring and water.
+// Whether it has just the fields of an earlier hillside, in the same order, each with the same
+// land, floor, spillway, spring and water.
 pub spec fn Hillside.has_fields_of(self, before: Hillside) -> Bool {
   @fields == before.fields and @owners == before.owners and @water.shares == before.water.shares
 }
