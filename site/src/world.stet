@@ -113,10 +113,23 @@ spec fn World.keeps_fields_of(self, before: World) -> Bool {
   @estate.hillside.keeps_fields_of(before.estate.hillside)
 }
 
+// Whether a brush is down that spares the fields.
+spec fn World.is_sparing(self) -> Bool { @pressed is some(pressed) and pressed.spares_fields }
+
+// Whether a stroke that was sparing the fields still is, and has left every one as it was.
+spec fn World.spares_fields_of(self, before: World) -> Bool {
+  if before.is_sparing() {
+    @is_sparing() and @estate.hillside.has_fields_of(before.estate.hillside)
+  }
+}
+
 pub fn World.pass_time(edit self, seconds: F64) {
   // Time takes no field away, unless a brush is down, and it leaves the springs alone.
   claim if old @pressed is none { @keeps_fields_of(old self) }
   claim @estate.has_springs_of(old @estate)
+
+  // Nor does a brush that spares the fields, however long it's held.
+  claim @spares_fields_of(old self)
 
   // A waiting stake stands until there's water, however long that takes.
   claim if old @pressed is none {
@@ -137,7 +150,7 @@ pub fn World.pass_time(edit self, seconds: F64) {
 // The builders stand back while the ground is being shaped.
 fn World.step(edit self, seconds: F64) {
   claim if old @pressed is none { @pressed is none and @keeps_fields_of(old self) }
-  claim @estate.has_springs_of(old @estate)
+  claim @estate.has_springs_of(old @estate) and @spares_fields_of(old self)
   claim if old @pressed is none {
     @estate.keeps_waiting_stakes_of(old @estate)
   } else {
@@ -181,6 +194,13 @@ pub fn World.obey(edit self, command: Command) {
     :toggle_spring(uv) | :lead_from(uv) => @estate.keeps_routes_of(old @estate, old @spring_at(uv))
     :lead_to(_) => @estate.keeps_routes_of(old @estate, old @led)
     else => identical(@estate.routes, old @estate.routes)
+  }
+
+  // A stroke keeps the setting that it began with, until it's lifted.
+  claim @is_sparing() == match command {
+    :press_brush(_, spares_fields) => spares_fields
+    :lift_brush => false
+    else => (old self).is_sparing()
   }
 
   // A command takes a field away only if it's meant to.

@@ -353,6 +353,26 @@ pub fn Estate.reshape_wild(edit self, heights: [(Cell, Height)]) {
   claim @hillside.has_fields_of(old @hillside)
   claim @has_springs_of(old self) and identical(@routes, old @routes)
 
+  // Each cell that's clear of the fields gets the last height that's given for it, and no other
+  // cell moves.
+  claim every k, (cell, height) in heights {
+    if @hillside.is_clear_of_fields(cell) and every later in heights[k + 1..] { later.0 != cell } {
+      @hillside.ground[cell] == height
+    }
+  }
+
+  claim every cell: Cell {
+    @hillside.ground[cell] == (old @hillside).ground[cell]
+      or (@hillside.is_clear_of_fields(cell) and any given in heights { given.0 == cell })
+  }
+
+  // A dab that moves no ground changes nothing at all.
+  claim if every (cell, height) in heights {
+    height == (old @hillside).ground[cell] or not (old @hillside).is_clear_of_fields(cell)
+  } {
+    identical(self, old self)
+  }
+
   var has_moved = false
   for (cell, height) in heights {
     if height == @hillside.ground[cell] or not @hillside.is_clear_of_fields(cell) { continue }
