@@ -1,5 +1,6 @@
 import random
 import shading { Vec2, vec2 }
+import ./archive
 import ./land/brush { Brush }
 import ./land/mountain
 import ./land/places { cell_near, center_of }
@@ -220,6 +221,19 @@ test "a field that's still being built is spared, and the builders then carry on
   expect session.world.estate.layouts == before.estate.layouts
   wait(edit session, 80)
   expect session.world.estate.spare(0) < 500
+}
+
+test "a stroke spares the fields of a crowded mountain, and of the largest that a file can hold" {
+  set_time_limit(2m)
+  work = if each(true, false) { worlds.crowded(400.0).work() } else { worlds.largest_work() }
+  var session = Session(World.of(work))
+  for k, brush in Brush.all {
+    _ = stroke(edit session, brush, vec2(10 + F32(k) * 180, 126), true)
+  }
+
+  after = session.world.work()
+  expect after.fields == work.fields and after.ground != work.ground
+  expect archive.read(archive.write(after)) == after
 }
 
 // ## Any session
