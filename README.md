@@ -111,9 +111,11 @@ Of every hillside that the program can make:
 Of passing time and every command, apart from Undo, Redo and Open:
 
 - **Every spring has the flow that was last chosen,** even on a new mountain.
-- **Only four things can take a field away:** a brush, while it's held; stopping a
-  spring; turning the flow down below what some spring's fields drink; and a new mountain. Marking
+- **Only four things can take a field away:** a brush, while it's held with the switch off; stopping
+  a spring; turning the flow down below what some spring's fields drink; and a new mountain. Marking
   or leading a spring and turning the flow up leave every field with its land and its water.
+- **A stroke that begins by sparing the fields spares them until it's lifted.** Each keeps its number,
+  land, level, spillway, spring and water. That the switch is what decides this is only tested.
 - A spring goes only with its mountain, or when a tap with the Spring tool is found to be on it. Only
   the lifting of a brush can move one.
 - **Each spring keeps its own route** until it's stopped or led again, even if it moves.
@@ -121,7 +123,12 @@ Of passing time and every command, apart from Undo, Redo and Open:
   mountain goes. Water means 8,000 liters a day to spare, or more than was left over and some of it
   put to use. That stakes begin to wait when they should, and are taken up again, is only tested.
 
-Of each dab of a brush, stopped spring and change of flow:
+Of each dab that spares the fields:
+
+- **It shapes just the cells that are in no field and beside none,** giving each the height that the
+  brush asks for. If that moves no ground, the dab changes nothing at all.
+
+Of each other dab of a brush, stopped spring and change of flow:
 
 - **Every field that remains is an old one,** on the same cells, none of which the brush touched.
 - **No other field is lost without need.** The rules would refuse it among those that remain,
@@ -165,6 +172,8 @@ Of what's worked out for the page:
 - When a stake is passed or given up, that waiting stakes hold up no other spring, and what the page
   shows and says of them.
 - Which cells a brush touches and how far it moves them, and which field or spring is under a tap.
+- That the builders take up ground that was shaped round the fields, and that away from them a brush
+  does the same with the switch on or off. When the switch shows, and what leaves it alone.
 - That the slider, keys, mouse and fingers send the right commands. Two fingers move the camera with
   any tool. The first waits a quarter of a second before it uses a brush or leads a spring, in case
   it's a pinch, and a second finger that comes later ends the stroke or the route for good.
@@ -173,7 +182,7 @@ Of what's worked out for the page:
 - That damaged files, and those beyond the other limits, are refused, and that the page doesn't crash
   on one that's accepted.
 - All of keeping: when it happens, which tab wins, full storage, and setting a damaged copy aside.
-- The toolbar's height, and that no notice or card covers a control, at 13 sizes of window.
+- The toolbar's height, and that no notice or card covers a control, at 14 sizes of window.
 - How the figures are rounded, labeled and kept up to date on the page.
 - The picture. Tests open the page with a GPU, and look for the sky and its reflection, walls,
   creeping fields, rice, spillways, trees, the spring, the village, egrets, the brush, stakes and a
