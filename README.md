@@ -92,21 +92,25 @@ checksum, so one that's edited by hand counts as damaged.
 
 ### Proved
 
+The proofs begin once a press or a key has become a command, and end before anything is drawn. So
+which command is sent, which field or spring is under a tap, and the picture are only tested.
+
 Of every hillside that the program can make:
 
 - **Earth cut equals earth filled** in every terrace, to the liter, and its floor is flat to within
   a millimeter. Ground outside the fields is untouched, so terracing never changes how much earth
   the mountain has.
-- **No wall is over 3 m,** between a field's cell and any cell that shares a side with it.
+- **No wall is over 3 m,** between a field's cell and any cell that shares a side with it. Wild
+  ground a meter farther out may rise or drop by any amount.
 - **Water passes only to lower fields.** Each field is fed by a higher spring or by an older, higher
   field, through a spillway that joins the two.
 - **Each field is in one piece,** so water never jumps over wild ground.
 - **No field is short.** Each takes in 10 liters a day for each square meter, and all that it passes
   on. No spring gives more than its flow, and what its fields don't drink is spare.
-- **A new field takes no land or water from an older one.** It's refused only if its plot isn't
-  free, in one piece, listed in order and joined to a source, it isn't lower than that source, the
-  spring has too little to spare, or its floor would be more than about half the wall limit from the
-  original ground under it or beside it. A refusal changes nothing.
+- **A new field takes no land or water from an older one.** A plot that the builders propose is
+  accepted if it's free, in one piece and joined to a higher spring or field, there's water to spare
+  for it, and its floor is within 1.5 m of the original ground under it and beside it. Otherwise it's
+  refused, and nothing changes.
 
 Of passing time and every command, apart from Undo, Redo and Open:
 
@@ -115,13 +119,13 @@ Of passing time and every command, apart from Undo, Redo and Open:
   a spring; turning the flow down below what some spring's fields drink; and a new mountain. Marking
   or leading a spring and turning the flow up leave every field with its land and its water.
 - **A stroke that begins by sparing the fields spares them until it's lifted.** Each keeps its number,
-  land, level, spillway, spring and water. That the switch is what decides this is only tested.
-- A spring goes only with its mountain, or when a tap with the Spring tool is found to be on it. Only
-  the lifting of a brush can move one.
+  land, level, spillway, spring and water.
+- A spring goes only when it's stopped, or with its mountain. Only the lifting of a brush can move one.
 - **Each spring keeps its own route** until it's stopped or led again, even if it moves.
 - **A waiting stake stands until there's water,** unless its spring is stopped or led again, or the
-  mountain goes. Water means 8,000 liters a day to spare, or more than was left over and some of it
-  put to use. That stakes begin to wait when they should, and are taken up again, is only tested.
+  mountain goes. The wait can end only if the spring has 8,000 liters a day to spare, or has gained
+  water and built with it. That stakes begin to wait when they should, and are taken up again, is
+  only tested.
 
 Of each dab that spares the fields:
 
@@ -131,23 +135,25 @@ Of each dab that spares the fields:
 Of each other dab of a brush, stopped spring and change of flow:
 
 - **Every field that remains is an old one,** on the same cells, none of which the brush touched.
-- **No other field is lost without need.** The rules would refuse it among those that remain,
-  wherever its spillway was put.
+- **No other field is lost without need.** One that the brush didn't touch goes only if it can't be
+  walled or watered beside those that remain, by any spillway.
 - **Stopping a spring takes no field that another was watering.** Each keeps its land, its spillway
-  and its spring. So do all of a spring's fields after a dab that covers none of their cells and none
-  beside them, or a change to a flow that's enough for them, whatever befalls the other springs.
+  and its spring.
+- A spring also keeps all of its fields if the brush stays off them and the cells beside them, or if
+  the new flow is enough for them, whatever happens to the other springs.
 
 Of work that's put by and brought back:
 
 - **It comes back exactly,** with every height, spring, stake, field, level and spillway, and the same
-  next mountain. Writing it as a file and unpacking that loses nothing.
-- **Whatever is opened is a hillside that keeps every rule above,** with at most six springs and a flow
-  that the slider has. It's never repaired.
-- **The hillside's rules never refuse work that the page put by,** so Undo and Redo can always build
-  it again. That such work is within a file's other limits is only tested.
-- A step is recorded with the work as it stood when it began, and leaves nothing to redo. Between
-  steps, Undo gives that work back, and Redo the work as that Undo found it. The last 20 steps are
-  never forgotten. Which commands begin and end a step is only tested.
+  next mountain.
+- **A saved file holds all of the work,** and gives just that if it's accepted. That Open accepts
+  every file that Save wrote, and a reload every copy that the browser kept, is only tested.
+- **Whatever is opened keeps the rules for earth, walls and water,** with at most six springs and a
+  flow that the slider has. It's never repaired.
+- **Undo and Redo can always bring the work back.** Between steps, Undo gives the work as it stood when
+  the last recorded step began, and Redo the work as that Undo found it.
+- Recording a step leaves nothing to redo, and keeps at least the last 20. That it keeps 30, and that
+  every step is recorded, including New mountain, a stopped spring and Open, is only tested.
 - Bringing work back puts out the chain, lifts the brush, and leaves the camera and the hour alone.
 
 Of what's worked out for the page:
@@ -157,8 +163,9 @@ Of what's worked out for the page:
 - So are a card's: its field's area, level, cut, fill, highest wall, what it drinks and passes on,
   and how many fields are above it in its chain.
 - The fields chosen to be lit are just those in the touched field's chain, which runs from the spring
-  with each feeding the next. The thread's course runs cell by cell from that spring to the field,
-  over no wild ground, and finding it can't panic.
+  with each feeding the next.
+- The thread of light has a course that runs cell by cell from that spring to the field, over no wild
+  ground, and finding it can't panic.
 
 ### Only tested
 
