@@ -61,3 +61,72 @@ can't be touched.**
 - **Should the page take taps while its GPU is lost?** It then says only "This page needs WebGPU", and
   has no Save or Undo. With Spring chosen, a click where the spring had been stopped it once the GPU
   came back, and all 303 fields went.
+
+## 2027-01-09, a second review, at 0b2492c
+
+Three more bugs. The code hasn't changed since the review above, so its two are still open. Pixels
+and "Grown" are as they are there.
+
+**Tried,** on the page in a test's tab unless it says otherwise:
+
+- The picture with two springs, with a spring in a pit, on a phone that's turned on its side, and
+  after two hours on the page's clock.
+- The slider while stakes wait, a mouse together with a finger or the crosshair, and shortcuts with
+  the focus on the switch or on a button that has just been disabled.
+- Taps on 70 fields, on a phone at three times the density. Each opened the right card, with the right
+  area, and a cut and a fill that were equal and matched the ground.
+- A stroke, the lowest flow and Undo on the largest file, of 10,878 fields.
+- Natively, 6,000 files with one byte changed and the checksum mended. The 825 that were accepted
+  played on without a panic, and were accepted again once saved.
+- Natively, 289 lone springs on 40 mountains. Each built a field, and its file was accepted.
+- Not tried: a real GPU, a real phone, or another browser.
+
+### Bugs
+
+**1. A spring vanishes from the picture as fields grow round it, though it still waters them.**
+
+- Input: as a first visit opens, choose Spring and tap pixel (600, 400). Wait 60 seconds. Or, with just
+  one spring: press New mountain, tap (700, 400), and wait 5 seconds.
+- Right: the spring's pool and red banner show until it's stopped. It's led by a drag from it and
+  stopped by a tap on it, so it has to be seen.
+- Seen: in the first case the pool and banner show at first, and are gone after 60 seconds, when the
+  spring waters 154 fields. Its village is missing too, and a reload brings neither back. After 150
+  seconds, a tap with Spring on what looks like plain terraces there stops the hidden spring, and 396
+  fields become 294, until Undo. In the second case there are 17 fields, and no spring in sight.
+- It's common. Natively, a field was built right behind 24 of 35 second springs that were marked as
+  the page opened, and 3 of 43 lone ones. The two cases above are of that kind, and are the only ones
+  that I looked at.
+
+**2. Turning the flow up and back takes waiting stakes away, and Undo can't bring them back.**
+
+- Input: Grown, choose Spring, and drag from the spring at (392, 214) to (880, 480) in eight equal
+  moves, so that 8 stakes wait. Drag the slider from 500 to 800, hold it for a second, and drag it back
+  to 500 before letting go. Press Undo.
+- Right: all 8 stakes are waiting. README.md counts "each route and how far it has got" as work, and a
+  drag of the slider as a step unless it changes nothing. So either the drag leaves the stakes alone,
+  or one Undo restores them.
+- Seen: after the drag there are still 303 fields, but 6 of the 8 stakes have gone. The drag isn't a
+  step, so Undo takes back the lead and leaves no stakes, and Redo gives only the last 2. If the page
+  is reloaded before the drag, Undo stays disabled. Pressing the right arrow on the slider, and the
+  left half a second later, loses the same 6.
+
+**3. A nudge of the mouse carries off a stroke that a finger or the keyboard is making.**
+
+- Input: Grown, choose Raise, and leave the mouse resting at (392, 240). Hold a finger on the hilltop
+  at (480, 130) for 2 seconds. Halfway through, move the mouse one pixel, with no button down.
+- Right: only the ground under the finger rises, and all 303 fields stay, as they do without the nudge.
+  Nothing was pressed on the fields.
+- Seen: the brush jumps to the mouse and raises the ground there, and all 303 fields go. Undo brings
+  them back. The same nudge takes all 303 while Enter is held on the crosshair, 20 steps above the
+  middle, where it otherwise changes nothing.
+
+### For the owner to decide
+
+- **Should the page say when a spring has nowhere to flow?** Grown, hold Flatten on the spring at
+  (392, 214) for 10 seconds. A minute later there are still no fields and no notice, though the hint
+  says "Gentle ground gives broad pools." After 3 seconds of Lower there, just one field grows back. On
+  an untouched mountain it's rare: 2 of the 289 springs stopped at three fields or fewer, such as the
+  one at (300, 264) after seven presses of New mountain.
+- **Should looking through new mountains be able to cost the finished one?** Grown, press New mountain
+  31 times. Undo then reaches only bare mountains, and the browser's copy is bare too, so the 303
+  fields are gone for good with no warning. This is the limit of 30 steps as README.md gives it.
