@@ -1,7 +1,16 @@
+import random
 import test_tabs { BrowserTab, wait }
+import ../archive
 import ../land/places { cell_near }
-import ../tabs { click, color, look_after, open, pixel_at, saved_work, tap, totals }
+import ../land/route { Route }
+import ../land/work { Work }
+import ../pointing { spring_under }
+import ../rules/grid
+import ../tabs {
+  click, color, look_after, open, open_file, pixel_at, saved_work, tap, totals, window,
+}
 import ../world { World }
+import ../worlds { uv_of }
 import ./camera { project }
 
 // From the spot where a spring stands to the middle of its pool, and of its banner.
@@ -46,4 +55,69 @@ test "a lone spring shows among its fields, and a tap on its pool stops it" with
   expect shows(tab, spring, world)
   tap(tab, pixel_at(world, foot_of(spring) + to_pool))
   expect totals(tab) == "No spring yet"
+}
+
+// ## Any spring
+
+// Opens a world in which no spring has higher ground in front of it. Each has to show in the
+// window, where a tap finds it.
+fn expect_every_spring_to_show(tab: BrowserTab, world: World) {
+  open_file(tab, "mountain", archive.write(world.work()))
+  look_after(tab, 0s)
+  for k, spring in on(world.estate) {
+    for part in [to_pool, to_banner] {
+      pixel = pixel_at(world, foot_of(spring) + part)
+      expect 0 < pixel.x < window.x and 0 < pixel.y < window.y
+    }
+
+    expect shows(tab, spring, world)
+    expect spring_under(foot_of(spring) + to_pool, world.estate.hillside)
+      == world.estate.hillside.springs[k]
+  }
+}
+
+// Each spring is some 18 m behind the last, where that one's houses and other fields will come.
+test "every spring shows, among the fields and villages of the others" with test_tabs {
+  set_time_limit(20m)
+  tab = open()
+  for seed in 0..4 {
+    var rng = random.new(seed), world = World()
+    world.obey(:new_mountain)
+    world.obey(:set_flow(80_000))
+    var place = vec2(F32(120 + rng.below(140)), 190)
+    for _ in 0..6 {
+      world.obey(:toggle_spring(uv_of(world, place)))
+      place += vec2(F32(rng.below(19) - 9), F32(-16 - rng.below(6)))
+    }
+
+    expect world.estate.hillside.springs.size == 6
+    world.pass_time(F64(20 + rng.below(60)))
+    expect_every_spring_to_show(tab, world)
+  }
+}
+
+test "every spring shows, at any edge of the map and however high or low" with test_tabs {
+  set_time_limit(20m)
+  (tab, height) = (open(), each(0, grid.max_height))
+  springs = [(0, 0), (383, 0), (0, 128), (383, 128), (190, 255), (383, 255)].filter_map(
+    ((column, row)) => grid.cell_at(column, row)
+  )
+  var world = World.of(Work {
+    seed: 1,
+    flow: 20_000,
+    ground: List.filled(grid.cell_count, height),
+    springs,
+    routes: springs.map(_ => Route()),
+    fields: [],
+    circles: [],
+    sites: [],
+  })
+
+  // The picture is a little taller than the window.
+  if height == 0 {
+    tab.press("down")
+    world.obey(:move_camera(vec2(0.5, 0.5), vec2(0, -0.1), 1))
+  }
+
+  expect_every_spring_to_show(tab, world)
 }
