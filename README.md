@@ -35,6 +35,10 @@ fields are settled in two rounds, each oldest first.
    spillway. One that can't be fed yet is tried again after the rest. From then on they count as
    younger than every field of the first round.
 
+**A spring shows until it's stopped,** unless higher ground stands in front of it. No field, house or
+cloud covers it, and one at the very edge of the map is drawn just inside the picture. Its village
+needs wild ground, so a spring among fields may have none.
+
 **With "Spare the fields" on, a brush goes round them,** even those that are still being built. Each
 keeps its number, land, level, spillway and spring.
 

@@ -2,6 +2,7 @@
 import shading { Vec2, vec2 }
 import ./land/places { cell_near, cells_within, center_of, meters }
 import ./picture/camera { project }
+import ./picture/springs
 import ./rules/grid { Cell }
 import ./rules/hillside { Hillside }
 
@@ -32,6 +33,6 @@ pub fn spring_under(spot: Vec2, hillside: Hillside) -> Cell? {
 
 // How far a spot is from a spring's pool, or from its banner, which is a smaller target.
 fn miss(spot: Vec2, spring: Cell, hillside: Hillside) -> F32 {
-  from_foot = spot - project(center_of(spring), meters(hillside.ground[spring]))
+  from_foot = spot - springs.spot_of(spring, hillside)
   min((from_foot - vec2(0, -1.4)).length(), (from_foot - vec2(0, -9.2)).length() + 3)
 }

@@ -3,7 +3,6 @@ import ./land/estate { Estate }
 import ./land/mountain
 import ./picture/light { Light }
 import ./picture/scenery { Piece }
-import ./picture/springs
 import ./picture/terrain { Terrain }
 
 // The spot where part of a piece is drawn. Its own coordinates run from -1 to 1.

@@ -12,6 +12,12 @@ pub fn project(place: Vec2, height: F32) -> Vec2 { vec2(place.x, place.y * tilt 
 const top_left = vec2(3, -92)
 const full_size = vec2(378, 240)
 
+// The nearest spot that has this much of the picture to its left and above it, and this much to its
+// right and below it.
+pub fn within_picture(spot: Vec2, before: Vec2, after: Vec2) -> Vec2 {
+  spot.max(top_left + before).min(top_left + full_size - after)
+}
+
 const closest_zoom: F32 = 5
 
 // At a zoom of 1, the picture just covers the window. `aspect` is its width over its height.

@@ -42,14 +42,15 @@ fn Works.new(estate: Estate, touch: Touch?) -> Works {
   beads = if touch is some(touched) { chain.thread(touched, estate.hillside) } else { [] }
   Works {
     falls: gpu.Buffer.of(spillways.on(estate)),
-    buildings: gpu.Buffer.of(
-      (springs.on(estate) + village.on(estate)).sorted_by(piece => piece.place.y)
-    ),
+    // The springs come last, so that no house or hut covers one.
+    buildings: gpu.Buffer.of(far_to_near(village.on(estate)) + far_to_near(springs.on(estate))),
     beads: gpu.Buffer.of(beads),
     field_count: estate.hillside.fields.size,
     touch,
   }
 }
+
+fn far_to_near(pieces: [Piece]) -> List<Piece> { pieces.sorted_by(piece => piece.place.y) }
 
 pub fn Scene.new(world: World) -> Scene {
   var terrain = Terrain(world.estate)

@@ -15,10 +15,11 @@ pub type Kind = broadleaf | blossom | fir | spring | house | hut | farmer
 // time `from`.
 pub data Piece { kind: Kind, place: Vec2, height: F32, size: F32, whim: F32, from: F32 = -1e9 }
 
-// A piece grows as it comes, and shrinks away if the builders of a field come for its ground.
+// A piece grows as it comes. A tree or a house shrinks away if the builders of a field come for its
+// ground.
 pub fn Piece.quad(self, terrain: Terrain, time: F32) -> Quad {
-  belongs_in_field = @kind is :hut | :farmer
-  time_left: F32 = if belongs_in_field { 1 } else { -terrain.paddy_at(@place).age_at(@place, time) }
+  gives_way = @kind is :broadleaf | :blossom | :fir | :house
+  time_left: F32 = if gives_way { -terrain.paddy_at(@place).age_at(@place, time) } else { 1 }
   half = @size / 2 * smoothstep(0, 1, time - @from) * smoothstep(0, 0.5, time_left)
   Quad.square(project(@place, @height) - vec2(0, half * 0.9), half)
 }
@@ -36,7 +37,9 @@ pub fn Piece.color_at(self, pixel: Fragment, here: Conditions, pixel_size: F32) 
   // A patch of shadow at its foot settles it on the ground.
   shadow = smoothstep(1, 0.5, ((at - vec2(0, 0.84)) / vec2(0.9, 0.16)).length()) * 0.45
   alpha = color.a + shadow * (1 - color.a)
+
+  // A spring has to be found, even in the cloud.
   sunk = mist.sunk_share(@place, @height + @size * 0.3 * (1 - at.y), here.mist)
   mist.through_haze(color.rgb() * (color.a / max(alpha, 0.001)), @place, here.light)
-    .with_alpha(alpha * (1 - sunk))
+    .with_alpha(if @kind == :spring { alpha } else { alpha * (1 - sunk) })
 }

@@ -2,17 +2,33 @@
 import shading { Rgba, Vec2, abs, noise, rgb, sin, smoothstep, vec2 }
 import ../land/estate { Estate }
 import ../land/places { center_of, meters }
+import ../rules/grid { Cell }
+import ../rules/hillside { Hillside }
+import ./camera { lift, project, tilt, within_picture }
 import ./light { Light }
 import ./scenery { Piece }
 
-// It's set a little behind its cell, so that the pool ends where the spillway begins.
+// The spot where a spring is drawn. The map reaches a little beyond the picture, so a spring out
+// there is brought in until its pool and banner show.
+pub fn spot_of(spring: Cell, hillside: Hillside) -> Vec2 {
+  spot = project(center_of(spring), meters(hillside.ground[spring]))
+  within_picture(spot, vec2(2, 11), vec2(2, 0))
+}
+
 pub fn on(estate: Estate) -> List<Piece> {
-  estate.hillside.springs.map(cell => Piece {
-    kind: :spring,
-    place: center_of(cell) - vec2(0, 0.6),
-    height: meters(estate.hillside.ground[cell]),
-    size: 11,
-    whim: 0,
+  estate.hillside.springs.map(cell => {
+    // One that's brought down the picture comes forward, so as not to sink into the ground.
+    spot = spot_of(cell, estate.hillside)
+    row = max(center_of(cell).y, (spot.y + meters(estate.hillside.ground[cell]) * lift) / tilt)
+
+    // It's set a little behind its cell, so that the pool ends where the spillway begins.
+    Piece {
+      kind: :spring,
+      place: vec2(spot.x, row - 0.6),
+      height: (row * tilt - spot.y) / lift,
+      size: 11,
+      whim: 0,
+    }
   })
 }
 

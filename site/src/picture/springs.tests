@@ -5,13 +5,11 @@ import ../land/places { cell_near }
 import ../land/route { Route }
 import ../land/work { Work }
 import ../pointing { spring_under }
-import ../rules/grid
 import ../tabs {
   click, color, look_after, open, open_file, pixel_at, saved_work, tap, totals, window,
 }
 import ../world { World }
 import ../worlds { uv_of }
-import ./camera { project }
 
 // From the spot where a spring stands to the middle of its pool, and of its banner.
 const to_pool = vec2(0, -1)
