@@ -1,7 +1,8 @@
 // Worlds that several files of tests begin with.
+import random
 import shading { Vec2, vec2 }
 import ./land/brush { Brush }
-import ./land/places { cell_near }
+import ./land/places { cell_near, cells_within }
 import ./land/route { Route }
 import ./land/work { Circle, FieldRecord, Work }
 import ./rules/grid
@@ -35,6 +36,19 @@ pub fn crowded(seconds: F64) -> World {
 
   world.pass_time(seconds)
   world
+}
+
+// The same world with sheer rocks and pits on its wild ground, from one cell wide to 16 m, and of
+// any height or depth.
+pub fn with_rocks(world: World, seed: Int) -> World {
+  var rng = random.new(seed), estate = copy world.estate
+  for _ in 0..120 {
+    place = vec2(F32(rng.below(grid.columns)), F32(100 + rng.below(115))) + 0.5
+    height: grid.Height = min(rng.below(140_000), grid.max_height)
+    estate.reshape_wild(cells_within(F32(1 + rng.below(8)), place).map(cell => (cell, height)))
+  }
+
+  World.of(estate.work(world.seed))
 }
 
 // The most fields that a map can hold, each 3 m square and a millimeter below the one that feeds

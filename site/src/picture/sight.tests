@@ -1,11 +1,16 @@
 import test_tabs { BrowserTab, css, wait }
+import ../archive
 import ../land/mountain
 import ../land/places { cell_near }
+import ../pointing { field_cell_under, place_under }
 import ../rules/grid { Height }
 import ../tabs {
-  brightness, click, field_count, look_after, open_grown, point, saved_work, tap, window,
+  brightness, click, color, drag, has_stake, open, open_file, pixel_at, pixel_on, world_after,
+  field_count, look_after, open_grown, point, saved_work, tap, window,
 }
 import ../world { World }
+import ../worlds { with_rocks }
+import ./chain { Touch }
 
 with test_tabs
 
@@ -61,4 +66,67 @@ test "rock hides the field behind it from the eye and from a tap, until it's und
   expect brightness(tab, pixel) > 120
   tap(tab, pixel)
   expect tab.texts(css("aside h2")) == ["Field 52"]
+}
+
+// ## Any rock
+
+// At noon the water and the sky are blue or white, and no rock or tree is.
+fn is_blue(tab: BrowserTab, pixel: Vec2) -> Bool {
+  seen = color(tab, pixel)
+  seen.b > max(seen.r, 150)
+}
+
+test "nothing shows through rock of any shape, and a tap finds each field that shows beside it" {
+  set_time_limit(20m)
+  (tab, plain) = (open(), world_after(70))
+  (before, world) = (plain.estate.hillside, with_rocks(plain, each(1, 2)))
+  hillside = world.estate.hillside
+  wait(45s)
+  open_file(tab, "rocks", archive.write(world.work()))
+  look_after(tab, 0s)
+
+  var on_rock = 0, on_water = 0
+  for k in 0..4000 {
+    pixel = vec2(F32(k * 53 % 960), F32(100 + k / 10))
+    spot = world.camera.spot_at((pixel + 0.5) / window)
+    if is_on_rock(spot, hillside.ground, before.ground) {
+      on_rock += 1
+      expect not is_blue(tab, pixel) and field_cell_under(spot, hillside) is none
+    } else if place_under(spot, before) is some(place)
+        and before.owners[cell_near(place)] is not none
+        and is_blue(tab, pixel) {
+      on_water += 1
+      expect field_cell_under(spot, hillside) is not none
+    }
+  }
+
+  expect on_rock > 100 and on_water > 500
+}
+
+test "rock hides the stakes and the thread of light that are behind it" {
+  set_time_limit(20m)
+  tab = open_grown()
+  tab.click("Spring")
+  drag(tab, vec2(392, 214), vec2(880, 480))
+  (led, stake) = (World.of(saved_work(tab)), vec2(514, 280))
+  look_after(tab, 0s)
+  expect has_stake(tab, stake)
+
+  var estate = copy led.estate
+  estate.reshape_wild(places.cells_within(20, vec2(207, 155)).map(cell => (cell, grid.max_height)))
+  open_file(tab, "rock", archive.write(estate.work(led.seed)))
+  look_after(tab, 0s)
+  expect not has_stake(tab, stake) and has_stake(tab, vec2(880, 480))
+
+  tab.click("Touch")
+  tap(tab, vec2(640, 330))
+  look_after(tab, 2s)
+  cell = field_cell_under(led.camera.spot_at(vec2(640, 330) / window), estate.hillside)
+    else panic("there's a field there")
+  field = estate.hillside.owners[cell] else panic("there's a field there")
+  beads = chain.thread(Touch { field, at: 0 }, estate.hillside)
+  hidden =
+    beads.filter(bead => is_on_rock(bead.spot, estate.hillside.ground, led.estate.hillside.ground))
+  expect hidden.size > 20 and hidden.all(bead => brightness(tab, pixel_at(led, bead.spot)) < 120)
+  expect brightness(tab, pixel_at(led, beads[20].spot)) > 170
 }
