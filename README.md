@@ -39,6 +39,9 @@ fields are settled in two rounds, each oldest first.
 cloud covers it, and one at the very edge of the map is drawn just inside the picture. Its village
 needs wild ground, so a spring among fields may have none.
 
+**Ground is solid at any height.** It carries its trees, and hides the fields, stakes and light behind
+it. A tap with Touch finds the field that shows there, and none from far up a rock's face.
+
 **With "Spare the fields" on, a brush goes round them,** even those that are still being built. Each
 keeps its number, land, level, spillway and spring.
 
@@ -217,7 +220,8 @@ It's all in site/src.
   salvage.stet have the claims about changing the land, and route.stet decides when stakes wait.
   work.stet is the work as plain data.
 - picture/ draws it, with flat passes and quads, and no meshes or images. Start with scene.stet.
-  plan.stet turns the cells into curves.
+  plan.stet turns the cells into curves, and sight.stet finds the place that shows at each pixel.
+  Trees, stakes and taps go by relief.stet, which says how high the land is drawn.
 - world.stet carries out a person's commands, report.stet works out the figures, and app.stet is the
   page. input.stet makes the commands, from a mouse, fingers or crosshair.stet.
 - session.stet groups commands into steps for history.stet. archive.stet turns the work into bytes

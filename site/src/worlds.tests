@@ -38,13 +38,14 @@ pub fn crowded(seconds: F64) -> World {
   world
 }
 
-// The same world with sheer rocks and pits on its wild ground, from one cell wide to 16 m, and of
-// any height or depth.
+// The same world with sheer rocks and pits on the wild ground beside its fields, from one cell wide
+// to 16 m, and of any height or depth.
 pub fn with_rocks(world: World, seed: Int) -> World {
   var rng = random.new(seed), estate = copy world.estate
-  for _ in 0..120 {
-    place = vec2(F32(rng.below(grid.columns)), F32(100 + rng.below(115))) + 0.5
+  for _ in 0..300 {
+    place = vec2(F32(rng.below(grid.columns)), F32(60 + rng.below(155))) + 0.5
     height: grid.Height = min(rng.below(140_000), grid.max_height)
+    if estate.hillside.owners[cell_near(place - vec2(0, 12))] is none { continue }
     estate.reshape_wild(cells_within(F32(1 + rng.below(8)), place).map(cell => (cell, height)))
   }
 

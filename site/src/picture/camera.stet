@@ -8,6 +8,9 @@ pub const lift: F32 = 0.8
 
 pub fn project(place: Vec2, height: F32) -> Vec2 { vec2(place.x, place.y * tilt - height * lift) }
 
+// The height at which a row of the map is drawn at a spot.
+pub fn height_for(spot: Vec2, row: F32) -> F32 { (row * tilt - spot.y) / lift }
+
 // All of the picture that can be shown.
 const top_left = vec2(3, -92)
 const full_size = vec2(378, 240)

@@ -1,6 +1,6 @@
 // The light that runs from the spring to a field that's been touched.
 import graphics { Fragment }
-import shading { Quad, Rgba, Vec2, exp, fract, rgb, saturate, smoothstep }
+import shading { Quad, Rgba, Vec2, Vec3, exp, fract, rgb, saturate, smoothstep }
 import ../land/places { center_of, meters }
 import ../land/stream
 import ../rules/hillside { Hillside }
@@ -16,7 +16,7 @@ const travel_seconds: F32 = 1.3
 pub data Touch { field: Size, at: F32 }
 
 // A point on the thread of light, which is `along` meters from the spring and lit at `lit_at`.
-pub data Bead { spot: Vec2, along: F32, lit_at: F32 }
+pub data Bead { place: Vec2, spot: Vec2, along: F32, lit_at: F32 }
 
 // When each field of the chain lights up.
 pub fn lit_fields(touch: Touch, hillside: Hillside) -> Map<Size, F32> {
@@ -37,29 +37,34 @@ pub fn lit_fields(touch: Touch, hillside: Hillside) -> Map<Size, F32> {
 }
 
 pub fn thread(touch: Touch, hillside: Hillside) -> List<Bead> {
-  var spots = stream.course(hillside, touch.field)
-    .map(cell => project(center_of(cell), meters(hillside.surface[cell])))
-  for _ in 0..2 { spots = rounded(eased(spots)) }
-  List.filled_by(spots.size, k => Bead {
-    spot: spots[k],
+  var points = stream.course(hillside, touch.field)
+    .map(cell => Vec3.of(center_of(cell), meters(hillside.surface[cell])))
+  for _ in 0..2 { points = rounded(eased(points)) }
+  List.filled_by(points.size, k => Bead {
+    place: points[k].xy(),
+    spot: project(points[k].xy(), points[k].z),
     along: F32(k) / 4,
-    lit_at: touch.at + travel_seconds * F32(k) / F32(spots.size),
+    lit_at: touch.at + travel_seconds * F32(k) / F32(points.size),
   })
 }
 
 // Irons out the steps from one cell to the next, and leaves the ends where they are.
-fn eased(spots: [Vec2]) -> List<Vec2> {
-  List.filled_by(spots.size, k => {
-    if 0 < k < spots.size - 1 { (spots[k - 1] + spots[k] + spots[k + 1]) / 3 } else { spots[k] }
+fn eased(points: [Vec3]) -> List<Vec3> {
+  List.filled_by(points.size, k => {
+    if 0 < k < points.size - 1 {
+      (points[k - 1] + points[k] + points[k + 1]) / 3
+    } else {
+      points[k]
+    }
   })
 }
 
 // Cuts every corner of a line, which also doubles its points.
-fn rounded(spots: [Vec2]) -> List<Vec2> {
-  var result = List<Vec2>()
-  for k in 0..spots.size {
-    (before, after) = (spots[max(k - 1, 0)], spots[min(k + 1, spots.size - 1)])
-    result.extend([spots[k].mix(before, 0.25), spots[k].mix(after, 0.25)])
+fn rounded(points: [Vec3]) -> List<Vec3> {
+  var result = List<Vec3>()
+  for k in 0..points.size {
+    (before, after) = (points[max(k - 1, 0)], points[min(k + 1, points.size - 1)])
+    result.extend([points[k].mix(before, 0.25), points[k].mix(after, 0.25)])
   }
 
   result

@@ -2,9 +2,9 @@
 import graphics { Fragment }
 import shading { Quad, Rgb, Rgba, Vec2, abs, rgb, sin, smoothstep, vec2 }
 import ../land/brush { brush_radius }
-import ../land/places { cell_near, meters }
 import ../world { World }
 import ./camera { project }
+import ./relief
 import ./shot { Shot }
 
 const chalk = rgb(1.5, 1.4, 1.1)
@@ -22,10 +22,14 @@ pub fn with_brush(color: Rgb, place: Vec2, brush: Vec2?, shot: Shot) -> Rgb {
   color.mix(chalk, max(ring * 0.7, contour * smoothstep(0, -8, outside) * 0.25))
 }
 
-// The spot where each stake stands.
-pub fn stakes(world: World, with_waiting: Bool) -> List<Vec2> {
-  world.estate.stakes_ahead(with_waiting: with_waiting)
-    .map(place => project(place, meters(world.estate.hillside.surface[cell_near(place)])))
+// `foot` is the spot where it stands.
+pub data Stake { place: Vec2, foot: Vec2 }
+
+pub fn stakes(world: World, with_waiting: Bool) -> List<Stake> {
+  world.estate.stakes_ahead(with_waiting: with_waiting).map(place => Stake {
+    place,
+    foot: project(place, relief.surface_at(place, world.estate.hillside)),
+  })
 }
 
 pub fn stake_quad(foot: Vec2) -> Quad { Quad.square(foot - vec2(0, 3.3), 4.4) }

@@ -32,9 +32,11 @@ fn cloud_sea(spot: Vec2, haze: Rgb, light: Light) -> Rgb {
   haze.mix(hollow.mix(haze * 0.9 + light.colors.rays * 0.2, top), smoothstep(30, 70, nearness))
 }
 
-// How far a point has sunk into the cloud, from 0 to 1. The front of the map is always lost in it.
+// How far a point has sunk into the cloud, from 0 to 1. It's banked up over the front of the map,
+// where only ground that has been raised stands clear of it.
 pub fn sunk_share(place: Vec2, height: F32, drift: F32) -> F32 {
-  max(smoothstep(29, 13, height + drift * 24), smoothstep(240, 254, place.y + drift * 12))
+  bank = smoothstep(240, 254, place.y + drift * 12) * smoothstep(56, 44, height + drift * 12)
+  max(smoothstep(29, 13, height + drift * 24), bank)
 }
 
 // The back of the mountain is a little bluer than its front.

@@ -9,6 +9,7 @@ import shading { Camera2d, Vec2, abs, floor, mix, modulo, rgba, round, saturate,
 import ../land/layout { Layout }
 import ../land/places { map_size }
 import ../rules/grid { columns, rows }
+import ./relief { spline }
 import ./terrain { Ground, Terrain }
 
 // A wall leans back this far on each side of its contour, in meters.
@@ -79,13 +80,6 @@ inline fn neighbor(k: Int, place: Vec2, terrain: Terrain) -> Neighbor {
   }
 }
 
-// A quadratic B-spline's value and slope.
-fn spline(offset: F32) -> Vec2 {
-  if abs(offset) < 0.5 { return vec2(0.75 - offset * offset, -2 * offset) }
-  rest = 1.5 - abs(offset)
-  vec2(rest * rest / 2, if offset > 0 { -rest } else { rest })
-}
-
 // The lie of the original ground.
 data Lie {
   height: F32 = 0,
@@ -151,6 +145,9 @@ fn share_of_newer(by_cells: F32, older: Layout, place: Vec2) -> F32 {
 }
 
 // ## Reading it
+
+// How many pixels it has from the back of the map to the front.
+pub fn Plan.rows(self) -> Int { @heights.height }
 
 pub fn Plan.height_at(self, place: Vec2) -> F32 {
   heights = @heights.sample(place / map_size)

@@ -5,10 +5,11 @@ import graphics { Fragment, Frame, RenderPass }
 import shading { Rgb, Vec2, transparent }
 import ../land/estate { Estate }
 import ../world { World }
+import ./camera { height_for }
 import ./chain { Bead, Touch }
 import ./egrets
 import ./film
-import ./markers
+import ./markers { Stake }
 import ./mist
 import ./scenery { Piece }
 import ./shot { Shot }
@@ -97,7 +98,8 @@ fn land_color(pixel: Fragment, terrain: Terrain, brush: Vec2?, shot: Shot) -> Rg
   backdrop = shot.weather.backdrop(pixel.position_2d())
   place = shot.sight.place_at(pixel) else return backdrop
   color = slope.color(place, pixel.position_2d(), terrain, shot)
-  sunk = mist.sunk_share(place, shot.plan.height_at(place), shot.weather.at(place).mist)
+  sunk =
+    mist.sunk_share(place, height_for(pixel.position_2d(), place.y), shot.weather.at(place).mist)
   markers.with_brush(
     mist.through_haze(color, place, shot.weather.light).mix(backdrop, sunk),
     place,
@@ -135,16 +137,22 @@ fn Works.draw_thread(self, edit pass: RenderPass, shot: Shot) {
     @beads,
     :add,
     bead => bead.quad(),
-    (pixel, bead) => bead.color_at(pixel, shot.time),
+    (pixel, bead) => {
+      if shot.sight.hides(pixel, bead.place) { return none }
+      bead.color_at(pixel, shot.time)
+    },
   )
 }
 
-fn draw_stakes(edit pass: RenderPass, stakes: [Vec2], shot: Shot) {
+fn draw_stakes(edit pass: RenderPass, stakes: [Stake], shot: Shot) {
   pass.draw_quads(
     gpu.Buffer.of(stakes),
     :alpha,
-    foot => markers.stake_quad(foot),
-    (pixel, _) => markers.stake_color(pixel, shot),
+    stake => markers.stake_quad(stake.foot),
+    (pixel, stake) => {
+      if shot.sight.hides(pixel, stake.place) { return none }
+      markers.stake_color(pixel, shot)
+    },
   )
 }
 

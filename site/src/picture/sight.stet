@@ -1,9 +1,8 @@
 // Which place on the land shows at each pixel. Nearer ground can hide what's behind it.
-import graphics { Fragment, Frame, Texture }
+import graphics { Extent, Fragment, Frame, Texture }
 import shading { Camera2d, Vec2, rgb, transparent, vec2 }
-import ../land/places { map_size, meters }
-import ../rules/grid { max_height }
-import ./camera { lift, project, tilt }
+import ../land/places { map_size }
+import ./camera { project }
 import ./plan { Plan }
 
 // Each pixel holds the map's row that shows there, or `no_land`.
@@ -11,34 +10,67 @@ pub type Sight { rows: Texture }
 
 const no_land: F32 = -1
 
-pub fn Sight.draw(edit frame: Frame, view: Camera2d, plan: Plan) -> Sight {
-  rows = frame.render_to_texture(
-    frame.width,
-    frame.height,
-    transparent,
-    format: :r32_float,
-    (edit pass) => {
-      pass.camera = view
-      pass.fill(pixel => rgb(row_seen(pixel.position_2d(), plan), 0, 0))
-    },
-  )
+// The map is searched in this many bands of rows, which are numbered from the back.
+const bands = 64
+const band_depth = map_size.y / F32(bands)
 
-  Sight { rows }
+pub fn Sight.draw(edit frame: Frame, view: Camera2d, plan: Plan) -> Sight {
+  // For each column of pixels and each band, these hold the y of the highest spot that's covered:
+  // by that band alone, and then by it or any in front of it.
+  tops =
+    draw_numbers(edit frame, view, bands, pixel => top_of(pixel.row(), pixel.position_2d().x, plan))
+  skylines = draw_numbers(edit frame, view, bands, pixel => skyline_at(pixel, tops))
+  Sight {
+    rows: draw_numbers(edit frame, view, frame.height, pixel => row_seen(pixel, skylines, plan)),
+  }
 }
 
-// Walks back from the front of the map until the land rises to cover the spot. The farther it is
-// from doing so, the longer a stride is safe.
-fn row_seen(spot: Vec2, plan: Plan) -> F32 {
-  var row = min((spot.y + meters(max_height) * lift) / tilt, map_size.y + 60), stride: F32 = 0
-  for _ in 0..64 {
-    gap = gap_at(row, spot, plan)
-    if gap <= 0 { return narrow(row, row + stride, spot, plan) }
-    stride = max(gap / (tilt + lift * 1.1), 0.4)
-    row -= stride
-    if row < 0 { return no_land }
+inline fn draw_numbers(
+  edit frame: Frame,
+  view: Camera2d,
+  height: Extent,
+  number_at: pure fn(Fragment) -> F32,
+) -> Texture {
+  frame.render_to_texture(frame.width, height, transparent, format: :r32_float, (edit pass) => {
+    pass.camera = view
+    pass.fill(pixel => rgb(number_at(pixel), 0, 0))
+  })
+}
+
+// Ground may be sheer and a cell wide, so every row of the plan's pixels is looked at.
+fn rows_a_band(plan: Plan) -> Int { plan.rows() / bands }
+
+fn row_in(band: Int, k: Int, plan: Plan) -> F32 {
+  (F32(band) + (F32(k) + 0.5) / F32(rows_a_band(plan))) * band_depth
+}
+
+fn top_of(band: Int, x: F32, plan: Plan) -> F32 {
+  var top: F32 = 1e9
+  for k in 0..rows_a_band(plan) {
+    top = min(top, gap_at(row_in(band, k, plan), vec2(x, 0), plan))
   }
 
-  row
+  top
+}
+
+fn skyline_at(pixel: Fragment, tops: Texture) -> F32 {
+  var top: F32 = 1e9
+  for band in pixel.row()..bands { top = min(top, tops.load(pixel.column(), band).r) }
+  top
+}
+
+// Finds the nearest band that covers a pixel, by halving, and then the nearest row in that band.
+fn row_seen(pixel: Fragment, skylines: Texture, plan: Plan) -> F32 {
+  spot = pixel.position_2d()
+  if skylines.load(pixel.column(), 0).r > spot.y { return no_land }
+  var band = 0
+  for stride in [32, 16, 8, 4, 2, 1] {
+    if skylines.load(pixel.column(), band + stride).r <= spot.y { band += stride }
+  }
+
+  var k = rows_a_band(plan) - 1
+  while k > 0 and gap_at(row_in(band, k, plan), spot, plan) > 0 { k -= 1 }
+  narrow(row_in(band, k, plan), row_in(band, k + 1, plan), spot, plan)
 }
 
 // How far below the spot this row of the land is drawn.
@@ -50,7 +82,7 @@ fn gap_at(row: F32, spot: Vec2, plan: Plan) -> F32 {
 // Finds the row that's drawn at the spot, between one that's above it and one that's below.
 fn narrow(above: F32, below: F32, spot: Vec2, plan: Plan) -> F32 {
   var back = above, front = below
-  for _ in 0..7 {
+  for _ in 0..6 {
     middle = (back + front) / 2
     if gap_at(middle, spot, plan) <= 0 { back = middle } else { front = middle }
   }

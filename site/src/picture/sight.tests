@@ -1,11 +1,13 @@
+import random
+import shading { floor }
 import test_tabs { BrowserTab, css, wait }
 import ../archive
 import ../land/mountain
-import ../land/places { cell_near }
+import ../land/places { cell_near, meters }
 import ../pointing { field_cell_under, place_under }
 import ../rules/grid { Height }
 import ../tabs {
-  brightness, click, color, drag, has_stake, open, open_file, pixel_at, pixel_on, world_after,
+  brightness, click, color, drag, has_stake, open, open_file, pixel_at, pixel_of, world_after,
   field_count, look_after, open_grown, point, saved_work, tap, window,
 }
 import ../world { World }
@@ -76,6 +78,22 @@ fn is_blue(tab: BrowserTab, pixel: Vec2) -> Bool {
   seen.b > max(seen.r, 150)
 }
 
+// Drawn pixels that are on the rocks, or close to their outlines.
+fn pixels_about_rocks(world: World, plain: World) -> List<Vec2> {
+  (ground, original) = (world.estate.hillside.ground, plain.estate.hillside.ground)
+  raised = List
+    .filled_by(grid.cell_count, cell => cell)
+    .filter(cell => ground[cell] > original[cell] + 8000)
+  var rng = random.new(1)
+  List
+    .filled_by(3000, _ => {
+      cell = raised[rng.below(raised.size)]
+      place = places.center_of(cell) + vec2(F32(rng.float()) * 8 - 4, 0)
+      pixel_of(world, place, meters(ground[cell]) + 4 - F32(rng.float()) * 30).map(floor)
+    })
+    .filter(pixel => 0 <= pixel.x < window.x and 0 <= pixel.y < window.y)
+}
+
 test "nothing shows through rock of any shape, and a tap finds each field that shows beside it" {
   set_time_limit(20m)
   (tab, plain) = (open(), world_after(70))
@@ -86,8 +104,7 @@ test "nothing shows through rock of any shape, and a tap finds each field that s
   look_after(tab, 0s)
 
   var on_rock = 0, on_water = 0
-  for k in 0..4000 {
-    pixel = vec2(F32(k * 53 % 960), F32(100 + k / 10))
+  for pixel in pixels_about_rocks(world, plain) {
     spot = world.camera.spot_at((pixel + 0.5) / window)
     if is_on_rock(spot, hillside.ground, before.ground) {
       on_rock += 1
@@ -100,7 +117,22 @@ test "nothing shows through rock of any shape, and a tap finds each field that s
     }
   }
 
-  expect on_rock > 100 and on_water > 500
+  expect on_rock > 100 and on_water > 100
+}
+
+test "ground that's raised at the front of the map stands clear of the cloud" {
+  set_time_limit(20m)
+  (tab, world) = (open(), World())
+  var estate = copy world.estate
+  estate.reshape(places.cells_within(20, vec2(190, 250)).map(cell => (cell, grid.max_height)))
+  wait(45s)
+  open_file(tab, "rock", archive.write(estate.work(world.seed)))
+  look_after(tab, 0s)
+  for height in 65..120 by 5 {
+    expect not is_blue(tab, pixel_of(world, vec2(190, 256), F32(height)))
+  }
+
+  expect is_blue(tab, pixel_of(world, vec2(190, 256), 35))
 }
 
 test "rock hides the stakes and the thread of light that are behind it" {

@@ -4,7 +4,7 @@ import ../land/estate { Estate }
 import ../land/places { center_of, meters }
 import ../rules/grid { Cell }
 import ../rules/hillside { Hillside }
-import ./camera { lift, project, tilt, within_picture }
+import ./camera { height_for, lift, project, tilt, within_picture }
 import ./light { Light }
 import ./scenery { Piece }
 
@@ -25,7 +25,7 @@ pub fn on(estate: Estate) -> List<Piece> {
     Piece {
       kind: :spring,
       place: vec2(spot.x, row - 0.6),
-      height: (row * tilt - spot.y) / lift,
+      height: height_for(spot, row),
       size: 11,
       whim: 0,
     }

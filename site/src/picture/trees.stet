@@ -3,6 +3,7 @@ import shading { Rgb, Rgba, Vec2, abs, fract, noise, random, rgb, saturate, sin,
 import ../land/places { cell_near, map_size, meters, slope_at }
 import ../rules/hillside { Hillside }
 import ./light { Light }
+import ./relief
 import ./scenery { Kind, Piece }
 import ./village
 
@@ -20,7 +21,13 @@ pub fn on(hillside: Hillside) -> List<Piece> {
     if village.is_cleared(place, hillside.springs) { continue }
 
     (whim, size) = (random(k * 4 + 2), 4.6 + random(k * 4 + 3).powi(2) * 4.4)
-    trees.push(Piece { kind: kind_of(whim, height), place, height, size, whim })
+    trees.push(Piece {
+      kind: kind_of(whim, height),
+      place,
+      height: relief.ground_at(place, hillside.ground),
+      size,
+      whim,
+    })
   }
 
   trees

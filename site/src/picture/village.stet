@@ -5,6 +5,7 @@ import ../land/estate { Estate }
 import ../land/places { cell_near, center_of, meters }
 import ../rules/grid { Cell }
 import ../rules/hillside { Hillside }
+import ./relief
 import ./scenery { Piece }
 
 const fields_a_house = 9
@@ -39,7 +40,7 @@ fn houses(spring: Size, estate: Estate) -> List<Piece> {
     if fields % fields_a_house != 0 { continue }
     lot = lots.get(built.size) else break
     place = center_of(hillside.springs[spring]) + lot
-    (height, whim) = (meters(hillside.ground[cell_near(place)]), random(cell_near(place)))
+    (height, whim) = (relief.ground_at(place, hillside.ground), random(cell_near(place)))
     built.push(Piece {
       kind: :house,
       place,
