@@ -3,8 +3,8 @@ import shading { vec2 }
 import test_tabs { BrowserTab, css, wait }
 import ./land/places { cell_near }
 import ./tabs {
-  brightness, click, field_count, look_after, open, open_grown, pixel_on, point, pool_cells, tap,
-  totals,
+  brightness, click, drag, saved_work, field_count, look_after, open, open_grown, pixel_on, point,
+  pool_cells, tap, totals,
 }
 import ./world { World }
 
@@ -134,6 +134,65 @@ test "key presses on the slider are one step until there's a second between them
   expect tab.is_disabled("Undo")
   press(tab, "meta+shift+z")
   expect tab.value("Flow") == "760"
+}
+
+// Grown, with 8 stakes waiting.
+fn open_led() -> BrowserTab {
+  tab = open_grown()
+  tab.click("Spring")
+  drag(tab, vec2(392, 214), vec2(880, 480))
+  expect stakes_ahead(tab) == 8 and is_waiting(tab)
+  tab
+}
+
+fn stakes_ahead(tab: BrowserTab) -> Int { saved_work(tab).routes[0].stakes_ahead().size }
+
+fn is_waiting(tab: BrowserTab) -> Bool { saved_work(tab).routes[0].is_waiting() }
+
+fn press_up_and_back(tab: BrowserTab) {
+  tab.press_in("Flow", "right")
+  wait(500ms)
+  tab.press("left")
+  wait(3s)
+  expect tab.value("Flow") == "500" and field_count(tab) == 303
+}
+
+test "turning the flow up and back is a step if waiting stakes go, by keys or by a drag" {
+  set_time_limit(20m)
+  tab = open_led()
+  press_up_and_back(tab)
+  expect stakes_ahead(tab) == 2
+  click(tab, "Undo")
+  expect stakes_ahead(tab) == 8 and is_waiting(tab)
+  click(tab, "Redo")
+  expect stakes_ahead(tab) == 2
+  click(tab, "Undo")
+
+  slide_to(tab, 500)
+  tab.pointer_down()
+  slide_to(tab, 800)
+  wait(1s)
+  slide_to(tab, 500)
+  tab.pointer_up()
+  wait(3s)
+  expect tab.value("Flow") == "500" and stakes_ahead(tab) < 8
+  click(tab, "Undo")
+  expect stakes_ahead(tab) == 8 and is_waiting(tab)
+  click(tab, "Undo")
+  expect stakes_ahead(tab) == 0 and tab.is_disabled("Undo")
+}
+
+test "after a reload, turning the flow up and back can be undone just if stakes were waiting" {
+  set_time_limit(20m)
+  is_led = each(true, false)
+  tab = if is_led { open_led() } else { open_grown() }
+  wait(12s)
+  tab.reload()
+  wait(1s)
+  press_up_and_back(tab)
+  expect tab.is_enabled("Undo") == is_led
+  press(tab, "ctrl+z")
+  expect stakes_ahead(tab) == (if is_led { 8 } else { 0 }) and is_waiting(tab) == is_led
 }
 
 test "what changes nothing leaves Redo alone, and Ctrl+Z ends a stroke until it's pressed again" {
