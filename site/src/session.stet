@@ -83,6 +83,19 @@ fn Session.begin_step(edit self, gesture: Gesture) {
   @step = Step { gesture, before: @world.work() }
 }
 
+spec fn has_lost_nothing(work: Work, before: Work) -> Bool {
+  work.fields.size >= before.fields.size
+    and work.fields[..before.fields.size] == before.fields
+    and work.routes.size == before.routes.size
+    and every k, route in before.routes {
+      if route.is_waiting() {
+        work.routes[k].is_waiting()
+          and work.routes[k].stakes == route.stakes
+          and work.routes[k].passed == route.passed
+      }
+    }
+}
+
 // Lifting a brush may move a spring, which is part of the stroke.
 fn Session.finish_step(edit self) {
   // A step is recorded just if it did more than the builders would have.
@@ -90,6 +103,12 @@ fn Session.finish_step(edit self) {
     identical(@history.done.last(), some(step.before)) and @history.undone.is_empty()
   } else {
     identical(@history, old @history)
+  }
+
+  // A move of the slider can be undone, unless it has left every field and waiting stake.
+  claim if old @step is some(step) and step.gesture == :slide {
+    identical(@history.done.last(), some(step.before))
+      or has_lost_nothing(@world.work(), step.before)
   }
 
   step = @step.take() else return

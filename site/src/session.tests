@@ -299,3 +299,48 @@ test "through any session, Undo and Redo agree with a plain list of worlds" (see
     expect session.can_undo() != done.is_empty() and session.can_redo() != undone.is_empty()
   }
 }
+
+// The stakes stand in the spring's own fields or beyond them. The move may end in the frame that
+// turns the flow back, and so before the builders have done with its water.
+test "whatever a move of the slider costs, then or later, one Undo brings it back" (seed: u32) {
+  set_time_limit(5m)
+  var rng = random.new(seed), world = World()
+  world.obey(:set_flow(60_000))
+  world.pass_time(20.0)
+  start = center_of(world.estate.hillside.springs[0])
+  step = vec2(F32(rng.below(31) - 15), F32(rng.below(12) + 4)) * F32(1 + rng.below(2))
+  world.obey(:lead_from(uv_of(world, start)))
+  for k in 1..=5 { world.obey(:lead_to(uv_of(world, start + step * F32(k)))) }
+  expect world.estate.has_waiting_stakes()
+
+  var session = Session(copy world)
+  for _ in 0..=rng.below(2) {
+    send(edit session, :set_flow(40_000 + 20_000 * rng.below(6)))
+    session.world.pass_time(F64(rng.below(4)) / 4.0)
+  }
+
+  send(edit session, :set_flow(60_000))
+  wait(edit session, rng.below(2))
+  session.answer(:end_slide)
+  wait(edit session, 15)
+  session.answer(:undo)
+  expect session.world.estate.stakes_ahead() == world.estate.stakes_ahead()
+  expect session.world.estate.has_waiting_stakes()
+  expect world.estate.hillside.fields.all(field => session.world.estate.hillside.fields.has(field))
+}
+
+test "turning the flow up and back isn't a step if the stakes all wait as they did" {
+  var session = grown()
+  send(edit session, :lead_from(spring_uv(session)))
+  send(edit session, :lead_to(uv_of(session.world, vec2(370, 200))))
+  session.answer(:end_lead)
+  changes = session.changes
+  for flow in [520_000, 500_000] {
+    send(edit session, :set_flow(flow))
+    session.world.pass_time(0.5)
+  }
+
+  wait(edit session, 1)
+  session.answer(:end_slide)
+  expect session.world.estate.has_waiting_stakes() and session.changes == changes
+}
