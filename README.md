@@ -76,6 +76,8 @@ Open leave the camera, the tool and the sky's hour alone.
 - A step is a brush stroke, marking or stopping a spring, a lead, a drag of the slider or key presses
   on it under a second apart, New mountain, or opening a file. Whatever changes nothing isn't one.
   Beginning a step ends any that's under way.
+- A move of the slider that ends at the flow where it began is still a step if it has cost a field or
+  a waiting stake, or if it leaves the builders free to pass one.
 - Undo gives the work as it stood just before the step began, even after a Redo, so fields grown
   since then go. Redo gives it as it stood just before that Undo. A new step leaves nothing to redo.
 - Undo in the middle of a stroke or drag ends it and takes it back. If it had changed nothing, the

@@ -12,6 +12,13 @@ type Gesture = stroke | lead | slide
 
 data Step { gesture: Gesture, before: Work }
 
+// Whether it has done more than the builders would have. A move of the slider may only have lent
+// them water, but without that they'd have left the waiting stakes alone.
+fn Step.has_changed(self, world: World) -> Bool {
+  not world.work().has_only_grown_from(@before)
+    or (@gesture == :slide and not world.estate.still_waits_at(@before.routes))
+}
+
 // `step` is the one that's under way, and `changes` counts the finished steps, Undos and Redos.
 pub type Session {
   pub world: World,
@@ -33,9 +40,7 @@ pub fn Session.can_redo(self) -> Bool {
   not @history.undone.is_empty() and not @has_begun_a_change()
 }
 
-fn Session.has_begun_a_change(self) -> Bool {
-  @step is some(step) and not @world.work().has_only_grown_from(step.before)
-}
+fn Session.has_begun_a_change(self) -> Bool { @step is some(step) and step.has_changed(@world) }
 
 // It fails with a Mishap if a spring can't be marked.
 pub fn Session.answer(edit self, request: Request) {
@@ -73,7 +78,7 @@ fn Session.obey_as_step(edit self, command: Command) {
   @finish_step()
   before = @world.work()
   @world.obey(command)
-  @record_if_changed(before)
+  if not @world.work().has_only_grown_from(before) { @record(before) }
 }
 
 fn Session.begin_step(edit self, gesture: Gesture) {
@@ -99,7 +104,7 @@ spec fn has_lost_nothing(work: Work, before: Work) -> Bool {
 // Lifting a brush may move a spring, which is part of the stroke.
 fn Session.finish_step(edit self) {
   // A step is recorded just if it did more than the builders would have.
-  claim if old @step is some(step) and not @world.work().has_only_grown_from(step.before) {
+  claim if old @step is some(step) and step.has_changed(@world) {
     identical(@history.done.last(), some(step.before)) and @history.undone.is_empty()
   } else {
     identical(@history, old @history)
@@ -113,11 +118,7 @@ fn Session.finish_step(edit self) {
 
   step = @step.take() else return
   @world.lift_brush()
-  @record_if_changed(step.before)
-}
-
-fn Session.record_if_changed(edit self, take before: Work) {
-  if not @world.work().has_only_grown_from(before) { @record(before) }
+  if step.has_changed(@world) { @record(step.before) }
 }
 
 fn Session.record(edit self, take before: Work) {

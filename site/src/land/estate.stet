@@ -152,6 +152,19 @@ pub fn Estate.stakes_ahead(self, with_waiting: Bool = true) -> List<Vec2> {
 
 pub fn Estate.has_waiting_stakes(self) -> Bool { @routes.any(route => route.is_waiting()) }
 
+// Whether each of these earlier routes that was waiting has got no farther, and can't until its
+// spring gains water.
+pub fn Estate.still_waits_at(self, routes: [Route]) -> Bool {
+  require routes.size == @routes.size
+
+  for k, route in routes {
+    if not route.is_waiting() { continue }
+    if @routes[k].passed != route.passed or not @routes[k].is_dry(@spare(k)) { return false }
+  }
+
+  true
+}
+
 pub fn Estate.blocked_routes(self) -> Size { @routes.count(route => route.is_blocked) }
 
 fn Estate.sites_of(self, spring: Size) -> List<Site> {
