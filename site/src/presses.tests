@@ -1,9 +1,13 @@
 // What a press does when another pointer or another tool gets in its way.
+import random
 import shading { Vec2, vec2 }
 import test_tabs { BrowserTab, css, wait }
-import ./tabs { field_count, open_grown, point, saved_work, window }
+import ./tabs { field_count, open, open_grown, point, saved_work, window }
 
 with test_tabs
+
+// The crosshair can get to this pixel too.
+const on_spring = vec2(400, 210)
 
 type Pointer = mouse | finger | crosshair
 
@@ -34,6 +38,14 @@ fn Pointer.press(self, tab: BrowserTab, pixel: Vec2) {
   }
 }
 
+fn Pointer.move(self, tab: BrowserTab, from: Vec2, to: Vec2) {
+  match self {
+    :mouse => point(tab, to)
+    :finger => tab.finger_move(css("canvas"), F64(to.x), F64(to.y))
+    :crosshair => steer(tab, from, to)
+  }
+}
+
 fn Pointer.lift(self, tab: BrowserTab) {
   match self {
     :mouse => tab.pointer_up()
@@ -61,5 +73,51 @@ test "a mouse with no button down neither moves nor ends a finger's or the cross
   ground = saved_work(still).ground
   for tab in all {
     expect field_count(tab) == 303 and saved_work(tab).ground == ground
+  }
+}
+
+// Does something with a pointer that isn't pressed on the picture.
+fn stray(tab: BrowserTab, pressed: Pointer, edit rng: random.Rng) {
+  pixel = vec2(F32(rng.below(960)), F32(rng.below(450)))
+  match (pressed, rng.below(4)) {
+    (:mouse, _) | (:finger, 0) => tab.press_in("Crosshair", ["left", "down"][rng.below(2)])
+    (_, 1) => tab.hover("Save")
+    (:finger, 2) => {
+      tab.point_at(css("footer .panel"), 30.0, 2.0)
+      tab.pointer_down()
+      point(tab, pixel)
+      tab.pointer_up()
+    }
+    else => point(tab, pixel)
+  }
+}
+
+test "with any tool, a press does just the same whatever the other pointers do meanwhile" {
+  set_time_limit(20m)
+  (tab, twin, pointer) = (open(), open(), each(Pointer.all))
+  var rng = random.new(Int(pointer))
+  for digit in ["2", "3", "4", "5"] {
+    var pixel = on_spring
+    before = saved_work(twin)
+    for each_tab in [tab, twin] {
+      each_tab.press(digit)
+      pointer.press(each_tab, pixel)
+    }
+
+    for _ in 0..8 {
+      stray(tab, pointer, edit rng)
+      wait(250ms)
+      next = pixel + vec2(F32(rng.below(3)) * 16, F32(rng.below(3)) * 10)
+      for each_tab in [tab, twin] { pointer.move(each_tab, pixel, next) }
+      pixel = next
+    }
+
+    for each_tab in [tab, twin] {
+      pointer.lift(each_tab)
+      if pointer == :crosshair { steer(each_tab, pixel, window / 2) }
+    }
+
+    (work, expected) = (saved_work(tab), saved_work(twin))
+    expect expected.has_only_grown_from(work) and not expected.has_only_grown_from(before)
   }
 }
