@@ -133,7 +133,7 @@ view Page() {
       on.pointermove={input.move(event)}
       on.pointerup={input.lift(event)}
       on.pointercancel={input.cancel(event)}
-      on.pointerleave={input.put_brush_away()}
+      on.pointerleave={input.leave(event)}
       on.wheel={input.turn_wheel(event)}
     ></canvas>
     <Crosshair/>

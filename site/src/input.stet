@@ -19,6 +19,9 @@ pub var spares_fields = false
 var requests: List<Request> = []
 var pointers = Pointers()
 
+// The id of the pointer that's pressed, while it's the only one.
+var holder: Int? = none
+
 // How far the Spring tool has got with a route. A press only begins one once it turns out to be a
 // drag, and a second finger or another tool ends it.
 type Leading = idle | pressed(uv: Vec2) | dragging
@@ -79,7 +82,7 @@ pub fn choose(chosen: Tool) {
 // A stroke that's under way keeps the setting that it began with.
 pub fn set_spares_fields(is_on: Bool) { @spares_fields = is_on }
 
-pub fn put_brush_away() {
+fn put_brush_away() {
   send(:lift_brush)
   send(:aim_brush(none))
 }
@@ -96,12 +99,16 @@ fn move_camera(motion: Motion, event: PointerEvent) {
   send(:move_camera(from, share(motion.dx, motion.dy, event), F32(motion.scale)))
 }
 
+// Whether it comes from a pointer that isn't pressed, while another is using the tool.
+fn is_stray(event: PointerEvent) -> Bool { @holder is some(id) and id != event.id }
+
 // One pointer uses the tool. Two move the camera, whatever the tool is.
 pub fn press(event: PointerEvent) {
   if event.button != 0 { return }
   @pointers.press(event)
   @leading = :idle
-  if @pointers.count() > 1 { return put_tool_down() }
+  @holder = if @pointers.count() > 1 { none } else { event.id }
+  if @holder is none { return put_tool_down() }
   if event.touch { wait_for_pinch() }
   if @tool == :spring {
     @leading = :pressed(uv_of(event))
@@ -112,6 +119,7 @@ pub fn press(event: PointerEvent) {
 }
 
 pub fn move(event: PointerEvent) {
+  if is_stray(event) { return }
   if @tool.brush is not none and @pointers.count() <= 1 { send(:aim_brush(uv_of(event))) }
   motion = @pointers.move(event) else return
   if motion.pointer_count > 1 or @tool == :touch {
@@ -124,6 +132,8 @@ pub fn move(event: PointerEvent) {
 }
 
 pub fn lift(event: PointerEvent) {
+  if is_stray(event) { return }
+  @holder = none
   send_held_back()
   send(:lift_brush)
   ask(:end_lead)
@@ -133,8 +143,14 @@ pub fn lift(event: PointerEvent) {
 }
 
 pub fn cancel(event: PointerEvent) {
+  if is_stray(event) { return }
+  @holder = none
   @pointers.cancel(event)
   put_tool_down()
+}
+
+pub fn leave(event: PointerEvent) {
+  if not is_stray(event) { put_brush_away() }
 }
 
 pub fn turn_wheel(event: PointerEvent) {

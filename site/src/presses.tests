@@ -2,12 +2,10 @@
 import random
 import shading { Vec2, vec2 }
 import test_tabs { BrowserTab, css, wait }
-import ./tabs { field_count, open, open_grown, point, saved_work, window }
+import ./land/work { Work }
+import ./tabs { open, point, saved_work, window }
 
 with test_tabs
-
-// The crosshair can get to this pixel too.
-const on_spring = vec2(400, 210)
 
 type Pointer = mouse | finger | crosshair
 
@@ -54,33 +52,37 @@ fn Pointer.lift(self, tab: BrowserTab) {
   }
 }
 
+// ## Another pointer
+
+// The work after two seconds of Raise on the hilltop. The mouse rests on the fields at first.
+fn raise_hilltop(pointer: Pointer, browser: Str, halfway: fn(BrowserTab)) -> Work {
+  tab = open(browser: browser)
+  wait(70s)
+  tab.click("Raise")
+  point(tab, vec2(392, 240))
+  pointer.press(tab, vec2(480, if pointer == :finger { 130 } else { 100 }))
+  wait(1s)
+  halfway(tab)
+  wait(1s)
+  pointer.lift(tab)
+  work = saved_work(tab)
+  tab.close()
+  work
+}
+
 test "a mouse with no button down neither moves nor ends a finger's or the crosshair's stroke" {
   set_time_limit(20m)
   pointer = each(Pointer.finger, Pointer.crosshair)
-  all = [open_grown(), open_grown(), open_grown()]
-  [still, nudged, strayed] = all
-  for tab in all {
-    tab.click("Raise")
-    point(tab, vec2(392, 240))
-    pointer.press(tab, vec2(480, if pointer == :finger { 130 } else { 100 }))
-  }
-
-  wait(1s)
-  point(nudged, vec2(393, 240))
-  strayed.hover("Lower")
-  wait(1s)
-  for tab in all { pointer.lift(tab) }
-  ground = saved_work(still).ground
-  for tab in all {
-    expect field_count(tab) == 303 and saved_work(tab).ground == ground
-  }
+  still = raise_hilltop(pointer, "still", _ => {})
+  expect still.fields.size == 303
+  expect raise_hilltop(pointer, "nudged", tab => point(tab, vec2(393, 240))) == still
+  expect raise_hilltop(pointer, "strayed", tab => tab.hover("Lower")) == still
 }
 
-// Does something with a pointer that isn't pressed on the picture.
-fn stray(tab: BrowserTab, pressed: Pointer, edit rng: random.Rng) {
-  pixel = vec2(F32(rng.below(960)), F32(rng.below(450)))
-  match (pressed, rng.below(4)) {
-    (:mouse, _) | (:finger, 0) => tab.press_in("Crosshair", ["left", "down"][rng.below(2)])
+// Does one of four things with a pointer that isn't pressed on the picture.
+fn stray(tab: BrowserTab, pressed: Pointer, kind: Int, pixel: Vec2) {
+  match (pressed, kind) {
+    (:mouse, _) | (:finger, 0) => tab.press_in("Crosshair", "left")
     (_, 1) => tab.hover("Save")
     (:finger, 2) => {
       tab.point_at(css("footer .panel"), 30.0, 2.0)
@@ -92,32 +94,38 @@ fn stray(tab: BrowserTab, pressed: Pointer, edit rng: random.Rng) {
   }
 }
 
-test "with any tool, a press does just the same whatever the other pointers do meanwhile" {
-  set_time_limit(20m)
-  (tab, twin, pointer) = (open(), open(), each(Pointer.all))
-  var rng = random.new(Int(pointer))
-  for digit in ["2", "3", "4", "5"] {
-    var pixel = on_spring
-    before = saved_work(twin)
-    for each_tab in [tab, twin] {
-      each_tab.press(digit)
-      pointer.press(each_tab, pixel)
-    }
-
-    for _ in 0..8 {
-      stray(tab, pointer, edit rng)
+// Leads a spring on a new mountain, and then brushes it. It returns the work after each drag.
+fn lead_and_brush(pointer: Pointer, has_strays: Bool) -> List<Work> {
+  tab = open(browser: "{has_strays}")
+  tab.click("New mountain")
+  var rng = random.new(Int(pointer)), works = List<Work>()
+  for digit in ["2", ["3", "4", "5"][Int(pointer)]] {
+    var pixel = window / 2
+    tab.press(digit)
+    pointer.press(tab, pixel)
+    for kind in reverse 0..4 {
+      elsewhere = vec2(F32(rng.below(960)), F32(rng.below(450)))
+      if has_strays { stray(tab, pointer, kind, elsewhere) }
       wait(250ms)
-      next = pixel + vec2(F32(rng.below(3)) * 16, F32(rng.below(3)) * 10)
-      for each_tab in [tab, twin] { pointer.move(each_tab, pixel, next) }
+      next = pixel + vec2(F32(1 + rng.below(2)) * 16, 10)
+      pointer.move(tab, pixel, next)
       pixel = next
     }
 
-    for each_tab in [tab, twin] {
-      pointer.lift(each_tab)
-      if pointer == :crosshair { steer(each_tab, pixel, window / 2) }
-    }
-
-    (work, expected) = (saved_work(tab), saved_work(twin))
-    expect expected.has_only_grown_from(work) and not expected.has_only_grown_from(before)
+    wait(250ms)
+    pointer.lift(tab)
+    works.push(saved_work(tab))
+    if pointer == :crosshair { steer(tab, pixel, window / 2) }
   }
+
+  tab.close()
+  works
+}
+
+test "a press does just the same whatever the other pointers do meanwhile" {
+  set_time_limit(20m)
+  pointer = each(Pointer.all)
+  [led, brushed] = lead_and_brush(pointer, false) else panic("there are two drags")
+  expect not led.routes[0].stakes.is_empty() and brushed.ground != led.ground
+  expect lead_and_brush(pointer, true) == [led, brushed]
 }
