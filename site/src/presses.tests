@@ -3,7 +3,7 @@ import random
 import shading { Vec2, vec2 }
 import test_tabs { BrowserTab, css, wait }
 import ./land/work { Work }
-import ./tabs { open, point, saved_work, window }
+import ./tabs { click, field_count, open_grown, tap, totals, open, point, saved_work, window }
 
 with test_tabs
 
@@ -128,4 +128,40 @@ test "a press does just the same whatever the other pointers do meanwhile" {
   [led, brushed] = lead_and_brush(pointer, false) else panic("there are two drags")
   expect not led.routes[0].stakes.is_empty() and brushed.ground != led.ground
   expect lead_and_brush(pointer, true) == [led, brushed]
+}
+
+// ## Another tool
+
+fn hold_and_choose_spring(tab: BrowserTab, pixel: Vec2) {
+  Pointer.mouse.press(tab, pixel)
+  wait(2s)
+  tab.press("2")
+  tab.pointer_up()
+  wait(250ms)
+  expect tab.texts(css("[aria-pressed=true]")) == ["Spring"]
+}
+
+test "letting go on a spring doesn't stop it, if Spring was chosen during the press" {
+  set_time_limit(20m)
+  (tab, tool, spring) = (open_grown(), each("Raise", "Touch"), vec2(392, 214))
+  before = saved_work(tab)
+  tab.click("Raise")
+  tab.click("Spare the fields")
+  tab.click(tool)
+  hold_and_choose_spring(tab, spring)
+  expect field_count(tab) == 303 and saved_work(tab).springs == before.springs
+  if tool == "Raise" { click(tab, "Undo") }
+  expect tab.is_disabled("Undo") and saved_work(tab) == before
+  tap(tab, spring)
+  expect totals(tab) == "No spring yet"
+}
+
+test "nor does letting go on open ground mark one, and the stroke so far stays" {
+  set_time_limit(20m)
+  tab = open()
+  tab.click("New mountain")
+  before = saved_work(tab)
+  tab.click("Raise")
+  hold_and_choose_spring(tab, vec2(600, 300))
+  expect totals(tab) == "No spring yet" and saved_work(tab).ground != before.ground
 }
