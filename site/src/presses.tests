@@ -165,3 +165,61 @@ test "nor does letting go on open ground mark one, and the stroke so far stays" 
   hold_and_choose_spring(tab, vec2(600, 300))
   expect totals(tab) == "No spring yet" and saved_work(tab).ground != before.ground
 }
+
+// Where the two are the same, another is chosen in between. The camera is checked at the end, by
+// the field that a tap finds.
+test "whichever tool began a press, choosing another ends it, and it does no more" {
+  set_time_limit(20m)
+  (tab, start, end) = (open_grown(), window / 2, window / 2 + vec2(32, 0))
+  for _ in 0..4 { tab.press("+") }
+  tap(tab, start)
+  (card, before) = (tab.texts(css("aside h2")), saved_work(tab))
+  tab.press("escape")
+  for k in 0..3 * 3 * 2 {
+    (began, chosen, is_dragged) = (1 + k / 6, 1 + k / 2 % 3, k % 2 == 1)
+    pointer = Pointer.all[(k + k / 6) % 3]
+    tab.press("{began}")
+    pointer.press(tab, start)
+    wait(750ms)
+    if chosen == began { tab.press("5") }
+    tab.press("{chosen}")
+    if is_dragged { pointer.move(tab, start, end) }
+    wait(1s)
+    pointer.lift(tab)
+    work = saved_work(tab)
+    expect work.springs == before.springs and work.routes == before.routes
+    expect tab.count(css("aside, .toast")) == 0
+
+    // Three quarters of a second of Raise is 2.25 m at most.
+    rise =
+      List.filled_by(work.ground.size, cell => work.ground[cell] - before.ground[cell]).max() else 0
+    expect if began == 3 { 0 < rise <= 2250 } else { work == before }
+    if began == 3 { click(tab, "Undo") }
+    expect tab.is_disabled("Undo")
+    if is_dragged and pointer == :crosshair {
+      tab.focus("Crosshair")
+      steer(tab, end, start)
+    }
+  }
+
+  tab.press("1")
+  tap(tab, start)
+  expect card.size == 1 and tab.texts(css("aside h2")) == card
+}
+
+// A finger's route is held back at first, in case it's a pinch.
+test "a route that another tool ends stays as far as it had got, as one step" {
+  set_time_limit(20m)
+  (tab, pointer) = (open(), each(Pointer.mouse, Pointer.finger))
+  (start, turn, end) = (vec2(392, 214), vec2(440, 230), vec2(880, 480))
+  tab.click("Spring")
+  pointer.press(tab, start)
+  pointer.move(tab, start, turn)
+  tab.press("1")
+  tab.press("2")
+  pointer.move(tab, turn, end)
+  pointer.lift(tab)
+  expect saved_work(tab).routes[0].stakes.size == 1
+  click(tab, "Undo")
+  expect saved_work(tab).routes[0].stakes.is_empty() and tab.is_disabled("Undo")
+}
