@@ -53,8 +53,13 @@ keeps its number, land, level, spillway and spring.
 - It's off when the page opens. It isn't part of your work, and turning it isn't a step, so Undo,
   Redo, Open and New mountain leave it alone.
 
-**A press belongs to the pointer that began it.** Only that one moves its brush or sets its stakes. A
-second finger or another press on the picture ends it, and a mouse with no button down never does.
+**A press belongs to the pointer and the tool that began it.**
+
+- Only that pointer moves its brush or sets its stakes. If the camera moves meanwhile, the brush stays
+  on its ground until the pointer next moves.
+- A second finger or another press on the picture ends it. A mouse with no button down never does.
+- Choosing another tool ends it too, and letting go then does nothing. The stroke or route so far
+  stays, as one step.
 
 **Stakes wait for water.** A stake is passed when it's reached, or after four fields that don't reach
 it. When a spring can build no more, the stakes still ahead of it wait or are given up.

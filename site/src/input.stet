@@ -22,6 +22,9 @@ var pointers = Pointers()
 // The id of the pointer that's pressed, while it's the only one.
 var holder: Int? = none
 
+// The tool that the latest press began with, until another is chosen.
+var pressed_with: Tool? = none
+
 // How far the Spring tool has got with a route. A press only begins one once it turns out to be a
 // drag, and a second finger or another tool ends it.
 type Leading = idle | pressed(uv: Vec2) | dragging
@@ -73,8 +76,11 @@ fn put_tool_down() {
   put_brush_away()
 }
 
+// It ends any stroke or route, which stays as far as it had got.
 pub fn choose(chosen: Tool) {
+  if chosen != @tool { @pressed_with = none }
   @tool = chosen
+  send_held_back()
   put_tool_down()
   if chosen != :touch { send(:let_go) }
 }
@@ -109,6 +115,7 @@ pub fn press(event: PointerEvent) {
   @leading = :idle
   @holder = if @pointers.count() > 1 { none } else { event.id }
   if @holder is none { return put_tool_down() }
+  @pressed_with = @tool
   if event.touch { wait_for_pinch() }
   if @tool == :spring {
     @leading = :pressed(uv_of(event))
@@ -122,7 +129,7 @@ pub fn move(event: PointerEvent) {
   if is_stray(event) { return }
   if @tool.brush is not none and @pointers.count() <= 1 { send(:aim_brush(uv_of(event))) }
   motion = @pointers.move(event) else return
-  if motion.pointer_count > 1 or @tool == :touch {
+  if motion.pointer_count > 1 or @pressed_with == :touch {
     move_camera(motion, event)
   } else if @leading is not :idle {
     if @leading is :pressed(start) { use_tool(:lead_from(start)) }
@@ -138,8 +145,8 @@ pub fn lift(event: PointerEvent) {
   send(:lift_brush)
   ask(:end_lead)
   if not @pointers.lift(event) { return }
-  if @tool == :touch { send(:touch(uv_of(event))) }
-  if @tool == :spring { send(:toggle_spring(uv_of(event))) }
+  if @pressed_with == :touch { send(:touch(uv_of(event))) }
+  if @pressed_with == :spring { send(:toggle_spring(uv_of(event))) }
 }
 
 pub fn cancel(event: PointerEvent) {

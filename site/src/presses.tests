@@ -187,7 +187,7 @@ test "whichever tool began a press, choosing another ends it, and it does no mor
     wait(1s)
     pointer.lift(tab)
     work = saved_work(tab)
-    expect work.springs == before.springs and work.routes == before.routes
+    expect work.springs == before.springs and work.routes[0].stakes.is_empty()
     expect tab.count(css("aside, .toast")) == 0
 
     // Three quarters of a second of Raise is 2.25 m at most.

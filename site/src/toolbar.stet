@@ -15,10 +15,11 @@ fn icon_of(tool: Tool) -> Drawing {
   }
 }
 
-// A bare mountain needs a spring before anything will happen.
+// A bare mountain needs a spring before anything will happen. Choosing the tool ends any press, so
+// that comes first.
 fn start_over() {
-  input.send(:new_mountain)
   input.choose(:spring)
+  input.send(:new_mountain)
 }
 
 // Enter turns it as well as Space, since Enter presses every other control.
