@@ -7,7 +7,7 @@ every second day the rice turns green and then gold, and a village grows up by e
 
     stet run     # builds it, and serves it at http://127.0.0.1:8080
     stet prove   # proves the rules
-    stet test    # runs the tests, which take ten minutes or so as they draw in software
+    stet test    # runs the tests, which take a quarter of an hour or so as they draw in software
 
 | Tool | Key | What it does |
 |-|-|-|
@@ -107,6 +107,17 @@ rule or a limit of the world, and nothing then changes. The limits are six sprin
 slider has, 80 stakes to a route, and fields of 9 to 800 m² that keep to one contour. A file has a
 checksum, so one that's edited by hand counts as damaged.
 
+### Limits
+
+- A spring whose stakes are being followed is served before the others, which may build nothing
+  meanwhile.
+- The wall limit reaches only the next cell, so a field may stand a meter from a much greater drop.
+- The last step in any tab is kept, even over newer work in another.
+- Taps that are made while the GPU is lost take effect when it returns.
+- A spring with nowhere to flow gets no notice.
+- New mountain is one of the 30 steps like any other, so Save is the way to keep a mountain.
+- A spring that's hidden behind higher ground is still stopped by a tap where it would show.
+
 ### Proved
 
 The proofs begin once a press or a key has become a command, and end before anything is drawn. So
@@ -169,8 +180,10 @@ Of work that's put by and brought back:
   flow that the slider has. It's never repaired.
 - **Undo and Redo can always bring the work back.** Between steps, Undo gives the work as it stood when
   the last recorded step began, and Redo the work as that Undo found it.
+- **A move of the slider is recorded as a step,** unless it ends with every field still there and
+  every stake that was waiting still waiting. That no stake goes just afterward is only tested.
 - Recording a step leaves nothing to redo, and keeps at least the last 20. That it keeps 30, and that
-  every step is recorded, including New mountain, a stopped spring and Open, is only tested.
+  every other step is recorded, including New mountain, a stopped spring and Open, is only tested.
 - Bringing work back puts out the chain, lifts the brush, and leaves the camera and the hour alone.
 
 Of what's worked out for the page:
@@ -201,6 +214,7 @@ Of what's worked out for the page:
 - That the slider, keys, mouse and fingers send the right commands. Two fingers move the camera with
   any tool. The first waits a quarter of a second before it uses a brush or leads a spring, in case
   it's a pinch, and a second finger that comes later ends the stroke or the route for good.
+- That a press keeps to its own pointer and tool.
 - What counts as a step, Undo in the middle of one, and the builders' pace afterward. Drawn sessions
   are compared with a plain list of worlds.
 - That damaged files, and those beyond the other limits, are refused, and that the page doesn't crash
@@ -210,9 +224,11 @@ Of what's worked out for the page:
 - How the figures are rounded, labeled and kept up to date on the page.
 - The picture. Tests open the page with a GPU, and look for the sky and its reflection, walls,
   creeping fields, rice, spillways, trees, the spring, the village, egrets, the brush, stakes and a
-  lit chain. The picture smooths the grid into curves, so a wall may be drawn a meter or so from its
-  cells' edge. It has only been run on Chromium's software GPU, with simulated fingers, so its frame
-  rate on a real one hasn't been measured.
+  lit chain. They look for every spring in drawn crowds and at the map's edges. They check that
+  nothing shows through drawn rocks, and that a tap finds each field that shows beside them. The
+  picture smooths the grid into curves, so a wall may be drawn a meter or so from its cells' edge. It
+  has only been run on Chromium's software GPU, with simulated fingers, so its frame rate on a real
+  one hasn't been measured.
 
 ### Checked as it runs
 
