@@ -180,8 +180,9 @@ Of work that's put by and brought back:
   flow that the slider has. It's never repaired.
 - **Undo and Redo can always bring the work back.** Between steps, Undo gives the work as it stood when
   the last recorded step began, and Redo the work as that Undo found it.
-- **A move of the slider is recorded as a step,** unless it ends with every field still there and
-  every stake that was waiting still waiting. That no stake goes just afterward is only tested.
+- **A move of the slider is recorded as it ends,** unless every field that it began with is still
+  there, and every stake that was waiting still waits. When a move begins and ends, and that no stake
+  goes just after one that wasn't recorded, is only tested.
 - Recording a step leaves nothing to redo, and keeps at least the last 20. That it keeps 30, and that
   every other step is recorded, including New mountain, a stopped spring and Open, is only tested.
 - Bringing work back puts out the chain, lifts the brush, and leaves the camera and the hour alone.
