@@ -7,7 +7,7 @@ every second day the rice turns green and then gold, and a village grows up by e
 
     stet run     # builds it, and serves it at http://127.0.0.1:8080
     stet prove   # proves the rules
-    stet test    # runs the tests, which take a quarter of an hour or so as they draw in software
+    stet test    # runs the tests, which take up to half an hour as they draw in software
 
 | Tool | Key | What it does |
 |-|-|-|
