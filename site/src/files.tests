@@ -2,7 +2,7 @@ import shading { vec2 }
 import test_tabs { css, wait }
 import ./faults { Fault, with_fault }
 import ./land/mountain
-import ./tabs { click, look_after, open, open_file, saved_work, tap, totals }
+import ./tabs { click_and_wait, look_after, open, open_file, saved_work, tap_and_wait, totals }
 import ./worlds { crowded, largest_work }
 
 with test_tabs
@@ -22,7 +22,7 @@ test "a file that's saved in one browser opens in another with the same work, an
   open_file(other, file.name, file.body)
   expect saved_work(other) == work and totals(other) == totals(tab) and other.value("Flow") == "800"
   expect other.count(css(".toast")) == 0
-  click(other, "Undo")
+  click_and_wait(other, "Undo")
   expect saved_work(other).ground == mountain.ground(1) and other.value("Flow") == "500"
   expect other.is_disabled("Undo")
 
@@ -36,8 +36,8 @@ test "a file that's refused changes nothing, and isn't a step" {
   (work, tab) = (crowded(60.0).work(), open())
   tab.type("Flow", "20")
   wait(10s)
-  click(tab, "New mountain")
-  click(tab, "Undo")
+  click_and_wait(tab, "New mountain")
+  click_and_wait(tab, "Undo")
   (before, file) = (saved_work(tab), archive.write(work))
   var bad: List<List<u8>> = [
     [],
@@ -58,7 +58,7 @@ test "a file that's refused changes nothing, and isn't a step" {
   }
 
   expect saved_work(tab) == before
-  click(tab, "Undo")
+  click_and_wait(tab, "Undo")
   expect tab.value("Flow") == "500" and tab.is_disabled("Undo")
 }
 
@@ -68,7 +68,7 @@ test "the largest mountain opens, is drawn, and outlasts a reload" {
   file = archive.write(work)
   expect file.size < archive.most_bytes / 4
   open_file(tab, "largest", file)
-  tap(tab, vec2(700, 400))
+  tap_and_wait(tab, vec2(700, 400))
   look_after(tab, 2s)
   expect totals(tab).starts_with("10,878 fields") and tab.count(css("aside")) == 1
   tab.reload()

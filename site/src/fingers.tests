@@ -2,7 +2,7 @@
 // figures show whether the two mountains have come to differ.
 import shading { Vec2, vec2 }
 import test_tabs { BrowserTab, css, wait }
-import ./tabs { open, pixel_on, point, pool_cells, tap, totals, window }
+import ./tabs { open, pixel_on, point, pool_cells, tap_and_wait, totals, window }
 import ./world { World }
 
 with test_tabs
@@ -19,7 +19,7 @@ test "a pinch zooms about its middle, and doesn't use the tool" {
   set_time_limit(20m)
   (tab, twin, world) = (open(), open(), World())
   (pool, middle) = (pixel_on(world, pool_cells(world)[1]), window / 2 - vec2(0, 60))
-  tap(twin, pool)
+  tap_and_wait(twin, pool)
   tab.click(each("Touch", "Spring", "Raise"))
   put(tab, 1, middle - vec2(40, 0))
   put(tab, 2, middle + vec2(40, 0))
@@ -33,7 +33,7 @@ test "a pinch zooms about its middle, and doesn't use the tool" {
   expect tab.texts(css(".toasts")) == twin.texts(css(".toasts"))
 
   tab.click("Touch")
-  tap(tab, middle + (pool - middle) * 3)
+  tap_and_wait(tab, middle + (pool - middle) * 3)
   expect twin.count(css("aside")) == 1 and tab.texts(css("aside h2")) == twin.texts(css("aside h2"))
 }
 
@@ -152,6 +152,6 @@ test "fingers that meet at a point leave a view that can still be used" {
 
   // This key zooms all the way out.
   tab.press("0")
-  tap(tab, pixel_on(world, pool_cells(world)[1]))
+  tap_and_wait(tab, pixel_on(world, pool_cells(world)[1]))
   expect tab.count(css("aside")) == 1
 }

@@ -1,7 +1,9 @@
 import test_tabs { BrowserTab, css }
 import ./picture/chain { Touch }
 import ./report { FieldReport }
-import ./tabs { color, drag, look_after, open, pixel_at, pixel_on, pool_cells, tap, window }
+import ./tabs {
+  color, drag, look_after, open, pixel_at, pixel_on, pool_cells, tap_and_wait, window,
+}
 import ./world { World }
 
 with test_tabs
@@ -17,7 +19,7 @@ test "touching a field lights the chain that waters it, and no other field" {
   (hillside, pools) = (world.estate.hillside, pool_cells(world))
   touched = pools[pools.size * 2 / 3]
   field = hillside.owners[touched] else panic("a pool is in a field")
-  tap(tab, pixel_on(world, touched))
+  tap_and_wait(tab, pixel_on(world, touched))
   look_after(tab, 3s)
 
   links = hillside.water.chain(field)
@@ -39,7 +41,7 @@ test "a touched field's card has its figures, until the sky is touched" {
     world.estate.hillside,
     world.estate.hillside.owners[cell] else panic("a pool is in a field"),
   )
-  tap(tab, pixel_on(world, cell))
+  tap_and_wait(tab, pixel_on(world, cell))
   expect tab.texts(css("aside h2, aside p, aside dd")) == [
     "Field {field.number}",
     "Watered through {field.fields_above} fields above it",
@@ -52,7 +54,7 @@ test "a touched field's card has its figures, until the sky is touched" {
     "{field.passes_on.with_commas()} L a day",
   ]
 
-  tap(tab, vec2(400, 20))
+  tap_and_wait(tab, vec2(400, 20))
   expect tab.count(css("aside")) == 0
 }
 
@@ -60,7 +62,7 @@ test "the wheel zooms and a drag pans, and a touch still lights the field that's
   set_time_limit(20m)
   (tab, world) = (open(), World())
   (cell, middle) = (pool_cells(world)[1], window / 2)
-  tap(tab, pixel_on(world, cell))
+  tap_and_wait(tab, pixel_on(world, cell))
   title = tab.texts(css("aside h2"))
   tab.click("Close")
 
@@ -70,7 +72,7 @@ test "the wheel zooms and a drag pans, and a touch still lights the field that's
   expect tab.count(css("aside")) == 0
 
   moved = middle + (pixel_on(world, cell) - middle) * 5 + vec2(200, 300)
-  tap(tab, moved)
+  tap_and_wait(tab, moved)
   look_after(tab, 2s)
   expect title.size == 1 and tab.texts(css("aside h2")) == title and is_lit(tab, moved)
 }

@@ -3,10 +3,7 @@ import test_tabs { BrowserTab, css, wait }
 import ./faults { with_fault }
 import ./land/mountain
 import ./land/places { cell_near }
-import ./tabs {
-  brightness, click, drag, field_count, look_after, open, open_file, open_grown, pixel_on, point,
-  pool_cells, saved_work, tap, totals,
-}
+import ./tabs { brightness, click_and_wait, drag, field_count, look_after, open, open_file, open_grown, pixel_on, point, pool_cells, reload_and_wait, saved_work, tap_and_wait, totals }
 import ./world { World }
 import ./worlds { crowded }
 
@@ -14,11 +11,6 @@ with test_tabs
 
 const cannot_keep = "This browser can't keep your mountain. Save it to a file."
 const cannot_read = "Your saved mountain couldn't be read."
-
-fn reload(tab: BrowserTab) {
-  tab.reload()
-  wait(250ms)
-}
 
 fn stored(tab: BrowserTab) -> List<u8> { tab.stored_file(key)?.body else panic("nothing is kept") }
 
@@ -52,13 +44,13 @@ test "waiting stakes come back after an Undo and a reload, and are followed once
   drag(tab, spring, pixel_on(world, cell_near(vec2(287, 157))))
   before = saved_work(tab)
   expect before.fields.size == 8 and before.routes[0].stakes.size == 8
-  tap(tab, spring)
+  tap_and_wait(tab, spring)
   expect totals(tab) == "No spring yet" and not tab.is_visible(waiting)
-  click(tab, "Undo")
+  click_and_wait(tab, "Undo")
   expect saved_work(tab) == before and tab.is_visible(waiting)
 
   wait(1500ms)
-  reload(tab)
+  reload_and_wait(tab)
   tab.click("Spring")
   expect saved_work(tab) == before and tab.is_visible(waiting) and notices(tab).is_empty()
   expect tab.value("Flow") == "20" and tab.is_disabled("Undo") and tab.is_disabled("Redo")
@@ -70,12 +62,12 @@ test "waiting stakes come back after an Undo and a reload, and are followed once
 test "a reload remembers which mountain comes next" {
   set_time_limit(20m)
   tab = open()
-  for label in ["New mountain", "Undo", "New mountain"] { click(tab, label) }
+  for label in ["New mountain", "Undo", "New mountain"] { click_and_wait(tab, label) }
   expect saved_work(tab).ground == mountain.ground(2) and tab.is_disabled("Redo")
   wait(1500ms)
-  reload(tab)
+  reload_and_wait(tab)
   expect totals(tab) == "No spring yet"
-  click(tab, "New mountain")
+  click_and_wait(tab, "New mountain")
   expect saved_work(tab).ground == mountain.ground(3)
 }
 
@@ -84,7 +76,7 @@ test "a reload brings back a crowded mountain exactly" {
   (work, tab) = (crowded(400.0).work(), open())
   open_file(tab, "crowded", archive.write(work))
   wait(1750ms)
-  reload(tab)
+  reload_and_wait(tab)
   expect saved_work(tab) == work and tab.value("Flow") == "800" and notices(tab).is_empty()
 }
 
@@ -146,10 +138,10 @@ test "a route that the water couldn't follow isn't told of again" {
   wait(1s)
   expect notices(tab) == ["The water can find no way to those stakes."]
   wait(6s)
-  for label in ["Undo", "Redo"] { click(tab, label) }
+  for label in ["Undo", "Redo"] { click_and_wait(tab, label) }
   wait(2s)
   expect notices(tab).is_empty()
-  reload(tab)
+  reload_and_wait(tab)
   wait(2s)
   expect notices(tab).is_empty() and saved_work(tab).routes[0].is_blocked
 }
@@ -168,9 +160,9 @@ test "when storage is full the page says so once, carries on, and has the last g
   }
 
   ground = saved_work(tab).ground
-  click(tab, "Undo")
+  click_and_wait(tab, "Undo")
   expect saved_work(tab).ground != ground and totals(tab) != grown
-  reload(tab)
+  reload_and_wait(tab)
   expect totals(tab) == grown and notices(tab).is_empty()
 }
 
@@ -178,7 +170,7 @@ test "a step that couldn't be kept is kept once there's room" {
   set_time_limit(20m)
   tab = open()
   tab.set_storage_full(true)
-  click(tab, "New mountain")
+  click_and_wait(tab, "New mountain")
   wait(2s)
   tab.set_storage_full(false)
   wait(10s)
@@ -188,7 +180,7 @@ test "a step that couldn't be kept is kept once there's room" {
 test "a copy that's cut short or breaks a rule is set aside, and the page opens as at first" {
   set_time_limit(20m)
   (tab, first_visit) = (open(), World().work())
-  click(tab, "New mountain")
+  click_and_wait(tab, "New mountain")
   wait(2s)
   copies: List<List<u8>> = [
     stored(tab)[..stored(tab).size / 2],
@@ -197,12 +189,12 @@ test "a copy that's cut short or breaks a rule is set aside, and the page opens 
 
   for damaged in copies {
     tab.store_file(key, damaged)
-    reload(tab)
+    reload_and_wait(tab)
     expect stored_work(tab) == first_visit and notices(tab) == [cannot_read]
     expect saved_work(tab).has_only_grown_from(first_visit)
-    reload(tab)
+    reload_and_wait(tab)
     expect notices(tab).is_empty()
-    click(tab, "New mountain")
+    click_and_wait(tab, "New mountain")
     wait(2s)
     expect stored_work(tab).seed == 2
   }
@@ -215,8 +207,8 @@ test "a damaged copy stays where it is until there's room to set it aside" {
   (tab, damaged) = (open(), concat(["Terraces"]))
   tab.store_file(key, damaged)
   tab.set_storage_full(true)
-  reload(tab)
-  click(tab, "New mountain")
+  reload_and_wait(tab)
+  click_and_wait(tab, "New mountain")
   wait(2s)
   expect stored(tab) == damaged and notices(tab) == [cannot_read, cannot_keep]
   tab.set_storage_full(false)
@@ -229,7 +221,7 @@ test "a damaged copy stays where it is until there's room to set it aside" {
 test "growth in one tab doesn't overwrite a step in another, even once that one has closed" {
   set_time_limit(20m)
   (first, second, closes_early) = (open(), open(), each(false, true))
-  click(second, "New mountain")
+  click_and_wait(second, "New mountain")
   wait(2s)
   if closes_early { second.close() }
   wait(30s)
@@ -265,7 +257,7 @@ test "the tab that's kept is the one with the last step, Undo or Redo, and so is
   second.type("Flow", "700")
   wait(2s)
   for (tab, label, flow) in [(first, "Undo", 500), (second, "Undo", 500), (first, "Redo", 600)] {
-    click(tab, label)
+    click_and_wait(tab, label)
     at_once = stored_work(tab)
     expect at_once.flow == flow * 1000 and saved_work(tab).has_only_grown_from(at_once)
     wait(11s)

@@ -1,6 +1,6 @@
 import shading { Vec2 }
 import test_tabs { BrowserTab, css, wait }
-import ./tabs { open, pixel_on, point, pool_cells, tap, totals, window }
+import ./tabs { open, pixel_on, point, pool_cells, press_and_wait, tap_and_wait, totals, window }
 import ./world { World }
 
 with test_tabs
@@ -13,16 +13,15 @@ test "digits choose the tools, the arrows pan, and Escape puts out a chain" {
   tab.press("1")
 
   pool = pixel_on(world, pool_cells(world)[1])
-  tap(tab, pool)
+  tap_and_wait(tab, pool)
   title = tab.texts(css("aside h2"))
-  tab.press("escape")
-  wait(250ms)
+  press_and_wait(tab, "escape")
   expect title.size == 1 and tab.count(css("aside")) == 0
 
   for _ in 0..12 { tab.press("+") }
   for _ in 0..6 { tab.press("up") }
   for _ in 0..3 { tab.press("left") }
-  tap(tab, window / 2 + (pool - window / 2) * 5 + window * vec2(0.3, 0.6))
+  tap_and_wait(tab, window / 2 + (pool - window / 2) * 5 + window * vec2(0.3, 0.6))
   expect tab.texts(css("aside h2")) == title
 }
 
@@ -34,7 +33,7 @@ test "the keys still move the camera after a tool's button is clicked" {
   for _ in 0..6 { tab.press("up") }
   for _ in 0..3 { tab.press("left") }
   cell = pool_cells(world)[1]
-  tap(tab, window / 2 + (pixel_on(world, cell) - window / 2) * 5 + window * vec2(0.3, 0.6))
+  tap_and_wait(tab, window / 2 + (pixel_on(world, cell) - window / 2) * 5 + window * vec2(0.3, 0.6))
   field = world.estate.hillside.owners[cell] else panic("a pool is in a field")
   expect tab.texts(css("aside h2")) == ["Field {field + 1}"]
 }
@@ -45,14 +44,14 @@ test "whatever has the focus, + zooms, and an arrow moves either the camera or t
   cell = pool_cells(world).min_by(pool => (pixel_on(world, pool) - middle).length())
     else panic("there are pools")
   field = world.estate.hillside.owners[cell] else panic("a pool is in a field")
-  tap(tab, pixel_on(world, pool_cells(world)[0]))
+  tap_and_wait(tab, pixel_on(world, pool_cells(world)[0]))
 
   control = each("Spring", "Flow", "New mountain", "Close")
   tab.focus(control)
   for _ in 0..12 { tab.press("+") }
   tab.press("up")
   (shift, flow) = if control == "Flow" { (vec2(0, 0), "520") } else { (vec2(0, 60), "500") }
-  tap(tab, middle + (pixel_on(world, cell) - middle) * 5 + shift)
+  tap_and_wait(tab, middle + (pixel_on(world, cell) - middle) * 5 + shift)
   expect tab.texts(css("aside h2")) == ["Field {field + 1}"] and tab.value("Flow") == flow
 }
 
@@ -60,8 +59,7 @@ test "a field can be touched with the keyboard alone" {
   set_time_limit(20m)
   tab = open()
   tab.press("tab")
-  tab.press("enter")
-  wait(250ms)
+  press_and_wait(tab, "enter")
   expect tab.count(css("aside")) == 1
 }
 
@@ -102,7 +100,7 @@ test "with each tool, the keys do just what a mouse does" {
   move_both(tab, twin, edit pixel, "left", vec2(-1, 0), 8)
   move_both(tab, twin, edit pixel, "up", vec2(0, -1), 8)
   tab.press("space")
-  tap(twin, pixel)
+  tap_and_wait(twin, pixel)
   wait(3s)
   shown = css("#totals, aside, .toasts")
   expect tab.texts(shown) == twin.texts(shown) and tab.texts(shown) != idle.texts(shown)
@@ -141,7 +139,7 @@ test "at the edge of the window, the arrows move the camera" {
   for _ in 0..29 + 6 { tab.press("up") }
   cell = pool_cells(world)[1]
   for _ in 0..29 + 3 { tab.press("left") }
-  tap(tab, middle + (pixel_on(world, cell) - middle) * 5 + window * vec2(0.3, 0.6))
+  tap_and_wait(tab, middle + (pixel_on(world, cell) - middle) * 5 + window * vec2(0.3, 0.6))
   field = world.estate.hillside.owners[cell] else panic("a pool is in a field")
   expect tab.texts(css("aside h2")) == ["Field {field + 1}"]
 }

@@ -1,6 +1,6 @@
 // Where the controls, the notices and the card lie, with a mouse and with a touch screen.
 import test_tabs { BrowserTab, css, open_blank_tab, wait }
-import ./tabs { open_file, pixel_on, pool_cells, tap }
+import ./tabs { open_file, pixel_on, pool_cells, tap_and_wait }
 import ./world { World }
 
 with test_tabs
@@ -95,7 +95,7 @@ test "neither the card nor five notices cover a control, in a window of any size
   tab.store_file("mountain", [1])
   tab.set_storage_full(true)
   tab.reload()
-  tap(tab, pixel_on(world, pool_cells(world)[1]))
+  tap_and_wait(tab, pixel_on(world, pool_cells(world)[1]))
   for k in 0..3 { open_file(tab, "empty-{k}", []) }
   expect tab.count(css(".toast")) == 5
 
@@ -106,7 +106,7 @@ test "neither the card nor five notices cover a control, in a window of any size
   }
 
   // A brush puts the card away, and brings out the switch.
-  tabs.click(tab, "Raise")
+  tabs.click_and_wait(tab, "Raise")
   expect tab.count(css("aside, #spare")) == 1 and tab.count(css(".toast")) == 5
   for (width, height) in window_sizes {
     tab.resize(width, height)

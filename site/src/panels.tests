@@ -1,5 +1,5 @@
 import test_tabs { css, wait }
-import ./tabs { open, pixel_on, tap, totals, world_after }
+import ./tabs { open, pixel_on, tap_and_wait, totals, world_after }
 import ./world { World }
 
 with test_tabs
@@ -19,7 +19,7 @@ test "the first field's card passes on all the other fields' water, and keeps up
   set_time_limit(20m)
   tab = open()
   var world = World()
-  tap(tab, pixel_on(world, world.estate.hillside.fields[0].inlet.to))
+  tap_and_wait(tab, pixel_on(world, world.estate.hillside.fields[0].inlet.to))
   expect tab.texts(css("aside h2, aside p")) == ["Field 1", "Watered straight from the spring"]
   expect tab.texts(css("aside dt"))
     == ["Area", "Level", "Earth cut", "Earth filled", "Highest wall", "Drinks", "Passes on"]

@@ -3,7 +3,9 @@ import random
 import shading { Vec2, vec2 }
 import test_tabs { BrowserTab, css, wait }
 import ./land/work { Work }
-import ./tabs { click, field_count, open_grown, tap, totals, open, point, saved_work, window }
+import ./tabs {
+  click_and_wait, field_count, open_grown, tap_and_wait, totals, open, point, saved_work, window,
+}
 
 with test_tabs
 
@@ -150,9 +152,9 @@ test "letting go on a spring doesn't stop it, if Spring was chosen during the pr
   tab.click(tool)
   hold_and_choose_spring(tab, spring)
   expect field_count(tab) == 303 and saved_work(tab).springs == before.springs
-  if tool == "Raise" { click(tab, "Undo") }
+  if tool == "Raise" { click_and_wait(tab, "Undo") }
   expect tab.is_disabled("Undo") and saved_work(tab) == before
-  tap(tab, spring)
+  tap_and_wait(tab, spring)
   expect totals(tab) == "No spring yet"
 }
 
@@ -172,7 +174,7 @@ test "whichever tool began a press, choosing another ends it, and it does no mor
   set_time_limit(20m)
   (tab, start, end) = (open_grown(), window / 2, window / 2 + vec2(32, 0))
   for _ in 0..4 { tab.press("+") }
-  tap(tab, start)
+  tap_and_wait(tab, start)
   (card, before) = (tab.texts(css("aside h2")), saved_work(tab))
   tab.press("escape")
   for k in 0..3 * 3 * 2 {
@@ -194,7 +196,7 @@ test "whichever tool began a press, choosing another ends it, and it does no mor
     rise =
       List.filled_by(work.ground.size, cell => work.ground[cell] - before.ground[cell]).max() else 0
     expect if began == 3 { 0 < rise <= 2250 } else { work == before }
-    if began == 3 { click(tab, "Undo") }
+    if began == 3 { click_and_wait(tab, "Undo") }
     expect tab.is_disabled("Undo")
     if is_dragged and pointer == :crosshair {
       tab.focus("Crosshair")
@@ -203,7 +205,7 @@ test "whichever tool began a press, choosing another ends it, and it does no mor
   }
 
   tab.press("1")
-  tap(tab, start)
+  tap_and_wait(tab, start)
   expect card.size == 1 and tab.texts(css("aside h2")) == card
 }
 
@@ -220,6 +222,6 @@ test "a route that another tool ends stays as far as it had got, as one step" {
   pointer.move(tab, turn, end)
   pointer.lift(tab)
   expect saved_work(tab).routes[0].stakes.size == 1
-  click(tab, "Undo")
+  click_and_wait(tab, "Undo")
   expect saved_work(tab).routes[0].stakes.is_empty() and tab.is_disabled("Undo")
 }

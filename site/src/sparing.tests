@@ -4,7 +4,10 @@ import test_tabs { BrowserTab, css, wait }
 import ./archive
 import ./land/mountain
 import ./land/places { cell_near }
-import ./tabs { click, field_count, open, open_file, open_grown, pixel_on, point, saved_work }
+import ./tabs {
+  click_and_wait, field_count, open, open_file, open_grown, pixel_on, point, press_and_wait,
+  reload_and_wait, saved_work,
+}
 import ./world { World }
 
 with test_tabs
@@ -37,14 +40,13 @@ test "a stroke on the hilltop keeps all 303 fields, and can be undone, kept, sav
   after = saved_work(tab)
   expect 2750 < hilltop_rise(tab) <= 3000 and after.fields == before.fields
 
-  click(tab, "Undo")
+  click_and_wait(tab, "Undo")
   expect saved_work(tab) == before and tab.is_disabled("Undo") and tab.is_checked(spare)
-  click(tab, "Redo")
+  click_and_wait(tab, "Redo")
   expect saved_work(tab) == after and tab.is_checked(spare)
 
   wait(2s)
-  tab.reload()
-  wait(250ms)
+  reload_and_wait(tab)
   tab.click("Lower")
   expect saved_work(tab) == after and field_count(tab) == 303 and not tab.is_checked(spare)
 
@@ -81,8 +83,7 @@ test "the keyboard turns the switch, which isn't a step and shows only with a br
   for _ in 0..2 { tab.press("tab") }
   expect tab.is_focused(spare) and not tab.is_checked(spare)
   for is_on in [true, false, true] {
-    tab.press(key)
-    wait(250ms)
+    press_and_wait(tab, key)
     expect tab.is_checked(spare) == is_on and tab.is_disabled("Undo")
   }
 
@@ -92,7 +93,7 @@ test "the keyboard turns the switch, which isn't a step and shows only with a br
     expect not tab.is_visible(spare)
   }
 
-  click(tab, "New mountain")
+  click_and_wait(tab, "New mountain")
   tab.click("Flatten")
   expect tab.is_visible(spare) and tab.is_checked(spare)
   tab.press_in(spare, "ctrl+z")

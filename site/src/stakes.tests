@@ -2,7 +2,9 @@
 import shading { Vec2, vec2 }
 import test_tabs { BrowserTab, css, wait }
 import ./land/places { cell_near }
-import ./tabs { brightness, drag, has_stake, look_after, open, pixel_on, point, tap, totals }
+import ./tabs {
+  brightness, drag, has_stake, look_after, open, pixel_on, point, tap_and_wait, totals,
+}
 import ./world { World }
 
 with test_tabs
@@ -83,7 +85,7 @@ test "the words come when the water runs out along a route, and go when its spri
   expect words(tab).is_empty()
   wait(20s)
   expect words(tab) == [waiting_words] and tab.texts(css(".toasts")) == [""]
-  tap(tab, spring)
+  tap_and_wait(tab, spring)
   expect totals(tab) == "No spring yet" and words(tab).is_empty()
 }
 
@@ -137,7 +139,7 @@ test "a notice covers neither the controls nor the words, in a window of any siz
   set_time_limit(20m)
   tab = with_spent_spring()
   _ = lead(tab)
-  tap(tab, vec2(900, 20))
+  tap_and_wait(tab, vec2(900, 20))
   for (width, height) in [(320, 568), (390, 800), (667, 375), (768, 1024), (960, 600)] {
     tab.resize(width, height)
     (notice, box) = (tab.bounding_box(css(".toast")), tab.bounding_box(css("#waiting")))

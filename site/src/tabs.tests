@@ -1,4 +1,6 @@
-// Helpers for the tests that open the page and look at its picture.
+// Helpers for the tests that open the page and look at its picture. The page acts on input at its
+// next frame. A tab's own steps, such as `tab.click`, don't wait for that, and those here that end
+// in `_and_wait` do.
 import shading { Vec2, vec2 }
 import test_tabs { BrowserTab, TestColor, css, open_blank_tab, wait }
 import ./archive
@@ -9,6 +11,8 @@ import ./rules/grid { Cell }
 import ./world { World }
 
 pub const window = vec2(960, 600)
+
+const one_frame = 250ms
 
 pub fn open(browser: Str = "tab") -> BrowserTab {
   tab = open_blank_tab(browser: browser)
@@ -33,21 +37,30 @@ pub fn open_grown() -> BrowserTab {
   tab
 }
 
-// Clicks a control, and waits for the frame that acts on it.
-pub fn click(tab: BrowserTab, label: Str) {
+pub fn click_and_wait(tab: BrowserTab, label: Str) {
   tab.click(label)
-  wait(250ms)
+  wait(one_frame)
+}
+
+pub fn press_and_wait(tab: BrowserTab, key: Str) {
+  tab.press(key)
+  wait(one_frame)
+}
+
+pub fn reload_and_wait(tab: BrowserTab) {
+  tab.reload()
+  wait(one_frame)
 }
 
 pub fn open_file(tab: BrowserTab, name: Str, contents: [u8]) {
   tab.add_file(name, "application/octet-stream", contents)
   tab.type(css("input[type=file]"), name)
-  wait(250ms)
+  wait(one_frame)
 }
 
 // The work that Save downloads.
 pub fn saved_work(tab: BrowserTab) -> Work {
-  click(tab, "Save")
+  click_and_wait(tab, "Save")
   file = tab.downloads().last() else panic("nothing was downloaded")
   archive.read(file.body) else panic("the file can't be read")
 }
@@ -63,7 +76,7 @@ pub fn world_after(seconds: Int) -> World {
 pub fn look_after(tab: BrowserTab, time: Duration) {
   wait(time)
   tab.set_gpu_drawing(true)
-  wait(250ms)
+  wait(one_frame)
   tab.set_gpu_drawing(false)
 }
 
@@ -71,11 +84,11 @@ pub fn point(tab: BrowserTab, pixel: Vec2) {
   tab.point_at(css("canvas"), F64(pixel.x), F64(pixel.y))
 }
 
-pub fn tap(tab: BrowserTab, pixel: Vec2) {
+pub fn tap_and_wait(tab: BrowserTab, pixel: Vec2) {
   point(tab, pixel)
   tab.pointer_down()
   tab.pointer_up()
-  wait(250ms)
+  wait(one_frame)
 }
 
 pub fn drag(tab: BrowserTab, from: Vec2, to: Vec2) {
@@ -83,7 +96,7 @@ pub fn drag(tab: BrowserTab, from: Vec2, to: Vec2) {
   tab.pointer_down()
   for k in 1..=8 {
     point(tab, from.mix(to, F32(k) / 8))
-    wait(250ms)
+    wait(one_frame)
   }
 
   tab.pointer_up()

@@ -3,7 +3,7 @@ import test_tabs { BrowserTab, css, wait }
 import ./land/brush { brush_radius }
 import ./land/places { cell_near }
 import ./tabs {
-  brightness, drag, has_stake, look_after, open, pixel_on, point, pool_cells, tap, totals,
+  brightness, drag, has_stake, look_after, open, pixel_on, point, pool_cells, tap_and_wait, totals,
 }
 import ./world { World }
 
@@ -24,7 +24,7 @@ test "a spring on a new mountain has the flow that the slider shows" {
   expect tab.is_visible("Each spring: 500 m³ a day") and tab.value("Flow") == "500"
   tab.type("Flow", "40")
   tab.click("New mountain")
-  tap(tab, vec2(330, 260))
+  tap_and_wait(tab, vec2(330, 260))
   wait(20s)
   expect tab.is_visible("Each spring: 40 m³ a day")
   expect totals(tab).ends_with(" fields · 0.40 hectares · 0% of the water to spare")
@@ -34,7 +34,7 @@ test "a new mountain is bare until a spring is marked, and a drag stakes out its
   set_time_limit(20m)
   tab = open()
   tab.click("New mountain")
-  tap(tab, vec2(100, 110))
+  tap_and_wait(tab, vec2(100, 110))
   expect totals(tab) == "No spring yet" and tab.is_visible("A spring has to be on the mountain.")
 
   (start, end) = (vec2(330, 260), vec2(90, 420))
@@ -47,7 +47,7 @@ test "a new mountain is bare until a spring is marked, and a drag stakes out its
 
   wait(20s)
   tab.click("Touch")
-  tap(tab, start + vec2(0, 12))
+  tap_and_wait(tab, start + vec2(0, 12))
   expect tab.count(css("aside")) == 1
 }
 

@@ -2,18 +2,10 @@
 import shading { vec2 }
 import test_tabs { BrowserTab, css, wait }
 import ./land/places { cell_near }
-import ./tabs {
-  brightness, click, drag, saved_work, field_count, look_after, open, open_grown, pixel_on, point,
-  pool_cells, tap, totals,
-}
+import ./tabs { brightness, click_and_wait, drag, field_count, look_after, open, open_grown, pixel_on, point, pool_cells, press_and_wait, saved_work, tap_and_wait, totals }
 import ./world { World }
 
 with test_tabs
-
-fn press(tab: BrowserTab, key: Str) {
-  tab.press(key)
-  wait(250ms)
-}
 
 // Moves the pointer along the slider, to where its thumb is at this flow.
 fn slide_to(tab: BrowserTab, flow: Int) {
@@ -27,7 +19,7 @@ test "Undo brings back the fields that a stroke took, walled and wet, and Redo t
   (tab, world) = (open_grown(), World())
   (grown, pools) = (totals(tab), pool_cells(world)[..9].map(cell => pixel_on(world, cell)))
   expect tab.is_disabled("Undo") and tab.is_disabled("Redo")
-  tap(tab, pools[8])
+  tap_and_wait(tab, pools[8])
   card = tab.texts(css("aside"))
   tab.click("Raise")
   point(tab, pixel_on(world, cell_near(vec2(160, 90))))
@@ -43,11 +35,11 @@ test "Undo brings back the fields that a stroke took, walled and wet, and Redo t
   look_after(tab, 0s)
   expect totals(tab) == grown and pools.all(pool => brightness(tab, pool) > 120)
   expect tab.is_disabled("Undo")
-  tap(tab, pools[8])
+  tap_and_wait(tab, pools[8])
   expect card.size == 1 and tab.texts(css("aside")) == card
 
   // The builders are resting in this frame, or else they add one field.
-  click(tab, "Redo")
+  click_and_wait(tab, "Redo")
   expect 0 <= field_count(tab) - newer <= 1 and newer > 10
   expect tab.count(css("aside")) == 0 and tab.is_disabled("Redo")
 }
@@ -63,7 +55,7 @@ test "a drag of the slider is one step, however long it takes, and Undo moves th
   slide_to(tab, 500)
   tab.pointer_up()
   expect tab.value("Flow") == "500" and totals(tab) != grown
-  click(tab, "Undo")
+  click_and_wait(tab, "Undo")
   expect totals(tab) == grown and tab.is_disabled("Undo")
 
   for flow in [100, 60] {
@@ -74,7 +66,7 @@ test "a drag of the slider is one step, however long it takes, and Undo moves th
   }
 
   for flow in ["100", "500"] {
-    press(tab, "ctrl+z")
+    press_and_wait(tab, "ctrl+z")
     expect tab.value("Flow") == flow and tab.is_visible("Each spring: {flow} m³ a day")
   }
 }
@@ -89,7 +81,7 @@ test "a finger's drag of the slider is one step too, and Undo in the middle of i
   wait(250ms)
   expect tab.value("Flow") == "20"
   if is_let_go { tab.finger_up() }
-  press(tab, "ctrl+z")
+  press_and_wait(tab, "ctrl+z")
   if not is_let_go {
     tab.finger_move("Flow", 50.0, 8.0)
     tab.finger_up()
@@ -105,12 +97,12 @@ test "Undo in the middle of a drag of the slider ends it" {
   slide_to(tab, 500)
   tab.pointer_down()
   slide_to(tab, 100)
-  press(tab, "ctrl+z")
+  press_and_wait(tab, "ctrl+z")
   slide_to(tab, 40)
   tab.pointer_up()
   wait(2s)
   expect tab.value("Flow") == "500" and tab.is_disabled("Undo") and tab.is_focused("Flow")
-  click(tab, "Redo")
+  click_and_wait(tab, "Redo")
   expect tab.value("Flow") == "100"
 }
 
@@ -124,15 +116,15 @@ test "key presses on the slider are one step until there's a second between them
   }
 
   wait(500ms)
-  press(tab, "left")
+  press_and_wait(tab, "left")
   expect tab.value("Flow") == "740"
   for flow in ["760", "500"] {
-    press(tab, "meta+z")
+    press_and_wait(tab, "meta+z")
     expect tab.value("Flow") == flow
   }
 
   expect tab.is_disabled("Undo")
-  press(tab, "meta+shift+z")
+  press_and_wait(tab, "meta+shift+z")
   expect tab.value("Flow") == "760"
 }
 
@@ -162,11 +154,11 @@ test "turning the flow up and back is a step if waiting stakes go, by keys or by
   tab = open_led()
   press_up_and_back(tab)
   expect stakes_ahead(tab) == 2
-  click(tab, "Undo")
+  click_and_wait(tab, "Undo")
   expect stakes_ahead(tab) == 8 and is_waiting(tab)
-  click(tab, "Redo")
+  click_and_wait(tab, "Redo")
   expect stakes_ahead(tab) == 2
-  click(tab, "Undo")
+  click_and_wait(tab, "Undo")
 
   slide_to(tab, 500)
   tab.pointer_down()
@@ -176,9 +168,9 @@ test "turning the flow up and back is a step if waiting stakes go, by keys or by
   tab.pointer_up()
   wait(3s)
   expect tab.value("Flow") == "500" and stakes_ahead(tab) < 8
-  click(tab, "Undo")
+  click_and_wait(tab, "Undo")
   expect stakes_ahead(tab) == 8 and is_waiting(tab)
-  click(tab, "Undo")
+  click_and_wait(tab, "Undo")
   expect stakes_ahead(tab) == 0 and tab.is_disabled("Undo")
 }
 
@@ -191,7 +183,7 @@ test "after a reload, turning the flow up and back can be undone just if stakes 
   wait(1s)
   press_up_and_back(tab)
   expect tab.is_enabled("Undo") == is_led
-  press(tab, "ctrl+z")
+  press_and_wait(tab, "ctrl+z")
   expect stakes_ahead(tab) == (if is_led { 8 } else { 0 }) and is_waiting(tab) == is_led
 }
 
@@ -200,23 +192,23 @@ test "what changes nothing leaves Redo alone, and Ctrl+Z ends a stroke until it'
   (tab, world, sky) = (open_grown(), World(), vec2(900, 20))
   (grown, pool) = (totals(tab), pixel_on(world, pool_cells(world)[8]))
   tab.click("Spring")
-  tap(tab, pixel_on(world, world.estate.hillside.springs[0]))
-  click(tab, "Undo")
-  tap(tab, sky)
+  tap_and_wait(tab, pixel_on(world, world.estate.hillside.springs[0]))
+  click_and_wait(tab, "Undo")
+  tap_and_wait(tab, sky)
   tab.click("Raise")
   point(tab, sky)
   tab.pointer_down()
   wait(1s)
   tab.pointer_up()
   tab.click("Touch")
-  tap(tab, pool)
+  tap_and_wait(tab, pool)
   for key in ["up", "down"] { tab.press(key) }
   wait(60s)
   expect tab.is_disabled("Undo") and totals(tab) == grown
-  press(tab, "ctrl+shift+z")
+  press_and_wait(tab, "ctrl+shift+z")
   expect totals(tab) == "No spring yet"
 
-  click(tab, "Undo")
+  click_and_wait(tab, "Undo")
   tab.press("3")
   point(tab, pool)
   tab.pointer_down()

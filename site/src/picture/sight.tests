@@ -7,8 +7,8 @@ import ../land/places { cell_near, meters }
 import ../pointing { field_cell_under, place_under }
 import ../rules/grid { Height }
 import ../tabs {
-  brightness, click, color, drag, has_stake, open, open_file, pixel_at, pixel_of, world_after,
-  field_count, look_after, open_grown, point, saved_work, tap, window,
+  brightness, click_and_wait, color, drag, has_stake, open, open_file, pixel_at, pixel_of,
+  world_after, field_count, look_after, open_grown, point, saved_work, tap_and_wait, window,
 }
 import ../world { World }
 import ../worlds { with_rocks }
@@ -59,14 +59,14 @@ test "rock hides the field behind it from the eye and from a tap, until it's und
   (tab, pixel) = (open_with_rock(10s), vec2(720, 315))
   for _ in 0..7 { tab.press("+") }
   for _ in 0..3 { tab.press("down") }
-  tap(tab, pixel)
+  tap_and_wait(tab, pixel)
   look_after(tab, 0s)
   expect brightness(tab, pixel) < 120 and tab.count(css("aside")) == 0
 
-  click(tab, "Undo")
+  click_and_wait(tab, "Undo")
   look_after(tab, 0s)
   expect brightness(tab, pixel) > 120
-  tap(tab, pixel)
+  tap_and_wait(tab, pixel)
   expect tab.texts(css("aside h2")) == ["Field 52"]
 }
 
@@ -151,7 +151,7 @@ test "rock hides the stakes and the thread of light that are behind it" {
   expect not has_stake(tab, stake) and has_stake(tab, vec2(880, 480))
 
   tab.click("Touch")
-  tap(tab, vec2(640, 330))
+  tap_and_wait(tab, vec2(640, 330))
   look_after(tab, 2s)
   cell = field_cell_under(led.camera.spot_at(vec2(640, 330) / window), estate.hillside)
     else panic("there's a field there")

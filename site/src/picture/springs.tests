@@ -6,7 +6,8 @@ import ../land/route { Route }
 import ../land/work { Work }
 import ../pointing { spring_under }
 import ../tabs {
-  click, color, look_after, open, open_file, pixel_at, saved_work, tap, totals, window,
+  click_and_wait, color, look_after, open, open_file, pixel_at, saved_work, tap_and_wait, totals,
+  window,
 }
 import ../world { World }
 import ../worlds { uv_of }
@@ -28,7 +29,7 @@ test "a second spring still shows when fields have grown round it" with test_tab
   set_time_limit(20m)
   tab = open()
   tab.click("Spring")
-  tap(tab, vec2(600, 400))
+  tap_and_wait(tab, vec2(600, 400))
   world = World.of(saved_work(tab))
   for time in [60s, 90s] {
     look_after(tab, time)
@@ -44,14 +45,14 @@ test "a second spring still shows when fields have grown round it" with test_tab
 test "a lone spring shows among its fields, and a tap on its pool stops it" with test_tabs {
   set_time_limit(20m)
   tab = open()
-  click(tab, "New mountain")
-  tap(tab, vec2(700, 400))
+  click_and_wait(tab, "New mountain")
+  tap_and_wait(tab, vec2(700, 400))
   look_after(tab, 5s)
   world = World.of(saved_work(tab))
   [spring] = on(world.estate) else panic("there should be one spring")
   expect world.estate.hillside.owners[cell_near(spring.place)] is not none
   expect shows(tab, spring, world)
-  tap(tab, pixel_at(world, foot_of(spring) + to_pool))
+  tap_and_wait(tab, pixel_at(world, foot_of(spring) + to_pool))
   expect totals(tab) == "No spring yet"
 }
 
