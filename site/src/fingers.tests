@@ -1,19 +1,12 @@
 // Gestures with two fingers. Each test has a twin tab that's spared the gesture, and the heading's
 // figures show whether the two mountains have come to differ.
-import shading { Vec2, vec2 }
-import test_tabs { BrowserTab, css, wait }
-import ./tabs { open, pixel_on, point, pool_cells, tap_and_wait, totals, window }
+import shading { vec2 }
+import test_tabs { css, wait }
+import ./pointers { finger, mouse, second_finger }
+import ./tabs { open, pixel_on, pool_cells, tap_and_wait, totals, window }
 import ./world { World }
 
 with test_tabs
-
-fn put(tab: BrowserTab, finger: Int, pixel: Vec2) {
-  tab.finger_down(css("canvas"), F64(pixel.x), F64(pixel.y), finger: finger)
-}
-
-fn slide(tab: BrowserTab, finger: Int, pixel: Vec2) {
-  tab.finger_move(css("canvas"), F64(pixel.x), F64(pixel.y), finger: finger)
-}
 
 test "a pinch zooms about its middle, and doesn't use the tool" {
   set_time_limit(20m)
@@ -21,13 +14,13 @@ test "a pinch zooms about its middle, and doesn't use the tool" {
   (pool, middle) = (pixel_on(world, pool_cells(world)[1]), window / 2 - vec2(0, 60))
   tap_and_wait(twin, pool)
   tab.click(each("Touch", "Spring", "Raise"))
-  put(tab, 1, middle - vec2(40, 0))
-  put(tab, 2, middle + vec2(40, 0))
-  slide(tab, 1, middle - vec2(120, 0))
-  slide(tab, 2, middle + vec2(120, 0))
+  finger.press(tab, middle - vec2(40, 0))
+  second_finger.press(tab, middle + vec2(40, 0))
+  finger.move(tab, middle - vec2(120, 0))
+  second_finger.move(tab, middle + vec2(120, 0))
   wait(1s)
-  tab.finger_up(1)
-  tab.finger_up(2)
+  finger.lift(tab)
+  second_finger.lift(tab)
   wait(2s)
   expect totals(tab) == totals(twin) and tab.count(css("aside")) == 0
   expect tab.texts(css(".toasts")) == twin.texts(css(".toasts"))
@@ -43,9 +36,9 @@ test "a pinch whose second finger is a little late doesn't use the brush" {
   for each_tab in [tab, twin] { each_tab.set_frame_rate(20) }
   wait(250ms)
   tab.click("Raise")
-  put(tab, 1, window / 2)
+  finger.press(tab, window / 2)
   wait(150ms)
-  put(tab, 2, window / 2 + vec2(80, 0))
+  second_finger.press(tab, window / 2 + vec2(80, 0))
   wait(250ms)
   expect totals(tab) == totals(twin)
 }
@@ -56,13 +49,13 @@ test "whatever the tool, a finger that slides on its way to a pinch changes noth
   for each_tab in [tab, twin] { each_tab.set_frame_rate(20) }
   wait(250ms)
   tab.click(each("Spring", "Lower", "Flatten"))
-  put(tab, 1, start)
-  slide(tab, 1, start - vec2(40, 0))
+  finger.press(tab, start)
+  finger.move(tab, start - vec2(40, 0))
   wait(200ms)
-  put(tab, 2, start + vec2(80, 0))
+  second_finger.press(tab, start + vec2(80, 0))
   wait(250ms)
-  tab.finger_up(1)
-  tab.finger_up(2)
+  finger.lift(tab)
+  second_finger.lift(tab)
   wait(250ms)
   expect totals(tab) == totals(twin)
 }
@@ -75,16 +68,16 @@ test "a second finger ends a brush stroke, which the first can't take up again" 
   untouched = totals(tab)
   for each_tab in [tab, twin] {
     each_tab.click("Raise")
-    put(each_tab, 1, pool)
+    finger.press(each_tab, pool)
   }
 
   wait(1s)
   expect totals(tab) != untouched
-  put(tab, 2, pool + vec2(80, 0))
-  twin.finger_up(1)
+  second_finger.press(tab, pool + vec2(80, 0))
+  finger.lift(twin)
   wait(1s)
-  tab.finger_up(2)
-  slide(tab, 1, pool + vec2(0, -40))
+  second_finger.lift(tab)
+  finger.move(tab, pool + vec2(0, -40))
   wait(2s)
   expect totals(tab) == totals(twin)
 }
@@ -94,13 +87,13 @@ test "an interrupted touch ends a brush stroke" {
   (tab, twin) = (open(), open())
   for each_tab in [tab, twin] {
     each_tab.click("Lower")
-    put(each_tab, 1, window / 2)
+    finger.press(each_tab, window / 2)
   }
 
   wait(1s)
   held = totals(tab)
   tab.cancel_touch()
-  twin.finger_up(1)
+  finger.lift(twin)
   wait(2s)
   expect totals(tab) == totals(twin) and totals(tab) != held
 }
@@ -111,16 +104,16 @@ test "a second finger ends a route, and the finger that's left adds no stakes to
   (start, end) = (vec2(330, 260), vec2(300, 300))
   for each_tab in [tab, twin] {
     each_tab.click("New mountain")
-    put(each_tab, 1, start)
-    slide(each_tab, 1, end)
+    finger.press(each_tab, start)
+    finger.move(each_tab, end)
   }
 
   // Any sooner, and it would be a pinch.
   wait(500ms)
-  twin.finger_up(1)
-  put(tab, 2, end + vec2(80, 0))
-  tab.finger_up(2)
-  slide(tab, 1, vec2(90, 420))
+  finger.lift(twin)
+  second_finger.press(tab, end + vec2(80, 0))
+  second_finger.lift(tab)
+  finger.move(tab, vec2(90, 420))
   wait(10s)
   expect totals(tab) == totals(twin) and totals(tab).contains(" fields")
 }
@@ -129,13 +122,12 @@ test "a quick swipe leads a spring just as a mouse does" {
   set_time_limit(20m)
   (tab, twin, start, step) = (open(), open(), vec2(330, 260), vec2(-24, 16))
   for each_tab in [tab, twin] { each_tab.click("New mountain") }
-  put(tab, 1, start)
-  slide(tab, 1, start + step * 8)
-  tab.finger_up(1)
-  point(twin, start)
-  twin.pointer_down()
-  for k in 1..=8 { point(twin, start + step * F32(k)) }
-  twin.pointer_up()
+  finger.press(tab, start)
+  finger.move(tab, start + step * 8)
+  finger.lift(tab)
+  mouse.press(twin, start)
+  for k in 1..=8 { mouse.move(twin, start + step * F32(k)) }
+  mouse.lift(twin)
   wait(10s)
   expect totals(tab) == totals(twin) and totals(tab).contains(" fields")
 }
@@ -143,12 +135,12 @@ test "a quick swipe leads a spring just as a mouse does" {
 test "fingers that meet at a point leave a view that can still be used" {
   set_time_limit(20m)
   (tab, world, middle) = (open(), World(), window / 2)
-  put(tab, 1, middle)
-  put(tab, 2, middle)
-  slide(tab, 2, middle + vec2(16, 0))
-  slide(tab, 2, middle)
-  tab.finger_up(1)
-  tab.finger_up(2)
+  finger.press(tab, middle)
+  second_finger.press(tab, middle)
+  second_finger.move(tab, middle + vec2(16, 0))
+  second_finger.move(tab, middle)
+  finger.lift(tab)
+  second_finger.lift(tab)
 
   // This key zooms all the way out.
   tab.press("0")

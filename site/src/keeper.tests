@@ -3,7 +3,11 @@ import test_tabs { BrowserTab, css, wait }
 import ./faults { with_fault }
 import ./land/mountain
 import ./land/places { cell_near }
-import ./tabs { brightness, click_and_wait, drag, field_count, look_after, open, open_file, open_grown, pixel_on, point, pool_cells, reload_and_wait, saved_work, tap_and_wait, totals }
+import ./pointers { mouse }
+import ./tabs {
+  brightness, click_and_wait, drag, field_count, look_after, open, open_file, open_grown, pixel_on,
+  pool_cells, reload_and_wait, saved_work, tap_and_wait, totals,
+}
 import ./world { World }
 import ./worlds { crowded }
 
@@ -23,14 +27,6 @@ fn copy_set_aside(tab: BrowserTab, contents: [u8]) -> List<u8>? {
 // The oldest is first.
 fn notices(tab: BrowserTab) -> List<Text> {
   tab.texts(css(".toast")).reversed().map(text => text.replace(" ×", ""))
-}
-
-fn stroke(tab: BrowserTab) {
-  tab.press("3")
-  point(tab, vec2(400, 350))
-  tab.pointer_down()
-  wait(500ms)
-  tab.pointer_up()
 }
 
 test "waiting stakes come back after an Undo and a reload, and are followed once there's water" {
@@ -131,10 +127,9 @@ test "a route that the water couldn't follow isn't told of again" {
   tab = open()
   open_file(tab, "full", archive.write(world.work()))
   tab.click("Spring")
-  point(tab, pixel_on(world, world.estate.hillside.springs[0]))
-  tab.pointer_down()
-  point(tab, vec2(800, 400))
-  tab.pointer_up()
+  mouse.press(tab, pixel_on(world, world.estate.hillside.springs[0]))
+  mouse.move(tab, vec2(800, 400))
+  mouse.lift(tab)
   wait(1s)
   expect notices(tab) == ["The water can find no way to those stakes."]
   wait(6s)
@@ -153,7 +148,8 @@ test "when storage is full the page says so once, carries on, and has the last g
   grown = totals(tab)
   tab.set_storage_full(true)
   for k in 1..=3 {
-    stroke(tab)
+    tab.press("3")
+    mouse.hold(tab, vec2(400, 350), 500ms)
     wait(2s)
     expect notices(tab) == if k == 1 { [cannot_keep] } else { [] }
     wait(10s)

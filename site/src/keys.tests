@@ -1,6 +1,7 @@
 import shading { Vec2 }
 import test_tabs { BrowserTab, css, wait }
-import ./tabs { open, pixel_on, point, pool_cells, press_and_wait, tap_and_wait, totals, window }
+import ./pointers { mouse }
+import ./tabs { open, pixel_on, pool_cells, press_and_wait, tap_and_wait, totals, window }
 import ./world { World }
 
 with test_tabs
@@ -76,7 +77,7 @@ fn move_both(
   for _ in 0..times {
     tab.press(key)
     pixel += step * window / 60
-    point(twin, pixel)
+    mouse.move(twin, pixel)
   }
 }
 
@@ -122,10 +123,7 @@ test "a stroke ends if the crosshair loses the focus, and the mouse can then beg
   regrown = totals(tab)
   expect regrown == totals(twin)
 
-  for each_tab in [tab, twin] {
-    point(each_tab, vec2(300, 300))
-    each_tab.pointer_down()
-  }
+  for each_tab in [tab, twin] { mouse.press(each_tab, vec2(300, 300)) }
 
   wait(1s)
   expect totals(tab) == totals(twin) and totals(tab) != regrown

@@ -3,56 +3,14 @@ import random
 import shading { Vec2, vec2 }
 import test_tabs { BrowserTab, css, wait }
 import ./land/work { Work }
+import ./pointers { Pointer, crosshair, finger, mouse }
 import ./tabs {
-  click_and_wait, field_count, open_grown, tap_and_wait, totals, open, point, saved_work, window,
+  click_and_wait, field_count, open, open_grown, saved_work, tap_and_wait, totals, window,
 }
 
 with test_tabs
 
-type Pointer = mouse | finger | crosshair
-
-// The crosshair begins in the middle, and takes 60 steps to cross the window.
-fn steer(tab: BrowserTab, from: Vec2, to: Vec2) {
-  steps = ((to - from) / vec2(16, 10)).map(F32.round)
-  for _ in 0..steps.x.abs().to_int_clamped(0, 60) {
-    tab.press(if steps.x < 0 { "left" } else { "right" })
-  }
-
-  for _ in 0..steps.y.abs().to_int_clamped(0, 60) {
-    tab.press(if steps.y < 0 { "up" } else { "down" })
-  }
-}
-
-fn Pointer.press(self, tab: BrowserTab, pixel: Vec2) {
-  match self {
-    :mouse => {
-      point(tab, pixel)
-      tab.pointer_down()
-    }
-    :finger => tab.finger_down(css("canvas"), F64(pixel.x), F64(pixel.y))
-    :crosshair => {
-      tab.focus("Crosshair")
-      steer(tab, window / 2, pixel)
-      tab.key_down("enter")
-    }
-  }
-}
-
-fn Pointer.move(self, tab: BrowserTab, from: Vec2, to: Vec2) {
-  match self {
-    :mouse => point(tab, to)
-    :finger => tab.finger_move(css("canvas"), F64(to.x), F64(to.y))
-    :crosshair => steer(tab, from, to)
-  }
-}
-
-fn Pointer.lift(self, tab: BrowserTab) {
-  match self {
-    :mouse => tab.pointer_up()
-    :finger => tab.finger_up()
-    :crosshair => tab.key_up("enter")
-  }
-}
+const lone_pointers = [mouse, finger, crosshair]
 
 // ## Another pointer
 
@@ -61,7 +19,7 @@ fn raise_hilltop(pointer: Pointer, browser: Str, halfway: fn(BrowserTab)) -> Wor
   tab = open(browser: browser)
   wait(70s)
   tab.click("Raise")
-  point(tab, vec2(392, 240))
+  mouse.move(tab, vec2(392, 240))
   pointer.press(tab, vec2(480, if pointer == :finger { 130 } else { 100 }))
   wait(1s)
   halfway(tab)
@@ -74,10 +32,10 @@ fn raise_hilltop(pointer: Pointer, browser: Str, halfway: fn(BrowserTab)) -> Wor
 
 test "a mouse with no button down neither moves nor ends a finger's or the crosshair's stroke" {
   set_time_limit(20m)
-  pointer = each(Pointer.finger, Pointer.crosshair)
+  pointer = each(finger, crosshair)
   still = raise_hilltop(pointer, "still", _ => {})
   expect still.fields.size == 303
-  expect raise_hilltop(pointer, "nudged", tab => point(tab, vec2(393, 240))) == still
+  expect raise_hilltop(pointer, "nudged", tab => mouse.move(tab, vec2(393, 240))) == still
   expect raise_hilltop(pointer, "strayed", tab => tab.hover("Lower")) == still
 }
 
@@ -89,10 +47,10 @@ fn stray(tab: BrowserTab, pressed: Pointer, kind: Int, pixel: Vec2) {
     (:finger, 2) => {
       tab.point_at(css("footer .panel"), 30.0, 2.0)
       tab.pointer_down()
-      point(tab, pixel)
+      mouse.move(tab, pixel)
       tab.pointer_up()
     }
-    else => point(tab, pixel)
+    else => mouse.move(tab, pixel)
   }
 }
 
@@ -109,15 +67,13 @@ fn lead_and_brush(pointer: Pointer, has_strays: Bool) -> List<Work> {
       elsewhere = vec2(F32(rng.below(960)), F32(rng.below(450)))
       if has_strays { stray(tab, pointer, kind, elsewhere) }
       wait(250ms)
-      next = pixel + vec2(F32(1 + rng.below(2)) * 16, 10)
-      pointer.move(tab, pixel, next)
-      pixel = next
+      pixel += vec2(F32(1 + rng.below(2)) * 16, 10)
+      pointer.move(tab, pixel)
     }
 
     wait(250ms)
     pointer.lift(tab)
     works.push(saved_work(tab))
-    if pointer == :crosshair { steer(tab, pixel, window / 2) }
   }
 
   tab.close()
@@ -126,7 +82,7 @@ fn lead_and_brush(pointer: Pointer, has_strays: Bool) -> List<Work> {
 
 test "a press does just the same whatever the other pointers do meanwhile" {
   set_time_limit(20m)
-  pointer = each(Pointer.all)
+  pointer = each(lone_pointers)
   [led, brushed] = lead_and_brush(pointer, false) else panic("there are two drags")
   expect not led.routes[0].stakes.is_empty() and brushed.ground != led.ground
   expect lead_and_brush(pointer, true) == [led, brushed]
@@ -135,10 +91,10 @@ test "a press does just the same whatever the other pointers do meanwhile" {
 // ## Another tool
 
 fn hold_and_choose_spring(tab: BrowserTab, pixel: Vec2) {
-  Pointer.mouse.press(tab, pixel)
+  mouse.press(tab, pixel)
   wait(2s)
   tab.press("2")
-  tab.pointer_up()
+  mouse.lift(tab)
   wait(250ms)
   expect tab.texts(css("[aria-pressed=true]")) == ["Spring"]
 }
@@ -179,13 +135,13 @@ test "whichever tool began a press, choosing another ends it, and it does no mor
   tab.press("escape")
   for k in 0..3 * 3 * 2 {
     (began, chosen, is_dragged) = (1 + k / 6, 1 + k / 2 % 3, k % 2 == 1)
-    pointer = Pointer.all[(k + k / 6) % 3]
+    pointer = lone_pointers[(k + k / 6) % 3]
     tab.press("{began}")
     pointer.press(tab, start)
     wait(750ms)
     if chosen == began { tab.press("5") }
     tab.press("{chosen}")
-    if is_dragged { pointer.move(tab, start, end) }
+    if is_dragged { pointer.move(tab, end) }
     wait(1s)
     pointer.lift(tab)
     work = saved_work(tab)
@@ -198,10 +154,6 @@ test "whichever tool began a press, choosing another ends it, and it does no mor
     expect if began == 3 { 0 < rise <= 2250 } else { work == before }
     if began == 3 { click_and_wait(tab, "Undo") }
     expect tab.is_disabled("Undo")
-    if is_dragged and pointer == :crosshair {
-      tab.focus("Crosshair")
-      steer(tab, end, start)
-    }
   }
 
   tab.press("1")
@@ -212,14 +164,14 @@ test "whichever tool began a press, choosing another ends it, and it does no mor
 // A finger's route is held back at first, in case it's a pinch.
 test "a route that another tool ends stays as far as it had got, as one step" {
   set_time_limit(20m)
-  (tab, pointer) = (open(), each(Pointer.mouse, Pointer.finger))
+  (tab, pointer) = (open(), each(mouse, finger))
   (start, turn, end) = (vec2(392, 214), vec2(440, 230), vec2(880, 480))
   tab.click("Spring")
   pointer.press(tab, start)
-  pointer.move(tab, start, turn)
+  pointer.move(tab, turn)
   tab.press("1")
   tab.press("2")
-  pointer.move(tab, turn, end)
+  pointer.move(tab, end)
   pointer.lift(tab)
   expect saved_work(tab).routes[0].stakes.size == 1
   click_and_wait(tab, "Undo")

@@ -1,14 +1,14 @@
 // The switch that makes the brushes spare the fields.
 import shading { Vec2, vec2 }
-import test_tabs { BrowserTab, css, wait }
+import test_tabs { BrowserTab, wait }
 import ./archive
 import ./land/mountain
 import ./land/places { cell_near }
+import ./pointers { finger, mouse }
 import ./tabs {
-  click_and_wait, field_count, open, open_file, open_grown, pixel_on, point, press_and_wait,
+  click_and_wait, field_count, open, open_file, open_grown, pixel_on, press_and_wait,
   reload_and_wait, saved_work,
 }
-import ./world { World }
 
 with test_tabs
 
@@ -16,14 +16,6 @@ const spare = "Spare the fields"
 const hilltop = vec2(193, 59)
 
 fn pixel_over(place: Vec2) -> Vec2 { pixel_on(tabs.world_after(70), cell_near(place)) }
-
-fn stroke(tab: BrowserTab, place: Vec2, time: Duration) {
-  point(tab, pixel_over(place))
-  tab.pointer_down()
-  wait(time)
-  tab.pointer_up()
-  wait(250ms)
-}
 
 // In millimeters.
 fn hilltop_rise(tab: BrowserTab) -> Int {
@@ -36,7 +28,8 @@ test "a stroke on the hilltop keeps all 303 fields, and can be undone, kept, sav
   before = saved_work(tab)
   tab.click("Raise")
   tab.click(spare)
-  stroke(tab, hilltop, 1s)
+  mouse.hold(tab, pixel_over(hilltop), 1s)
+  wait(250ms)
   after = saved_work(tab)
   expect 2750 < hilltop_rise(tab) <= 3000 and after.fields == before.fields
 
@@ -65,13 +58,13 @@ test "over nothing but fields each brush does nothing, until the switch is turne
   tab.click(spare)
   for brush in ["Flatten", "Lower", "Raise"] {
     tab.click(brush)
-    stroke(tab, vec2(270, 145), 3s)
+    mouse.hold(tab, pixel_over(vec2(270, 145)), 3s)
+    wait(250ms)
   }
 
   expect saved_work(tab) == before and tab.is_disabled("Undo")
   tab.click(spare)
-  point(tab, pixel_over(vec2(270, 145)))
-  tab.pointer_down()
+  mouse.press(tab, pixel_over(vec2(270, 145)))
   wait(1s)
   expect field_count(tab) == 265
 }
@@ -104,21 +97,14 @@ test "the keyboard turns the switch, which isn't a step and shows only with a br
 // A finger's stroke is held back at first, and the switch is turned before that's over.
 test "a stroke keeps the setting that it began with" {
   set_time_limit(20m)
-  (tab, began_on, is_finger) = (open_grown(), each(true, false), each(true, false))
+  (tab, began_on, pointer) = (open_grown(), each(true, false), each(finger, mouse))
   tab.click("Raise")
   if began_on { tab.click(spare) }
-  pixel = pixel_over(hilltop)
-  if is_finger {
-    tab.finger_down(css("canvas"), F64(pixel.x), F64(pixel.y))
-  } else {
-    point(tab, pixel)
-    tab.pointer_down()
-    wait(250ms)
-  }
-
+  pointer.press(tab, pixel_over(hilltop))
+  if pointer == :mouse { wait(250ms) }
   tab.press_in(spare, "space")
   wait(1500ms)
   expect tab.is_checked(spare) != began_on and field_count(tab) == if began_on { 303 } else { 1 }
-  if is_finger { tab.finger_up() } else { tab.pointer_up() }
+  pointer.lift(tab)
   expect hilltop_rise(tab) > 3000
 }

@@ -2,9 +2,8 @@
 import shading { Vec2, vec2 }
 import test_tabs { BrowserTab, css, wait }
 import ./land/places { cell_near }
-import ./tabs {
-  brightness, drag, has_stake, look_after, open, pixel_on, point, tap_and_wait, totals,
-}
+import ./pointers { mouse }
+import ./tabs { brightness, drag, has_stake, look_after, open, pixel_on, tap_and_wait, totals }
 import ./world { World }
 
 with test_tabs
@@ -66,10 +65,9 @@ test "a stake on the water is bright with a dark edge, at noon, at sunset and at
   wait(20s)
   pool = pixel_on(world, tabs.pool_cells(world)[3])
   tab.click("Spring")
-  point(tab, pixel_on(world, world.estate.hillside.springs[0]))
-  tab.pointer_down()
-  point(tab, pool)
-  tab.pointer_up()
+  mouse.press(tab, pixel_on(world, world.estate.hillside.springs[0]))
+  mouse.move(tab, pool)
+  mouse.lift(tab)
   for time in [25s, 52s, 22s] {
     look_after(tab, time)
     expect has_stake(tab, pool) and not has_stake(tab, pool + vec2(16, 0))
@@ -126,10 +124,9 @@ test "a spring with water and nowhere to build says so once for each route" {
   wait(10s)
 
   // This drag goes on setting stakes after the words have faded.
-  point(tab, start)
-  tab.pointer_down()
+  mouse.press(tab, start)
   for k in 1..=8 {
-    point(tab, start.mix(end, F32(k) / 8))
+    mouse.move(tab, start.mix(end, F32(k) / 8))
     wait(2s)
     expect tab.is_visible(no_way) == (k <= 2) and words(tab).is_empty()
   }

@@ -7,6 +7,7 @@ import ./archive
 import ./land/places { center_of, meters }
 import ./land/work { Work }
 import ./picture/camera { project }
+import ./pointers { mouse }
 import ./rules/grid { Cell }
 import ./world { World }
 
@@ -80,26 +81,20 @@ pub fn look_after(tab: BrowserTab, time: Duration) {
   tab.set_gpu_drawing(false)
 }
 
-pub fn point(tab: BrowserTab, pixel: Vec2) {
-  tab.point_at(css("canvas"), F64(pixel.x), F64(pixel.y))
-}
-
 pub fn tap_and_wait(tab: BrowserTab, pixel: Vec2) {
-  point(tab, pixel)
-  tab.pointer_down()
-  tab.pointer_up()
+  mouse.press(tab, pixel)
+  mouse.lift(tab)
   wait(one_frame)
 }
 
 pub fn drag(tab: BrowserTab, from: Vec2, to: Vec2) {
-  point(tab, from)
-  tab.pointer_down()
+  mouse.press(tab, from)
   for k in 1..=8 {
-    point(tab, from.mix(to, F32(k) / 8))
+    mouse.move(tab, from.mix(to, F32(k) / 8))
     wait(one_frame)
   }
 
-  tab.pointer_up()
+  mouse.lift(tab)
 }
 
 pub fn totals(tab: BrowserTab) -> Text { tab.texts(css("#totals"))[0] }

@@ -1,9 +1,10 @@
 import shading { vec2 }
-import test_tabs { BrowserTab, css, wait }
+import test_tabs { css, wait }
 import ./land/brush { brush_radius }
 import ./land/places { cell_near }
+import ./pointers { mouse }
 import ./tabs {
-  brightness, drag, has_stake, look_after, open, pixel_on, point, pool_cells, tap_and_wait, totals,
+  brightness, drag, has_stake, look_after, open, pixel_on, pool_cells, tap_and_wait, totals,
 }
 import ./world { World }
 
@@ -38,10 +39,9 @@ test "a new mountain is bare until a spring is marked, and a drag stakes out its
   expect totals(tab) == "No spring yet" and tab.is_visible("A spring has to be on the mountain.")
 
   (start, end) = (vec2(330, 260), vec2(90, 420))
-  point(tab, start)
-  tab.pointer_down()
-  point(tab, end)
-  tab.pointer_up()
+  mouse.press(tab, start)
+  mouse.move(tab, end)
+  mouse.lift(tab)
   look_after(tab, 0s)
   expect has_stake(tab, end) and not has_stake(tab, end + vec2(12, 0))
 
@@ -60,10 +60,9 @@ test "a brush shows its ring, clears the fields under it, and piles the ground a
 
   tab.click("Raise")
   drag(tab, pool, pool + vec2(1, 0))
-  point(tab, ridge)
-  tab.pointer_down()
+  mouse.press(tab, ridge)
   wait(14s)
-  point(tab, pixel_on(world, cell_near(vec2(310, 190))))
+  mouse.move(tab, pixel_on(world, cell_near(vec2(310, 190))))
   look_after(tab, 0s)
   expect brightness(tab, pool) < 110 and brightness(tab, ridge - vec2(0, 48)) < 110
   ring = pixel_on(world, cell_near(vec2(310 + brush_radius, 190)))

@@ -2,7 +2,11 @@
 import shading { vec2 }
 import test_tabs { BrowserTab, css, wait }
 import ./land/places { cell_near }
-import ./tabs { brightness, click_and_wait, drag, field_count, look_after, open, open_grown, pixel_on, point, pool_cells, press_and_wait, saved_work, tap_and_wait, totals }
+import ./pointers { finger, mouse }
+import ./tabs {
+  brightness, click_and_wait, drag, field_count, look_after, open, open_grown, pixel_on, pool_cells,
+  press_and_wait, saved_work, tap_and_wait, totals,
+}
 import ./world { World }
 
 with test_tabs
@@ -22,10 +26,7 @@ test "Undo brings back the fields that a stroke took, walled and wet, and Redo t
   tap_and_wait(tab, pools[8])
   card = tab.texts(css("aside"))
   tab.click("Raise")
-  point(tab, pixel_on(world, cell_near(vec2(160, 90))))
-  tab.pointer_down()
-  wait(1s)
-  tab.pointer_up()
+  mouse.hold(tab, pixel_on(world, cell_near(vec2(160, 90))), 1s)
   expect totals(tab).starts_with("0 fields")
   wait(5s)
   tab.click("Touch")
@@ -196,10 +197,7 @@ test "what changes nothing leaves Redo alone, and Ctrl+Z ends a stroke until it'
   click_and_wait(tab, "Undo")
   tap_and_wait(tab, sky)
   tab.click("Raise")
-  point(tab, sky)
-  tab.pointer_down()
-  wait(1s)
-  tab.pointer_up()
+  mouse.hold(tab, sky, 1s)
   tab.click("Touch")
   tap_and_wait(tab, pool)
   for key in ["up", "down"] { tab.press(key) }
@@ -210,16 +208,15 @@ test "what changes nothing leaves Redo alone, and Ctrl+Z ends a stroke until it'
 
   click_and_wait(tab, "Undo")
   tab.press("3")
-  point(tab, pool)
-  tab.pointer_down()
+  mouse.press(tab, pool)
   wait(1s)
   expect totals(tab) != grown and tab.is_enabled("Undo") and tab.is_disabled("Redo")
   tab.press("ctrl+z")
-  point(tab, pool + vec2(10, 0))
+  mouse.move(tab, pool + vec2(10, 0))
   wait(2s)
-  tab.pointer_up()
+  mouse.lift(tab)
   expect totals(tab) == grown and tab.texts(css("[aria-pressed=true]")) == ["Raise"]
-  tab.pointer_down()
+  mouse.press(tab, pool + vec2(10, 0))
   wait(1s)
   expect totals(tab) != grown
 }
@@ -228,11 +225,11 @@ test "a lead is one step with the spring that it marks, and a finger can undo it
   set_time_limit(20m)
   tab = open()
   tab.click("New mountain")
-  tab.finger_down(css("canvas"), 330.0, 260.0)
-  tab.finger_move(css("canvas"), 200.0, 340.0)
+  finger.press(tab, vec2(330, 260))
+  finger.move(tab, vec2(200, 340))
   wait(2s)
-  tab.finger_move(css("canvas"), 90.0, 420.0)
-  tab.finger_up()
+  finger.move(tab, vec2(90, 420))
+  finger.lift(tab)
   wait(2s)
   expect totals(tab).contains(" fields")
   tab.tap("Undo")

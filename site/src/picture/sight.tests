@@ -4,11 +4,12 @@ import test_tabs { BrowserTab, css, wait }
 import ../archive
 import ../land/mountain
 import ../land/places { cell_near, meters }
+import ../pointers { mouse }
 import ../pointing { field_cell_under, place_under }
 import ../rules/grid { Height }
 import ../tabs {
   brightness, click_and_wait, color, drag, has_stake, open, open_file, pixel_at, pixel_of,
-  world_after, field_count, look_after, open_grown, point, saved_work, tap_and_wait, window,
+  world_after, field_count, look_after, open_grown, saved_work, tap_and_wait, window,
 }
 import ../world { World }
 import ../worlds { with_rocks }
@@ -34,10 +35,7 @@ fn open_with_rock(time: Duration) -> BrowserTab {
   tab = open_grown()
   tab.click("Raise")
   tab.click("Spare the fields")
-  point(tab, vec2(520, 390))
-  tab.pointer_down()
-  wait(time)
-  tab.pointer_up()
+  mouse.hold(tab, vec2(520, 390), time)
   tab.click("Touch")
   tab
 }
