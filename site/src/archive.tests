@@ -86,7 +86,7 @@ test "the last seed has a mountain after it" {
 test "whatever is written in a file, it's refused or can be used" (seed: u32) {
   set_time_limit(5m)
   var rng = random.new(seed), world = World()
-  world.obey(:lead_from(worlds.uv_of(world, center_of(world.estate.hillside.springs[0]))))
+  world.obey(:lead_from(worlds.spring_uv(world, 0)))
   for k in 1..=3 { world.obey(:lead_to(vec2(0.2 * F32(k), 0.9))) }
   sound = write(world.work())
   for _ in 0..12 {

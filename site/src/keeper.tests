@@ -5,8 +5,8 @@ import ./land/mountain
 import ./land/places { cell_near }
 import ./pointers { mouse }
 import ./tabs {
-  brightness, click_and_wait, drag, field_count, look_after, open, open_file, open_grown, pixel_on,
-  pool_cells, reload_and_wait, saved_work, tap_and_wait, totals,
+  brightness, click_and_wait, drag, field_count, first_spring, look_after, open, open_file,
+  open_grown, pixel_on, pool_cells, reload_and_wait, saved_work, tap_and_wait, totals,
 }
 import ./world { World }
 import ./worlds { crowded }
@@ -32,15 +32,14 @@ fn notices(tab: BrowserTab) -> List<Text> {
 test "waiting stakes come back after an Undo and a reload, and are followed once there's water" {
   set_time_limit(20m)
   (tab, world) = (open(), World())
-  spring = pixel_on(world, world.estate.hillside.springs[0])
   waiting = "Stakes are waiting for water. Turn the flow up."
   tab.type("Flow", "20")
   wait(20s)
   tab.click("Spring")
-  drag(tab, spring, pixel_on(world, cell_near(vec2(287, 157))))
+  drag(tab, first_spring, pixel_on(world, cell_near(vec2(287, 157))))
   before = saved_work(tab)
   expect before.fields.size == 8 and before.routes[0].stakes.size == 8
-  tap_and_wait(tab, spring)
+  tap_and_wait(tab, first_spring)
   expect totals(tab) == "No spring yet" and not tab.is_visible(waiting)
   click_and_wait(tab, "Undo")
   expect saved_work(tab) == before and tab.is_visible(waiting)
@@ -127,7 +126,7 @@ test "a route that the water couldn't follow isn't told of again" {
   tab = open()
   open_file(tab, "full", archive.write(world.work()))
   tab.click("Spring")
-  mouse.press(tab, pixel_on(world, world.estate.hillside.springs[0]))
+  mouse.press(tab, first_spring)
   mouse.move(tab, vec2(800, 400))
   mouse.lift(tab)
   wait(1s)

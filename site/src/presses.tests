@@ -5,7 +5,8 @@ import test_tabs { BrowserTab, css, wait }
 import ./land/work { Work }
 import ./pointers { Pointer, crosshair, finger, mouse }
 import ./tabs {
-  click_and_wait, field_count, open, open_grown, saved_work, tap_and_wait, totals, window,
+  click_and_wait, field_count, first_spring, open, open_grown, saved_work, tap_and_wait, totals,
+  window,
 }
 
 with test_tabs
@@ -101,16 +102,16 @@ fn hold_and_choose_spring(tab: BrowserTab, pixel: Vec2) {
 
 test "letting go on a spring doesn't stop it, if Spring was chosen during the press" {
   set_time_limit(20m)
-  (tab, tool, spring) = (open_grown(), each("Raise", "Touch"), vec2(392, 214))
+  (tab, tool) = (open_grown(), each("Raise", "Touch"))
   before = saved_work(tab)
   tab.click("Raise")
   tab.click("Spare the fields")
   tab.click(tool)
-  hold_and_choose_spring(tab, spring)
+  hold_and_choose_spring(tab, first_spring)
   expect field_count(tab) == 303 and saved_work(tab).springs == before.springs
   if tool == "Raise" { click_and_wait(tab, "Undo") }
   expect tab.is_disabled("Undo") and saved_work(tab) == before
-  tap_and_wait(tab, spring)
+  tap_and_wait(tab, first_spring)
   expect totals(tab) == "No spring yet"
 }
 
@@ -165,7 +166,7 @@ test "whichever tool began a press, choosing another ends it, and it does no mor
 test "a route that another tool ends stays as far as it had got, as one step" {
   set_time_limit(20m)
   (tab, pointer) = (open(), each(mouse, finger))
-  (start, turn, end) = (vec2(392, 214), vec2(440, 230), vec2(880, 480))
+  (start, turn, end) = (first_spring, vec2(440, 230), vec2(880, 480))
   tab.click("Spring")
   pointer.press(tab, start)
   pointer.move(tab, turn)

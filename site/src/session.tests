@@ -7,7 +7,7 @@ import ./land/places { cell_near, center_of }
 import ./report { FieldReport }
 import ./tabs { world_after }
 import ./world { Mishap }
-import ./worlds { are_alike, uv_of }
+import ./worlds { are_alike, brush_down, lead, spring_uv, uv_of }
 
 const sky = vec2(0.5, 0.01)
 
@@ -26,14 +26,10 @@ fn wait(edit session: Session, seconds: Int) {
   for _ in 0..seconds * 4 { session.world.pass_time(0.25) }
 }
 
-fn hold(edit session: Session, brush: Brush, uv: Vec2, spares_fields: Bool = false) {
-  send(edit session, :aim_brush(uv))
-  send(edit session, :press_brush(brush, spares_fields))
+// The brush is held for a second, and is still down afterward.
+fn begin_stroke(edit session: Session, brush: Brush, uv: Vec2, spares_fields: Bool = false) {
+  for command in brush_down(brush, uv, spares_fields: spares_fields) { send(edit session, command) }
   wait(edit session, 1)
-}
-
-fn spring_uv(session: Session) -> Vec2 {
-  uv_of(session.world, center_of(session.world.estate.hillside.springs[0]))
 }
 
 fn cards(world: World) -> List<FieldReport> {
@@ -43,7 +39,7 @@ fn cards(world: World) -> List<FieldReport> {
 test "one Undo takes back a stroke with the spring that it moved, and Redo has the newer fields" {
   var session = grown()
   before = copy session.world
-  hold(edit session, :raise, uv_of(before, vec2(160, 90)))
+  begin_stroke(edit session, :raise, uv_of(before, vec2(160, 90)))
   send(edit session, :lift_brush)
   expect field_count(session) == 0
   expect session.world.estate.hillside.springs != before.estate.hillside.springs
@@ -84,16 +80,16 @@ test "New mountain gives the same one after an Undo, and leaves nothing to redo"
 
 test "whatever changes nothing isn't a step, even while fields grow" {
   var session = Session(world_after(each(0, 70)))
-  send(edit session, :toggle_spring(spring_uv(session)))
+  send(edit session, :toggle_spring(spring_uv(session.world, 0)))
   session.answer(:undo)
   changes = session.changes
 
   expect session.answer(:command(:toggle_spring(sky))) fails Mishap.in_the_sky
   expect session.answer(:command(:lead_from(sky))) fails Mishap.in_the_sky
-  hold(edit session, :raise, sky)
+  begin_stroke(edit session, :raise, sky)
   expect not session.can_undo() and session.can_redo()
   send(edit session, :lift_brush)
-  send(edit session, :lead_from(spring_uv(session)))
+  send(edit session, :lead_from(spring_uv(session.world, 0)))
   wait(edit session, 2)
   session.answer(:end_lead)
   send(edit session, :set_flow(500_000))
@@ -111,9 +107,9 @@ test "Undo in the middle of a stroke or a lead takes it back, and it does no mor
   var session = grown()
   before = copy session.world
   if each(true, false) {
-    hold(edit session, :raise, uv_of(before, vec2(160, 120)))
+    begin_stroke(edit session, :raise, uv_of(before, vec2(160, 120)))
   } else {
-    send(edit session, :lead_from(spring_uv(session)))
+    send(edit session, :lead_from(spring_uv(session.world, 0)))
     send(edit session, :lead_to(uv_of(before, vec2(320, 200))))
   }
 
@@ -165,21 +161,18 @@ test "the last 30 steps can be undone" {
 
 // ## Sparing the fields
 
-// Holds a brush at a cell for a second, and returns how many millimeters that cell rose.
-fn stroke(edit session: Session, brush: Brush, place: Vec2, spares_fields: Bool) -> Int {
-  before = session.world.estate.hillside.ground[cell_near(place)]
-  hold(edit session, brush, uv_of(session.world, place), spares_fields: spares_fields)
-  send(edit session, :lift_brush)
-  session.world.estate.hillside.ground[cell_near(place)] - before
-}
-
 test "a stroke on the hilltop leaves 1 field, or all 303 if it spares them, and goes as far" {
   var session = grown(), careless = copy session
   (before, (brush, sign)) = (copy session.world, each((Brush.raise, 1), (Brush.lower, -1)))
-  rise = stroke(edit careless, brush, vec2(193, 59), false)
+  (hilltop, uv) = (cell_near(vec2(193, 59)), uv_of(before, vec2(193, 59)))
+  begin_stroke(edit careless, brush, uv)
+  send(edit careless, :lift_brush)
+  rise = careless.world.work().ground[hilltop] - before.work().ground[hilltop]
   expect 2750 < rise * sign <= 3000 and field_count(careless) == 1
 
-  expect stroke(edit session, brush, vec2(193, 59), true) == rise
+  begin_stroke(edit session, brush, uv, spares_fields: true)
+  send(edit session, :lift_brush)
+  expect session.world.work().ground[hilltop] - before.work().ground[hilltop] == rise
   wait(edit session, 5)
   after = copy session.world
   expect after.work().fields == before.work().fields and cards(after) == cards(before)
@@ -192,8 +185,10 @@ test "a stroke on the hilltop leaves 1 field, or all 303 if it spares them, and 
 test "well away from the terraces, a brush does the same whether or not it spares them" {
   var session = grown(), careless = copy session
   brush = each(Brush.all)
-  _ = stroke(edit session, brush, vec2(190, 35), true)
-  _ = stroke(edit careless, brush, vec2(190, 35), false)
+  begin_stroke(edit session, brush, uv_of(session.world, vec2(190, 35)), spares_fields: true)
+  send(edit session, :lift_brush)
+  begin_stroke(edit careless, brush, uv_of(careless.world, vec2(190, 35)))
+  send(edit careless, :lift_brush)
   expect session.can_undo() and session.world.work() == careless.world.work()
 }
 
@@ -201,13 +196,14 @@ test "a stroke that has nothing but fields to spare changes nothing, and isn't a
   var session = grown()
   (before, place) = (copy session.world.estate, vec2(270, 145))
   for brush in Brush.all {
-    hold(edit session, brush, uv_of(session.world, place), spares_fields: true)
+    begin_stroke(edit session, brush, uv_of(session.world, place), spares_fields: true)
     wait(edit session, 2)
     send(edit session, :lift_brush)
     expect session.world.estate == before and not session.can_undo()
   }
 
-  _ = stroke(edit session, :raise, place, false)
+  begin_stroke(edit session, :raise, uv_of(session.world, place))
+  send(edit session, :lift_brush)
   expect field_count(session) == 265
 }
 
@@ -216,7 +212,13 @@ test "a field that's still being built is spared, and the builders then carry on
   before = copy session.world
   newest = before.estate.layouts.last() else panic("there are fields")
   expect newest.wet_at(newest.center) > before.now()
-  _ = stroke(edit session, each(Brush.all), newest.center, true)
+  begin_stroke(
+    edit session,
+    each(Brush.all),
+    uv_of(session.world, newest.center),
+    spares_fields: true,
+  )
+  send(edit session, :lift_brush)
   expect session.world.work().fields == before.work().fields and session.can_undo()
   expect session.world.estate.layouts == before.estate.layouts
   wait(edit session, 80)
@@ -228,7 +230,13 @@ test "a stroke spares the fields of a crowded mountain, and of the largest that 
   work = if each(true, false) { worlds.crowded(400.0).work() } else { worlds.largest_work() }
   var session = Session(World.of(work))
   for k, brush in Brush.all {
-    _ = stroke(edit session, brush, vec2(10 + F32(k) * 180, 126), true)
+    begin_stroke(
+      edit session,
+      brush,
+      uv_of(session.world, vec2(10 + F32(k) * 180, 126)),
+      spares_fields: true,
+    )
+    send(edit session, :lift_brush)
   }
 
   after = session.world.work()
@@ -245,14 +253,14 @@ fn begin_any_step(edit session: Session, edit rng: random.Rng) -> Bool {
   match rng.below(8) {
     0 => send(edit session, :new_mountain)
     1 => send(edit session, :set_flow(session.world.estate.flow % 60_000 + 20_000))
-    2 => hold(edit session, Brush.all[rng.below(3)], uv)
+    2 => begin_stroke(edit session, Brush.all[rng.below(3)], uv)
     3 | 4 => {
       send(edit session, :lead_from(uv)) catch _ { return false }
       send(edit session, :lead_to(uv + vec2(0.1, 0.1)))
     }
     5 => {
       before = session.world.work()
-      hold(edit session, Brush.all[rng.below(3)], uv, spares_fields: true)
+      begin_stroke(edit session, Brush.all[rng.below(3)], uv, spares_fields: true)
       send(edit session, :lift_brush)
       return session.world.work() != before
     }
@@ -309,8 +317,7 @@ test "whatever a move of the slider costs, then or later, one Undo brings it bac
   world.pass_time(20.0)
   start = center_of(world.estate.hillside.springs[0])
   step = vec2(F32(rng.below(31) - 15), F32(rng.below(12) + 4)) * F32(1 + rng.below(2))
-  world.obey(:lead_from(uv_of(world, start)))
-  for k in 1..=5 { world.obey(:lead_to(uv_of(world, start + step * F32(k)))) }
+  lead(edit world, start, start + step * 5, 5)
   expect world.estate.has_waiting_stakes()
 
   var session = Session(copy world)
@@ -331,7 +338,7 @@ test "whatever a move of the slider costs, then or later, one Undo brings it bac
 
 test "turning the flow up and back isn't a step if the stakes all wait as they did" {
   var session = grown()
-  send(edit session, :lead_from(spring_uv(session)))
+  send(edit session, :lead_from(spring_uv(session.world, 0)))
   send(edit session, :lead_to(uv_of(session.world, vec2(370, 200))))
   session.answer(:end_lead)
   changes = session.changes

@@ -3,7 +3,9 @@ import shading { Vec2, vec2 }
 import test_tabs { BrowserTab, css, wait }
 import ./land/places { cell_near }
 import ./pointers { mouse }
-import ./tabs { brightness, drag, has_stake, look_after, open, pixel_on, tap_and_wait, totals }
+import ./tabs {
+  brightness, drag, first_spring, has_stake, look_after, open, pixel_on, tap_and_wait, totals,
+}
 import ./world { World }
 
 with test_tabs
@@ -12,14 +14,12 @@ const waiting_words = "Stakes are waiting for water. Turn the flow up."
 
 fn words(tab: BrowserTab) -> List<Text> { tab.texts(css("#waiting")) }
 
-// Leads the opening spring down and to the right, and returns the pixels at each end of the drag.
-fn lead(tab: BrowserTab) -> (Vec2, Vec2) {
-  world = World()
-  start = pixel_on(world, world.estate.hillside.springs[0])
-  end = pixel_on(world, cell_near(vec2(287, 157)))
+// Leads the first spring down and to the right, and returns the pixel where the drag ends.
+fn lead(tab: BrowserTab) -> Vec2 {
+  end = pixel_on(World(), cell_near(vec2(287, 157)))
   tab.click("Spring")
-  drag(tab, start, end)
-  (start, end)
+  drag(tab, first_spring, end)
+  end
 }
 
 fn with_spent_spring() -> BrowserTab {
@@ -35,7 +35,7 @@ test "waiting stakes and their words show only with the Spring tool, until there
   tab = with_spent_spring()
   tab.click("Spring")
   expect words(tab).is_empty()
-  (_, end) = lead(tab)
+  end = lead(tab)
   look_after(tab, 60s)
   expect tab.is_visible(waiting_words) and has_stake(tab, end)
 
@@ -65,7 +65,7 @@ test "a stake on the water is bright with a dark edge, at noon, at sunset and at
   wait(20s)
   pool = pixel_on(world, tabs.pool_cells(world)[3])
   tab.click("Spring")
-  mouse.press(tab, pixel_on(world, world.estate.hillside.springs[0]))
+  mouse.press(tab, first_spring)
   mouse.move(tab, pool)
   mouse.lift(tab)
   for time in [25s, 52s, 22s] {
@@ -79,11 +79,11 @@ test "the words come when the water runs out along a route, and go when its spri
   set_time_limit(20m)
   tab = with_spent_spring()
   tab.type("Flow", "40")
-  (spring, _) = lead(tab)
+  _ = lead(tab)
   expect words(tab).is_empty()
   wait(20s)
   expect words(tab) == [waiting_words] and tab.texts(css(".toasts")) == [""]
-  tap_and_wait(tab, spring)
+  tap_and_wait(tab, first_spring)
   expect totals(tab) == "No spring yet" and words(tab).is_empty()
 }
 
@@ -119,14 +119,14 @@ test "a spring with water and nowhere to build says so once for each route" {
   tab.type("Flow", "700")
   wait(150s)
   expect tab.count(css(".toast")) == 0
-  (start, end) = lead(tab)
+  end = lead(tab)
   expect tab.is_visible(no_way) and tab.count(css(".toast")) == 1 and words(tab).is_empty()
   wait(10s)
 
   // This drag goes on setting stakes after the words have faded.
-  mouse.press(tab, start)
+  mouse.press(tab, first_spring)
   for k in 1..=8 {
-    mouse.move(tab, start.mix(end, F32(k) / 8))
+    mouse.move(tab, first_spring.mix(end, F32(k) / 8))
     wait(2s)
     expect tab.is_visible(no_way) == (k <= 2) and words(tab).is_empty()
   }

@@ -15,6 +15,15 @@ pub const window = vec2(960, 600)
 
 const one_frame = 250ms
 
+// The middle of the pool of the spring that a first visit opens with.
+pub const first_spring = vec2(392, 214)
+
+test "the first spring is where the page tests look for it" {
+  world = World()
+  expect (pixel_on(world, world.estate.hillside.springs[0]) - vec2(0, 4) - first_spring).length()
+    < 1
+}
+
 pub fn open(browser: Str = "tab") -> BrowserTab {
   tab = open_blank_tab(browser: browser)
   visit(tab)

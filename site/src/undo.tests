@@ -4,8 +4,8 @@ import test_tabs { BrowserTab, css, wait }
 import ./land/places { cell_near }
 import ./pointers { finger, mouse }
 import ./tabs {
-  brightness, click_and_wait, drag, field_count, look_after, open, open_grown, pixel_on, pool_cells,
-  press_and_wait, saved_work, tap_and_wait, totals,
+  brightness, click_and_wait, drag, field_count, first_spring, look_after, open, open_grown,
+  pixel_on, pool_cells, press_and_wait, saved_work, tap_and_wait, totals,
 }
 import ./world { World }
 
@@ -133,7 +133,7 @@ test "key presses on the slider are one step until there's a second between them
 fn open_led() -> BrowserTab {
   tab = open_grown()
   tab.click("Spring")
-  drag(tab, vec2(392, 214), vec2(880, 480))
+  drag(tab, first_spring, vec2(880, 480))
   expect stakes_ahead(tab) == 8 and is_waiting(tab)
   tab
 }
@@ -193,7 +193,7 @@ test "what changes nothing leaves Redo alone, and Ctrl+Z ends a stroke until it'
   (tab, world, sky) = (open_grown(), World(), vec2(900, 20))
   (grown, pool) = (totals(tab), pixel_on(world, pool_cells(world)[8]))
   tab.click("Spring")
-  tap_and_wait(tab, pixel_on(world, world.estate.hillside.springs[0]))
+  tap_and_wait(tab, first_spring)
   click_and_wait(tab, "Undo")
   tap_and_wait(tab, sky)
   tab.click("Raise")

@@ -11,7 +11,7 @@ import ./picture/village
 import ./report { FieldReport }
 import ./rules/hillside { Field, Hillside }
 import ./tabs { pixel_on, window, world_after }
-import ./worlds { are_alike, uv_of }
+import ./worlds { are_alike, brush_down, lead, spring_uv, stroke, uv_of }
 
 fn bare() -> World {
   var world = World()
@@ -85,17 +85,9 @@ test "wherever the window is tapped, a spring that's marked has its banner in si
   expect marked > 350
 }
 
-// Drags down and to the left, which sets eight stakes.
-fn lead(edit world: World, start: Vec2) {
-  world.obey(:lead_from(uv_of(world, start)))
-  for k in 1..=8 {
-    world.obey(:lead_to(uv_of(world, start + vec2(-10, 10) * F32(k))))
-  }
-}
-
 test "a drag that can't mark a spring leaves the stakes that are standing" {
   var world = bare()
-  lead(edit world, vec2(120, 110))
+  lead(edit world, vec2(120, 110), vec2(40, 190), 8)
   expect world.obey(:lead_from(vec2(0.5, 0.01))) fails Mishap.in_the_sky
   world.obey(:lead_to(vec2(0.5, 0.9)))
   expect world.estate.stakes_ahead().size == 8
@@ -104,8 +96,8 @@ test "a drag that can't mark a spring leaves the stakes that are standing" {
 test "two springs that are led at once both get to the ends of their routes" {
   var world = bare()
   world.obey(:set_flow(80_000))
-  lead(edit world, vec2(120, 110))
-  lead(edit world, vec2(300, 110))
+  lead(edit world, vec2(120, 110), vec2(40, 190), 8)
+  lead(edit world, vec2(300, 110), vec2(220, 190), 8)
   expect world.estate.stakes_ahead().size == 16
   world.pass_time(60.0)
   for end in [vec2(40, 190), vec2(220, 190)] {
@@ -115,12 +107,9 @@ test "two springs that are led at once both get to the ends of their routes" {
 
 test "a spring that a brush moves keeps its route" {
   var world = bare()
-  lead(edit world, vec2(120, 110))
+  lead(edit world, vec2(120, 110), vec2(40, 190), 8)
   spring = world.estate.hillside.springs[0]
-  world.obey(:aim_brush(pixel_on(world, spring) / window))
-  world.obey(:press_brush(:lower, spares_fields: false))
-  world.pass_time(0.2)
-  world.obey(:lift_brush)
+  stroke(edit world, :lower, spring_uv(world, 0), 0.2)
   world.pass_time(0.1)
   expect world.estate.hillside.springs[0] != spring
   expect world.estate.stakes_ahead().size >= 7
@@ -130,8 +119,7 @@ test "a brush moves the ground by how long it's held, whatever the frame rate" {
   var world = World()
   (cell, frames) = (cell_near(vec2(320, 180)), each(10, 60, 144))
   (before, fields) = (world.estate.hillside.ground[cell], world.estate.hillside.fields.size)
-  world.obey(:aim_brush(uv_of(world, vec2(320, 180))))
-  world.obey(:press_brush(:raise, spares_fields: false))
+  for command in brush_down(:raise, uv_of(world, vec2(320, 180))) { world.obey(command) }
   for _ in 0..frames { world.pass_time(1.0 / F64(frames)) }
   expect 2750 < world.estate.hillside.ground[cell] - before <= 3010
   expect world.estate.hillside.fields.size == fields
@@ -164,15 +152,6 @@ fn expect_fields_as_staked_out(estate: Estate) {
   }
 }
 
-fn hold_brush(edit world: World, uv: Vec2, brush: Brush, spares_fields: Bool = false) {
-  world.obey(:aim_brush(uv))
-  world.obey(:press_brush(brush, spares_fields))
-  world.pass_time(0.3)
-  held = copy world.estate.hillside.fields
-  world.obey(:lift_brush)
-  expect world.estate.hillside.fields == held
-}
-
 // It all happens close to the summit, so that springs, fields and brushes get in each other's way.
 test "through any session, fields keep to their contours and layouts, and can be shown" (
   seed: u32,
@@ -187,16 +166,16 @@ test "through any session, fields keep to their contours and layouts, and can be
     match rng.below(10) {
       0 => world.obey(:set_flow(20_000 * (1 + rng.below(4))))
       1 => if not springs.is_empty() {
-        world.obey(:toggle_spring(pixel_on(world, springs[rng.below(springs.size)]) / window))
+        world.obey(:toggle_spring(spring_uv(world, rng.below(springs.size))))
       }
-      2 | 3 => hold_brush(edit world, uv, Brush.all[rng.below(3)])
+      2 | 3 => stroke(edit world, Brush.all[rng.below(3)], uv, 0.3)
       4 => {
         world.obey(:lead_from(uv)) catch _ { continue }
         world.obey(:lead_to(uv + vec2(0.1, 0.1)))
       }
       5 | 6 => {
         before = copy world.estate
-        hold_brush(edit world, uv, Brush.all[rng.below(3)], spares_fields: true)
+        stroke(edit world, Brush.all[rng.below(3)], uv, 0.3, spares_fields: true)
         expect world.work().fields == before.work(world.seed).fields
         expect world.estate.layouts == before.layouts
       }
@@ -224,7 +203,7 @@ test "through any session, a spring's stakes stand until it's stopped or led aga
   for _ in 0..12 {
     springs = copy world.estate.hillside.springs
     uv = if rng.below(2) == 0 and not springs.is_empty() {
-      pixel_on(world, springs[rng.below(springs.size)]) / window
+      spring_uv(world, rng.below(springs.size))
     } else {
       vec2(F32(rng.float()), F32(rng.float()))
     }
@@ -232,7 +211,7 @@ test "through any session, a spring's stakes stand until it's stopped or led aga
     found = world.spring_at(uv).map(cell => springs.find(cell) else panic("it's a spring"))
     match rng.below(6) {
       0 => world.obey(:set_flow(20_000 * (1 + rng.below(4))))
-      1 => hold_brush(edit world, uv, Brush.all[rng.below(3)])
+      1 => stroke(edit world, Brush.all[rng.below(3)], uv, 0.3)
       2 => {
         _ = world.obey(:toggle_spring(uv)) catch _ {}
         if found is some(spring) { routes.remove(spring) }
@@ -273,9 +252,7 @@ fn fields_of(spring: Size, hillside: Hillside) -> List<Field> {
     .map(k => hillside.fields[k])
 }
 
-fn stop_first_spring(edit world: World) {
-  world.obey(:toggle_spring(pixel_on(world, world.estate.hillside.springs[0]) / window))
-}
+fn stop_first_spring(edit world: World) { world.obey(:toggle_spring(spring_uv(world, 0))) }
 
 test "stopping a spring takes no field from its neighbor" {
   set_time_limit(2m)
@@ -333,6 +310,8 @@ test "fields that a spring takes over count as younger than its own" {
 
 // ## Stakes that wait
 
+// It begins at the first spring.
+const route_start = vec2(157.5, 77.5)
 const route_end = vec2(287.5, 157.5)
 
 fn with_spent_spring() -> World {
@@ -343,14 +322,6 @@ fn with_spent_spring() -> World {
   world
 }
 
-fn lead_straight(edit world: World, end: Vec2) {
-  start = places.center_of(world.estate.hillside.springs[0])
-  world.obey(:lead_from(uv_of(world, start)))
-  for k in 1..=100 {
-    world.obey(:lead_to(uv_of(world, start.mix(end, F32(k) / 100))))
-  }
-}
-
 fn nearest_field_to(place: Vec2, world: World) -> F32 {
   cells = world.estate.hillside.fields.flat_map(field => field.terrace.cells())
   cells.map(cell => (places.center_of(cell) - place).length()).min() else panic("there's no field")
@@ -358,7 +329,7 @@ fn nearest_field_to(place: Vec2, world: World) -> F32 {
 
 test "a spent spring's stakes all stand until the flow is turned up, and are then followed" {
   var world = with_spent_spring()
-  lead_straight(edit world, route_end)
+  lead(edit world, route_start, route_end, 100)
   stakes = world.estate.stakes_ahead()
   world.pass_time(60.0)
   expect stakes.size > 9 and world.estate.stakes_ahead() == stakes
@@ -374,7 +345,7 @@ test "a spent spring's stakes all stand until the flow is turned up, and are the
 test "when the water runs out along a route, the stakes beyond wait for more" {
   var world = with_spent_spring()
   world.obey(:set_flow(40_000))
-  lead_straight(edit world, route_end)
+  lead(edit world, route_start, route_end, 100)
   world.pass_time(120.0)
   expect 70 < nearest_field_to(route_end, world) < 90 and world.estate.spare(0) < 500
   expect world.estate.routes[0].is_waiting() and world.estate.stakes_ahead().size >= 5
@@ -386,7 +357,7 @@ test "when the water runs out along a route, the stakes beyond wait for more" {
 
 test "waiting stakes outlast another spring's work, and go with their spring, route or mountain" {
   var world = with_spent_spring(), unled = copy world
-  lead_straight(edit world, route_end)
+  lead(edit world, route_start, route_end, 100)
   stakes = world.estate.stakes_ahead()
   world.obey(:toggle_spring(uv_of(world, vec2(60, 160))))
   unled.obey(:toggle_spring(uv_of(unled, vec2(60, 160))))
@@ -397,7 +368,7 @@ test "waiting stakes outlast another spring's work, and go with their spring, ro
   }
 
   expect world.estate.spare(1) < 500 and world.estate.stakes_ahead() == stakes
-  uv = pixel_on(world, world.estate.hillside.springs[0]) / window
+  uv = spring_uv(world, 0)
   world.obey(each(Command.toggle_spring(uv), Command.lead_from(uv), Command.new_mountain))
   expect world.estate.stakes_ahead().is_empty()
   expect not world.estate.has_waiting_stakes()
@@ -414,8 +385,7 @@ test "work comes back as it was, with no chain lit or brush down, and the same v
   world.pass_time(10.0)
   cell = world.estate.hillside.fields[0].inlet.to
   world.obey(:touch(pixel_on(world, cell) / window))
-  world.obey(:aim_brush(pixel_on(world, cell) / window))
-  world.obey(:press_brush(:raise, spares_fields: false))
+  for command in brush_down(:raise, pixel_on(world, cell) / window) { world.obey(command) }
   world.obey(:move_camera(vec2(0.3, 0.3), vec2(0, 0), 2))
   (view, hour) = (copy world.camera, world.now())
   expect world.touch() is not none and before.estate.hillside.owners[cell] is not none
@@ -439,7 +409,7 @@ test "fields that come back show finished, and the builders carry on at their us
 
 test "stakes that come back still wait, and are followed once there's water" {
   var world = with_spent_spring()
-  lead_straight(edit world, route_end)
+  lead(edit world, route_start, route_end, 100)
   world.pass_time(1.0)
   var back = World.of(world.work())
   expect back.estate.has_waiting_stakes()

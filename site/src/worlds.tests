@@ -1,4 +1,4 @@
-// Worlds that several files of tests begin with.
+// Worlds that several files of tests begin with, and what they do to them.
 import random
 import shading { Vec2, vec2 }
 import ./land/brush { Brush }
@@ -8,9 +8,41 @@ import ./land/work { Circle, FieldRecord, Work }
 import ./rules/grid
 import ./rules/hillside { Spillway }
 import ./tabs { pixel_on, window }
-import ./world { World }
+import ./world { Command, World }
 
 pub fn uv_of(world: World, place: Vec2) -> Vec2 { pixel_on(world, cell_near(place)) / window }
+
+pub fn spring_uv(world: World, spring: Size) -> Vec2 {
+  pixel_on(world, world.estate.hillside.springs[spring]) / window
+}
+
+// The commands that put a brush down, for a world or a session.
+pub fn brush_down(brush: Brush, uv: Vec2, spares_fields: Bool = false) -> List<Command> {
+  [:aim_brush(uv), :press_brush(brush, spares_fields)]
+}
+
+// Holds a brush for a time, and lifts it, which mustn't take a field.
+pub fn stroke(
+  edit world: World,
+  brush: Brush,
+  uv: Vec2,
+  seconds: F64,
+  spares_fields: Bool = false,
+) {
+  for command in brush_down(brush, uv, spares_fields: spares_fields) { world.obey(command) }
+  world.pass_time(seconds)
+  held = copy world.estate.hillside.fields
+  world.obey(:lift_brush)
+  expect world.estate.hillside.fields == held
+}
+
+// Drags the Spring tool in a straight line from one place to another, in some equal moves.
+pub fn lead(edit world: World, from: Vec2, to: Vec2, moves: Int) {
+  world.obey(:lead_from(uv_of(world, from)))
+  for k in 1..=moves {
+    world.obey(:lead_to(uv_of(world, from.mix(to, F32(k) / F32(moves)))))
+  }
+}
 
 // Whether two worlds have the same hillside, down to each cell's surface and each field's water.
 pub fn are_alike(a: World, b: World) -> Bool {
@@ -23,10 +55,8 @@ pub fn crowded(seconds: F64) -> World {
   world.obey(:new_mountain)
   world.obey(:set_flow(800_000))
   for k in 0..10 * 7 {
-    world.obey(:aim_brush(uv_of(world, vec2(F32(k % 10) * 40 + 12, F32(k / 10) * 38 + 14))))
-    world.obey(:press_brush(Brush.all[k % 3], spares_fields: false))
-    world.pass_time(0.2)
-    world.obey(:lift_brush)
+    uv = uv_of(world, vec2(F32(k % 10) * 40 + 12, F32(k / 10) * 38 + 14))
+    stroke(edit world, Brush.all[k % 3], uv, 0.2)
   }
 
   for k in 1..=6 {

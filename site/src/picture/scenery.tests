@@ -1,6 +1,6 @@
 import test_tabs
 import ../land/places { cell_near }
-import ../tabs { color, look_after, open, pixel_of, pixel_on }
+import ../tabs { color, first_spring, look_after, open, pixel_of }
 import ../world { World }
 
 fn is_standing(piece: Piece, terrain: Terrain, time: F32) -> Bool {
@@ -46,7 +46,6 @@ test "blossoms stand pink on the green slope, and the spring is a blue pool" wit
     .map(tree => color(tab, pixel_of(world, tree.place, tree.height + tree.size * 0.75)))
   expect crowns.size >= 3 and crowns.all(crown => crown.r > crown.g + 20 and crown.b > 60)
 
-  spring = world.estate.hillside.springs[0]
-  pool = color(tab, pixel_on(world, spring) + vec2(2, -3))
+  pool = color(tab, first_spring + vec2(2, 1))
   expect pool.b > pool.r + 50 and pool.g > 150
 }

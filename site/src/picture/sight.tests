@@ -8,8 +8,8 @@ import ../pointers { mouse }
 import ../pointing { field_cell_under, place_under }
 import ../rules/grid { Height }
 import ../tabs {
-  brightness, click_and_wait, color, drag, has_stake, open, open_file, pixel_at, pixel_of,
-  world_after, field_count, look_after, open_grown, saved_work, tap_and_wait, window,
+  brightness, click_and_wait, color, drag, field_count, first_spring, has_stake, look_after, open,
+  open_file, open_grown, pixel_at, pixel_of, saved_work, tap_and_wait, window, world_after,
 }
 import ../world { World }
 import ../worlds { with_rocks }
@@ -137,7 +137,7 @@ test "rock hides the stakes and the thread of light that are behind it" {
   set_time_limit(20m)
   tab = open_grown()
   tab.click("Spring")
-  drag(tab, vec2(392, 214), vec2(880, 480))
+  drag(tab, first_spring, vec2(880, 480))
   (led, stake) = (World.of(saved_work(tab)), vec2(514, 280))
   look_after(tab, 0s)
   expect has_stake(tab, stake)
