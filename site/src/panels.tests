@@ -1,5 +1,6 @@
+import shading { vec2 }
 import test_tabs { css, wait }
-import ./tabs { open, pixel_on, tap_and_wait, totals, world_after }
+import ./tabs { open, pixel_on, pool_cells, tap_and_wait, totals, world_after }
 import ./world { World }
 
 with test_tabs
@@ -30,4 +31,29 @@ test "the first field's card passes on all the other fields' water, and keeps up
   world.pass_time(5.0)
   below = world.estate.hillside.owners.count(owner => owner is some(field) and field > 0)
   expect tab.texts(css("aside dd")).last() == "{(below * 10).with_commas()} L a day"
+}
+
+test "a touched field's card has its figures, until the sky is touched" {
+  set_time_limit(20m)
+  (tab, world) = (open(), World())
+  cell = pool_cells(world)[3]
+  field = FieldReport.of(
+    world.estate.hillside,
+    world.estate.hillside.owners[cell] else panic("a pool is in a field"),
+  )
+  tap_and_wait(tab, pixel_on(world, cell))
+  expect tab.texts(css("aside h2, aside p, aside dd")) == [
+    "Field {field.number}",
+    "Watered through {field.fields_above} fields above it",
+    "{field.area} m²",
+    "{(F64(field.level) / 1000.0).to_fixed(1)} m",
+    "{field.cut.with_commas()} L",
+    "{field.cut.with_commas()} L",
+    "{(F64(field.highest_wall) / 1000.0).to_fixed(1)} m of 3.0 m",
+    "{(field.area * 10).with_commas()} L a day",
+    "{field.passes_on.with_commas()} L a day",
+  ]
+
+  tap_and_wait(tab, vec2(400, 20))
+  expect tab.count(css("aside")) == 0
 }

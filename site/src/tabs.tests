@@ -119,6 +119,12 @@ pub fn brightness(tab: BrowserTab, pixel: Vec2) -> Int {
   (Int(seen.r) + seen.g + seen.b) / 3
 }
 
+// Whether a field has the glow of a lit chain at this pixel.
+pub fn is_lit(tab: BrowserTab, pixel: Vec2) -> Bool {
+  seen = color(tab, pixel)
+  seen.g > 150 and seen.g > seen.r + 15
+}
+
 // Whether a stake's magenta pennant flies over this pixel.
 pub fn has_stake(tab: BrowserTab, foot: Vec2) -> Bool {
   seen = color(tab, foot + vec2(2, -13))

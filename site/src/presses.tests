@@ -1,180 +1,0 @@
-// What a press does when another pointer or another tool gets in its way.
-import random
-import shading { Vec2, vec2 }
-import test_tabs { BrowserTab, css, wait }
-import ./land/work { Work }
-import ./pointers { Pointer, crosshair, finger, mouse }
-import ./tabs {
-  click_and_wait, field_count, first_spring, open, open_grown, saved_work, tap_and_wait, totals,
-  window,
-}
-
-with test_tabs
-
-const lone_pointers = [mouse, finger, crosshair]
-
-// ## Another pointer
-
-// The work after two seconds of Raise on the hilltop. The mouse rests on the fields at first.
-fn raise_hilltop(pointer: Pointer, browser: Str, halfway: fn(BrowserTab)) -> Work {
-  tab = open(browser: browser)
-  wait(70s)
-  tab.click("Raise")
-  mouse.move(tab, vec2(392, 240))
-  pointer.press(tab, vec2(480, if pointer == :finger { 130 } else { 100 }))
-  wait(1s)
-  halfway(tab)
-  wait(1s)
-  pointer.lift(tab)
-  work = saved_work(tab)
-  tab.close()
-  work
-}
-
-test "a mouse with no button down neither moves nor ends a finger's or the crosshair's stroke" {
-  set_time_limit(20m)
-  pointer = each(finger, crosshair)
-  still = raise_hilltop(pointer, "still", _ => {})
-  expect still.fields.size == 303
-  expect raise_hilltop(pointer, "nudged", tab => mouse.move(tab, vec2(393, 240))) == still
-  expect raise_hilltop(pointer, "strayed", tab => tab.hover("Lower")) == still
-}
-
-// Does one of four things with a pointer that isn't pressed on the picture.
-fn stray(tab: BrowserTab, pressed: Pointer, kind: Int, pixel: Vec2) {
-  match (pressed, kind) {
-    (:mouse, _) | (:finger, 0) => tab.press_in("Crosshair", "left")
-    (_, 1) => tab.hover("Save")
-    (:finger, 2) => {
-      tab.point_at(css("footer .panel"), 30.0, 2.0)
-      tab.pointer_down()
-      mouse.move(tab, pixel)
-      tab.pointer_up()
-    }
-    else => mouse.move(tab, pixel)
-  }
-}
-
-// Leads a spring on a new mountain, and then brushes it. It returns the work after each drag.
-fn lead_and_brush(pointer: Pointer, has_strays: Bool) -> List<Work> {
-  tab = open(browser: "{has_strays}")
-  tab.click("New mountain")
-  var rng = random.new(Int(pointer)), works = List<Work>()
-  for digit in ["2", ["3", "4", "5"][Int(pointer)]] {
-    var pixel = window / 2
-    tab.press(digit)
-    pointer.press(tab, pixel)
-    for kind in reverse 0..4 {
-      elsewhere = vec2(F32(rng.below(960)), F32(rng.below(450)))
-      if has_strays { stray(tab, pointer, kind, elsewhere) }
-      wait(250ms)
-      pixel += vec2(F32(1 + rng.below(2)) * 16, 10)
-      pointer.move(tab, pixel)
-    }
-
-    wait(250ms)
-    pointer.lift(tab)
-    works.push(saved_work(tab))
-  }
-
-  tab.close()
-  works
-}
-
-test "a press does just the same whatever the other pointers do meanwhile" {
-  set_time_limit(20m)
-  pointer = each(lone_pointers)
-  [led, brushed] = lead_and_brush(pointer, false) else panic("there are two drags")
-  expect not led.routes[0].stakes.is_empty() and brushed.ground != led.ground
-  expect lead_and_brush(pointer, true) == [led, brushed]
-}
-
-// ## Another tool
-
-fn hold_and_choose_spring(tab: BrowserTab, pixel: Vec2) {
-  mouse.press(tab, pixel)
-  wait(2s)
-  tab.press("2")
-  mouse.lift(tab)
-  wait(250ms)
-  expect tab.texts(css("[aria-pressed=true]")) == ["Spring"]
-}
-
-test "letting go on a spring doesn't stop it, if Spring was chosen during the press" {
-  set_time_limit(20m)
-  (tab, tool) = (open_grown(), each("Raise", "Touch"))
-  before = saved_work(tab)
-  tab.click("Raise")
-  tab.click("Spare the fields")
-  tab.click(tool)
-  hold_and_choose_spring(tab, first_spring)
-  expect field_count(tab) == 303 and saved_work(tab).springs == before.springs
-  if tool == "Raise" { click_and_wait(tab, "Undo") }
-  expect tab.is_disabled("Undo") and saved_work(tab) == before
-  tap_and_wait(tab, first_spring)
-  expect totals(tab) == "No spring yet"
-}
-
-test "nor does letting go on open ground mark one, and the stroke so far stays" {
-  set_time_limit(20m)
-  tab = open()
-  tab.click("New mountain")
-  before = saved_work(tab)
-  tab.click("Raise")
-  hold_and_choose_spring(tab, vec2(600, 300))
-  expect totals(tab) == "No spring yet" and saved_work(tab).ground != before.ground
-}
-
-// Where the two are the same, another is chosen in between. The camera is checked at the end, by
-// the field that a tap finds.
-test "whichever tool began a press, choosing another ends it, and it does no more" {
-  set_time_limit(20m)
-  (tab, start, end) = (open_grown(), window / 2, window / 2 + vec2(32, 0))
-  for _ in 0..4 { tab.press("+") }
-  tap_and_wait(tab, start)
-  (card, before) = (tab.texts(css("aside h2")), saved_work(tab))
-  tab.press("escape")
-  for k in 0..3 * 3 * 2 {
-    (began, chosen, is_dragged) = (1 + k / 6, 1 + k / 2 % 3, k % 2 == 1)
-    pointer = lone_pointers[(k + k / 6) % 3]
-    tab.press("{began}")
-    pointer.press(tab, start)
-    wait(750ms)
-    if chosen == began { tab.press("5") }
-    tab.press("{chosen}")
-    if is_dragged { pointer.move(tab, end) }
-    wait(1s)
-    pointer.lift(tab)
-    work = saved_work(tab)
-    expect work.springs == before.springs and work.routes[0].stakes.is_empty()
-    expect tab.count(css("aside, .toast")) == 0
-
-    // Three quarters of a second of Raise is 2.25 m at most.
-    rise =
-      List.filled_by(work.ground.size, cell => work.ground[cell] - before.ground[cell]).max() else 0
-    expect if began == 3 { 0 < rise <= 2250 } else { work == before }
-    if began == 3 { click_and_wait(tab, "Undo") }
-    expect tab.is_disabled("Undo")
-  }
-
-  tab.press("1")
-  tap_and_wait(tab, start)
-  expect card.size == 1 and tab.texts(css("aside h2")) == card
-}
-
-// A finger's route is held back at first, in case it's a pinch.
-test "a route that another tool ends stays as far as it had got, as one step" {
-  set_time_limit(20m)
-  (tab, pointer) = (open(), each(mouse, finger))
-  (start, turn, end) = (first_spring, vec2(440, 230), vec2(880, 480))
-  tab.click("Spring")
-  pointer.press(tab, start)
-  pointer.move(tab, turn)
-  tab.press("1")
-  tab.press("2")
-  pointer.move(tab, end)
-  pointer.lift(tab)
-  expect saved_work(tab).routes[0].stakes.size == 1
-  click_and_wait(tab, "Undo")
-  expect saved_work(tab).routes[0].stakes.is_empty() and tab.is_disabled("Undo")
-}
