@@ -1,7 +1,11 @@
 import shading { Vec2, vec2 }
-import test_tabs { open_tab }
+import test_tabs { open_tab, wait }
 import ./land/places { center_of, meters }
-import ./tabs { brightness, color, look_after, open, pixel_of, pixel_on, pool_cells, world_after }
+import ./pointers { mouse }
+import ./tabs {
+  brightness, click_and_wait, color, field_count, first_spring, look_after, open, open_grown,
+  pixel_of, pixel_on, pool_cells, totals, world_after,
+}
 import ./rules/grid
 
 with test_tabs
@@ -52,6 +56,21 @@ test "the picture comes back after the GPU is lost" {
   tab.lose_gpu(missing_for: 1s)
   look_after(tab, 5s)
   expect brightness(tab, pixel_on(world, pool_cells(world)[0])) > 120
+}
+
+test "a tap that's made while the GPU is lost takes effect when it returns" {
+  set_time_limit(20m)
+  tab = open_grown()
+  tab.click("Spring")
+  tab.lose_gpu(missing_for: 8s)
+  wait(1s)
+  mouse.hold(tab, first_spring, 0s)
+  wait(2s)
+  expect tab.is_visible("This page needs WebGPU.")
+  wait(10s)
+  expect totals(tab) == "No spring yet"
+  click_and_wait(tab, "Undo")
+  expect field_count(tab) == 303
 }
 
 test "the fields turn green in summer" {

@@ -2,7 +2,9 @@ import shading { vec2 }
 import test_tabs { css, wait }
 import ./faults { Fault, with_fault }
 import ./land/mountain
-import ./tabs { click_and_wait, look_after, open, open_file, saved_work, tap_and_wait, totals }
+import ./tabs {
+  click_and_wait, look_after, open, open_file, open_grown, saved_work, tap_and_wait, totals,
+}
 import ./worlds { crowded, largest_work }
 
 with test_tabs
@@ -29,6 +31,15 @@ test "a file that's saved in one browser opens in another with the same work, an
   // The same file can be chosen again.
   open_file(other, file.name, file.body)
   expect totals(other) == totals(tab) and other.is_disabled("Redo")
+}
+
+// The checksum covers every byte, so this notices any change to the builders or to the format.
+test "a grown first visit is saved as the same file as ever" {
+  set_time_limit(20m)
+  tab = open_grown()
+  click_and_wait(tab, "Save")
+  [file] = tab.downloads() else panic("there should be one download")
+  expect file.body.size == 553_998 and file.body.le32(file.body.size - 4) == 3_419_948_482
 }
 
 test "a file that's refused changes nothing, and isn't a step" {

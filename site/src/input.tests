@@ -2,17 +2,19 @@
 import random
 import shading { vec2 }
 import test_tabs { BrowserTab, css, wait }
+import ./land/mountain
 import ./land/work { Work }
 import ./pointers { Pointer, crosshair, finger, mouse, second_finger }
 import ./tabs {
-  click_and_wait, drag, field_count, first_spring, is_lit, look_after, open, open_grown, pixel_on,
-  pool_cells, saved_work, tap_and_wait, totals, window,
+  click_and_wait, drag, field_count, first_spring, greatest_rise, is_lit, look_after, open,
+  open_grown, pixel_on, pool_cells, saved_work, tap_and_wait, totals, window,
 }
 import ./world { World }
 
 with test_tabs
 
 const lone_pointers = [mouse, finger, crosshair]
+const hilltop = vec2(480, 130)
 
 test "the wheel zooms and a drag pans, and a touch still lights the field that's under it" {
   set_time_limit(20m)
@@ -170,8 +172,7 @@ test "whichever tool began a press, choosing another ends it, and it does no mor
     expect tab.count(css("aside, .toast")) == 0
 
     // Three quarters of a second of Raise is 2.25 m at most.
-    rise =
-      List.filled_by(work.ground.size, cell => work.ground[cell] - before.ground[cell]).max() else 0
+    rise = greatest_rise(work.ground, before.ground)
     expect if began == 3 { 0 < rise <= 2250 } else { work == before }
     if began == 3 { click_and_wait(tab, "Undo") }
     expect tab.is_disabled("Undo")
@@ -197,6 +198,71 @@ test "a route that another tool ends stays as far as it had got, as one step" {
   expect saved_work(tab).routes[0].stakes.size == 1
   click_and_wait(tab, "Undo")
   expect saved_work(tab).routes[0].stakes.is_empty() and tab.is_disabled("Undo")
+}
+
+test "choosing the same tool again ends a stroke, but a tap still counts" {
+  set_time_limit(20m)
+  tab = open_grown()
+  tab.click("Raise")
+  mouse.hold(tab, hilltop, 1s)
+  after_a_second = saved_work(tab).ground
+  click_and_wait(tab, "Undo")
+  mouse.press(tab, hilltop)
+  wait(1s)
+  tab.press("3")
+  wait(2s)
+  mouse.lift(tab)
+  ground = saved_work(tab).ground
+  expect greatest_rise(ground, mountain.ground(1)) == 2850
+  expect greatest_rise(after_a_second, mountain.ground(1)) == 2850
+
+  click_and_wait(tab, "Undo")
+  tab.click("Spring")
+  mouse.press(tab, first_spring)
+  wait(1s)
+  tab.press("2")
+  expect field_count(tab) == 303
+  mouse.lift(tab)
+  wait(250ms)
+  expect totals(tab) == "No spring yet"
+}
+
+// ## The keyboard, during a stroke
+
+test "a brush stays on its ground while the camera zooms" {
+  set_time_limit(20m)
+  tab = open_grown()
+  tab.click("Raise")
+  mouse.hold(tab, hilltop, 2s)
+  without_zoom = saved_work(tab).ground
+  click_and_wait(tab, "Undo")
+  mouse.press(tab, hilltop)
+  wait(1s)
+  for _ in 0..4 { tab.press("+") }
+  wait(1s)
+  mouse.lift(tab)
+  ground = saved_work(tab).ground
+  expect ground == without_zoom and greatest_rise(ground, mountain.ground(1)) == 5850
+  expect field_count(tab) == 303
+}
+
+test "New mountain ends a stroke, which is a step of its own on the old mountain" {
+  set_time_limit(20m)
+  tab = open_grown()
+  tab.click("Raise")
+  mouse.press(tab, hilltop)
+  wait(1s)
+  tab.press_in("New mountain", "enter")
+  wait(2s)
+  mouse.lift(tab)
+  expect saved_work(tab).ground == mountain.ground(2) and totals(tab) == "No spring yet"
+  expect tab.texts(css("[aria-pressed=true]")) == ["Spring"]
+
+  click_and_wait(tab, "Undo")
+  expect field_count(tab) == 303
+  expect greatest_rise(saved_work(tab).ground, mountain.ground(1)) == 2850
+  click_and_wait(tab, "Undo")
+  expect saved_work(tab).ground == mountain.ground(1) and tab.is_disabled("Undo")
 }
 
 // ## Two fingers

@@ -1,11 +1,11 @@
 import shading { vec2 }
-import test_tabs { BrowserTab, css, wait }
+import test_tabs { BrowserTab, wait }
 import ./faults { with_fault }
 import ./land/mountain
 import ./land/places { cell_near }
 import ./pointers { mouse }
 import ./tabs {
-  brightness, click_and_wait, drag, field_count, first_spring, look_after, open, open_file,
+  brightness, click_and_wait, drag, field_count, first_spring, look_after, notices, open, open_file,
   open_grown, pixel_on, pool_cells, reload_and_wait, saved_work, tap_and_wait, totals,
 }
 import ./world { World }
@@ -22,11 +22,6 @@ fn stored_work(tab: BrowserTab) -> Work { archive.read(stored(tab)) else panic("
 
 fn copy_set_aside(tab: BrowserTab, contents: [u8]) -> List<u8>? {
   tab.stored_file("{key}.unread.{fnv.hash_64(contents)}")?.body
-}
-
-// The oldest is first.
-fn notices(tab: BrowserTab) -> List<Text> {
-  tab.texts(css(".toast")).reversed().map(text => text.replace(" ×", ""))
 }
 
 test "waiting stakes come back after an Undo and a reload, and are followed once there's water" {

@@ -1,6 +1,6 @@
 import shading { vec2 }
 import test_tabs { css, wait }
-import ./tabs { open, pixel_on, pool_cells, tap_and_wait, totals, world_after }
+import ./tabs { open, open_grown, pixel_on, pool_cells, tap_and_wait, totals, world_after }
 import ./world { World }
 
 with test_tabs
@@ -56,4 +56,21 @@ test "a touched field's card has its figures, until the sky is touched" {
 
   tap_and_wait(tab, vec2(400, 20))
   expect tab.count(css("aside")) == 0
+}
+
+test "a grown first visit has these figures for its second field" {
+  set_time_limit(20m)
+  tab = open_grown()
+  tap_and_wait(tab, vec2(440, 260))
+  expect tab.texts(css("aside h2, aside p, aside dd")) == [
+    "Field 2",
+    "Watered through 1 field above it",
+    "525 m²",
+    "69.2 m",
+    "110,605 L",
+    "110,605 L",
+    "1.5 m of 3.0 m",
+    "5,250 L a day",
+    "493,160 L a day",
+  ]
 }

@@ -8,7 +8,7 @@ import ./land/places { center_of, meters }
 import ./land/work { Work }
 import ./picture/camera { project }
 import ./pointers { mouse }
-import ./rules/grid { Cell }
+import ./rules/grid { Cell, Height }
 import ./world { World }
 
 pub const window = vec2(960, 600)
@@ -75,6 +75,11 @@ pub fn saved_work(tab: BrowserTab) -> Work {
   archive.read(file.body) else panic("the file can't be read")
 }
 
+// The most that any cell stands above an earlier ground, in millimeters.
+pub fn greatest_rise(ground: [Height], before: [Height]) -> Int {
+  List.filled_by(ground.size, cell => ground[cell] - before[cell]).max() else panic("it has cells")
+}
+
 // The world as the page has it, after this many seconds at the test's frame rate.
 pub fn world_after(seconds: Int) -> World {
   var world = World()
@@ -107,6 +112,11 @@ pub fn drag(tab: BrowserTab, from: Vec2, to: Vec2) {
 }
 
 pub fn totals(tab: BrowserTab) -> Text { tab.texts(css("#totals"))[0] }
+
+// The oldest is first.
+pub fn notices(tab: BrowserTab) -> List<Text> {
+  tab.texts(css(".toast")).reversed().map(text => text.replace(" ×", ""))
+}
 
 pub fn field_count(tab: BrowserTab) -> Int { totals(tab).cut(' ').0.to_int() else 0 }
 

@@ -4,7 +4,8 @@ import ./land/brush { brush_radius }
 import ./land/places { cell_near }
 import ./pointers { mouse }
 import ./tabs {
-  brightness, drag, has_stake, look_after, open, pixel_on, pool_cells, tap_and_wait, totals,
+  brightness, click_and_wait, drag, field_count, has_stake, look_after, notices, open, open_grown,
+  pixel_on, pool_cells, saved_work, tap_and_wait, totals,
 }
 import ./world { World }
 
@@ -49,6 +50,28 @@ test "a new mountain is bare until a spring is marked, and a drag stakes out its
   tab.click("Touch")
   tap_and_wait(tab, start + vec2(0, 12))
   expect tab.count(css("aside")) == 1
+}
+
+test "a spring can't be marked among the fields, and the page says why" {
+  set_time_limit(20m)
+  tab = open_grown()
+  tab.click("Spring")
+  tap_and_wait(tab, vec2(440, 300))
+  expect notices(tab) == ["A spring needs open ground below it that isn't too steep or too flat."]
+  expect field_count(tab) == 303 and tab.is_disabled("Undo")
+}
+
+test "a seventh spring is refused with a notice, and isn't a step" {
+  set_time_limit(20m)
+  tab = open()
+  tab.click("New mountain")
+  for x in 150..=750 by 120 { tap_and_wait(tab, vec2(F32(x), 400)) }
+  expect saved_work(tab).springs.size == 6 and notices(tab).is_empty()
+  tap_and_wait(tab, vec2(600, 220))
+  expect notices(tab) == ["A mountain has at most 6 springs. Tap one to stop it."]
+  expect saved_work(tab).springs.size == 6
+  click_and_wait(tab, "Undo")
+  expect saved_work(tab).springs.size == 5
 }
 
 test "a brush shows its ring, clears the fields under it, and piles the ground against the sky" {

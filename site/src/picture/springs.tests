@@ -4,6 +4,7 @@ import ../archive
 import ../land/places { cell_near }
 import ../land/route { Route }
 import ../land/work { Work }
+import ../pointers { mouse }
 import ../pointing { spring_under }
 import ../tabs {
   click_and_wait, color, look_after, open, open_file, pixel_at, saved_work, tap_and_wait, totals,
@@ -53,6 +54,23 @@ test "a lone spring shows among its fields, and a tap on its pool stops it" with
   expect world.estate.hillside.owners[cell_near(spring.place)] is not none
   expect shows(tab, spring, world)
   tap_and_wait(tab, pixel_at(world, foot_of(spring) + to_pool))
+  expect totals(tab) == "No spring yet"
+}
+
+test "a spring that rock hides is still stopped by a tap where it would show" with test_tabs {
+  set_time_limit(20m)
+  tab = open()
+  tab.click("New mountain")
+  tap_and_wait(tab, vec2(600, 300))
+  wait(1s)
+  tab.click("Raise")
+  mouse.hold(tab, vec2(600, 420), 25s)
+  tab.click("Spring")
+  look_after(tab, 0s)
+  world = World.of(saved_work(tab))
+  [spring] = on(world.estate) else panic("there should be one spring")
+  expect not shows(tab, spring, world)
+  tap_and_wait(tab, vec2(600, 300))
   expect totals(tab) == "No spring yet"
 }
 
