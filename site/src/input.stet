@@ -2,9 +2,8 @@
 import shading { Vec2, vec2 }
 import extra/gestures { Motion, Pointers }
 import ./land/brush { Brush }
-import ./session { Request }
+import ./session { Order, Request }
 import ./slider
-import ./world { Command }
 
 pub table Tool | label: Str | brush: Brush?  | hint: Str {
   touch        | "Touch"    | none           | "Touch a field to light the chain that waters it. Scroll or pinch to zoom."
@@ -35,17 +34,17 @@ var leading = Leading.idle
 // this long, or until it lifts.
 const pinch_delay = 250ms
 
-var held_back: List<Command>? = none
+var held_back: List<Order>? = none
 
 pub fn ask(request: Request) { @requests.push(request) }
 
-pub fn send(command: Command) { ask(:command(command)) }
+pub fn send(command: Order) { ask(:command(command)) }
 
 pub live has_requests = not @requests.is_empty()
 
 pub fn take_requests() -> List<Request> { replace(edit @requests, []) }
 
-fn use_tool(command: Command) {
+fn use_tool(command: Order) {
   if edit @held_back is some(held) { held.push(command) } else { send(command) }
 }
 
@@ -72,7 +71,7 @@ pub fn undo() {
 fn put_tool_down() {
   @held_back = none
   @leading = :idle
-  ask(:end_lead)
+  ask(:end(:lead))
   put_brush_away()
 }
 
@@ -89,7 +88,7 @@ pub fn choose(chosen: Tool) {
 pub fn set_spares_fields(is_on: Bool) { @spares_fields = is_on }
 
 fn put_brush_away() {
-  send(:lift_brush)
+  ask(:end(:stroke))
   send(:aim_brush(none))
 }
 
@@ -142,8 +141,8 @@ pub fn lift(event: PointerEvent) {
   if is_stray(event) { return }
   @holder = none
   send_held_back()
-  send(:lift_brush)
-  ask(:end_lead)
+  ask(:end(:stroke))
+  ask(:end(:lead))
   if not @pointers.lift(event) { return }
   if @pressed_with == :touch { send(:touch(uv_of(event))) }
   if @pressed_with == :spring { send(:toggle_spring(uv_of(event))) }

@@ -3,12 +3,16 @@ import ./history { History }
 import ./land/work { Work }
 import ./world { Command, World }
 
-// A stroke ends when its brush is lifted, but no command ends a lead or a move of the slider. Work
-// that's opened has to have come from `archive.read`.
-pub type Request = command(Command) | end_lead | end_slide | undo | redo | open(Work)
+// A step that takes time. A command begins it, and it lasts until it's ended or another step
+// begins.
+pub type Gesture = stroke | lead | slide
 
-// A step that takes time.
-type Gesture = stroke | lead | slide
+// Any command but the lifting of a brush, which the session gives as it finishes a stroke.
+pub type Order = Command where it is not :lift_brush
+
+// Ending a gesture that isn't under way does nothing. Work that's opened has to have come from
+// `archive.read`.
+pub type Request = command(Order) | end(Gesture) | undo | redo | open(Work)
 
 data Step { gesture: Gesture, before: Work }
 
@@ -46,8 +50,7 @@ fn Session.has_begun_a_change(self) -> Bool { @step is some(step) and step.has_c
 pub fn Session.answer(edit self, request: Request) {
   match request {
     :command(command) => @obey(command)
-    :end_lead => if @is_in(:lead) { @finish_step() }
-    :end_slide => if @is_in(:slide) { @finish_step() }
+    :end(gesture) => if @is_in(gesture) { @finish_step() }
     :undo => @undo()
     :redo => @redo()
     :open(work) => @open(work)
@@ -56,15 +59,15 @@ pub fn Session.answer(edit self, request: Request) {
 
 fn Session.is_in(self, gesture: Gesture) -> Bool { @step?.gesture == gesture }
 
-fn Session.obey(edit self, command: Command) {
+fn Session.obey(edit self, command: Order) {
   match command {
     :move_camera(_, _, _) | :touch(_) | :let_go | :aim_brush(_) => {}
     :press_brush(_, _) => @begin_step(:stroke)
-    :lift_brush => return if @is_in(:stroke) { @finish_step() }
     :lead_from(_) => @begin_step(:lead)
     :lead_to(_) => if not @is_in(:lead) { return }
     :set_flow(_) => if not @is_in(:slide) { @begin_step(:slide) }
     :toggle_spring(_) | :new_mountain => return @obey_as_step(command)
+    :lift_brush => never
   }
 
   @world.obey(command)
@@ -117,7 +120,7 @@ fn Session.finish_step(edit self) {
   }
 
   step = @step.take() else return
-  @world.lift_brush()
+  @world.obey(:lift_brush) catch _ { panic("only marking a spring can fail") }
   if step.has_changed(@world) { @record(step.before) }
 }
 

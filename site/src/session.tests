@@ -40,7 +40,7 @@ test "one Undo takes back a stroke with the spring that it moved, and Redo has t
   var session = grown()
   before = copy session.world
   begin_stroke(edit session, :raise, uv_of(before, vec2(160, 90)))
-  send(edit session, :lift_brush)
+  session.answer(:end(:stroke))
   expect field_count(session) == 0
   expect session.world.estate.hillside.springs != before.estate.hillside.springs
   session.world.pass_time(30.0)
@@ -58,11 +58,11 @@ test "a drag of the slider is a step if it took fields, even though it ends wher
   var session = grown()
   before = copy session.world
   for flow in [520_000, 500_000] { send(edit session, :set_flow(flow)) }
-  session.answer(:end_slide)
+  session.answer(:end(:slide))
   expect not session.can_undo()
 
   for flow in [200_000, 20_000, 200_000, 500_000] { send(edit session, :set_flow(flow)) }
-  session.answer(:end_slide)
+  session.answer(:end(:slide))
   expect field_count(session) < 10
   session.answer(:undo)
   expect are_alike(session.world, before) and not session.can_undo()
@@ -88,15 +88,15 @@ test "whatever changes nothing isn't a step, even while fields grow" {
   expect session.answer(:command(:lead_from(sky))) fails Mishap.in_the_sky
   begin_stroke(edit session, :raise, sky)
   expect not session.can_undo() and session.can_redo()
-  send(edit session, :lift_brush)
+  session.answer(:end(:stroke))
   send(edit session, :lead_from(spring_uv(session.world, 0)))
   wait(edit session, 2)
-  session.answer(:end_lead)
+  session.answer(:end(:lead))
   send(edit session, :set_flow(500_000))
   send(edit session, :touch(uv_of(session.world, vec2(160, 90))))
   send(edit session, :move_camera(sky, vec2(0.1, 0.1), 2))
   wait(edit session, 60)
-  session.answer(:end_slide)
+  session.answer(:end(:slide))
   expect not session.can_undo() and session.changes == changes
 
   session.answer(:redo)
@@ -117,9 +117,18 @@ test "Undo in the middle of a stroke or a lead takes it back, and it does no mor
   session.answer(:undo)
   send(edit session, :lead_to(uv_of(before, vec2(340, 220))))
   wait(edit session, 2)
-  send(edit session, :lift_brush)
-  session.answer(:end_lead)
+  session.answer(:end(:stroke))
+  session.answer(:end(:lead))
   expect are_alike(session.world, before) and not session.can_undo() and session.can_redo()
+}
+
+test "ending another kind of gesture leaves a stroke under way" {
+  var session = Session(World())
+  begin_stroke(edit session, :raise, spring_uv(session.world, 0))
+  session.answer(:end(each(Gesture.lead, Gesture.slide)))
+  expect session.changes == 0
+  session.answer(:end(:stroke))
+  expect session.changes == 1
 }
 
 test "a step that was redone is undone to where it began, without what grew after the first Undo" {
@@ -148,7 +157,7 @@ test "the last 30 steps can be undone" {
   var session = Session(World())
   for k in 1..=32 {
     send(edit session, :set_flow(160_000 + k * 20_000))
-    session.answer(:end_slide)
+    session.answer(:end(:slide))
   }
 
   for k in reverse 2..32 {
@@ -166,12 +175,12 @@ test "a stroke on the hilltop leaves 1 field, or all 303 if it spares them, and 
   (before, (brush, sign)) = (copy session.world, each((Brush.raise, 1), (Brush.lower, -1)))
   (hilltop, uv) = (cell_near(vec2(193, 59)), uv_of(before, vec2(193, 59)))
   begin_stroke(edit careless, brush, uv)
-  send(edit careless, :lift_brush)
+  careless.answer(:end(:stroke))
   rise = careless.world.work().ground[hilltop] - before.work().ground[hilltop]
   expect 2750 < rise * sign <= 3000 and field_count(careless) == 1
 
   begin_stroke(edit session, brush, uv, spares_fields: true)
-  send(edit session, :lift_brush)
+  session.answer(:end(:stroke))
   expect session.world.work().ground[hilltop] - before.work().ground[hilltop] == rise
   wait(edit session, 5)
   after = copy session.world
@@ -186,9 +195,9 @@ test "well away from the terraces, a brush does the same whether or not it spare
   var session = grown(), careless = copy session
   brush = each(Brush.all)
   begin_stroke(edit session, brush, uv_of(session.world, vec2(190, 35)), spares_fields: true)
-  send(edit session, :lift_brush)
+  session.answer(:end(:stroke))
   begin_stroke(edit careless, brush, uv_of(careless.world, vec2(190, 35)))
-  send(edit careless, :lift_brush)
+  careless.answer(:end(:stroke))
   expect session.can_undo() and session.world.work() == careless.world.work()
 }
 
@@ -198,12 +207,12 @@ test "a stroke that has nothing but fields to spare changes nothing, and isn't a
   for brush in Brush.all {
     begin_stroke(edit session, brush, uv_of(session.world, place), spares_fields: true)
     wait(edit session, 2)
-    send(edit session, :lift_brush)
+    session.answer(:end(:stroke))
     expect session.world.estate == before and not session.can_undo()
   }
 
   begin_stroke(edit session, :raise, uv_of(session.world, place))
-  send(edit session, :lift_brush)
+  session.answer(:end(:stroke))
   expect field_count(session) == 265
 }
 
@@ -218,7 +227,7 @@ test "a field that's still being built is spared, and the builders then carry on
     uv_of(session.world, newest.center),
     spares_fields: true,
   )
-  send(edit session, :lift_brush)
+  session.answer(:end(:stroke))
   expect session.world.work().fields == before.work().fields and session.can_undo()
   expect session.world.estate.layouts == before.estate.layouts
   wait(edit session, 80)
@@ -236,7 +245,7 @@ test "a stroke spares the fields of a crowded mountain, and of the largest that 
       uv_of(session.world, vec2(10 + F32(k) * 180, 126)),
       spares_fields: true,
     )
-    send(edit session, :lift_brush)
+    session.answer(:end(:stroke))
   }
 
   after = session.world.work()
@@ -261,7 +270,7 @@ fn begin_any_step(edit session: Session, edit rng: random.Rng) -> Bool {
     5 => {
       before = session.world.work()
       begin_stroke(edit session, Brush.all[rng.below(3)], uv, spares_fields: true)
-      send(edit session, :lift_brush)
+      session.answer(:end(:stroke))
       return session.world.work() != before
     }
     else => send(edit session, :toggle_spring(uv)) catch _ { return false }
@@ -299,7 +308,7 @@ test "through any session, Undo and Redo agree with a plain list of worlds" (see
           undone.clear()
         }
 
-        for end in [Request.command(:lift_brush), :end_lead, :end_slide] { session.answer(end) }
+        for gesture in Gesture.all { session.answer(:end(gesture)) }
       }
     }
 
@@ -328,7 +337,7 @@ test "whatever a move of the slider costs, then or later, one Undo brings it bac
 
   send(edit session, :set_flow(60_000))
   wait(edit session, rng.below(2))
-  session.answer(:end_slide)
+  session.answer(:end(:slide))
   wait(edit session, 15)
   session.answer(:undo)
   expect session.world.estate.stakes_ahead() == world.estate.stakes_ahead()
@@ -340,7 +349,7 @@ test "turning the flow up and back isn't a step if the stakes all wait as they d
   var session = grown()
   send(edit session, :lead_from(spring_uv(session.world, 0)))
   send(edit session, :lead_to(uv_of(session.world, vec2(370, 200))))
-  session.answer(:end_lead)
+  session.answer(:end(:lead))
   changes = session.changes
   for flow in [520_000, 500_000] {
     send(edit session, :set_flow(flow))
@@ -348,6 +357,6 @@ test "turning the flow up and back isn't a step if the stakes all wait as they d
   }
 
   wait(edit session, 1)
-  session.answer(:end_slide)
+  session.answer(:end(:slide))
   expect session.world.estate.has_waiting_stakes() and session.changes == changes
 }

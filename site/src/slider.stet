@@ -28,7 +28,7 @@ action end_after_pause() {
   restart if running
 
   await sleep(1s)
-  input.ask(:end_slide)
+  input.ask(:end(:slide))
 }
 
 // A press at the end of the scale moves nothing, but it isn't a pause.
@@ -46,7 +46,7 @@ fn set_dragged(is_dragged: Bool) {
 
 fn end_slide() {
   end_after_pause.stop()
-  input.ask(:end_slide)
+  input.ask(:end(:slide))
 }
 
 pub fn cut_drag_short() {

@@ -231,7 +231,7 @@ pub fn World.obey(edit self, command: Command) {
   }
 }
 
-pub fn World.lift_brush(edit self) {
+fn World.lift_brush(edit self) {
   if @pressed.take() is not none { @estate.move_idle_springs() }
 }
 
