@@ -129,7 +129,7 @@ view Page() {
       class.aiming={input.tool != :touch}
       aria-label="Rice terraces on a mountainside, under a changing sky"
       on.mount={@screen = element}
-      on.pointerdown={input.press(event)}
+      on.pointerdown={input.put_down(event)}
       on.pointermove={input.move(event)}
       on.pointerup={input.lift(event)}
       on.pointercancel={input.cancel(event)}

@@ -28,7 +28,7 @@ fn press(event: KeyEvent) {
     "ArrowDown" => move_to(@column, @row + 1, event)
     else => if is_button(event) and not event.repeat and not @is_down {
       @is_down = true
-      input.press(as_pointer())
+      input.put_down(as_pointer())
     }
   }
 }

@@ -2,6 +2,7 @@
 import shading { Vec2, vec2 }
 import extra/gestures { Motion, Pointers }
 import ./land/brush { Brush }
+import ./press { Hold, Job, Press }
 import ./session { Order, Request }
 import ./slider
 
@@ -16,25 +17,10 @@ pub table Tool | label: Str | brush: Brush?  | hint: Str {
 pub var tool = Tool.touch
 pub var spares_fields = false
 var requests: List<Request> = []
+
+// Which pointers are down and how they've moved, and what they're doing to the picture.
 var pointers = Pointers()
-
-// The id of the pointer that's pressed, while it's the only one.
-var holder: Int? = none
-
-// The tool that the latest press began with, until another is chosen.
-var pressed_with: Tool? = none
-
-// How far the Spring tool has got with a route. A press only begins one once it turns out to be a
-// drag, and a second finger or another tool ends it.
-type Leading = idle | pressed(uv: Vec2) | dragging
-
-var leading = Leading.idle
-
-// The fingers of a pinch don't land together, so what the first would do with a tool is held back
-// this long, or until it lifts.
-const pinch_delay = 250ms
-
-var held_back: List<Order>? = none
+var press = Press.idle
 
 pub fn ask(request: Request) { @requests.push(request) }
 
@@ -44,53 +30,68 @@ pub live has_requests = not @requests.is_empty()
 
 pub fn take_requests() -> List<Request> { replace(edit @requests, []) }
 
-fn use_tool(command: Order) {
-  if edit @held_back is some(held) { held.push(command) } else { send(command) }
-}
+// A stroke that's under way keeps the setting that it began with.
+pub fn set_spares_fields(is_on: Bool) { @spares_fields = is_on }
+
+// ## Holding a finger back
+
+// The fingers of a pinch don't land together, so what the first would do with a tool is held back
+// this long, or until it lifts.
+const pinch_delay = 250ms
 
 action wait_for_pinch() {
   restart if running
 
-  @held_back = some([])
   await sleep(pinch_delay)
   send_held_back()
 }
 
 fn send_held_back() {
-  for command in @held_back.take() else [] { send(command) }
+  for command in @press.take_held_back() { send(command) }
 }
 
-// It ends any stroke or drag, which is then the step that's taken back.
-pub fn undo() {
+fn use_tool(command: Order) {
+  if edit @press is :held(hold) and edit hold.held_back is some(held) {
+    held.push(command)
+  } else {
+    send(command)
+  }
+}
+
+// ## Ending a stroke or a lead
+
+// It stays as far as it had got, as one step. This comes of lifting, Undo and choosing a tool.
+fn end_gesture() {
   send_held_back()
-  @leading = :idle
+  @press.end_gesture()
+  ask(:end(:stroke))
+  ask(:end(:lead))
+}
+
+// The same, but what was held back never happens. This comes of a second pointer, or of the browser
+// taking the first away.
+fn abandon_gesture() {
+  _ = @press.take_held_back()
+  end_gesture()
+  send(:aim_brush(none))
+}
+
+// A stroke or a drag that this ends is then the step that's taken back.
+pub fn undo() {
+  end_gesture()
   slider.cut_drag_short()
   ask(:undo)
 }
 
-fn put_tool_down() {
-  @held_back = none
-  @leading = :idle
-  ask(:end(:lead))
-  put_brush_away()
-}
-
-// It ends any stroke or route, which stays as far as it had got.
 pub fn choose(chosen: Tool) {
-  if chosen != @tool { @pressed_with = none }
+  end_gesture()
+  send(:aim_brush(none))
+  if chosen != @tool { @press.lose_tool() }
   @tool = chosen
-  send_held_back()
-  put_tool_down()
   if chosen != :touch { send(:let_go) }
 }
 
-// A stroke that's under way keeps the setting that it began with.
-pub fn set_spares_fields(is_on: Bool) { @spares_fields = is_on }
-
-fn put_brush_away() {
-  ask(:end(:stroke))
-  send(:aim_brush(none))
-}
+// ## The pointers' events
 
 // Converts from pixels to a share of the canvas.
 fn share(x: F64, y: F64, event: PointerEvent) -> Vec2 {
@@ -104,59 +105,63 @@ fn move_camera(motion: Motion, event: PointerEvent) {
   send(:move_camera(from, share(motion.dx, motion.dy, event), F32(motion.scale)))
 }
 
-// Whether it comes from a pointer that isn't pressed, while another is using the tool.
-fn is_stray(event: PointerEvent) -> Bool { @holder is some(id) and id != event.id }
-
 // One pointer uses the tool. Two move the camera, whatever the tool is.
-pub fn press(event: PointerEvent) {
+pub fn put_down(event: PointerEvent) {
   if event.button != 0 { return }
   @pointers.press(event)
-  @leading = :idle
-  @holder = if @pointers.count() > 1 { none } else { event.id }
-  if @holder is none { return put_tool_down() }
-  @pressed_with = @tool
+  if @pointers.count() > 1 {
+    abandon_gesture()
+    @press = :pinch(pans: @press.pans())
+    return
+  }
+
+  job: Job = match @tool {
+    :touch => :pan_or_touch
+    :spring => :lead_or_toggle(uv_of(event))
+    :raise | :lower | :flatten => :stroke
+  }
+
+  @press =
+    :held(Hold { pointer: event.id, job, held_back: if event.touch { some([]) } else { none } })
   if event.touch { wait_for_pinch() }
-  if @tool == :spring {
-    @leading = :pressed(uv_of(event))
-  } else if @tool.brush is some(brush) {
+  if @tool.brush is some(brush) {
     send(:aim_brush(uv_of(event)))
     use_tool(:press_brush(brush, @spares_fields))
   }
 }
 
 pub fn move(event: PointerEvent) {
-  if is_stray(event) { return }
+  if @press.is_stray(event.id) { return }
   if @tool.brush is not none and @pointers.count() <= 1 { send(:aim_brush(uv_of(event))) }
   motion = @pointers.move(event) else return
-  if motion.pointer_count > 1 or @pressed_with == :touch {
-    move_camera(motion, event)
-  } else if @leading is not :idle {
-    if @leading is :pressed(start) { use_tool(:lead_from(start)) }
-    @leading = :dragging
-    use_tool(:lead_to(uv_of(event)))
-  }
+  if motion.pointer_count > 1 or @press.pans() { return move_camera(motion, event) }
+  if @press.begin_lead() is some(start) { use_tool(:lead_from(start)) }
+  if @press.job() is :lead { use_tool(:lead_to(uv_of(event))) }
 }
 
 pub fn lift(event: PointerEvent) {
-  if is_stray(event) { return }
-  @holder = none
-  send_held_back()
-  ask(:end(:stroke))
-  ask(:end(:lead))
-  if not @pointers.lift(event) { return }
-  if @pressed_with == :touch { send(:touch(uv_of(event))) }
-  if @pressed_with == :spring { send(:toggle_spring(uv_of(event))) }
+  if @press.is_stray(event.id) { return }
+  end_gesture()
+  if @pointers.lift(event) {
+    if @press.job() is :pan_or_touch { send(:touch(uv_of(event))) }
+    if @press.job() is :toggle { send(:toggle_spring(uv_of(event))) }
+  }
+
+  if @pointers.count() == 0 { @press = :idle }
 }
 
 pub fn cancel(event: PointerEvent) {
-  if is_stray(event) { return }
-  @holder = none
+  if @press.is_stray(event.id) { return }
+  abandon_gesture()
   @pointers.cancel(event)
-  put_tool_down()
+  if @pointers.count() == 0 { @press = :idle }
 }
 
+// A brush can't be aimed from off the picture, though a lead may go on there.
 pub fn leave(event: PointerEvent) {
-  if not is_stray(event) { put_brush_away() }
+  if @press.is_stray(event.id) { return }
+  ask(:end(:stroke))
+  send(:aim_brush(none))
 }
 
 pub fn turn_wheel(event: PointerEvent) {
