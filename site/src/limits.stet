@@ -1,9 +1,10 @@
 // What the controls and the builders never exceed, beyond the hillside's own rules. Work that comes
 // from outside the page has to be tested for these.
 import shading { floor }
-import ./land/estate { Estate, Site, largest_field, longest_radius, smallest_field }
+import ./land/estate { Estate }
 import ./land/places { cell_near, center_of }
-import ./land/survey { shortest_radius }
+import ./land/site { Site }
+import ./land/survey { largest_field, longest_radius, shortest_radius, smallest_field }
 import ./rules/grid { are_neighbors }
 import ./rules/hillside { Hillside }
 

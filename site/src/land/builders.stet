@@ -1,6 +1,7 @@
 // The pace of the work, and where it goes next.
-import ./estate { Estate, Site }
+import ./estate { Estate }
 import ./places { center_of }
+import ./site { Site }
 
 const fields_a_second: F32 = 4
 

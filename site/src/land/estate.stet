@@ -2,28 +2,14 @@
 // led, and when each field was begun. They only propose fields. The hillside's own rules decide.
 import shading { Vec2, random }
 import ../rules/grid { Cell, Height }
-import ../rules/hillside { Hillside, Refusal, Spillway, thirst }
+import ../rules/hillside { Hillside, Refusal }
 import ./layout { Layout }
 import ./places { cell_near, center_of }
-import ./route { Route }
+import ./route { Route, ample_water }
 import ./salvage { has_stayed, is_salvaged, spares_bystanders, spring_of }
-import ./survey { Survey, shortest_radius }
+import ./site { Site, add_along_field, add_around_springs }
+import ./survey { Survey, largest_field, longest_radius, shortest_radius, smallest_field }
 import ./work { Circle, FieldRecord, SiteRecord, Work }
-
-// In square meters.
-pub const smallest_field = 9
-pub const largest_field = 800
-
-// The longest field reaches this many meters each way from its inlet.
-pub const longest_radius: F32 = 46
-
-// A spring with this many liters a day to spare could water any field.
-pub const ample_water = largest_field * thirst
-
-// A place where water could be let into free ground, once it has got there at `wet_at`.
-pub data Site { inlet: Spillway, spring: Size, wet_at: F32 }
-
-pub fn Site.distance(self, place: Vec2) -> F32 { (center_of(@inlet.to) - place).length() }
 
 // `flow` is in liters a day. `remakes` counts the changes to the ground or the springs, and between
 // those, fields are only added.
@@ -227,24 +213,10 @@ pub fn Estate.build_at(edit self, site: Site, now: F32) -> Bool {
   false
 }
 
-// A scattering of the places along a field's edge is plenty to choose from.
 fn Estate.add_sites(edit self, field: Size) {
   claim identical(self, Estate { ..old self, sites: @sites })
 
-  spring = @hillside.water.shares[field].spring
-  for patch in @hillside.fields[field].terrace.patches {
-    from = patch.cell
-    if from % 3 != 0 { continue }
-    for to in grid.around(from) {
-      if @hillside.owners[to] is none and @survey.tier(to) <= @survey.tier(from) {
-        @sites.push(Site {
-          inlet: Spillway { from, to },
-          spring,
-          wet_at: @layouts[field].wet_at(center_of(from)),
-        })
-      }
-    }
-  }
+  add_along_field(edit @sites, field, @layouts[field], @hillside, @survey)
 }
 
 // The field that takes a spring's last water can still reach a stake, so this comes before that
@@ -255,24 +227,14 @@ fn Estate.count_field(edit self, field: Size) {
   @routes[share.spring].count_field(sites, @spare(share.spring) + share.need)
 }
 
-fn Estate.drop_spent_sites(edit self) {
-  @sites.retain(site => {
-    @hillside.is_free(site.inlet.to)
-      and @hillside.water.supplies[site.spring].spare >= smallest_field * thirst
-  })
-}
+fn Estate.drop_spent_sites(edit self) { @sites.retain(site => site.is_worth_trying(@hillside)) }
 
 // New ground or new water may suit a site that was given up, so every one is tried again.
 fn Estate.reopen_sites(edit self) {
   claim identical(self, Estate { ..old self, sites: @sites, remakes: old @remakes + 1 })
 
   @sites.clear()
-  for spring, from in @hillside.springs {
-    for to in grid.around(from) {
-      @sites.push(Site { inlet: Spillway { from, to }, spring, wet_at: 0 })
-    }
-  }
-
+  add_around_springs(edit @sites, @hillside)
   for field in 0..@layouts.size { @add_sites(field) }
   @drop_spent_sites()
   @remakes += 1

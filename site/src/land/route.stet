@@ -2,7 +2,12 @@
 import bytes { Bytes }
 import shading { Vec2 }
 import ../rules/grid
-import ./estate { Site, ample_water }
+import ../rules/hillside { thirst }
+import ./site { Site }
+import ./survey { largest_field }
+
+// A spring with this many liters a day to spare could water any field.
+pub const ample_water = largest_field * thirst
 
 // In meters.
 const stake_spacing: F32 = 11

@@ -13,8 +13,13 @@ const rise: F32 = 1.4
 // Ground that climbs more than this from one cell to the next, in millimeters, is left wild.
 const steepest = 720
 
-// The shortest field reaches this many meters each way from its inlet.
+// In square meters.
+pub const smallest_field = 9
+pub const largest_field = 800
+
+// The shortest and the longest field reach this many meters each way from their inlets.
 pub const shortest_radius: F32 = 8
+pub const longest_radius: F32 = 46
 
 // How far a spring may be from the place that was marked for it, in meters.
 const spring_search: F32 = 16
