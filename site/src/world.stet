@@ -23,7 +23,8 @@ const head_start = 30.0
 // Time passes in steps of at most this many seconds, so a slow screen doesn't slow the builders.
 const longest_step = 0.1
 
-// Each dab of a brush remakes the hillside, so there are only this many a second.
+// A dab that moves ground has the sites reopened and the scene made afresh, and may have every
+// field built again. That's slow, so a brush makes only this many a second.
 const dabs_a_second: F32 = 15
 
 // What a person can do. Each `uv` runs from (0, 0) to (1, 1) across the window.
@@ -50,11 +51,10 @@ data Touched { cell: Cell, at: F32 }
 data Pressed { brush: Brush, spares_fields: Bool, dabbed_at: F32 }
 
 // `dimness` goes from 0 to 1 while a chain is lit, so that it stands out even at sunset. `led` is
-// the spring that the latest drag leads. `estates` counts the times that the estate was replaced.
+// the spring that the latest drag leads.
 pub type World {
   pub readonly seed: Int = first_seed,
   pub readonly estate: Estate,
-  pub readonly estates: Int = 0,
   pub readonly brush_place: Vec2? = none,
   pub readonly dimness: F32 = 0,
   pub camera: Camera = Camera(),
@@ -278,6 +278,5 @@ fn World.raise_mountain(edit self, seed: Int) {
 
 fn World.replace_estate(edit self, seed: Int, take estate: Estate) {
   @seed = seed
-  @estate = estate
-  @estates += 1
+  @estate.replace_with(estate)
 }

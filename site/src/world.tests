@@ -140,6 +140,26 @@ test "when a touched field is lost, the next one on its ground isn't lit" {
   expect world.touch() is none and world.dimness == 0
 }
 
+test "the picture is told of each change but a new field, and never by a number that it has seen" {
+  var world = World(), revisions: List<Int> = [world.estate.revision]
+  work = world.work()
+  world.pass_time(1.0)
+  expect world.estate.revision == revisions[0] and world.work() != work
+  for k in 0..7 {
+    match k {
+      0 => world.obey(:set_flow(600_000))
+      1 | 2 => stroke(edit world, :raise, uv_of(world, vec2(320, 180)), 0.1, spares_fields: k == 1)
+      3 => world.obey(:toggle_spring(uv_of(world, vec2(60, 160))))
+      4 => world.obey(:toggle_spring(spring_uv(world, 1)))
+      5 => world.obey(:new_mountain)
+      else => world.restore(work)
+    }
+
+    expect not revisions.has(world.estate.revision)
+    revisions.push(world.estate.revision)
+  }
+}
+
 // Each field is drawn by its layout, which has to go with it when the fields are numbered afresh.
 fn expect_fields_as_staked_out(estate: Estate) {
   for k, field in estate.hillside.fields {

@@ -13,8 +13,8 @@ import ./work { Circle, FieldRecord, SiteRecord, Work }
 
 part estate/building, estate/changing, estate/leading, estate/saving
 
-// `flow` is in liters a day. `remakes` counts the changes to the ground or the springs, and between
-// those, fields are only added.
+// `flow` is in liters a day. `revision` goes up whenever the ground, the springs or the flow may
+// have changed, which is what makes the picture start afresh. In between, fields are only added.
 pub type Estate {
   pub readonly hillside: Hillside,
   pub readonly survey: Survey,
@@ -22,7 +22,7 @@ pub type Estate {
   pub readonly layouts: List<Layout> = [],
   pub readonly routes: List<Route> = [],
   pub readonly sites: List<Site> = [],
-  pub readonly remakes: Int = 0,
+  pub readonly revision: Int = 0,
 }
   claim @layouts.size == @hillside.fields.size
   // Each spring has a route of its own, which has no stakes until it's led.

@@ -21,14 +21,8 @@ import ./trees
 import ./village
 
 // What's kept on the GPU from one frame to the next. The ground and the woods are slow to make, so
-// they're kept until the world has more `estates` or `remakes`.
-pub type Scene {
-  terrain: Terrain,
-  woods: gpu.Buffer<Piece>,
-  works: Works,
-  estates: Int,
-  remakes: Int,
-}
+// they're kept until the estate has another `revision`.
+pub type Scene { terrain: Terrain, woods: gpu.Buffer<Piece>, works: Works, revision: Int }
 
 // What changes with each new field, and each touch.
 data Works {
@@ -60,13 +54,12 @@ pub fn Scene.new(world: World) -> Scene {
     terrain,
     woods: gpu.Buffer.of(trees.on(world.estate.hillside)),
     works: Works(world.estate, world.touch()),
-    estates: world.estates,
-    remakes: world.estate.remakes,
+    revision: world.estate.revision,
   }
 }
 
 fn Scene.catch_up(edit self, world: World) {
-  if @estates != world.estates or @remakes != world.estate.remakes {
+  if @revision != world.estate.revision {
     self = Scene(world)
   } else if @works.field_count != world.estate.hillside.fields.size
       or @works.touch != world.touch() {

@@ -41,11 +41,10 @@ fn Estate.drop_spent_sites(edit self) { @sites.retain(site => site.is_worth_tryi
 
 // New ground or new water may suit a site that was given up, so every one is tried again.
 fn Estate.reopen_sites(edit self) {
-  claim identical(self, Estate { ..old self, sites: @sites, remakes: old @remakes + 1 })
+  claim identical(self, Estate { ..old self, sites: @sites })
 
   @sites.clear()
   add_around_springs(edit @sites, @hillside)
   for field in 0..@layouts.size { @add_sites(field) }
   @drop_spent_sites()
-  @remakes += 1
 }

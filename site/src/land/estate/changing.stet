@@ -1,6 +1,21 @@
 // Changing the ground, the springs or the flow, with as many of the fields as can stay.
 part of estate
 
+// Each change below ends with this, so that the builders and the picture both catch up with it.
+fn Estate.begin_revision(edit self) {
+  claim identical(self, Estate { ..old self, sites: @sites, revision: old @revision + 1 })
+
+  @reopen_sites()
+  @revision += 1
+}
+
+// For a new mountain, or work that comes back. Its sites stay as they are.
+pub fn Estate.replace_with(edit self, take other: Estate) {
+  claim identical(self, Estate { ..other, revision: old @revision + 1 })
+
+  self = Estate { ..other, revision: @revision + 1 }
+}
+
 // Marks a spring on open ground near a place. Returns false if there's no room for a field below
 // it.
 pub fn Estate.add_spring(edit self, place: Vec2) -> Bool {
@@ -13,7 +28,7 @@ pub fn Estate.add_spring(edit self, place: Vec2) -> Bool {
   cell = @survey.spring_site(@hillside, place) else return false
   @hillside.add_spring(cell, @flow)
   @routes.push(Route())
-  @reopen_sites()
+  @begin_revision()
   true
 }
 
@@ -56,7 +71,7 @@ pub fn Estate.set_flow(edit self, flow: Size) {
   if @hillside.water.can_do_with(flow) {
     @hillside.set_flow(flow)
     @flow = flow
-    @reopen_sites()
+    @begin_revision()
   } else {
     @remake(@hillside.ground, @hillside.springs, @routes, flow, [])
   }
@@ -116,7 +131,7 @@ pub fn Estate.reshape_wild(edit self, heights: [(Cell, Height)]) {
   }
 
   // The sites are part of the work, which a dab that moves no ground has to leave as it was.
-  if has_moved { @reopen_sites() }
+  if has_moved { @begin_revision() }
 }
 
 // Reshaping can leave a spring with nowhere to flow, and it then breaks out again close by.
@@ -140,7 +155,7 @@ fn Estate.find_outlet(edit self, spring: Size) {
 
   // Its own cell is open ground now, which can spoil the site that was found.
   if not @survey.suits_spring(@hillside, site) { @hillside.move_spring(spring, cell) }
-  @reopen_sites()
+  @begin_revision()
 }
 
 // Starts again from this ground and these springs, with every field that can be kept and has no
@@ -165,5 +180,5 @@ fn Estate.remake(
   @routes = routes
   for cell in springs { @hillside.add_spring(cell, flow) }
   @layouts = salvage.rebuild(edit @hillside, before, cleared).map(field => @layouts[field])
-  @reopen_sites()
+  @begin_revision()
 }
