@@ -40,15 +40,12 @@ fn field_cell_within(reach: F32, spot: Vec2, hillside: Hillside) -> Cell? {
     .min_by(cell => (center_of(cell) - place).length())
 }
 
+// In meters.
+const fingers_width: F32 = 6
+
 // The nearest spring, if one is within a finger's width.
 pub fn spring_under(spot: Vec2, hillside: Hillside) -> Cell? {
   hillside.springs
-    .filter(spring => miss(spot, spring, hillside) < 6)
-    .min_by(spring => miss(spot, spring, hillside))
-}
-
-// How far a spot is from a spring's pool, or from its banner, which is a smaller target.
-fn miss(spot: Vec2, spring: Cell, hillside: Hillside) -> F32 {
-  from_foot = spot - springs.spot_of(spring, hillside)
-  min((from_foot - vec2(0, -1.4)).length(), (from_foot - vec2(0, -9.2)).length() + 3)
+    .filter(spring => springs.miss(spot, spring, hillside) < fingers_width)
+    .min_by(spring => springs.miss(spot, spring, hillside))
 }

@@ -4,9 +4,8 @@ import ./archive
 import ./land/places { cell_near }
 import ./picture/chain
 import ./picture/mist
-import ./picture/scenery { Piece }
 import ./picture/spillways
-import ./picture/springs
+import ./picture/springs { Spring }
 import ./picture/village
 import ./report { FieldReport }
 import ./rules/hillside { Field, Hillside }
@@ -76,7 +75,7 @@ test "wherever the window is tapped, a spring that's marked has its banner in si
     var tapped = copy world
     tapped.obey(:toggle_spring(vec2(F32(k % 24) / 23, F32(k / 24) / 24))) catch _ { continue }
     marked += 1
-    Piece { place, height, .. } = springs.on(tapped.estate)[0]
+    Spring { place, height } = springs.on(tapped.estate)[0]
     expect mist.sunk_share(place, height + 5.5, 0) <= 0.5
     behind = place_under(camera.project(place, height + 9), tapped.estate.hillside)
     expect (behind?.y else 0) <= place.y

@@ -1,8 +1,8 @@
 // Draws the world, from far to near.
 import browser
 import gpu
-import graphics { Fragment, Frame, RenderPass }
-import shading { Rgb, Vec2, transparent }
+import graphics { Blend, Fragment, Frame, RenderPass }
+import shading { Quad, Rgb, Rgba, Vec2, transparent }
 import ../land/estate { Estate }
 import ../world { World }
 import ./camera { height_for }
@@ -13,9 +13,10 @@ import ./markers { Stake }
 import ./mist
 import ./scenery { Piece }
 import ./shot { Shot }
+import ./sight { Sight }
 import ./slope
 import ./spillways { Fall }
-import ./springs
+import ./springs { Spring }
 import ./terrain { Terrain }
 import ./trees
 import ./village
@@ -27,7 +28,8 @@ pub type Scene { terrain: Terrain, woods: gpu.Buffer<Piece>, works: Works, revis
 // What changes with each new field, and each touch.
 data Works {
   falls: gpu.Buffer<Fall>,
-  buildings: gpu.Buffer<Piece>,
+  villages: gpu.Buffer<Piece>,
+  springs: gpu.Buffer<Spring>,
   beads: gpu.Buffer<Bead>,
   field_count: Size,
   touch: Touch?,
@@ -37,15 +39,13 @@ fn Works.new(estate: Estate, touch: Touch?) -> Works {
   beads = if touch is some(touched) { chain.thread(touched, estate.hillside) } else { [] }
   Works {
     falls: gpu.Buffer.of(spillways.on(estate)),
-    // The springs come last, so that no house or hut covers one.
-    buildings: gpu.Buffer.of(far_to_near(village.on(estate)) + far_to_near(springs.on(estate))),
+    villages: gpu.Buffer.of(village.on(estate).sorted_by(piece => piece.place.y)),
+    springs: gpu.Buffer.of(springs.on(estate).sorted_by(spring => spring.place.y)),
     beads: gpu.Buffer.of(beads),
     field_count: estate.hillside.fields.size,
     touch,
   }
 }
-
-fn far_to_near(pieces: [Piece]) -> List<Piece> { pieces.sorted_by(piece => piece.place.y) }
 
 pub fn Scene.new(world: World) -> Scene {
   var terrain = Terrain(world.estate)
@@ -76,10 +76,13 @@ pub fn Scene.draw(edit self, world: World, canvas: HTMLCanvasElement, shows_wait
   picture = frame.render_to_texture(frame.width, frame.height, transparent, (edit pass) => {
     pass.camera = view
     pass.fill(pixel => land_color(pixel, @terrain, brush, shot))
-    @works.draw_falls(edit pass, shot)
+    draw_falls(edit pass, @works.falls, shot)
     draw_pieces(edit pass, @woods, @terrain, shot)
-    draw_pieces(edit pass, @works.buildings, @terrain, shot)
-    @works.draw_thread(edit pass, shot)
+    draw_pieces(edit pass, @works.villages, @terrain, shot)
+
+    // The springs come after the villages, so that no house or hut covers one.
+    draw_springs(edit pass, @works.springs, shot)
+    draw_thread(edit pass, @works.beads, shot)
     draw_stakes(edit pass, markers.stakes(world, shows_waiting_stakes), shot)
     draw_egrets(edit pass, shot)
   })
@@ -101,51 +104,84 @@ fn land_color(pixel: Fragment, terrain: Terrain, brush: Vec2?, shot: Shot) -> Rg
   )
 }
 
-fn Works.draw_falls(self, edit pass: RenderPass, shot: Shot) {
+// Draws things that each stand at a place, except where the land in front hides them.
+inline fn draw_in_sight<T: Plain>(
+  edit pass: RenderPass,
+  things: gpu.Buffer<T>,
+  blend: Blend,
+  sight: Sight,
+  place_of: pure fn(T) -> Vec2,
+  quad_of: pure fn(T) -> Quad,
+  color_of: pure fn(Fragment, T) -> Rgba,
+) {
   pass.draw_quads(
-    @falls,
-    :alpha,
-    fall => fall.quad(),
-    (pixel, fall) => {
-      if shot.sight.hides(pixel, fall.place) { return none }
-      fall.color_at(pixel, shot.weather.at(fall.place), shot.pixel_size)
+    things,
+    blend,
+    thing => quad_of(thing),
+    (pixel, thing) => {
+      if sight.hides(pixel, place_of(thing)) { return none }
+      color_of(pixel, thing)
     },
+  )
+}
+
+fn draw_falls(edit pass: RenderPass, falls: gpu.Buffer<Fall>, shot: Shot) {
+  draw_in_sight(
+    edit pass,
+    falls,
+    :alpha,
+    shot.sight,
+    fall => fall.place,
+    fall => fall.quad(),
+    (pixel, fall) => fall.color_at(pixel, shot.weather.at(fall.place), shot.pixel_size),
   )
 }
 
 fn draw_pieces(edit pass: RenderPass, pieces: gpu.Buffer<Piece>, terrain: Terrain, shot: Shot) {
-  pass.draw_quads(
+  draw_in_sight(
+    edit pass,
     pieces,
     :alpha,
+    shot.sight,
+    piece => piece.place,
     piece => piece.quad(terrain, shot.time),
-    (pixel, piece) => {
-      if shot.sight.hides(pixel, piece.place) { return none }
-      piece.color_at(pixel, shot.weather.at(piece.place), shot.pixel_size)
-    },
+    (pixel, piece) => piece.color_at(pixel, shot.weather.at(piece.place), shot.pixel_size),
   )
 }
 
-fn Works.draw_thread(self, edit pass: RenderPass, shot: Shot) {
-  pass.draw_quads(
-    @beads,
+fn draw_springs(edit pass: RenderPass, shown: gpu.Buffer<Spring>, shot: Shot) {
+  draw_in_sight(
+    edit pass,
+    shown,
+    :alpha,
+    shot.sight,
+    spring => spring.place,
+    spring => spring.quad(),
+    (pixel, spring) => spring.color_at(pixel, shot.weather.at(spring.place).light, shot.pixel_size),
+  )
+}
+
+fn draw_thread(edit pass: RenderPass, beads: gpu.Buffer<Bead>, shot: Shot) {
+  draw_in_sight(
+    edit pass,
+    beads,
     :add,
+    shot.sight,
+    bead => bead.place,
     bead => bead.quad(),
-    (pixel, bead) => {
-      if shot.sight.hides(pixel, bead.place) { return none }
-      bead.color_at(pixel, shot.time)
-    },
+    (pixel, bead) => bead.color_at(pixel, shot.time),
   )
 }
 
 fn draw_stakes(edit pass: RenderPass, stakes: [Stake], shot: Shot) {
-  pass.draw_quads(
+  draw_in_sight(
+    edit pass,
     gpu.Buffer.of(stakes),
     :alpha,
+    shot.sight,
+    stake => stake.place,
     stake => markers.stake_quad(stake.foot),
-    (pixel, stake) => {
-      if shot.sight.hides(pixel, stake.place) { return none }
-      markers.stake_color(pixel, shot)
-    },
+    (pixel, _) => markers.stake_color(pixel, shot),
   )
 }
 

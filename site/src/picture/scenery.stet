@@ -3,13 +3,13 @@ import graphics { Fragment }
 import shading { Quad, Rgba, Vec2, smoothstep, vec2 }
 import ./camera { project }
 import ./figures
+import ./light { Light }
 import ./mist
-import ./springs
 import ./terrain { Terrain }
 import ./trees
 import ./weather { Conditions }
 
-pub type Kind = broadleaf | blossom | fir | spring | house | hut | farmer
+pub type Kind = broadleaf | blossom | fir | house | hut | farmer
 
 // `size` is its height in meters, and `whim` is a random number that's its own. It appears at the
 // time `from`.
@@ -21,7 +21,7 @@ pub fn Piece.quad(self, terrain: Terrain, time: F32) -> Quad {
   gives_way = @kind is :broadleaf | :blossom | :fir | :house
   time_left: F32 = if gives_way { -terrain.paddy_at(@place).age_at(@place, time) } else { 1 }
   half = @size / 2 * smoothstep(0, 1, time - @from) * smoothstep(0, 0.5, time_left)
-  Quad.square(project(@place, @height) - vec2(0, half * 0.9), half)
+  standing_on(project(@place, @height), half)
 }
 
 pub fn Piece.color_at(self, pixel: Fragment, here: Conditions, pixel_size: F32) -> Rgba {
@@ -31,15 +31,19 @@ pub fn Piece.color_at(self, pixel: Fragment, here: Conditions, pixel_size: F32) 
     :broadleaf | :blossom | :fir => trees.color_at(self, at, blur, here.light)
     :house | :hut => figures.house(at, @whim, blur, here.light)
     :farmer => figures.farmer(at, @whim, blur, here.light)
-    :spring => springs.color_at(at, blur, here.light)
   }
 
-  // A patch of shadow at its foot settles it on the ground.
+  seen = settled(color, at, @place, here.light)
+  sunk = mist.sunk_share(@place, @height + @size * 0.3 * (1 - at.y), here.mist)
+  seen.rgb().with_alpha(seen.a * (1 - sunk))
+}
+
+// The square that something is cut from, when its foot is at this spot.
+pub fn standing_on(foot: Vec2, half: F32) -> Quad { Quad.square(foot - vec2(0, half * 0.9), half) }
+
+// A patch of shadow at its foot settles it on the ground, and haze sets it at its distance.
+pub fn settled(color: Rgba, at: Vec2, place: Vec2, light: Light) -> Rgba {
   shadow = smoothstep(1, 0.5, ((at - vec2(0, 0.84)) / vec2(0.9, 0.16)).length()) * 0.45
   alpha = color.a + shadow * (1 - color.a)
-
-  // A spring has to be found, even in the cloud.
-  sunk = mist.sunk_share(@place, @height + @size * 0.3 * (1 - at.y), here.mist)
-  mist.through_haze(color.rgb() * (color.a / max(alpha, 0.001)), @place, here.light)
-    .with_alpha(if @kind == :spring { alpha } else { alpha * (1 - sunk) })
+  mist.through_haze(color.rgb() * (color.a / max(alpha, 0.001)), place, light).with_alpha(alpha)
 }

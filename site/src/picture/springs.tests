@@ -17,13 +17,20 @@ import ../worlds { uv_of }
 const to_pool = vec2(0, -1)
 const to_banner = vec2(-0.8, -8.9)
 
-fn foot_of(spring: Piece) -> Vec2 { project(spring.place, spring.height) }
+fn foot_of(spring: Spring) -> Vec2 { project(spring.place, spring.height) }
 
 // No field's water is this green, whatever the hour, and no sunset is this red.
-fn shows(tab: BrowserTab, spring: Piece, world: World) -> Bool {
+fn shows(tab: BrowserTab, spring: Spring, world: World) -> Bool {
   pool = color(tab, pixel_at(world, foot_of(spring) + to_pool + vec2(0.9, 0)))
   banner = color(tab, pixel_at(world, foot_of(spring) + to_banner))
   pool.g > max(pool.r + 50, 170) and pool.b < pool.g + 25 and banner.r > max(banner.g, banner.b) * 2
+}
+
+test "the targets for a tap are where the pool and the banner are drawn" {
+  estate = World().estate
+  (spot, quad) = (spot_of(estate.hillside.springs[0], estate.hillside), on(estate)[0].quad())
+  expect (quad.center + quad.down * pool_y - spot - pool_target).length() < 0.15
+  expect (quad.center + quad.down * banner_y - spot - banner_target).length() < 0.15
 }
 
 test "a second spring still shows when fields have grown round it" with test_tabs {
