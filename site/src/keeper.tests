@@ -206,6 +206,13 @@ test "a damaged copy stays where it is until there's room to set it aside" {
   expect copy_set_aside(tab, damaged) == damaged and stored_work(tab).seed == 2
 }
 
+test "a copy that the page couldn't get at as it opened is never taken for one that it has read" {
+  sound = archive.write(World().work())
+  expect not Seen.unknown.is_still(none) and not Seen.unknown.is_still(sound)
+  expect Seen.unknown.changed_to(sound) == :unread(sound)
+  expect Seen.nothing.changed_to(sound) == :theirs(sound)
+}
+
 // ## Several tabs
 
 test "growth in one tab doesn't overwrite a step in another, even once that one has closed" {
