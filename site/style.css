@@ -62,8 +62,8 @@ footer .panel input { min-height: 0; height: 1.1rem; touch-action: none; }
 
 /* Save and Open have room for their words in a wide window, and on a row of their own. */
 @media (480px < width <= 1150px) {
-  .spare-word { position: absolute; width: 1px; height: 1px; overflow: hidden; clip-path: inset(50%); }
-  footer button:has(.spare-word) { aspect-ratio: 1; padding: 0; }
+  .optional-label { position: absolute; width: 1px; height: 1px; overflow: hidden; clip-path: inset(50%); }
+  footer button:has(.optional-label) { aspect-ratio: 1; padding: 0; }
 }
 
 @media (max-width: 640px) {

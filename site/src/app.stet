@@ -98,7 +98,7 @@ fn update_controls(session: Session) {
   world = session.world
   @has_waiting_stakes = world.estate.has_waiting_stakes()
   @totals = Totals.of(world.estate.hillside)
-  @touched = world.touch().map(touch => FieldReport.of(world.estate.hillside, touch.field))
+  @touched = world.lit_chain().map(lit => FieldReport.of(world.estate.hillside, lit.field))
   @can_undo = session.can_undo()
   @can_redo = session.can_redo()
   slider.show(world.estate.flow)

@@ -2,13 +2,13 @@ import random
 import shading { vec2 }
 import ./faults { Fault, with_fault }
 import ./land/places { center_of }
-import ./picture/chain { Touch }
+import ./picture/chain
 import ./picture/spillways
 import ./picture/village
 import ./report { FieldReport, Totals }
 import ./rules/grid
 import ./rules/terrace { balanced_level }
-import ./world { World }
+import ./world { LitChain, World }
 import ./worlds { are_alike, crowded }
 
 test "a crowded mountain reads back exactly" {
@@ -68,7 +68,7 @@ fn use(edit world: World) {
   _ = world.estate.stakes_ahead()
   if not hillside.fields.is_empty() {
     field = hillside.fields.size - 1
-    _ = (FieldReport.of(hillside, field), chain.thread(Touch { field, at: 0 }, hillside))
+    _ = (FieldReport.of(hillside, field), chain.thread(LitChain { field, since: 0 }, hillside))
   }
 
   world.obey(:set_flow(20_000))

@@ -84,7 +84,7 @@ pub view Toolbar(shows_waiting_stakes: Bool, can_undo: Bool, can_redo: Bool) {
           <Icon name={icons.mountain}/>"New mountain"
         </button>
         <button class="ghost" title="Save" on.click={files.ask_to_save()}>
-          <Icon name={icons.download}/><span class="spare-word">"Save"</span>
+          <Icon name={icons.download}/><span class="optional-label">"Save"</span>
         </button>
         <uploads.FileButton
           class="ghost"
@@ -92,7 +92,7 @@ pub view Toolbar(shows_waiting_stakes: Bool, can_undo: Bool, can_redo: Bool) {
           multiple={false}
           on.files={for file in value { files.open(file) }}
         >
-          <Icon name={icons.folder_open}/><span class="spare-word">"Open"</span>
+          <Icon name={icons.folder_open}/><span class="optional-label">"Open"</span>
         </uploads.FileButton>
       </div>
     </div>

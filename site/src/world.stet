@@ -8,7 +8,6 @@ import ./land/places { cell_near }
 import ./land/work { Work }
 import ./limits { most_springs }
 import ./picture/camera { Camera }
-import ./picture/chain { Touch }
 import ./pointing { field_cell_under, place_under, spring_under }
 import ./rules/grid { Cell }
 
@@ -45,7 +44,10 @@ pub type Command =
 pub type Mishap = in_the_sky | no_site | too_many_springs
 
 // A touch is remembered by its cell, since fields are numbered afresh when the land changes.
-data Touched { cell: Cell, at: F32 }
+data TouchedCell { cell: Cell, at: F32 }
+
+// The chain that waters `field`, which has been lit since a time.
+pub data LitChain { field: Size, since: F32 }
 
 // A brush that's held down, and the time of its last dab.
 data Pressed { brush: Brush, spares_fields: Bool, dabbed_at: F32 }
@@ -61,7 +63,7 @@ pub type World {
   builders: Builders = Builders(),
   led: Cell? = none,
   pressed: Pressed? = none,
-  touched: Touched? = none,
+  touched: TouchedCell? = none,
   time: F64 = 0.0,
 }
 
@@ -101,11 +103,11 @@ pub fn World.restore(edit self, work: Work) {
 // In seconds.
 pub fn World.now(self) -> F32 { F32(@time) }
 
-pub fn World.touch(self) -> Touch? {
-  claim if result is some(touch) { touch.field < @estate.hillside.fields.size }
+pub fn World.lit_chain(self) -> LitChain? {
+  claim if result is some(lit) { lit.field < @estate.hillside.fields.size }
 
   touched = try @touched
-  Touch { field: try @estate.hillside.owners[touched.cell], at: touched.at }
+  LitChain { field: try @estate.hillside.owners[touched.cell], since: touched.at }
 }
 
 // Whether every field of an earlier world is still here, with all of its land and its water.
@@ -158,8 +160,8 @@ fn World.step(edit self, seconds: F64) {
   }
 
   @time += seconds
-  if @pressed is none { @builders.work(edit @estate, @now()) } else { @dab() }
-  if @touch() is none { @touched = none }
+  if @pressed is none { @builders.carry_on(edit @estate, @now()) } else { @dab() }
+  if @lit_chain() is none { @touched = none }
   @dimness = saturate(@dimness + F32(seconds) * (if @touched is none { -2 } else { 2 }))
 }
 
@@ -240,7 +242,7 @@ fn World.place_at(self, uv: Vec2) -> Vec2? { place_under(@camera.spot_at(uv), @e
 fn World.spring_at(self, uv: Vec2) -> Cell? { spring_under(@camera.spot_at(uv), @estate.hillside) }
 
 fn World.touch_at(edit self, spot: Vec2) {
-  @touched = field_cell_under(spot, @estate.hillside).map(cell => Touched { cell, at: @now() })
+  @touched = field_cell_under(spot, @estate.hillside).map(cell => TouchedCell { cell, at: @now() })
 }
 
 fn World.toggle_spring(edit self, uv: Vec2) {

@@ -131,12 +131,12 @@ test "a brush moves the ground by how long it's held, whatever the frame rate" {
 test "when a touched field is lost, the next one on its ground isn't lit" {
   var world = World()
   world.obey(:touch(uv_of(world, mountain.shoulder(1) + vec2(0, 30))))
-  expect world.touch() is not none
+  expect world.lit_chain() is not none
   world.obey(:set_flow(0))
   world.pass_time(0.1)
   world.obey(:set_flow(first_flow))
   world.pass_time(30.0)
-  expect world.touch() is none and world.dimness == 0
+  expect world.lit_chain() is none and world.dimness == 0
 }
 
 test "the picture is told of each change but a new field, and never by a number that it has seen" {
@@ -210,7 +210,7 @@ test "through any session, fields keep to their contours and layouts, and can be
     _ = village.on(world.estate)
     if hillside.fields.is_empty() { continue }
     field = rng.below(hillside.fields.size)
-    expect not chain.thread(Touch { field, at: 0 }, hillside).is_empty()
+    expect not chain.thread(LitChain { field, since: 0 }, hillside).is_empty()
     expect FieldReport.of(hillside, field).area == hillside.owners.count(owner => owner == field)
   }
 }
@@ -407,10 +407,10 @@ test "work comes back as it was, with no chain lit or brush down, and the same v
   for command in brush_down(:raise, pixel_on(world, cell) / window) { world.obey(command) }
   world.obey(:move_camera(vec2(0.3, 0.3), vec2(0, 0), 2))
   (view, hour) = (copy world.camera, world.now())
-  expect world.touch() is not none and before.estate.hillside.owners[cell] is not none
+  expect world.lit_chain() is not none and before.estate.hillside.owners[cell] is not none
 
   world.restore(before.work())
-  expect world.touch() is none and world.camera == view and world.now() == hour
+  expect world.lit_chain() is none and world.camera == view and world.now() == hour
   expect world.estate.flow == first_flow and world.estate.hillside.fields.size == 303
   world.pass_time(60.0)
   expect are_alike(world, before)

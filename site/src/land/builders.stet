@@ -19,7 +19,7 @@ spec fn does_no_harm(after: Estate, before: Estate) -> Bool {
 }
 
 // Builds at most one field.
-pub fn Builders.work(edit self, edit estate: Estate, now: F32) {
+pub fn Builders.carry_on(edit self, edit estate: Estate, now: F32) {
   claim does_no_harm(estate, old estate)
 
   if now < @resting_until { return }

@@ -15,7 +15,7 @@ fn miss_after_leading(offset: Vec2, is_led: Bool = true) -> F32 {
     }
   }
 
-  for tick in 0..1200 { builders.work(edit estate, F32(tick) / 10) }
+  for tick in 0..1200 { builders.carry_on(edit estate, F32(tick) / 10) }
   expect estate.stakes_ahead().is_empty() and estate.hillside.water.supplies[0].spare < 500
   expect estate.blocked_routes() == 0
   cells = estate.hillside.fields.flat_map(field => field.terrace.patches.map(patch => patch.cell))
@@ -63,7 +63,7 @@ test "a field that's squeezed out of the leftover water doesn't end the wait" {
   estate.set_flow(100_000)
   var builders = Builders()
   for tick in 0..100 {
-    builders.work(edit estate, 1000 + F32(tick) / 10)
+    builders.carry_on(edit estate, 1000 + F32(tick) / 10)
     expect estate.routes[0].is_waiting() and estate.stakes_ahead() == before.stakes_ahead()
   }
 
@@ -78,7 +78,7 @@ test "a little new water ends the wait, and goes toward the first waiting stake"
   estate.lead(spring, stake)
   estate.set_flow(7000)
   nearest = estate.sites.min_by(site => site.distance(stake))
-  builders.work(edit estate, 1000)
+  builders.carry_on(edit estate, 1000)
   expect not estate.routes[0].is_waiting()
     and estate.hillside.fields.last()?.inlet == nearest?.inlet
 }
@@ -100,8 +100,8 @@ test "a spring grows as if it were alone, while the sites of one that waits are 
   if each(false, true) { lead(edit estate, vec2(40, 120)) }
   var builders = Builders(), others = Builders()
   for tick in 0..100 {
-    builders.work(edit estate, 1000 + F32(tick) / 10)
-    others.work(edit alone, 1000 + F32(tick) / 10)
+    builders.carry_on(edit estate, 1000 + F32(tick) / 10)
+    others.carry_on(edit alone, 1000 + F32(tick) / 10)
     expect estate.spare(1) == alone.spare(0)
     expect estate.routes[0].is_waiting() and estate.routes[0].passed == 0
   }
@@ -125,7 +125,7 @@ test "wherever the water runs out, no change that brings none moves a waiting st
 
   var builders = Builders()
   for tick in 0..60 {
-    builders.work(edit estate, 1000 + F32(tick) / 10)
+    builders.carry_on(edit estate, 1000 + F32(tick) / 10)
     expect estate.routes[0].is_waiting() and estate.stakes_ahead() == stakes
   }
 }
@@ -141,7 +141,7 @@ test "a spring in a pit gives up its stakes, and is blocked until it's led again
   spring = estate.hillside.springs[0]
   for k in 1..=12 {
     estate.lead(spring, vec2(40, 40 + F32(k) * 15))
-    builders.work(edit estate, 1000 + F32(k))
+    builders.carry_on(edit estate, 1000 + F32(k))
     expect estate.stakes_ahead().is_empty() and estate.blocked_routes() == 1
   }
 
@@ -163,6 +163,6 @@ test "one spring's waiting stakes don't hold up another's, when that one gains a
   estate.reshape([(cell, hillside.ground[cell])])
   spare = estate.spare(1)
   expect 1000 < spare < 8000 and estate.routes.all(route => route.is_waiting())
-  for tick in 0..5 { builders.work(edit estate, 2000 + F32(tick) / 10) }
+  for tick in 0..5 { builders.carry_on(edit estate, 2000 + F32(tick) / 10) }
   expect estate.spare(1) < spare and estate.routes[0].is_waiting()
 }

@@ -13,7 +13,7 @@ pub fn with_spring(seed: Int, flow: Size) -> Estate {
 pub fn finish(edit estate: Estate, start: F32 = 0) {
   var builders = Builders(), now = start
   while not estate.sites.is_empty() {
-    builders.work(edit estate, now)
+    builders.carry_on(edit estate, now)
     now += 0.1
   }
 }

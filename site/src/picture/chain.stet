@@ -4,6 +4,7 @@ import shading { Quad, Rgba, Vec2, Vec3, exp, fract, rgb, saturate, smoothstep }
 import ../land/places { center_of, meters }
 import ../land/stream
 import ../rules/hillside { Hillside }
+import ../world { LitChain }
 import ./camera { project }
 
 // No sky and no crop is ever this color.
@@ -12,39 +13,36 @@ pub const glow = rgb(0.1, 0.95, 0.8)
 // However long the chain is, the light takes this many seconds to get to its end.
 const travel_seconds: F32 = 1.3
 
-// A field, and the time when it was touched.
-pub data Touch { field: Size, at: F32 }
-
 // A point on the thread of light, which is `along` meters from the spring and lit at `lit_at`.
 pub data Bead { place: Vec2, spot: Vec2, along: F32, lit_at: F32 }
 
 // When each field of the chain lights up.
-pub fn lit_fields(touch: Touch, hillside: Hillside) -> Map<Size, F32> {
-  require touch.field < hillside.fields.size
+pub fn lit_fields(lit: LitChain, hillside: Hillside) -> Map<Size, F32> {
+  require lit.field < hillside.fields.size
 
   // The whole chain is lit, and no other field.
   claim every field: Size {
-    result.has(field) == hillside.water.chain(touch.field).has(field)
+    result.has(field) == hillside.water.chain(lit.field).has(field)
   }
 
-  chain = hillside.water.chain(touch.field)
-  var lit = Map<Size, F32>()
+  chain = hillside.water.chain(lit.field)
+  var times = Map<Size, F32>()
   for k, field in chain {
-    lit[field] = touch.at + travel_seconds * F32(k) / F32(chain.size)
+    times[field] = lit.since + travel_seconds * F32(k) / F32(chain.size)
   }
 
-  lit
+  times
 }
 
-pub fn thread(touch: Touch, hillside: Hillside) -> List<Bead> {
-  var points = stream.course(hillside, touch.field)
+pub fn thread(lit: LitChain, hillside: Hillside) -> List<Bead> {
+  var points = stream.course(hillside, lit.field)
     .map(cell => Vec3.of(center_of(cell), meters(hillside.surface[cell])))
   for _ in 0..2 { points = rounded(eased(points)) }
   List.filled_by(points.size, k => Bead {
     place: points[k].xy(),
     spot: project(points[k].xy(), points[k].z),
     along: F32(k) / 4,
-    lit_at: touch.at + travel_seconds * F32(k) / F32(points.size),
+    lit_at: lit.since + travel_seconds * F32(k) / F32(points.size),
   })
 }
 

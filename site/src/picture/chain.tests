@@ -18,6 +18,6 @@ test "touching a field lights the chain that waters it, and no other field" with
   }
 
   // The thread is white, where the fields around it have hardly any red.
-  beads = thread(Touch { field, at: 0 }, hillside)
+  beads = thread(LitChain { field, since: 0 }, hillside)
   for k in 20..beads.size by 40 { expect color(tab, pixel_at(world, beads[k].spot)).r > 170 }
 }

@@ -4,9 +4,9 @@ import gpu
 import graphics { Blend, Fragment, Frame, RenderPass }
 import shading { Quad, Rgb, Rgba, Vec2, transparent }
 import ../land/estate { Estate }
-import ../world { World }
+import ../world { LitChain, World }
 import ./camera { height_for }
-import ./chain { Bead, Touch }
+import ./chain { Bead }
 import ./egrets
 import ./film
 import ./markers { Stake }
@@ -23,37 +23,37 @@ import ./village
 
 // What's kept on the GPU from one frame to the next. The ground and the woods are slow to make, so
 // they're kept until the estate has another `revision`.
-pub type Scene { terrain: Terrain, woods: gpu.Buffer<Piece>, works: Works, revision: Int }
+pub type Scene { terrain: Terrain, woods: gpu.Buffer<Piece>, details: Details, revision: Int }
 
 // What changes with each new field, and each touch.
-data Works {
+data Details {
   falls: gpu.Buffer<Fall>,
   villages: gpu.Buffer<Piece>,
   springs: gpu.Buffer<Spring>,
   beads: gpu.Buffer<Bead>,
   field_count: Size,
-  touch: Touch?,
+  lit_chain: LitChain?,
 }
 
-fn Works.new(estate: Estate, touch: Touch?) -> Works {
-  beads = if touch is some(touched) { chain.thread(touched, estate.hillside) } else { [] }
-  Works {
+fn Details.new(estate: Estate, lit_chain: LitChain?) -> Details {
+  beads = if lit_chain is some(lit) { chain.thread(lit, estate.hillside) } else { [] }
+  Details {
     falls: gpu.Buffer.of(spillways.on(estate)),
     villages: gpu.Buffer.of(village.on(estate).sorted_by(piece => piece.place.y)),
     springs: gpu.Buffer.of(springs.on(estate).sorted_by(spring => spring.place.y)),
     beads: gpu.Buffer.of(beads),
     field_count: estate.hillside.fields.size,
-    touch,
+    lit_chain,
   }
 }
 
 pub fn Scene.new(world: World) -> Scene {
   var terrain = Terrain(world.estate)
-  terrain.set_fields(world.estate, world.touch())
+  terrain.set_fields(world.estate, world.lit_chain())
   Scene {
     terrain,
     woods: gpu.Buffer.of(trees.on(world.estate.hillside)),
-    works: Works(world.estate, world.touch()),
+    details: Details(world.estate, world.lit_chain()),
     revision: world.estate.revision,
   }
 }
@@ -61,10 +61,10 @@ pub fn Scene.new(world: World) -> Scene {
 fn Scene.catch_up(edit self, world: World) {
   if @revision != world.estate.revision {
     self = Scene(world)
-  } else if @works.field_count != world.estate.hillside.fields.size
-      or @works.touch != world.touch() {
-    @terrain.set_fields(world.estate, world.touch())
-    @works = Works(world.estate, world.touch())
+  } else if @details.field_count != world.estate.hillside.fields.size
+      or @details.lit_chain != world.lit_chain() {
+    @terrain.set_fields(world.estate, world.lit_chain())
+    @details = Details(world.estate, world.lit_chain())
   }
 }
 
@@ -76,13 +76,13 @@ pub fn Scene.draw(edit self, world: World, canvas: HTMLCanvasElement, shows_wait
   picture = frame.render_to_texture(frame.width, frame.height, transparent, (edit pass) => {
     pass.camera = view
     pass.fill(pixel => land_color(pixel, @terrain, brush, shot))
-    draw_falls(edit pass, @works.falls, shot)
+    draw_falls(edit pass, @details.falls, shot)
     draw_pieces(edit pass, @woods, @terrain, shot)
-    draw_pieces(edit pass, @works.villages, @terrain, shot)
+    draw_pieces(edit pass, @details.villages, @terrain, shot)
 
     // The springs come after the villages, so that no house or hut covers one.
-    draw_springs(edit pass, @works.springs, shot)
-    draw_thread(edit pass, @works.beads, shot)
+    draw_springs(edit pass, @details.springs, shot)
+    draw_thread(edit pass, @details.beads, shot)
     draw_stakes(edit pass, markers.stakes(world, shows_waiting_stakes), shot)
     draw_egrets(edit pass, shot)
   })

@@ -11,9 +11,9 @@ import ../tabs {
   brightness, click_and_wait, color, drag, field_count, first_spring, has_stake, look_after, open,
   open_file, open_grown, pixel_at, pixel_of, saved_work, tap_and_wait, window, world_after,
 }
-import ../world { World }
+import ../world { LitChain, World }
 import ../worlds { with_rocks }
-import ./chain { Touch }
+import ./chain
 
 with test_tabs
 
@@ -154,7 +154,7 @@ test "rock hides the stakes and the thread of light that are behind it" {
   cell = field_cell_under(led.camera.spot_at(vec2(640, 330) / window), estate.hillside)
     else panic("there's a field there")
   field = estate.hillside.owners[cell] else panic("there's a field there")
-  beads = chain.thread(Touch { field, at: 0 }, estate.hillside)
+  beads = chain.thread(LitChain { field, since: 0 }, estate.hillside)
   hidden =
     beads.filter(bead => is_on_rock(bead.spot, estate.hillside.ground, led.estate.hillside.ground))
   expect hidden.size > 20 and hidden.all(bead => brightness(tab, pixel_at(led, bead.spot)) < 120)

@@ -6,7 +6,8 @@ import ../land/estate { Estate }
 import ../land/layout { Layout, flood_delay }
 import ../land/places { meters }
 import ../rules/grid { cell_count, columns, rows }
-import ./chain { Touch }
+import ../world { LitChain }
+import ./chain
 
 pub data Ground { height: F32, contour: F32 }
 
@@ -46,9 +47,9 @@ pub fn Terrain.new(estate: Estate) -> Terrain {
   Terrain { ground, owners: Grid.filled(columns, rows, i32(0)), paddies: gpu.Buffer.of([wild]) }
 }
 
-pub fn Terrain.set_fields(edit self, estate: Estate, touch: Touch?) {
+pub fn Terrain.set_fields(edit self, estate: Estate, lit_chain: LitChain?) {
   hillside = estate.hillside
-  lit = if touch is some(touched) { chain.lit_fields(touched, hillside) } else { Map() }
+  times = if lit_chain is some(lit) { chain.lit_fields(lit, hillside) } else { Map() }
   var owners = List.filled(cell_count, i32(0)), paddies: List<Paddy> = [wild]
   for k, field in hillside.fields {
     for patch in field.terrace.patches { owners[patch.cell] = i32(paddies.size) }
@@ -56,8 +57,8 @@ pub fn Terrain.set_fields(edit self, estate: Estate, touch: Touch?) {
       level: meters(field.terrace.level),
       layout: estate.layouts[k],
       whim: random(field.terrace.patches[0].cell +% 7),
-      lit_at: lit.get(k) else 1e9,
-      is_touched: touch?.field == k,
+      lit_at: times.get(k) else 1e9,
+      is_touched: lit_chain?.field == k,
     })
   }
 
