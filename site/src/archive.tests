@@ -2,6 +2,7 @@ import random
 import shading { vec2 }
 import ./faults { Fault, with_fault }
 import ./land/places { center_of }
+import ./land/work { Flaw }
 import ./picture/chain
 import ./picture/spillways
 import ./picture/village
@@ -41,6 +42,18 @@ test "work that breaks any rule or limit is refused" {
   work = crowded(60.0).work()
   expect read(write(work)) is not none
   expect Fault.all.filter(fault => read(write(with_fault(work, fault))) is not none) == []
+}
+
+test "work that's at odds with itself fails with its own flaw, and not as a bad plot" {
+  set_time_limit(2m)
+  work = crowded(60.0).work()
+  expect Estate.of(with_fault(work, :short_ground)) fails Flaw.wrong_ground_size
+  expect Estate.of(with_fault(work, :spring_twice)) fails Flaw.doubled_spring
+  expect Estate.of(with_fault(work, :no_route)) fails Flaw.wrong_route_count
+  expect Estate.of(with_fault(work, :no_circle)) fails Flaw.wrong_circle_count
+  expect Estate.of(with_fault(work, :no_cells)) fails Flaw.empty_field
+  expect Estate.of(with_fault(work, :wrong_level)) fails Flaw.wrong_level
+  expect Estate.of(with_fault(work, :wrong_spring)) fails Flaw.wrong_spring
 }
 
 test "a field that crosses a contour is refused, though the hillside would allow it" {

@@ -2,14 +2,14 @@
 // led, and when each field was begun. They only propose fields. The hillside's own rules decide.
 import shading { Vec2, random }
 import ../rules/grid { Cell, Height }
-import ../rules/hillside { Hillside, Refusal }
+import ../rules/hillside { Hillside }
 import ./layout { Layout }
 import ./places { cell_near, center_of }
 import ./route { Route, ample_water }
 import ./salvage { has_stayed, is_salvaged, spares_bystanders, spring_of }
 import ./site { Site, add_along_field, add_around_springs }
 import ./survey { Survey, largest_field, longest_radius, shortest_radius, smallest_field }
-import ./work { Circle, FieldRecord, SiteRecord, Work }
+import ./work { Circle, FieldRecord, Flaw, SiteRecord, Work }
 
 part estate/building, estate/changing, estate/leading, estate/saving
 

@@ -3,7 +3,7 @@
 import bytes { Bytes }
 import shading { Vec2 }
 import ../rules/grid { Cell, Height, are_neighbors, cell_count }
-import ../rules/hillside { Hillside, Refusal, Spillway, is_rising, thirst }
+import ../rules/hillside { Hillside, Spillway, is_rising, thirst }
 import ../rules/plot { is_one_piece }
 import ../rules/terrace { balanced_level }
 import ../rules/walls { can_hold }
@@ -35,6 +35,16 @@ pub data Work is Bytes {
   sites: List<SiteRecord>,
 }
 
+// How work can be at odds with itself. A field that breaks a rule is a Refusal instead.
+pub type Flaw =
+  | wrong_ground_size
+  | doubled_spring
+  | wrong_route_count
+  | wrong_circle_count
+  | empty_field
+  | wrong_level
+  | wrong_spring
+
 pub fn FieldRecord.of(hillside: Hillside, field: Size) -> FieldRecord {
   require field < hillside.fields.size
   claim is_recorded(result, field, hillside)
@@ -63,8 +73,8 @@ spec fn is_recorded(record: FieldRecord, field: Int, hillside: Hillside) -> Bool
     and record.spring == hillside.water.shares[field].spring
 }
 
-// Builds every field again, in order. It fails with a Refusal if one breaks a rule, or comes out
-// otherwise than it's recorded.
+// Builds every field again, in order. It fails with a Refusal if one breaks a rule, and with a Flaw
+// if the work is at odds with itself.
 pub fn Work.hillside(self) -> Hillside {
   claim if succeeds { @describes(result) }
 
@@ -73,12 +83,12 @@ pub fn Work.hillside(self) -> Hillside {
     if @describes(before) { succeeds }
   }
 
-  if @ground.size != cell_count { fail Refusal.bad_plot }
+  if @ground.size != cell_count { fail Flaw.wrong_ground_size }
   var hillside = Hillside(@ground)
   for k, cell in @springs {
     invariant hillside.springs == @springs[..k] and hillside.fields.is_empty()
 
-    if not hillside.is_free(cell) { fail Refusal.bad_plot }
+    if not hillside.is_free(cell) { fail Flaw.doubled_spring }
     hillside.add_spring(cell, @flow)
   }
 
@@ -118,9 +128,8 @@ fn build_again(edit hillside: Hillside, record: FieldRecord) {
     if is_next(record, earlier, whole) { next_fits(record, earlier, whole) }
   }
 
-  if record.cells.is_empty() or balanced_level(record.cells, hillside.ground) != record.level {
-    fail Refusal.bad_plot
-  }
+  if record.cells.is_empty() { fail Flaw.empty_field }
+  if balanced_level(record.cells, hillside.ground) != record.level { fail Flaw.wrong_level }
 
   hillside.build(record.cells, record.inlet)
   proof salvage.levels_as_before(earlier.fields.size, hillside, hillside)
@@ -132,7 +141,7 @@ fn build_again(edit hillside: Hillside, record: FieldRecord) {
     if is_next(record, earlier, whole) { next_is_as_before(hillside, earlier, whole) }
   }
 
-  if hillside.water.shares.last()?.spring != record.spring { fail Refusal.no_source }
+  if hillside.water.shares.last()?.spring != record.spring { fail Flaw.wrong_spring }
 }
 
 // Whether the builders could have made this of some earlier work, with no help.

@@ -20,7 +20,7 @@ pub fn Estate.work(self, seed: Int) -> Work {
   }
 }
 
-// It fails with a Refusal if the work breaks a rule of the hillside.
+// It fails with a Refusal if the work breaks a rule of the hillside, or with a Flaw.
 pub fn Estate.of(work: Work) -> Estate {
   claim if succeeds { identical(result.work(work.seed), work) }
 
@@ -30,7 +30,8 @@ pub fn Estate.of(work: Work) -> Estate {
   }
 
   (hillside, count) = (work.hillside(), work.circles.size)
-  if work.routes.size != work.springs.size or count != work.fields.size { fail Refusal.bad_plot }
+  if work.routes.size != work.springs.size { fail Flaw.wrong_route_count }
+  if count != work.fields.size { fail Flaw.wrong_circle_count }
   Estate {
     hillside,
     survey: Survey(work.ground),
