@@ -1,10 +1,11 @@
 import shading { Vec2, vec2 }
-import test_tabs { open_tab, wait }
+import test_tabs { css, open_tab, wait }
 import ./land/places { center_of, meters }
 import ./pointers { mouse }
 import ./tabs {
-  brightness, click_and_wait, color, field_count, first_spring, look_after, open, open_grown,
-  pixel_of, pixel_on, pool_cells, totals, world_after,
+  brightness, click_and_wait, color, drag, field_count, first_spring, has_stake, is_lit, look_after,
+  notices, open, open_grown, pixel_of, pixel_on, pool_cells, saved_work, tap_and_wait, totals,
+  world_after,
 }
 import ./rules/grid
 
@@ -12,6 +13,25 @@ with test_tabs
 
 test "a browser without WebGPU is told so" {
   expect open_tab("/").is_visible("This page needs WebGPU.")
+}
+
+test "README.md's example gives a mountain, a spring, a lead and a lit chain" {
+  set_time_limit(20m)
+  (tab, spring, end, pool) = (open(), vec2(600, 220), vec2(360, 380), vec2(435, 262))
+  click_and_wait(tab, "New mountain")
+  expect totals(tab) == "No spring yet" and tab.texts(css("[aria-pressed=true]")) == ["Spring"]
+  tap_and_wait(tab, spring)
+  wait(3s)
+  expect field_count(tab) > 0
+
+  drag(tab, spring, end)
+  look_after(tab, 0s)
+  expect has_stake(tab, end) and saved_work(tab).springs.size == 1
+  wait(30s)
+  tab.click("Touch")
+  tap_and_wait(tab, pool)
+  look_after(tab, 2s)
+  expect tab.count(css("aside")) == 1 and is_lit(tab, pool) and notices(tab).is_empty()
 }
 
 test "the sky is blue at noon, red at sunset and dark at night, and the fields mirror it" {
