@@ -53,16 +53,16 @@ before anything is drawn.
   A spring that isn't stopped keeps all of its fields, if it has the water and the brush stays off
   them and the cells beside them.
 - **A stroke that spares the fields** leaves each as it was until it's lifted, and shapes just the
-  cells that are in no field and beside none. A dab of it that moves no ground changes nothing at
-  all.
+  cells that are in no field and beside none. If that moves no ground, nothing changes at all.
 - **Springs keep their flow and their stakes.** Each has the flow that was last chosen, goes only
   when it's stopped or with its mountain, and moves only as a brush lifts. It keeps its route until
   it's led again, and a waiting stake stands until there's water.
-- **Work comes back exactly,** with no chain lit or brush down, and the same camera and hour. A
-  saved file holds all of it, and gives just that if it's accepted, with at most six springs and a
-  flow that the slider has. Between steps, Undo and Redo always give back what was recorded.
-  Recording a step keeps at least the last 20, and leaves nothing to redo. A move of the slider is
-  recorded as it ends, unless it has left every field and waiting stake.
+- **Work comes back exactly.** Bringing it back puts out the chain, lifts the brush, and leaves the
+  camera and the hour alone. A saved file holds all of the work, and gives just that if it's
+  accepted, with at most six springs and a flow that the slider has. Between steps, Undo and Redo
+  always give back what was recorded. Recording a step keeps at least the last 20, and leaves
+  nothing to redo. A move of the slider is recorded as it ends, unless it has left every field and
+  waiting stake.
 - **The figures are the hillside's,** in the heading and on a card. The fields that are chosen to be
   lit are just the touched field's chain, and the thread of light's course crosses no wild ground.
 

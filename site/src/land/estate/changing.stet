@@ -1,19 +1,19 @@
 // Changing the ground, the springs or the flow, with as many of the fields as can stay.
 part of estate
 
+// For a new mountain, or work that comes back. Its sites stay as they are.
+pub fn Estate.replace_with(edit self, take other: Estate) {
+  claim identical(self, Estate { ..other, revision: old @revision + 1 })
+
+  self = Estate { ..other, revision: @revision + 1 }
+}
+
 // Each change below ends with this, so that the builders and the picture both catch up with it.
 fn Estate.begin_revision(edit self) {
   claim identical(self, Estate { ..old self, sites: @sites, revision: old @revision + 1 })
 
   @reopen_sites()
   @revision += 1
-}
-
-// For a new mountain, or work that comes back. Its sites stay as they are.
-pub fn Estate.replace_with(edit self, take other: Estate) {
-  claim identical(self, Estate { ..other, revision: old @revision + 1 })
-
-  self = Estate { ..other, revision: @revision + 1 }
 }
 
 // Marks a spring on open ground near a place. Returns false if there's no room for a field below
